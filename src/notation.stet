@@ -1,0 +1,109 @@
+// Reads place notation, such as x16x16x16x16x16x12, into the changes of one lead.
+import ./change { Change, Place, Stage, symbol }
+
+// Why notation can't work. A Text is the change at fault, as it was typed.
+pub type Refusal =
+  | empty
+  | empty_beside_comma
+  | unknown_symbol(Char)
+  | beyond_stage(Place, Stage)
+  | repeated_place(Text, Place)
+  | out_of_order(Text)
+  | cross_on_odd_stage(Stage)
+  | unpaired(Text, Place, Stage)
+  | nothing_moves
+
+pub fn Refusal.reason(self) -> Text {
+  match self {
+    :empty => "There are no changes to ring."
+    :empty_beside_comma => "A comma needs changes on both sides of it."
+    :unknown_symbol(char) => "{quoted(char)} isn't a place, an x, a dot or a comma."
+    :beyond_stage(place, stage) => "There's no place {place_name(place)} on {stage} bells."
+    :repeated_place(typed, place) =>
+      "{typed} names place {place_name(place)} twice. Is a dot missing?"
+    :out_of_order(typed) => "The places in {typed} are out of order. Is a dot missing?"
+    :cross_on_odd_stage(stage) => "x swaps every pair, but on {stage} bells one is left over."
+    :unpaired(typed, place, stage) =>
+      "In {typed} on {stage} bells, the bell in place {place_name(place)} has nobody to swap with."
+    :nothing_moves => "Every bell stays put, so there's nothing to ring."
+  }
+}
+
+fn quoted(char: Char) -> Text {
+  if char.is_unsafe_to_print() { "A control character" } else { "\"{char}\"" }
+}
+
+fn place_name(place: Place) -> Text {
+  if place < 9 { "{place + 1}" } else { "{symbol(place)} ({place + 1})" }
+}
+
+// With commas, each part is rung forward and then back from its last change, so x16x16x16,12 is
+// x16x16x16x16x16x12.
+pub fn parse(notation: Str, stage: Stage) -> List<Change> {
+  claim if succeeds {
+    every each in result { each.moves.size == stage }
+  }
+
+  is_mirrored = notation.has(',')
+  var lead = List<Change>()
+  for part in notation.split(',') {
+    written = split_changes(part)
+    if written.is_empty() {
+      fail if is_mirrored { Refusal.empty_beside_comma } else { Refusal.empty }
+    }
+
+    for typed in written { lead.push(parse_change(typed, stage)) }
+    if is_mirrored {
+      for at in reverse 0..written.size - 1 { lead.push(parse_change(written[at], stage)) }
+    }
+  }
+
+  if lead.all(each => each.moves.all(move => move is :hold)) { fail Refusal.nothing_moves }
+  lead
+}
+
+// Dots and spaces separate changes, and an x or a dash is a change by itself.
+fn split_changes(part: Str) -> List<Text> {
+  spaced = part.replace(".", " ").replace("X", "x").replace("-", "x").replace("x", " x ")
+  spaced.words().map(word => Text(word))
+}
+
+fn parse_change(typed: Str, stage: Stage) -> Change {
+  claim if succeeds { result.moves.size == stage }
+
+  if typed == "x" {
+    return Change.new(stage, []) catch _ { fail Refusal.cross_on_odd_stage(stage) }
+  }
+
+  var made = List<Place>()
+  for char in typed.chars {
+    place = parse_place(char) else fail Refusal.unknown_symbol(char)
+    if place >= stage { fail Refusal.beyond_stage(place, stage) }
+    if made.has(place) { fail Refusal.repeated_place(typed, place) }
+    made.push(place)
+  }
+
+  if not made.is_sorted() { fail Refusal.out_of_order(typed) }
+  Change.new(stage, made) catch e { fail Refusal.unpaired(typed, e.place, stage) }
+}
+
+fn parse_place(char: Char) -> Place? {
+  Place(try change.symbols.char_list().find_where(each => each.lower_ascii() == char.lower_ascii()))
+}
+
+// Writes a lead out in full. However a method was typed, it has just one such spelling.
+pub fn spell_out(lead: [Change]) -> Text {
+  var notation = "", follows_places = false
+  for each in lead {
+    var places = ""
+    for place, move in each.moves {
+      if move is :hold { places.add(symbol(place)) }
+    }
+
+    if follows_places and not places.is_empty() { notation.add(".") }
+    notation.add(if places.is_empty() { "x" } else { places })
+    follows_places = not places.is_empty()
+  }
+
+  notation
+}

@@ -1,0 +1,54 @@
+fn in_full(notation: Str, stage: Stage) -> Text { spell_out(parse(notation, stage)) }
+
+fn reason_for(notation: Str, stage: Stage) -> Text {
+  _ = parse(notation, stage) catch e { return e.reason() }
+  "accepted"
+}
+
+test "the usual ways to write Plain Bob Minor all mean the same" {
+  typed = each("x16x16x16x16x16x12", "-16-16-16,12", " X.16.X.16 x 16 , 12 ")
+  expect in_full(typed, 6) == "x16x16x16x16x16x12"
+}
+
+test "each side of a comma is mirrored" {
+  expect in_full("3,1.5.1.5.1", 5) == "3.1.5.1.5.1.5.1.5.1"
+  expect in_full("3.1.5.3.1.3,1", 5) == "3.1.5.3.1.3.1.3.5.1.3.1"
+}
+
+test "places past 9 are 0, E, T and A to D" { expect in_full("x10xetx1d", 16) == "x10xETx1D" }
+
+test "notation that can't work is refused with its reason" {
+  expect reason_for(each("", " ", ".."), 6) == "There are no changes to ring."
+  expect reason_for(each("x16,", ",12"), 6) == "A comma needs changes on both sides of it."
+  expect reason_for("x1é", 6) == `"é" isn't a place, an x, a dot or a comma.`
+  expect reason_for("x\x1b", 6) == "A control character isn't a place, an x, a dot or a comma."
+  expect reason_for("x18", 6) == "There's no place 8 on 6 bells."
+  expect reason_for("x1T", 10) == "There's no place T (12) on 10 bells."
+  expect reason_for("x1612", 6) == "1612 names place 1 twice. Is a dot missing?"
+  expect reason_for("x3614", 6) == "The places in 3614 are out of order. Is a dot missing?"
+  expect reason_for("x1", 5) == "x swaps every pair, but on 5 bells one is left over."
+  expect reason_for("x13", 6) == "In 13 on 6 bells, the bell in place 2 has nobody to swap with."
+  expect reason_for("x1", 6) == "In 1 on 6 bells, the bell in place 6 has nobody to swap with."
+  expect reason_for("1234", 4) == "Every bell stays put, so there's nothing to ring."
+}
+
+test "any text is read or refused" (notation: Text, stage: Stage) {
+  expect not reason_for(notation, stage).is_empty()
+}
+
+// Progress is saved under a method's full spelling, so that has to name the same method again.
+test "a lead reads back from its full spelling" (stage: Stage, swaps: List<u16>) {
+  var lead = List<Change>()
+  for bits in swaps + [1] {
+    var made = List<Place>(), place = 0
+    while place < stage {
+      is_swap = place + 1 < stage and ((bits >> place) & 1) == 1
+      if not is_swap { made.push(place) }
+      place += if is_swap { 2 } else { 1 }
+    }
+
+    lead.push(Change.new(stage, made))
+  }
+
+  expect parse(spell_out(lead), stage) == lead
+}
