@@ -1,10 +1,7 @@
-// What the screen shows, and what each key does.
+// Chooses the screen to show. A view runs again after every key or timer, so it changes the state
+// only inside a handler.
 import extra/term_ui as ui
 import ./app { App }
-import ./change
+import ./home_view
 
-pub fn show(edit app: App) {
-  ui.panel("Ropesight", height: :fill, () => ui.label(change.row_text(app.row)))
-  if ui.is_pressed(:char('q'), help: "quit") { ui.quit() }
-  ui.key_help()
-}
+pub fn show(edit app: App) { home_view.show(edit app) }

@@ -1,11 +1,43 @@
-// A Session runs the view with no terminal.
+// These tests use the whole interface, with no terminal.
+import extra/tui { Frame }
 
-// Returns the text on the screen after these keys are typed.
-fn screen_after(keys: Str) -> Text {
-  var app = App.new(), session = ui.Session.new((40, 10))
-  session.send_keys(keys)
-  frame = session.render((edit provider) => with ui.View = edit provider { show(edit app) })
-  frame.text()
+const up = "\x1b[A"
+const down = "\x1b[B"
+const right = "\x1b[C"
+const left = "\x1b[D"
+
+type Trainer { app: App, session: ui.Session }
+
+fn Trainer.new(size: (Int, Int) = (80, 24)) -> Trainer {
+  var trainer = Trainer { app: App.new(), session: ui.Session.new(size) }
+  _ = trainer.frame()
+  trainer
 }
 
-test "the screen shows rounds" { expect screen_after("").contains("123456") }
+fn Trainer.frame(edit self) -> Frame {
+  @session.render((edit provider) => with ui.View = edit provider { show(edit @app) })
+}
+
+fn Trainer.screen(edit self) -> Text { @frame().text() }
+
+// Types the keys, and returns the text on the screen.
+fn Trainer.press(edit self, keys: Str) -> Text {
+  @session.send_keys(keys)
+  @screen()
+}
+
+test "it opens at Plain Bob Minor, with the place bells of the 2" {
+  var trainer = Trainer.new()
+  screen = trainer.screen()
+  expect screen.contains("x16x16x16,12") and screen.contains("6 bells, 60 changes")
+  expect screen.contains("[2]") and screen.contains("2         4         6      5     3")
+}
+
+test "the arrows pick a method and a bell that it has" {
+  var trainer = Trainer.new()
+  expect trainer.press(right).contains("[3]")
+  expect trainer.press(left.repeat(3)).contains("[6]")
+  expect trainer.press(down).contains("6 bells, 40 changes")
+  screen = trainer.press(up.repeat(3))
+  expect screen.contains("5 bells, 60 changes") and screen.contains("[5]")
+}

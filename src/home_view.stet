@@ -1,0 +1,52 @@
+// The first screen, where she picks a method and a bell.
+import extra/term_ui as ui
+import extra/tui { Run }
+import ./app { App }
+import ./change { rounds, symbol }
+import ./diagram
+import ./styles
+
+pub fn show(edit app: App) {
+  ui.row(height: :fill, () => {
+    ui.panel("Ropesight", width: :fixed(30), () => method_list(edit app))
+    ui.panel(app.listing().name, width: :fill, padding: (1, 0), () => details(app))
+  })
+
+  if ui.is_pressed(:left) { app.step_bell(-1) }
+  if ui.is_pressed(:right) { app.step_bell(1) }
+  if ui.is_pressed(:char('q'), help: "quit") { ui.quit() }
+  ui.key_help()
+}
+
+fn method_list(edit app: App) {
+  selected = ui.list("methods", app.listings.size, app.selected, position => {
+    ui.label(" {app.listings[position].name}")
+  })
+
+  if selected != app.selected { app.select(selected) }
+}
+
+fn details(app: App) {
+  ui.label(app.listing().notation)
+  ui.label("{app.method.stage} bells, {app.method.change_count()} changes", style: styles.muted)
+  ui.label("")
+  setting("Bell", "← →", bell_choices(app))
+  ui.label("")
+  ui.canvas((edit frame) => diagram.draw(edit frame, app.method, app.bell, _ => styles.line))
+}
+
+fn setting(name: Str, keys: Str, value: [Run]) {
+  label: List<Run> = [Run { text: name.pad_end(7) }, Run { text: "{keys}  ", style: styles.muted }]
+  ui.styled_text(label + value, wraps: false)
+}
+
+fn bell_choices(app: App) -> List<Run> {
+  gap = if app.method.stage <= 10 { " " } else { "" }
+  rounds(app.method.stage).map(bell => {
+    if bell == app.bell {
+      Run { text: "[{symbol(bell)}]", style: styles.her_bell }
+    } else {
+      Run { text: "{gap}{symbol(bell)}{gap}" }
+    }
+  })
+}

@@ -1,0 +1,8 @@
+// The colors that the screens share. Nothing is told by color alone.
+import extra/tui { Style }
+
+pub const plain = Style {}
+pub const strong = Style { bold: true }
+pub const muted = Style { dim: true }
+pub const line = Style { color: :cyan }
+pub const her_bell = Style { color: :cyan, bold: true }
