@@ -1,5 +1,6 @@
 // What the ringer has chosen, and what she can do. This module knows nothing about the terminal.
-import ./change { Bell }
+import ./change { Bell, Stage }
+import ./draft { Draft }
 import ./library { Listing }
 import ./method { Method }
 
@@ -8,7 +9,10 @@ const first_method = "Plain Bob Minor"
 // The treble only hunts in most methods, so the 2 is the more useful bell to start with.
 const first_bell = 1
 
+pub type Screen = home | typing(Draft)
+
 pub type App {
+  pub readonly screen: Screen = :home,
   pub readonly listings: List<Listing>,
   pub readonly selected: Size,
   // The state is copied for every event, and a course can be long.
@@ -26,6 +30,8 @@ fn method_for(listing: Listing) -> Frozen<Method> {
   Frozen.of(Method.new(listing.notation, listing.stage) catch _ { panic("listed notation works") })
 }
 
+pub fn App.go_home(edit self) { @screen = :home }
+
 pub fn App.listing(self) -> read Listing { @listings[@selected] }
 
 pub fn App.select(edit self, position: Size) {
@@ -35,3 +41,25 @@ pub fn App.select(edit self, position: Size) {
 }
 
 pub fn App.step_bell(edit self, step: Int) { @bell = (@bell + step).floor_mod(@method.stage) }
+
+pub fn App.revise(edit self, typed: Str, stage: Stage) {
+  @screen = :typing(Draft.new(typed, stage))
+}
+
+// Selects the method that she typed, unless it can't work.
+pub fn App.accept(edit self, typed: Draft) {
+  :works(made) = typed.reading else return
+  @select(@add_listing(made))
+  @go_home()
+}
+
+// Lists the method unless it's already there, and returns its position.
+fn App.add_listing(edit self, made: Method) -> Size {
+  if @listings.find_where(each => method_for(each).lead == made.lead) is some(position) {
+    return position
+  }
+
+  notation = made.notation()
+  @listings.push(Listing { name: "{made.stage} bells: {notation}", stage: made.stage, notation })
+  @listings.size - 1
+}

@@ -14,6 +14,7 @@ pub fn show(edit app: App) {
 
   if ui.is_pressed(:left) { app.step_bell(-1) }
   if ui.is_pressed(:right) { app.step_bell(1) }
+  if ui.is_pressed(:char('n'), help: "type notation") { app.revise("", app.method.stage) }
   if ui.is_pressed(:char('q'), help: "quit") { ui.quit() }
   ui.key_help()
 }
@@ -28,7 +29,8 @@ fn method_list(edit app: App) {
 
 fn details(app: App) {
   ui.label(app.listing().notation)
-  ui.label("{app.method.stage} bells, {app.method.change_count()} changes", style: styles.muted)
+  length = app.method.change_count().with_noun("change", "changes")
+  ui.label("{app.method.stage} bells, {length}", style: styles.muted)
   ui.label("")
   setting("Bell", "← →", bell_choices(app))
   ui.label("")

@@ -6,3 +6,5 @@ pub const strong = Style { bold: true }
 pub const muted = Style { dim: true }
 pub const line = Style { color: :cyan }
 pub const her_bell = Style { color: :cyan, bold: true }
+pub const right = Style { color: :green }
+pub const wrong = Style { color: :red, bold: true }

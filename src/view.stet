@@ -2,6 +2,12 @@
 // only inside a handler.
 import extra/term_ui as ui
 import ./app { App }
+import ./draft_view
 import ./home_view
 
-pub fn show(edit app: App) { home_view.show(edit app) }
+pub fn show(edit app: App) {
+  match app.screen {
+    :home => home_view.show(edit app)
+    :typing(current) => draft_view.show(edit app, current)
+  }
+}

@@ -41,3 +41,28 @@ test "the arrows pick a method and a bell that it has" {
   screen = trainer.press(up.repeat(3))
   expect screen.contains("5 bells, 60 changes") and screen.contains("[5]")
 }
+
+test "typed notation joins the list" {
+  var trainer = Trainer.new()
+  expect trainer.press("nx16x14x36,12").contains("Comes round in")
+  expect trainer.press("\r").contains("6 bells: x16x14x36x14x16x12")
+}
+
+test "typing a standard method selects it" {
+  var trainer = Trainer.new()
+  _ = trainer.press("n-16-14-16-12\r")
+  expect trainer.app.listing().name == "Little Bob Minor"
+}
+
+test "notation that can't work stays on the screen with the reason, until it's mended" {
+  var trainer = Trainer.new()
+  expect trainer.press("nx18x12\r")
+    .contains("There's no place 8 on 6 bells. It would work on 8 bells.")
+  expect trainer.press(up + up).contains("Comes round in")
+  expect trainer.press("\r").contains("8 bells: x18x12")
+}
+
+test "a false method is pointed out" {
+  var trainer = Trainer.new()
+  expect trainer.press("nxx12").contains("it's false")
+}
