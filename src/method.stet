@@ -89,6 +89,8 @@ pub fn Method.row(self, number: Int) -> [Bell] {
 }
 
 pub fn Method.place_of(self, bell: Bell, number: Int) -> Place {
+  claim result < @stage and @row(number)[result] == bell
+
   Place(@row(number).find(bell) else panic("the bell is one of this method's"))
 }
 

@@ -1,0 +1,117 @@
+// Marks her key presses against her bell's beats.
+//
+// A press belongs to the row whose beat is nearest in time. Presses are never counted off in order,
+// and her bell never leaves its true path, so a slip has no way to reach another row's mark.
+import ./change { Bell, Move }
+import ./method { Method }
+import ./rhythm { Pace, Rhythm }
+
+// When her bell should strike in a row, and the move that takes it there.
+pub data Beat { time: Int, move: Move }
+
+pub type Timing = early | on_time | late
+
+// `error` is the milliseconds after the beat, and is negative before it.
+pub data Mark { steered: Move, is_right_move: Bool, error: Int, timing: Timing }
+
+// `beats` and `marks` go by row number. There's a beat for the rounds at each end too, so that a
+// press there isn't taken for part of the course.
+pub type Scorecard {
+  pub readonly beats: Frozen<List<Beat>>,
+  pub readonly tolerance: Int,
+  pub readonly marks: Map<Int, Mark>,
+}
+  claim @beats.size > 0 and @tolerance > 0
+
+  // No moment is on time for two rows.
+  claim every later in 0..@beats.size {
+    every earlier in 0..later { @beats[later].time - @beats[earlier].time > 2 * @tolerance }
+  }
+
+  // The key alone decides whether the move was right, and the time alone decides the timing.
+  claim every row, mark in @marks {
+    0 <= row < @beats.size
+      and mark.is_right_move == (mark.steered == @beats[row].move)
+      and (mark.timing is :late) == (mark.error > @tolerance)
+      and (mark.timing is :early) == (mark.error < -@tolerance)
+  }
+
+pub fn Scorecard.new(method: Method, bell: Bell, pace: Pace) -> Scorecard {
+  claim result.marks.is_empty() and result.beats.size == method.rows.size + 1
+  claim every row in 0..result.beats.size { result.beats[row].move == method.move_into(bell, row) }
+
+  rhythm = Rhythm { stage: method.stage, gap: pace.gap }
+  var beats = List<Beat>()
+  for row in 0..method.rows.size + 1 {
+    invariant beats.size == row
+    invariant every beat in beats { beat.time + pace.gap <= rhythm.blow_time(row, 0) }
+    invariant every later in 0..row {
+      every earlier in 0..later { beats[later].time - beats[earlier].time >= pace.gap }
+    }
+
+    time = rhythm.blow_time(row, method.place_of(bell, row))
+    beats.push(Beat { time, move: method.move_into(bell, row) })
+  }
+
+  Scorecard { beats: Frozen.of(beats), tolerance: pace.tolerance_ms(), marks: Map() }
+}
+
+pub fn Scorecard.nearest_row(self, time: Int) -> Size {
+  claim result < @beats.size
+  claim every beat in @beats { distance(time, @beats[result]) <= distance(time, beat) }
+
+  @beats.find_min_by(beat => (time - beat.time).abs()) else panic("there's always a beat")
+}
+
+spec fn distance(time: Int, beat: Beat) -> Int { max(time - beat.time, beat.time - time) }
+
+spec fn is_settled(marks: Map<Int, Mark>, row: Int) -> Bool {
+  marks.get(row) is some(mark) and mark.timing is :on_time
+}
+
+// The first press that's on time settles a row. Until then the nearest one stands, so that a very
+// late press for one row can't take the place of her real press for the next.
+pub fn Scorecard.press(edit self, time: Int, steered: Move) {
+  claim @beats == old @beats and @tolerance == old @tolerance
+
+  // Whatever she did before, her first press on a row's beat is the one that's marked.
+  claim every row in 0..@beats.size {
+    if distance(time, @beats[row]) <= @tolerance and not is_settled(old @marks, row) {
+      @marks.get(row) is some(mark) and mark.steered == steered and mark.timing is :on_time
+    }
+  }
+
+  // Whatever she does afterward, that mark stays.
+  claim every row: Int {
+    if is_settled(old @marks, row) { @marks.get(row) == (old @marks).get(row) }
+  }
+
+  // A press changes no mark but the nearest row's, and only to say what she pressed and when.
+  claim every row in 0..@beats.size {
+    @marks.get(row) == (old @marks).get(row)
+      or (row == (old self).nearest_row(time)
+        and @marks.get(row) is some(mark)
+        and mark.steered == steered
+        and mark.error == time - @beats[row].time)
+  }
+
+  // A row that she struck, however badly, has a mark.
+  claim @marks.has((old self).nearest_row(time))
+
+  row = @nearest_row(time)
+  error = time - @beats[row].time
+  if @marks.get(row) is some(mark)
+      and (mark.timing is :on_time or mark.error.abs() <= error.abs()) {
+    return
+  }
+
+  timing: Timing = if error > @tolerance {
+    :late
+  } else if error < -@tolerance {
+    :early
+  } else {
+    :on_time
+  }
+
+  @marks[row] = Mark { steered, is_right_move: steered == @beats[row].move, error, timing }
+}

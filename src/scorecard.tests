@@ -1,0 +1,53 @@
+// The 2 in Plain Bob Minor leads at 2.8 s and 5.2 s, and strikes in seconds place at 8.4 s.
+fn bob_card() -> Scorecard { Scorecard.new(Method.new("x16x16x16,12", 6), 1, Pace {}) }
+
+fn Scorecard.verdict(self, row: Int) -> (Bool, Timing)? {
+  @marks.get(row).map(mark => (mark.is_right_move, mark.timing))
+}
+
+test "her beats follow her bell's place" {
+  expect bob_card().beats[1..4] == [
+    Beat { time: 2800, move: :earlier },
+    Beat { time: 5200, move: :hold },
+    Beat { time: 8400, move: :later },
+  ]
+}
+
+test "the move and the timing are marked separately" {
+  (steered, is_right) = each((Move.earlier, true), (Move.hold, false), (Move.later, false))
+  (time, timing) =
+    each((2659, Timing.early), (2660, Timing.on_time), (2940, Timing.on_time), (2941, Timing.late))
+  var card = bob_card()
+  card.press(time, steered)
+  expect card.verdict(1) == some((is_right, timing)) and card.marks.size == 1
+}
+
+test "a press so late that it's nearer the next beat doesn't spoil that row" {
+  var card = bob_card()
+  card.press(4300, :earlier)
+  card.press(5210, :hold)
+  expect card.verdict(1) is none and card.verdict(2) == some((true, Timing.on_time))
+}
+
+test "a wrong move on the beat can't be taken back" {
+  var card = bob_card()
+  card.press(2700, :later)
+  card.press(2800, :earlier)
+  expect card.verdict(1) == some((false, Timing.on_time))
+}
+
+test "of two presses off the beat, the nearer stands" {
+  var card = bob_card()
+  card.press(2000, :hold)
+  card.press(3000, :earlier)
+  card.press(3500, :later)
+  expect card.verdict(1) == some((true, Timing.late))
+}
+
+test "after any muddle, good ringing scores in full" (pace: Pace, muddle: List<(u16, Move)>) {
+  var card = Scorecard.new(Method.new("x16x16x16,12", 6), 3, pace)
+  recovery = card.beats[10].time - card.tolerance
+  for (time, steered) in muddle { card.press(recovery - 1 - time, steered) }
+  for row in 10..=60 { card.press(card.beats[row].time, card.beats[row].move) }
+  for row in 10..=60 { expect card.verdict(row) == some((true, Timing.on_time)) }
+}
