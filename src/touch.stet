@@ -1,0 +1,114 @@
+// One go at ringing a course or a passage: the band's clock, and her marks so far.
+import ./change { Bell, Move }
+import ./method { Method }
+import ./rhythm { Pace, Rhythm }
+import ./scorecard { Mark, Scorecard }
+
+// The band rings this many rows to set the beat, before any that's marked.
+pub const count_in_rows = 2
+
+// If the clock jumps by more than this, the program was suspended, and she saw none of those rows.
+const longest_tick = 1s
+
+// The rows that are marked, including both ends.
+pub data Passage { first: Int, last: Int } where 1 <= first <= last
+
+pub fn Passage.size(self) -> Int { @last - @first + 1 }
+
+pub fn whole_course(method: Method) -> Passage { Passage { first: 1, last: method.change_count() } }
+
+pub type Touch {
+  pub readonly method: Frozen<Method>,
+  pub readonly bell: Bell,
+  pub readonly rhythm: Rhythm,
+  pub readonly passage: Passage,
+  pub readonly card: Scorecard,
+  // The band's time, as `rhythm` counts it.
+  pub readonly time: Int = 0,
+  // The first row whose mark can still change.
+  pub readonly open_row: Int,
+  // When the band's time was last advanced, or none while she has paused.
+  last_tick: Duration? = none,
+}
+
+pub fn Touch.new(
+  take method: Frozen<Method>,
+  bell: Bell,
+  passage: Passage,
+  pace: Pace,
+  now: Duration,
+) -> Touch {
+  require passage.last <= method.change_count()
+
+  card = Scorecard.new(method, bell, pace)
+  rhythm = Rhythm { stage: method.stage, gap: pace.gap }
+  var touch = Touch { method, bell, rhythm, passage, card, open_row: passage.first }
+  touch.resume(now)
+  touch
+}
+
+pub fn Touch.is_paused(self) -> Bool { @last_tick is none }
+
+pub fn Touch.pause(edit self) { @last_tick = none }
+
+// Goes back a little, so that she can pick up the beat before she's marked again.
+pub fn Touch.resume(edit self, now: Duration) {
+  @time = @rhythm.blow_time(@open_row - count_in_rows, 0) - @rhythm.gap / 2
+  @last_tick = now
+}
+
+pub fn Touch.tick(edit self, now: Duration) {
+  claim identical(@card, old @card)
+
+  last = @last_tick else return
+  if now - last > longest_tick { return @pause() }
+  @time += now.ms() - last.ms()
+  @last_tick = now
+  @open_row = min(max(@open_row, @card.nearest_row(@time)), @passage.last + 1)
+}
+
+// A press doesn't count during a pause or a count-in, or after the passage.
+pub fn Touch.press(edit self, steered: Move, now: Duration) {
+  // A row that's been closed keeps its mark, even when it's rung again after a pause.
+  claim every row in 0..min(old @open_row, @card.beats.size) {
+    @card.marks.get(row) == (old @card.marks).get(row)
+  }
+
+  @tick(now)
+  if not @is_paused() and @open_row <= @card.nearest_row(@time) <= @passage.last {
+    @card.press(@time, steered)
+  }
+}
+
+pub fn Touch.current_row(self) -> Int { @rhythm.row_at(@time) }
+
+pub fn Touch.is_over(self) -> Bool { @open_row > @passage.last and @current_row() > @passage.last }
+
+pub fn Touch.mark(self, row: Int) -> Mark? { @card.marks.get(row) }
+
+// True if her beat in this row has gone by with no press.
+pub fn Touch.is_missed(self, row: Int) -> Bool {
+  @passage.first <= row < @open_row and @mark(row) is none
+}
+
+// The end of the rows that have been marked or missed, which start at the passage's first.
+pub fn Touch.rung_end(self) -> Int {
+  if @mark(@open_row) is none { @open_row } else { @open_row + 1 }
+}
+
+// A row can count as both a wrong move and a mistimed strike.
+pub data Tally { clean: Int = 0, wrong: Int = 0, early: Int = 0, late: Int = 0, missed: Int = 0 }
+
+pub fn Touch.tally(self) -> Tally {
+  var tally = Tally { missed: @rung_end() - @passage.first - @card.marks.size }
+  for _, mark in @card.marks {
+    if not mark.is_right_move { tally.wrong += 1 }
+    match mark.timing {
+      :early => tally.early += 1
+      :late => tally.late += 1
+      :on_time => if mark.is_right_move { tally.clean += 1 }
+    }
+  }
+
+  tally
+}

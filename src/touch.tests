@@ -1,0 +1,63 @@
+// The band's clock in these tests starts with the program's.
+fn bob_touch(bell: Bell = 1, pace: Pace = Pace {}) -> Touch {
+  bob = Method.new("x16x16x16,12", 6)
+  Touch.new(Frozen.of(bob), bell, whole_course(bob), pace, 0s)
+}
+
+fn Touch.now(self) -> Duration { @last_tick else panic("it's paused") }
+
+fn Touch.run_until(edit self, time: Int) {
+  while @time < time { @tick(@now() + Duration.from_ms(min(time - @time, 500))) }
+}
+
+fn Touch.strike(edit self, row: Int, error: Int = 0, steered: Move? = none) {
+  beat = @card.beats[row]
+  @run_until(beat.time + error)
+  @press(steered else beat.move, @now())
+}
+
+test "a course that's rung perfectly is clean, for any bell and pace" (pace: Pace) {
+  var touch = bob_touch(each(0..6), pace)
+  for row in 1..=60 {
+    touch.strike(row)
+    expect not touch.is_over()
+  }
+
+  touch.run_until(touch.rhythm.blow_time(62, 0))
+  expect touch.is_over() and touch.tally() == Tally { clean: 60 }
+}
+
+test "each kind of slip costs just its own row" {
+  var touch = bob_touch()
+  touch.strike(1, steered: :later)
+  touch.strike(2, error: 300)
+  touch.strike(3, error: -300, steered: :hold)
+  for row in 5..=60 { touch.strike(row) }
+  expect touch.tally() == Tally { clean: 56, wrong: 2, early: 1, late: 1, missed: 1 }
+}
+
+test "presses in the rounds at each end aren't marked" {
+  var touch = bob_touch()
+  touch.strike(0)
+  touch.strike(61)
+  expect touch.tally() == Tally { missed: 60 }
+}
+
+test "after a pause, two rows are rung again without being marked again" {
+  var touch = bob_touch()
+  for row in 1..=4 { touch.strike(row) }
+  touch.run_until(touch.card.beats[6].time - 500)
+  touch.pause()
+  touch.press(:hold, 30s)
+  touch.resume(60s)
+  expect touch.current_row() == 4
+  for row in 4..=6 { touch.strike(row) }
+  expect touch.is_missed(5) and touch.tally() == Tally { clean: 5, missed: 1 }
+}
+
+test "rows aren't missed while the program is suspended" {
+  var touch = bob_touch()
+  touch.strike(1)
+  touch.tick(10m)
+  expect touch.is_paused() and touch.tally() == Tally { clean: 1 }
+}
