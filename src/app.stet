@@ -3,21 +3,24 @@ import ./change { Bell, Stage }
 import ./draft { Draft }
 import ./library { Listing }
 import ./method { Method }
+import ./rhythm { Gap, Pace, Tolerance }
+import ./touch { Touch, whole_course }
 
 const first_method = "Plain Bob Minor"
 
 // The treble only hunts in most methods, so the 2 is the more useful bell to start with.
 const first_bell = 1
 
-pub type Screen = home | typing(Draft)
+pub type Screen = home | typing(Draft) | ringing(Touch)
 
 pub type App {
-  pub readonly screen: Screen = :home,
+  pub screen: Screen = :home,
   pub readonly listings: List<Listing>,
   pub readonly selected: Size,
   // The state is copied for every event, and a course can be long.
   pub readonly method: Frozen<Method>,
   pub readonly bell: Bell,
+  pub readonly pace: Pace = Pace {},
 }
 
 pub fn App.new() -> App {
@@ -42,6 +45,15 @@ pub fn App.select(edit self, position: Size) {
 
 pub fn App.step_bell(edit self, step: Int) { @bell = (@bell + step).floor_mod(@method.stage) }
 
+// The pace stays as it is at either end of its range.
+pub fn App.change_gap(edit self, ms: Int) {
+  if Gap.of(@pace.gap + ms) is some(gap) { @pace.gap = gap }
+}
+
+pub fn App.next_tolerance(edit self) {
+  @pace.tolerance = Tolerance.all[(Int(@pace.tolerance) + 1) % Tolerance.all.size]
+}
+
 pub fn App.revise(edit self, typed: Str, stage: Stage) {
   @screen = :typing(Draft.new(typed, stage))
 }
@@ -63,3 +75,10 @@ fn App.add_listing(edit self, made: Method) -> Size {
   @listings.push(Listing { name: "{made.stage} bells: {notation}", stage: made.stage, notation })
   @listings.size - 1
 }
+
+pub fn App.ring_course(edit self, now: Duration) {
+  @screen = :ringing(Touch.new(@method, @bell, whole_course(@method), @pace, now))
+}
+
+// Ends the touch.
+pub fn App.stand(edit self) { @go_home() }

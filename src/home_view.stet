@@ -6,6 +6,8 @@ import ./change { rounds, symbol }
 import ./diagram
 import ./styles
 
+const gap_step = 25
+
 pub fn show(edit app: App) {
   ui.row(height: :fill, () => {
     ui.panel("Ropesight", width: :fixed(30), () => method_list(edit app))
@@ -14,6 +16,10 @@ pub fn show(edit app: App) {
 
   if ui.is_pressed(:left) { app.step_bell(-1) }
   if ui.is_pressed(:right) { app.step_bell(1) }
+  if ui.is_pressed(:char('+')) or ui.is_pressed(:char('=')) { app.change_gap(-gap_step) }
+  if ui.is_pressed(:char('-')) { app.change_gap(gap_step) }
+  if ui.is_pressed(:char('t')) { app.next_tolerance() }
+  if ui.is_pressed(:enter, help: "ring") { app.ring_course(ui.elapsed()) }
   if ui.is_pressed(:char('n'), help: "type notation") { app.revise("", app.method.stage) }
   if ui.is_pressed(:char('q'), help: "quit") { ui.quit() }
   ui.key_help()
@@ -33,6 +39,10 @@ fn details(app: App) {
   ui.label("{app.method.stage} bells, {length}", style: styles.muted)
   ui.label("")
   setting("Bell", "← →", bell_choices(app))
+  setting("Pace", "- +", [Run { text: "{app.pace.gap} ms between bells" }])
+  setting("Timing", "t  ", [
+    Run { text: "{app.pace.tolerance.name}, within {app.pace.tolerance_ms()} ms" },
+  ])
   ui.label("")
   ui.canvas((edit frame) => diagram.draw(edit frame, app.method, app.bell, _ => styles.line))
 }

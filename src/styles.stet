@@ -8,3 +8,4 @@ pub const line = Style { color: :cyan }
 pub const her_bell = Style { color: :cyan, bold: true }
 pub const right = Style { color: :green }
 pub const wrong = Style { color: :red, bold: true }
+pub const mistimed = Style { color: :yellow, bold: true }

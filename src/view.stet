@@ -4,10 +4,12 @@ import extra/term_ui as ui
 import ./app { App }
 import ./draft_view
 import ./home_view
+import ./ringing_view
 
 pub fn show(edit app: App) {
   match app.screen {
     :home => home_view.show(edit app)
     :typing(current) => draft_view.show(edit app, current)
+    :ringing(_) => ringing_view.show(edit app)
   }
 }

@@ -1,5 +1,7 @@
 // These tests use the whole interface, with no terminal.
 import extra/tui { Frame }
+import ./change { Move }
+import ./touch { Touch }
 
 const up = "\x1b[A"
 const down = "\x1b[B"
@@ -24,6 +26,39 @@ fn Trainer.screen(edit self) -> Text { @frame().text() }
 fn Trainer.press(edit self, keys: Str) -> Text {
   @session.send_keys(keys)
   @screen()
+}
+
+fn Trainer.touch(self) -> Touch {
+  :ringing(ringing) = @app.screen else panic("she isn't ringing")
+  ringing
+}
+
+// Lets the band ring on until that time, or until the touch is over.
+fn Trainer.wait_until(edit self, time: Int) {
+  while @app.screen is :ringing(ringing) and ringing.time < time {
+    @session.advance(Duration.from_ms(min(time - ringing.time, 900)))
+    _ = @frame()
+  }
+}
+
+table key_for(move: Move) -> Str {
+  :earlier => left
+  :hold    => down
+  :later   => right
+}
+
+// Rings one row, `error` ms after her beat, with the right key unless another is given.
+fn Trainer.strike(edit self, row: Int, error: Int = 0, key: Str? = none) {
+  beat = @touch().card.beats[row]
+  @wait_until(beat.time + error)
+  _ = @press(key else key_for(beat.move))
+}
+
+// Returns the line of the screen that has this text, with single spaces between its words.
+fn Trainer.line_with(edit self, text: Str) -> Text {
+  screen = @screen()
+  line = screen.lines().first_where(each => each.contains(text)) else panic("no {text} in {screen}")
+  line.words().list().join(" ")
 }
 
 test "it opens at Plain Bob Minor, with the place bells of the 2" {
@@ -65,4 +100,45 @@ test "notation that can't work stays on the screen with the reason, until it's m
 test "a false method is pointed out" {
   var trainer = Trainer.new()
   expect trainer.press("nxx12").contains("it's false")
+}
+
+test "the pace and the tolerance can be changed, within their ranges" {
+  var trainer = Trainer.new()
+  expect trainer.press("--").contains("450 ms between bells")
+  expect trainer.press("+".repeat(40)).contains("150 ms between bells")
+  expect trainer.press("t").contains("strict, within 30 ms")
+}
+
+test "each bell flashes in turn, and isn't shown until it strikes" {
+  var trainer = Trainer.new()
+  expect trainer.press("\r").contains("Look to!")
+  for place, bell in ["2", "1", "4", "3", "6", "5"] {
+    trainer.wait_until(2800 + place * 400)
+    expect ui.highlighted_text(trainer.frame()).trim() == bell
+    expect trainer.line_with("▸").count("·") == 5 - place
+  }
+}
+
+test "a wrong move, a late strike and a missed row each get their own mark" {
+  var trainer = Trainer.new()
+  _ = trainer.press("\r")
+  trainer.strike(1, key: "l")
+  trainer.strike(2, error: 250, key: "k")
+  trainer.strike(4)
+  expect trainer.line_with("1 H").ends_with("✗ wrong move ✓ on time")
+  expect trainer.line_with("2 B").ends_with("✓ move » late 250 ms")
+  expect trainer.line_with("3 H").ends_with("– missed")
+  expect trainer.line_with("4 B").ends_with("✓ move ✓ on time")
+  expect trainer.line_with("clean").ends_with("1 clean 1 wrong 0 early 1 late 1 missed")
+}
+
+test "Space pauses the band" {
+  var trainer = Trainer.new()
+  _ = trainer.press("\r")
+  trainer.strike(1, key: "j")
+  expect trainer.press(" ").contains("Paused")
+  trainer.session.advance(1m)
+  expect not trainer.press(" ").contains("Paused")
+  trainer.strike(2)
+  expect trainer.line_with("clean").ends_with("2 clean 0 wrong 0 early 0 late 0 missed")
 }

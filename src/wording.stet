@@ -1,0 +1,36 @@
+// How marks are put into words.
+import extra/tui { Run }
+import ./scorecard { Mark }
+import ./styles
+import ./touch { Tally }
+
+// The move and the timing each have a column of their own.
+pub fn mark(marked: Mark) -> List<Run> {
+  move = if marked.is_right_move {
+    Run { text: "✓ move        ", style: styles.right }
+  } else {
+    Run { text: "✗ wrong move  ", style: styles.wrong }
+  }
+
+  timing = match marked.timing {
+    :on_time => Run { text: "✓ on time", style: styles.right }
+    :early => Run { text: "« early {-marked.error} ms", style: styles.mistimed }
+    :late => Run { text: "» late {marked.error} ms", style: styles.mistimed }
+  }
+
+  [move, timing]
+}
+
+pub fn missed() -> Run { Run { text: "– missed", style: styles.wrong } }
+
+pub fn tally(counts: Tally) -> List<Run> {
+  [
+    (counts.clean, "clean", styles.right),
+    (counts.wrong, "wrong", styles.wrong),
+    (counts.early, "early", styles.mistimed),
+    (counts.late, "late", styles.mistimed),
+    (counts.missed, "missed", styles.wrong),
+  ].map(((count, name, style)) => {
+    Run { text: "{count} {name}  ", style: if count > 0 { style } else { styles.muted } }
+  })
+}
