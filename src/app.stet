@@ -4,14 +4,14 @@ import ./draft { Draft }
 import ./library { Listing }
 import ./method { Method }
 import ./rhythm { Gap, Pace, Tolerance }
-import ./touch { Touch, whole_course }
+import ./touch { Passage, Touch, whole_course }
 
 const first_method = "Plain Bob Minor"
 
 // The treble only hunts in most methods, so the 2 is the more useful bell to start with.
 const first_bell = 1
 
-pub type Screen = home | typing(Draft) | ringing(Touch)
+pub type Screen = home | typing(Draft) | ringing(Touch) | results(Touch)
 
 pub type App {
   pub screen: Screen = :home,
@@ -76,9 +76,14 @@ fn App.add_listing(edit self, made: Method) -> Size {
   @listings.size - 1
 }
 
-pub fn App.ring_course(edit self, now: Duration) {
-  @screen = :ringing(Touch.new(@method, @bell, whole_course(@method), @pace, now))
+pub fn App.ring(edit self, passage: Passage, now: Duration) {
+  @screen = :ringing(Touch.new(@method, @bell, passage, @pace, now))
 }
 
-// Ends the touch.
-pub fn App.stand(edit self) { @go_home() }
+pub fn App.ring_course(edit self, now: Duration) { @ring(whole_course(@method), now) }
+
+// Ends the touch, if there is one.
+pub fn App.stand(edit self) {
+  :ringing(rung) = @screen else return
+  @screen = if rung.rung_end() > rung.passage.first { :results(rung) } else { :home }
+}

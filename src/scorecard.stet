@@ -14,6 +14,8 @@ pub type Timing = early | on_time | late
 // `error` is the milliseconds after the beat, and is negative before it.
 pub data Mark { steered: Move, is_right_move: Bool, error: Int, timing: Timing }
 
+pub fn Mark.is_clean(self) -> Bool { @is_right_move and @timing is :on_time }
+
 // `beats` and `marks` go by row number. There's a beat for the rounds at each end too, so that a
 // press there isn't taken for part of the course.
 pub type Scorecard {

@@ -96,6 +96,16 @@ pub fn Touch.rung_end(self) -> Int {
   if @mark(@open_row) is none { @open_row } else { @open_row + 1 }
 }
 
+// Returns the rows that were rung, but not cleanly.
+pub fn Touch.slips(self) -> List<Int> {
+  var rows = List<Int>()
+  for row in @passage.first..@rung_end() {
+    if not (@mark(row) is some(mark) and mark.is_clean()) { rows.push(row) }
+  }
+
+  rows
+}
+
 // A row can count as both a wrong move and a mistimed strike.
 pub data Tally { clean: Int = 0, wrong: Int = 0, early: Int = 0, late: Int = 0, missed: Int = 0 }
 

@@ -4,6 +4,7 @@ import extra/term_ui as ui
 import ./app { App }
 import ./draft_view
 import ./home_view
+import ./results_view
 import ./ringing_view
 
 pub fn show(edit app: App) {
@@ -11,5 +12,6 @@ pub fn show(edit app: App) {
     :home => home_view.show(edit app)
     :typing(current) => draft_view.show(edit app, current)
     :ringing(_) => ringing_view.show(edit app)
+    :results(rung) => results_view.show(edit app, rung)
   }
 }

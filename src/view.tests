@@ -7,6 +7,7 @@ const up = "\x1b[A"
 const down = "\x1b[B"
 const right = "\x1b[C"
 const left = "\x1b[D"
+const escape = "\x1b"
 
 type Trainer { app: App, session: ui.Session }
 
@@ -52,6 +53,17 @@ fn Trainer.strike(edit self, row: Int, error: Int = 0, key: Str? = none) {
   beat = @touch().card.beats[row]
   @wait_until(beat.time + error)
   _ = @press(key else key_for(beat.move))
+}
+
+// Rings the touch to its end, making a wrong move in each of the rows in `wrong`.
+fn Trainer.ring_through(edit self, wrong: [Int] = []) {
+  ringing = @touch()
+  for row in ringing.passage.first..=ringing.passage.last {
+    wrong_key = key_for(if ringing.card.beats[row].move is :hold { :later } else { :hold })
+    @strike(row, key: if wrong.has(row) { wrong_key } else { none })
+  }
+
+  @wait_until(Int.max_value() / 2)
 }
 
 // Returns the line of the screen that has this text, with single spaces between its words.
@@ -141,4 +153,29 @@ test "Space pauses the band" {
   expect not trainer.press(" ").contains("Paused")
   trainer.strike(2)
   expect trainer.line_with("clean").ends_with("2 clean 0 wrong 0 early 0 late 0 missed")
+}
+
+test "a finished course lists its slips, and can be rung again" {
+  var trainer = Trainer.new()
+  _ = trainer.press("\r")
+  trainer.ring_through(wrong: [12])
+  expect trainer.line_with("clean").contains("59 clean 1 wrong 0 early 0 late 0 missed")
+  expect trainer.line_with("Row 12").contains("later, place 3 to 4 ✗ wrong move ✓ on time")
+  expect trainer.press("\r").contains("Look to!")
+}
+
+test "stopping early reports just the rows that were rung" {
+  var trainer = Trainer.new()
+  _ = trainer.press("\r")
+  trainer.strike(1, error: 40)
+  trainer.strike(2, error: 60)
+  screen = trainer.press(escape)
+  expect screen.contains("2 clean") and screen.contains("0 missed") and screen.contains("No slips")
+  expect screen.contains("50 ms after the beat")
+}
+
+test "stopping in the count-in goes back to the list" {
+  var trainer = Trainer.new()
+  _ = trainer.press("\r")
+  expect trainer.press(escape).contains("Stedman Doubles")
 }

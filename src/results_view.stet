@@ -1,0 +1,58 @@
+// The screen after a touch: how it went, and where the slips were.
+import extra/term_ui as ui
+import extra/tui { Run, Style }
+import ./app { App }
+import ./change { symbol }
+import ./diagram
+import ./styles
+import ./touch { Touch }
+import ./wording
+
+pub fn show(edit app: App, rung: Touch) {
+  title = "{app.listing().name}, bell {symbol(rung.bell)}"
+  ui.panel(title, height: :fill, padding: (1, 0), () => {
+    ui.styled_text(wording.tally(rung.tally()), wraps: false)
+    ui.label(striking(rung))
+    ui.label("")
+    ui.canvas(height: :percent(45), (edit frame) => {
+      diagram.draw(edit frame, rung.method, rung.bell, row => row_style(rung, row))
+    })
+
+    ui.separator()
+    slip_list(rung)
+  })
+
+  if ui.is_pressed(:enter, help: "ring it again") { app.ring(rung.passage, ui.elapsed()) }
+  if ui.is_pressed(:escape, help: "back") { app.go_home() }
+  if ui.is_pressed(:char('q'), help: "quit") { ui.quit() }
+  ui.key_help()
+}
+
+fn striking(rung: Touch) -> Text {
+  errors = rung.card.marks.values().map(mark => mark.error)
+  if errors.is_empty() { return "You didn't strike." }
+  average = errors.sum() / errors.size
+  if average == 0 { return "On average, you struck right on the beat." }
+  "On average, you struck {average.abs()} ms {if average < 0 { "before" } else { "after" }} the beat."
+}
+
+fn row_style(rung: Touch, row: Int) -> Style {
+  mark = rung.mark(row) else return if rung.is_missed(row) { styles.wrong } else { styles.muted }
+  if not mark.is_right_move { return styles.wrong }
+  if mark.is_clean() { styles.right } else { styles.mistimed }
+}
+
+fn slip_list(rung: Touch) {
+  slips = rung.slips()
+  if slips.is_empty() { return ui.label("No slips. Well rung!", style: styles.right) }
+  ui.scroll_list("slips", slips.size, at => ui.styled_text(slip(rung, slips[at]), wraps: false))
+}
+
+fn slip(rung: Touch, row: Int) -> List<Run> {
+  (from, to) = (rung.method.place_of(rung.bell, row - 1), rung.method.place_of(rung.bell, row))
+  move = rung.card.beats[row].move
+  needed: List<Run> = [
+    Run { text: "Row {row}".pad_end(9) + "{move.name}, place {from + 1} to {to + 1}".pad_end(25) },
+  ]
+  needed + if rung.mark(row) is some(mark) { wording.mark(mark) } else { [wording.missed()] }
+}
