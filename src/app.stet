@@ -2,7 +2,9 @@
 import ./change { Bell, Stage }
 import ./draft { Draft }
 import ./library { Listing }
+import ./logbook { Entry, Line, Logbook }
 import ./method { Method }
+import ./progress { Progress }
 import ./rhythm { Gap, Pace, Tolerance }
 import ./touch { Passage, Touch, whole_course }
 
@@ -21,6 +23,7 @@ pub type App {
   pub readonly method: Frozen<Method>,
   pub readonly bell: Bell,
   pub readonly pace: Pace = Pace {},
+  pub readonly logbook: Logbook = Logbook.new(),
 }
 
 pub fn App.new() -> App {
@@ -36,6 +39,8 @@ fn method_for(listing: Listing) -> Frozen<Method> {
 pub fn App.go_home(edit self) { @screen = :home }
 
 pub fn App.listing(self) -> read Listing { @listings[@selected] }
+
+pub fn App.progress(self) -> Progress { @logbook.progress(Line.of(@method, @bell)) }
 
 pub fn App.select(edit self, position: Size) {
   @selected = position
@@ -85,5 +90,7 @@ pub fn App.ring_course(edit self, now: Duration) { @ring(whole_course(@method), 
 // Ends the touch, if there is one.
 pub fn App.stand(edit self) {
   :ringing(rung) = @screen else return
+  entry = Entry { line: Line.of(rung.method, rung.bell), outcomes: rung.outcomes() }
+  if not entry.outcomes.is_empty() { @logbook.add(entry) }
   @screen = if rung.rung_end() > rung.passage.first { :results(rung) } else { :home }
 }

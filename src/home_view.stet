@@ -43,6 +43,8 @@ fn details(app: App) {
   setting("Timing", "t  ", [
     Run { text: "{app.pace.tolerance.name}, within {app.pace.tolerance_ms()} ms" },
   ])
+  faded = app.progress().percent_faded(app.method.change_count())
+  setting("Guide", "   ", [Run { text: "{faded}% faded" }])
   ui.label("")
   ui.canvas((edit frame) => diagram.draw(edit frame, app.method, app.bell, _ => styles.line))
 }

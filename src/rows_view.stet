@@ -2,6 +2,7 @@
 import extra/tui { Frame, Run, Style }
 import ./change { symbol }
 import ./plot { Plot, dots_across, dots_down }
+import ./progress { Fade, Progress }
 import ./rhythm { is_handstroke }
 import ./styles
 import ./touch { Touch, count_in_rows }
@@ -37,7 +38,17 @@ fn Grid.dot(self, row: Int, place: Int) -> (Int, Int) {
   (@column(place) * dots_across, @line(row) * dots_down + 1)
 }
 
-pub fn draw(edit frame: Frame, ringing: Touch) {
+// A fading line has fewer dots as well as less light, for terminals that can't dim it.
+data Pen { style: Style, spacing: Int }
+
+table guide_pen(fade: Fade) -> Pen? {
+  0    => Pen { style: styles.her_bell, spacing: 1 }
+  1    => Pen { style: styles.line, spacing: 2 }
+  2    => Pen { style: styles.faint_line, spacing: 4 }
+  else => none
+}
+
+pub fn draw(edit frame: Frame, ringing: Touch, learned: Progress) {
   grid = Grid.new(frame, ringing)
   reach = frame.rows / lines_per_row + 1
   first = max(grid.current_row - reach, ringing.passage.first - count_in_rows)
@@ -48,13 +59,14 @@ pub fn draw(edit frame: Frame, ringing: Touch) {
       draw_lead_end(edit frame, grid, ringing, row)
     }
 
-    plot_move(edit path, grid, ringing, row)
+    if row > 0 { plot_move(edit path, grid, ringing, row, learned.fade(row)) }
   }
 
   path.paint(edit frame)
   for row in first..=last {
     draw_label(edit frame, grid, row)
     for place in 0..ringing.method.stage { draw_blow(edit frame, grid, ringing, row, place) }
+    draw_target(edit frame, grid, ringing, row, learned.fade(row))
     frame.put_row(grid.column(ringing.method.stage - 1) + 3, grid.line(row), marks(ringing, row))
   }
 }
@@ -65,11 +77,22 @@ fn draw_lead_end(edit frame: Frame, grid: Grid, ringing: Touch, row: Int) {
   frame.put(grid.left - 1, grid.line(row) - 1, "─".repeat(width), styles.muted)
 }
 
-fn plot_move(edit path: Plot, grid: Grid, ringing: Touch, row: Int) {
+fn plot_move(edit path: Plot, grid: Grid, ringing: Touch, row: Int, fade: Fade) {
   from = grid.dot(row - 1, ringing.method.place_of(ringing.bell, row - 1))
   to = grid.dot(row, ringing.method.place_of(ringing.bell, row))
-  is_wrong = ringing.mark(row) is some(mark) and not mark.is_right_move
-  path.line(from, to, if is_wrong { styles.wrong } else { styles.her_bell })
+  if ringing.mark(row) is some(mark) and not mark.is_right_move {
+    path.line(from, to, styles.wrong)
+  } else if guide_pen(fade) is some(pen) {
+    path.line(from, to, pen.style, pen.spacing)
+  }
+}
+
+// Rings the place where her bell has yet to strike. This is the first part of the guide to fade.
+fn draw_target(edit frame: Frame, grid: Grid, ringing: Touch, row: Int, fade: Fade) {
+  place = ringing.method.place_of(ringing.bell, row)
+  if fade == 0 and ringing.time < ringing.rhythm.blow_time(row, place) {
+    frame.put(grid.column(place), grid.line(row), "○", styles.her_bell)
+  }
 }
 
 fn draw_label(edit frame: Frame, grid: Grid, row: Int) {
@@ -87,15 +110,7 @@ fn draw_blow(edit frame: Frame, grid: Grid, ringing: Touch, row: Int, place: Int
   bell = ringing.method.row(row)[place]
   is_hers = bell == ringing.bell
   since_blow = ringing.time - ringing.rhythm.blow_time(row, place)
-  if since_blow < 0 {
-    if is_hers {
-      frame.put(column, line, "○", styles.her_bell)
-    } else {
-      frame.put(column, line, "·", styles.muted)
-    }
-
-    return
-  }
+  if since_blow < 0 { return frame.put(column, line, "·", styles.muted) }
 
   style = if is_hers { styles.her_bell } else { styles.plain }
   if since_blow < ringing.rhythm.gap / 2 {

@@ -1,6 +1,7 @@
 // One go at ringing a course or a passage: the band's clock, and her marks so far.
 import ./change { Bell, Move }
 import ./method { Method }
+import ./progress { Outcome }
 import ./rhythm { Pace, Rhythm }
 import ./scorecard { Mark, Scorecard }
 
@@ -104,6 +105,36 @@ pub fn Touch.slips(self) -> List<Int> {
   }
 
   rows
+}
+
+// Returns what a row says about her ringing. A silent row says something only if she struck a row
+// next to it, since otherwise she was just watching, or away from the keyboard.
+fn Touch.outcome(self, row: Int) -> Outcome? {
+  claim if @mark(row) is some(mark) {
+    result is some(outcome)
+      and (outcome is :lost) == not mark.is_right_move
+      and (outcome is :clean) == (mark.is_right_move and mark.timing is :on_time)
+  } else {
+    result is none or (result is some(:lost) and row < @open_row and not @card.marks.is_empty())
+  }
+
+  if @mark(row) is some(mark) {
+    return if not mark.is_right_move { :lost } else if mark.is_clean() { :clean } else { :mistimed }
+  }
+
+  was_ringing = @mark(row - 1) is not none or @mark(row + 1) is not none
+  if @is_missed(row) and was_ringing { :lost } else { none }
+}
+
+pub fn Touch.outcomes(self) -> List<(Int, Outcome)> {
+  claim every pair in result { @outcome(pair.0) == some(pair.1) }
+
+  var outcomes = List<(Int, Outcome)>()
+  for row in @passage.first..@rung_end() {
+    if @outcome(row) is some(outcome) { outcomes.push((row, outcome)) }
+  }
+
+  outcomes
 }
 
 // A row can count as both a wrong move and a mistimed strike.

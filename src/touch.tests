@@ -61,3 +61,16 @@ test "rows aren't missed while the program is suspended" {
   touch.tick(10m)
   expect touch.is_paused() and touch.tally() == Tally { clean: 1 }
 }
+
+test "a long silence counts against her only where she lost the line and found it" {
+  var touch = bob_touch()
+  touch.strike(1)
+  touch.strike(9, error: 200)
+  expect touch.outcomes() == [(1, :clean), (2, :lost), (8, :lost), (9, :mistimed)]
+}
+
+test "watching a course says nothing about her ringing" {
+  var touch = bob_touch()
+  touch.run_until(touch.rhythm.blow_time(62, 0))
+  expect touch.is_over() and touch.outcomes().is_empty()
+}

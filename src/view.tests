@@ -179,3 +179,36 @@ test "stopping in the count-in goes back to the list" {
   _ = trainer.press("\r")
   expect trainer.press(escape).contains("Stedman Doubles")
 }
+
+// Counts the Braille dots on the screen, once the band has reached that row.
+fn Trainer.guide_dots_at(edit self, row: Int) -> Int {
+  @wait_until(@touch().rhythm.blow_time(row, 0))
+  patterns = @screen().char_list().filter(char => char is '\u{2800}'..='⣿')
+  patterns.sum(char => (Int(char) - 0x2800).to_radix(2, 1).count("1"))
+}
+
+test "the guide fades with each clean course, and comes back where she goes wrong" {
+  var trainer = Trainer.new(), dots = List<Int>()
+  _ = trainer.press(up)
+  for _ in 0..4 {
+    _ = trainer.press("\r")
+    dots.push(trainer.guide_dots_at(1))
+    trainer.ring_through()
+  }
+
+  expect dots[0] > dots[1] > dots[2] > dots[3] and dots[3] == 0
+  expect trainer.press(escape).contains("100% faded")
+  _ = trainer.press("\r")
+  trainer.ring_through(wrong: [3])
+  _ = trainer.press("\r")
+  expect trainer.guide_dots_at(1) > dots[3] and trainer.line_with("3 H").contains("○")
+  expect not trainer.line_with("2 B").contains("○")
+}
+
+test "each bell has its own guide" {
+  var trainer = Trainer.new()
+  _ = trainer.press(up + "\r")
+  trainer.ring_through()
+  expect trainer.press(escape).contains("33% faded")
+  expect trainer.press(right).contains(" 0% faded")
+}

@@ -1,0 +1,56 @@
+// How well she has lately rung each row of one bell's line through one method.
+
+// A row is `lost` if she made the wrong move or none, and `mistimed` if only her timing was off.
+pub type Outcome = clean | mistimed | lost
+
+// How far the guide line has faded at a row. At `fully_faded`, it isn't drawn.
+pub const fully_faded = 3
+pub type Fade = Int where 0 <= it <= fully_faded
+
+// Her last two tries at a row.
+pub data History { latest: Outcome, previous: Outcome? = none, fade: Fade }
+
+pub type Progress { pub readonly rows: Map<Int, History> = Map() }
+
+pub fn Progress.new() -> Progress { Progress {} }
+
+pub fn Progress.fade(self, row: Int) -> Fade { @rows.get(row)?.fade else 0 }
+
+pub fn Progress.record(edit self, row: Int, outcome: Outcome) {
+  claim @rows.get(row) is some(history)
+    and history.latest == outcome
+    and history.previous == (old @rows).get(row)?.latest
+  claim every other: Int { other == row or @rows.get(other) == (old @rows).get(other) }
+
+  // The guide is never taken away for a slip, and it's all there again where she got lost.
+  claim (@fade(row) > (old self).fade(row))
+    == (outcome is :clean and (old self).fade(row) < fully_faded)
+  claim if outcome is :lost { @fade(row) == 0 } else { @fade(row) >= (old self).fade(row) }
+
+  fade = match outcome {
+    :clean => min(@fade(row) + 1, fully_faded)
+    :mistimed => @fade(row)
+    :lost => 0
+  }
+
+  @rows[row] = History { latest: outcome, previous: @rows.get(row)?.latest, fade }
+}
+
+// How much of the guide has faded over a course, which is 100 only once all of it has gone.
+pub fn Progress.percent_faded(self, change_count: Int) -> Int {
+  var total = 0
+  for row in 1..=change_count { total += @fade(row) }
+  100 * total / (fully_faded * change_count)
+}
+
+test "three clean tries fade a row, a late one leaves it, and a wrong one brings it back" {
+  var progress = Progress.new()
+  tries: List<Outcome> = [:clean, :mistimed, :clean, :clean, :clean, :lost]
+  var fades = List<Int>()
+  for outcome in tries {
+    progress.record(7, outcome)
+    fades.push(progress.fade(7))
+  }
+
+  expect fades == [1, 1, 2, 3, 3, 0]
+}
