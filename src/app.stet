@@ -1,6 +1,7 @@
 // What the ringer has chosen, and what she can do. This module knows nothing about the terminal.
 import ./change { Bell, Stage }
 import ./draft { Draft }
+import ./drill
 import ./library { Listing }
 import ./logbook { Entry, Line, Logbook }
 import ./method { Method }
@@ -86,6 +87,8 @@ pub fn App.ring(edit self, passage: Passage, now: Duration) {
 }
 
 pub fn App.ring_course(edit self, now: Duration) { @ring(whole_course(@method), now) }
+
+pub fn App.next_drill(self) -> Passage? { drill.pick(@progress(), @method.change_count()) }
 
 // Ends the touch, if there is one.
 pub fn App.stand(edit self) {

@@ -1,10 +1,12 @@
 // The first screen, where she picks a method and a bell.
 import extra/term_ui as ui
-import extra/tui { Run }
+import extra/tui { Run, Style }
 import ./app { App }
 import ./change { rounds, symbol }
 import ./diagram
+import ./progress { Progress }
 import ./styles
+import ./wording
 
 const gap_step = 25
 
@@ -20,6 +22,10 @@ pub fn show(edit app: App) {
   if ui.is_pressed(:char('-')) { app.change_gap(gap_step) }
   if ui.is_pressed(:char('t')) { app.next_tolerance() }
   if ui.is_pressed(:enter, help: "ring") { app.ring_course(ui.elapsed()) }
+  if app.next_drill() is some(passage) and ui.is_pressed(:char('d'), help: "drill") {
+    app.ring(passage, ui.elapsed())
+  }
+
   if ui.is_pressed(:char('n'), help: "type notation") { app.revise("", app.method.stage) }
   if ui.is_pressed(:char('q'), help: "quit") { ui.quit() }
   ui.key_help()
@@ -43,10 +49,28 @@ fn details(app: App) {
   setting("Timing", "t  ", [
     Run { text: "{app.pace.tolerance.name}, within {app.pace.tolerance_ms()} ms" },
   ])
-  faded = app.progress().percent_faded(app.method.change_count())
+  learned = app.progress()
+  faded = learned.percent_faded(app.method.change_count())
   setting("Guide", "   ", [Run { text: "{faded}% faded" }])
+  setting("Drill", "d  ", [drill_offer(app)])
   ui.label("")
-  ui.canvas((edit frame) => diagram.draw(edit frame, app.method, app.bell, _ => styles.line))
+  ui.canvas(
+    (edit frame) => diagram.draw(edit frame, app.method, app.bell, row => row_style(learned, row))
+  )
+}
+
+fn drill_offer(app: App) -> Run {
+  passage = app.next_drill() else return Run { text: "no recent slips", style: styles.muted }
+  Run { text: wording.rows(passage), style: styles.mistimed }
+}
+
+fn row_style(learned: Progress, row: Int) -> Style {
+  history = learned.rows.get(row) else return styles.line
+  match history.latest {
+    :clean => styles.right
+    :mistimed => styles.mistimed
+    :lost => styles.wrong
+  }
 }
 
 fn setting(name: Str, keys: Str, value: [Run]) {

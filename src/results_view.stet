@@ -23,6 +23,11 @@ pub fn show(edit app: App, rung: Touch) {
   })
 
   if ui.is_pressed(:enter, help: "ring it again") { app.ring(rung.passage, ui.elapsed()) }
+  if app.next_drill() is some(passage)
+      and ui.is_pressed(:char('d'), help: "drill {wording.rows(passage)}") {
+    app.ring(passage, ui.elapsed())
+  }
+
   if ui.is_pressed(:escape, help: "back") { app.go_home() }
   if ui.is_pressed(:char('q'), help: "quit") { ui.quit() }
   ui.key_help()

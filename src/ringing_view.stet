@@ -59,5 +59,6 @@ fn call(ringing: Touch) -> Text {
   if row >= ringing.passage.last { return "That's all" }
   if row < ringing.open_row - 1 { return "Look to! Watch two rows for the beat." }
   if row < ringing.passage.first { return "Go next row! Press your move as your bell strikes." }
-  "Row {row - ringing.passage.first + 1} of {ringing.passage.size()}"
+  if ringing.is_drill() { return "Drilling {wording.rows(ringing.passage)}" }
+  "Row {row} of {ringing.passage.last}"
 }

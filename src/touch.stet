@@ -14,8 +14,6 @@ const longest_tick = 1s
 // The rows that are marked, including both ends.
 pub data Passage { first: Int, last: Int } where 1 <= first <= last
 
-pub fn Passage.size(self) -> Int { @last - @first + 1 }
-
 pub fn whole_course(method: Method) -> Passage { Passage { first: 1, last: method.change_count() } }
 
 pub type Touch {
@@ -47,6 +45,8 @@ pub fn Touch.new(
   touch.resume(now)
   touch
 }
+
+pub fn Touch.is_drill(self) -> Bool { @passage != whole_course(@method) }
 
 pub fn Touch.is_paused(self) -> Bool { @last_tick is none }
 

@@ -212,3 +212,21 @@ test "each bell has its own guide" {
   expect trainer.press(escape).contains("33% faded")
   expect trainer.press(right).contains(" 0% faded")
 }
+
+test "she drills the passage that she missed until it's clean twice" {
+  var trainer = Trainer.new()
+  expect trainer.press("d").contains("no recent slips")
+  _ = trainer.press("\r")
+  trainer.ring_through(wrong: [24, 25])
+  expect trainer.press(escape).contains("rows 21 to 28")
+
+  // The count-in is the two rows that come before the passage.
+  _ = trainer.press("d")
+  trainer.wait_until(trainer.touch().rhythm.blow_time(21, 0))
+  expect trainer.screen().contains("19 H") and trainer.screen().contains("Drilling")
+  trainer.ring_through()
+  expect trainer.screen().contains("8 clean") and trainer.screen().contains("drill rows 21 to 28")
+  _ = trainer.press("d")
+  trainer.ring_through()
+  expect not trainer.screen().contains("drill rows")
+}

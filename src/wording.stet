@@ -1,8 +1,8 @@
-// How marks are put into words.
+// How marks and passages are put into words.
 import extra/tui { Run }
 import ./scorecard { Mark }
 import ./styles
-import ./touch { Tally }
+import ./touch { Passage, Tally }
 
 // The move and the timing each have a column of their own.
 pub fn mark(marked: Mark) -> List<Run> {
@@ -34,3 +34,5 @@ pub fn tally(counts: Tally) -> List<Run> {
     Run { text: "{count} {name}  ", style: if count > 0 { style } else { styles.muted } }
   })
 }
+
+pub fn rows(passage: Passage) -> Text { "rows {passage.first} to {passage.last}" }
