@@ -23,14 +23,25 @@ pub type App {
   // The state is copied for every event, and a course can be long.
   pub readonly method: Frozen<Method>,
   pub readonly bell: Bell,
-  pub readonly pace: Pace = Pace {},
-  pub readonly logbook: Logbook = Logbook.new(),
+  pub readonly pace: Pace,
+  pub readonly logbook: Logbook,
+  // What this run has added to the logbook.
+  pub readonly entries: List<Frozen<Entry>> = [],
 }
 
-pub fn App.new() -> App {
+// The methods that she has rung are listed, and the last of them is selected.
+pub fn App.new(take logbook: Logbook) -> App {
   listings = library.standard
   selected = listings.find_where(each => each.name == first_method) else panic("it's listed")
-  App { listings, selected, method: method_for(listings[selected]), bell: first_bell }
+  method = method_for(listings[selected])
+  var app = App { listings, selected, method, bell: first_bell, pace: logbook.pace, logbook }
+  for line in app.logbook.lines.keys() { _ = app.add_listing(line.notation, line.stage) }
+  if copy app.logbook.last_line is some(line) {
+    app.select(app.add_listing(line.notation, line.stage))
+    app.bell = line.bell
+  }
+
+  app
 }
 
 fn method_for(listing: Listing) -> Frozen<Method> {
@@ -67,18 +78,16 @@ pub fn App.revise(edit self, typed: Str, stage: Stage) {
 // Selects the method that she typed, unless it can't work.
 pub fn App.accept(edit self, typed: Draft) {
   :works(made) = typed.reading else return
-  @select(@add_listing(made))
+  @select(@add_listing(made.notation(), made.stage))
   @go_home()
 }
 
 // Lists the method unless it's already there, and returns its position.
-fn App.add_listing(edit self, made: Method) -> Size {
-  if @listings.find_where(each => method_for(each).lead == made.lead) is some(position) {
-    return position
-  }
-
-  notation = made.notation()
-  @listings.push(Listing { name: "{made.stage} bells: {notation}", stage: made.stage, notation })
+fn App.add_listing(edit self, notation: Str, stage: Stage) -> Size {
+  new = Listing { name: "{stage} bells: {notation}", stage, notation }
+  lead = new.lead()
+  if @listings.find_where(each => each.lead() == lead) is some(position) { return position }
+  @listings.push(new)
   @listings.size - 1
 }
 
@@ -93,7 +102,11 @@ pub fn App.next_drill(self) -> Passage? { drill.pick(@progress(), @method.change
 // Ends the touch, if there is one.
 pub fn App.stand(edit self) {
   :ringing(rung) = @screen else return
-  entry = Entry { line: Line.of(rung.method, rung.bell), outcomes: rung.outcomes() }
-  if not entry.outcomes.is_empty() { @logbook.add(entry) }
+  entry = Entry { line: Line.of(rung.method, rung.bell), pace: @pace, outcomes: rung.outcomes() }
+  if not entry.outcomes.is_empty() {
+    @logbook.add(entry)
+    @entries.push(Frozen.of(entry))
+  }
+
   @screen = if rung.rung_end() > rung.passage.first { :results(rung) } else { :home }
 }

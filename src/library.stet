@@ -1,7 +1,12 @@
 // The methods that come with the trainer, roughly in the order that ringers learn them.
-import ./change { Stage }
+import ./change { Change, Stage }
+import ./notation as place_notation
 
 pub data Listing { name: Text, stage: Stage, notation: Text }
+
+pub fn Listing.lead(self) -> List<Change> {
+  place_notation.parse(@notation, @stage) catch _ { panic("listed notation works") }
+}
 
 pub const standard: List<Listing> = [
   listing("Plain Hunt on 5", 5, "5.1.5.1.5,1"),

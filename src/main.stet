@@ -7,6 +7,8 @@ import screen_io { ScreenIo }
 import terminal
 import extra/term_ui as ui
 import ./app { App }
+import ./logbook_file { LogbookFile }
+import ./styles
 import ./view
 
 // Practice ringing one bell through a method, on the beat.
@@ -15,11 +17,28 @@ data Options is cli.Cli {}
 // How long the program has to finish after a signal such as SIGTERM.
 const time_to_stop = 5s
 
+// `tried_count` is how many entries there were at the last save, and `save_problem` is why that
+// failed, if it did.
+type State { app: App, tried_count: Size = 0, save_problem: Text? = none }
+
+// Saves once after each touch, so that the disk never holds up the beat. After a failure she can
+// ring on, and the next save makes up for it.
+fn autosave(file: LogbookFile, edit state: State) {
+  if state.app.entries.size > state.tried_count and ui.after("save", 0s) {
+    state.tried_count = state.app.entries.size
+    state.save_problem = none
+    file.save(state.app.entries) catch e { state.save_problem = "Progress isn't saved: {e}" }
+  }
+
+  if state.save_problem is some(problem) { ui.label(problem, style: styles.wrong) }
+}
+
 // Takes over the terminal, runs the view until it ends, and then puts the terminal back.
-fn run_on_screen(edit app: App) -> ui.Ending {
+fn run_on_screen(file: LogbookFile, edit state: State) -> ui.Ending {
   (ending, received) = terminal.full_screen(time_to_stop, screen => with ScreenIo = screen.io() {
-    ui.run(edit app, (edit draft, edit provider) => with ui.View = edit provider {
-      view.show(edit draft)
+    ui.run(edit state, (edit draft, edit provider) => with ui.View = edit provider {
+      view.show(edit draft.app)
+      autosave(file, edit draft)
     })
   })
 
@@ -30,13 +49,28 @@ fn run_on_screen(edit app: App) -> ui.Ending {
 
 fn main() -> u8 {
   _ = cli.read<Options>("ropesight") catch e { return cli.report(e) }
-  var app = App.new()
-  ending = run_on_screen(edit app) catch e {
-    return io.report(1, "ropesight: can't use the terminal: {e}")
+  file = LogbookFile.for_this_user() catch e { return io.report(2, "ropesight: {e}") }
+  logbook = file.load() catch e {
+    return io.report(1, "ropesight: can't read {file.path().display()}: {e}")
+  }
+
+  var state = State { app: App.new(logbook) }
+  ending: ui.Ending? = run_on_screen(file, edit state) catch e {
+    Log.line("ropesight: can't use the terminal: {e}")
+    none
+  }
+
+  // However it ended, a touch that was cut short is saved too.
+  state.app.stand()
+  if state.app.entries.size > state.tried_count or state.save_problem is not none {
+    file.save(state.app.entries) catch e {
+      return io.report(1, "ropesight: progress wasn't saved: {e}")
+    }
   }
 
   match ending {
-    :quit => 0
-    :interrupted => 130  // as a shell reports Ctrl-C
+    some(:quit) => 0
+    some(:interrupted) => 130  // as a shell reports Ctrl-C
+    none => 1
   }
 }

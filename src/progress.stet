@@ -1,4 +1,5 @@
 // How well she has lately rung each row of one bell's line through one method.
+import json { Json }
 
 // A row is `lost` if she made the wrong move or none, and `mistimed` if only her timing was off.
 pub type Outcome = clean | mistimed | lost
@@ -11,6 +12,8 @@ pub type Fade = Int where 0 <= it <= fully_faded
 pub data History { latest: Outcome, previous: Outcome? = none, fade: Fade }
 
 pub type Progress { pub readonly rows: Map<Int, History> = Map() }
+
+pub Progress is Json
 
 pub fn Progress.new() -> Progress { Progress {} }
 

@@ -1,6 +1,7 @@
 // These tests use the whole interface, with no terminal.
 import extra/tui { Frame }
 import ./change { Move }
+import ./logbook { Logbook }
 import ./touch { Touch }
 
 const up = "\x1b[A"
@@ -12,7 +13,7 @@ const escape = "\x1b"
 type Trainer { app: App, session: ui.Session }
 
 fn Trainer.new(size: (Int, Int) = (80, 24)) -> Trainer {
-  var trainer = Trainer { app: App.new(), session: ui.Session.new(size) }
+  var trainer = Trainer { app: App.new(Logbook.new()), session: ui.Session.new(size) }
   _ = trainer.frame()
   trainer
 }

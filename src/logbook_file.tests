@@ -1,0 +1,64 @@
+import system { FakeDisk }
+import tasks
+import ./logbook { Line }
+import ./progress { Outcome }
+import ./rhythm { Pace }
+
+with Fs, Disk, FileInfo, FileControl = FakeDisk.new()
+
+fn file_for(run: Str) -> LogbookFile { LogbookFile { folder: "state", run } }
+
+fn hunting() -> Line { Line { stage: 4, notation: "x14", bell: 1 } }
+
+fn touch(row: Int, outcome: Outcome = :clean) -> Frozen<Entry> {
+  Frozen.of(Entry { line: hunting(), pace: Pace { gap: 300 }, outcomes: [(row, outcome)] })
+}
+
+fn saved_fade(row: Int) -> Int { file_for("reader").load().progress(hunting()).fade(row) }
+
+test "what's saved is read back" {
+  entries = [touch(1), touch(2, :lost), touch(2, :mistimed)]
+  var expected = Logbook.new()
+  for entry in entries { expected.add(entry) }
+  file_for("a").save(entries)
+  expect file_for("b").load() == expected
+}
+
+test "copies that save at the same time all keep their touches" {
+  _ = tasks.map(["a", "b", "c"], run => file_for(run).save([touch(1)]))
+  expect saved_fade(1) == 3
+}
+
+test "wherever a save fails, trying again counts each touch once" {
+  file = file_for("a")
+  Fs.failing_changes = [each(0..12)]
+  file.save([touch(1)]) catch _ {}
+  Fs.failing_changes = []
+  file.save([touch(1), touch(1)])
+  expect saved_fade(1) == 2
+}
+
+test "a power cut in a save keeps what was saved before" {
+  file = file_for("a")
+  file.save([touch(1)])
+  Disk.power_loss_after = each(0..10)
+  file.save([touch(1), touch(2)]) catch _ {}
+  Disk.restart(each(0..10))
+  expect saved_fade(1) == 1
+}
+
+test "a damaged file is refused and left alone" {
+  file = file_for("a")
+  file.save([touch(1)])
+  good = io.read_text(file.path())
+  damaged = each(
+    Text(""),
+    good.replace("x14", "x13"),
+    good.replace(`"bell":1`, `"bell":4`),
+    good.replace(`"fade":1`, `"fade":1,"newer":1`),
+  )
+  io.save(file.path(), damaged)
+  expect file.load() fails Damaged { .. }
+  expect file.save([touch(1), touch(2)]) fails Damaged { .. }
+  expect io.read_text(file.path()) == damaged
+}
