@@ -77,7 +77,7 @@ pub fn App.revise(edit self, typed: Str, stage: Stage) {
 
 // Selects the method that she typed, unless it can't work.
 pub fn App.accept(edit self, typed: Draft) {
-  :works(made) = typed.reading else return
+  :works(made, _) = typed.reading else return
   @select(@add_listing(made.notation(), made.stage))
   @go_home()
 }

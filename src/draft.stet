@@ -3,7 +3,7 @@ import ./change { Stage, max_stage, min_stage }
 import ./method { Method }
 import ./notation
 
-pub type Reading = works(Frozen<Method>) | refused(Text)
+pub type Reading = works(Frozen<Method>, is_true: Bool) | refused(Text)
 
 // `reading` is kept because a long course is too slow to work out for every frame.
 pub type Draft {
@@ -27,7 +27,8 @@ fn read_notation(typed: Str, stage: Stage) -> Reading {
     return :refused(refusal.reason() + hint)
   }
 
-  :works(Frozen.of(made))
+  is_true = made.is_true()
+  :works(Frozen.of(made), is_true: is_true)
 }
 
 fn stage_that_works(typed: Str) -> Stage? {

@@ -16,7 +16,7 @@ pub fn show(edit app: App, current: Draft) {
     ui.text(legend, style: styles.muted)
     ui.row(() => {
       ui.label("Notation  ")
-      if ui.text_input("notation", edit typed, placeholder: "x16x16x16x16x16x12", max_rows: 3) {
+      if ui.text_input("notation", edit typed, placeholder: "x16x16x16x16x16x12") {
         app.accept(current)
       }
     })
@@ -42,12 +42,10 @@ fn preview(current: Draft) {
   match current.reading {
     :refused(reason) =>
       ui.text(reason, style: if current.typed.is_empty() { styles.muted } else { styles.wrong })
-    :works(made) => {
-      truth = if made.is_true() { "" } else { ", but it's false: it repeats a row" }
-      ui.text(
-        "Comes round in {made.change_count().with_noun("change", "changes")}{truth}. Press Enter to use it.",
-        style: styles.right,
-      )
+    :works(made, is_true) => {
+      truth = if is_true { "" } else { ", but it's false: it repeats a row" }
+      length = made.change_count().with_noun("change", "changes")
+      ui.text("Comes round in {length}{truth}. Press Enter to use it.", style: styles.right)
       ui.canvas((edit frame) => diagram.draw(edit frame, made, 1, _ => styles.line))
     }
   }

@@ -81,7 +81,15 @@ pub fn Method.notation(self) -> Text { notation.spell_out(@lead) }
 pub fn Method.change_count(self) -> Size { @rows.size - 1 }
 
 // A method is true if no row is rung twice.
-pub fn Method.is_true(self) -> Bool { Set.of(@rows[1..]).size == @change_count() }
+pub fn Method.is_true(self) -> Bool {
+  var seen = Set<Row>()
+  for row in @rows[1..] {
+    if seen.has(row) { return false }
+    seen.add(row)
+  }
+
+  true
+}
 
 // The band rings rounds before the course and after it, so any number has a row.
 pub fn Method.row(self, number: Int) -> [Bell] {

@@ -231,3 +231,26 @@ test "she drills the passage that she missed until it's clean twice" {
   trainer.ring_through()
   expect not trainer.screen().contains("drill rows")
 }
+
+test "no keys panic, at any size of terminal" (columns: u8, rows: u8, steps: List<(u8, u16)>) {
+  keys: List<Text> = ["\r", escape, up, down, left, right, " ", "d", "n", "t", "+", "x", "14", "k"]
+  var trainer = Trainer.new((columns, rows % 64))
+  for (key, wait_ms) in steps.first_items(30) {
+    _ = trainer.press(keys[key % keys.size])
+    if trainer.app.screen is :ringing(ringing) and not ringing.is_paused() {
+      trainer.wait_until(ringing.time + wait_ms % 8000)
+    }
+  }
+}
+
+test "every screen can be drawn in a tiny terminal" {
+  var trainer = Trainer.new(each((1, 1), (12, 4), (40, 10)))
+  _ = trainer.press("nx14\r\r")
+  trainer.ring_through(wrong: [1])
+  expect trainer.app.screen is :results(_)
+}
+
+test "Up changes the bells even when the notation is wider than the screen" {
+  var trainer = Trainer.new()
+  expect trainer.press("n" + "x18".repeat(40) + up + up).contains("Comes round in")
+}

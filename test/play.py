@@ -1,0 +1,124 @@
+#!/usr/bin/env python3
+"""Rings on the built program, $PROGRAM, through a pseudo-terminal and in real time."""
+import codecs
+import fcntl
+import json
+import os
+import pty
+import re
+import select
+import struct
+import subprocess
+import tempfile
+import termios
+import time
+
+ROWS, COLUMNS = 30, 100
+PIECE = re.compile(r"\x1b\[([0-?]*)[ -/]*([@-~])|[^\x1b]|\x1b[^\[]")
+
+
+class Screen:
+    """Just enough of a terminal to follow a program that sends only what has changed."""
+
+    def __init__(self):
+        self.cells, self.row, self.column, self.unread = {}, 0, 0, ""
+        self.decoder = codecs.getincrementaldecoder("utf-8")()
+
+    def play(self, output):
+        self.unread += self.decoder.decode(output)
+        at = 0
+        while piece := PIECE.match(self.unread, at):
+            at = piece.end()
+            if piece[2] == "H":
+                self.row, self.column = (int(n) - 1 for n in (piece[1] or "1;1").split(";"))
+            elif piece[2] == "K":
+                for column in range(0 if piece[1] == "2" else self.column, COLUMNS):
+                    self.cells.pop((self.row, column), None)
+            elif piece[2] == "J":
+                self.cells.clear()
+            elif piece[0].isprintable():
+                self.cells[self.row, self.column] = piece[0]
+                self.column += 1
+        self.unread = self.unread[at:]
+
+    def text(self):
+        return "\n".join(
+            "".join(self.cells.get((row, column), " ") for column in range(COLUMNS))
+            for row in range(ROWS)
+        )
+
+
+class Trainer:
+    def __init__(self, state_folder):
+        self.keyboard, terminal = pty.openpty()
+        fcntl.ioctl(terminal, termios.TIOCSWINSZ, struct.pack("4H", ROWS, COLUMNS, 0, 0))
+        env = {**os.environ, "XDG_STATE_HOME": state_folder, "TERM": "xterm-256color"}
+        self.process = subprocess.Popen(
+            [os.environ["PROGRAM"]], stdin=terminal, stdout=terminal, env=env
+        )
+        os.close(terminal)
+        self.screen = Screen()
+        self.wait_for("Ropesight")
+
+    def __enter__(self):
+        return self
+
+    def __exit__(self, *_):
+        self.process.kill()
+        self.process.wait()
+
+    def type(self, keys):
+        os.write(self.keyboard, keys.encode())
+
+    def wait_for(self, text):
+        deadline = time.monotonic() + 30
+        while text not in self.screen.text():
+            assert time.monotonic() < deadline, f"it didn't show {text!r}:\n{self.screen.text()}"
+            if select.select([self.keyboard], [], [], 0.1)[0]:
+                self.screen.play(os.read(self.keyboard, 65536))
+
+    def quit(self):
+        self.type("q")
+        try:
+            while os.read(self.keyboard, 65536):
+                pass
+        except OSError:
+            pass  # This is how a read says that the program has closed the terminal.
+        assert self.process.wait() == 0
+
+
+with tempfile.TemporaryDirectory() as folder:
+    # A wrong move is saved when the touch ends, even if the program is then killed.
+    with Trainer(folder) as trainer:
+        trainer.type("\r")
+        trainer.wait_for("Row 1 of 60")
+        trainer.type("l")
+        trainer.wait_for("wrong move")
+        trainer.type("\x1b")
+        trainer.wait_for("drill rows 1 to 8")
+        path, deadline = f"{folder}/ropesight/logbook.json", time.monotonic() + 30
+        while not os.path.exists(path):
+            assert time.monotonic() < deadline, "nothing was saved"
+            time.sleep(0.05)
+
+    with open(path) as file:
+        [(line, progress)] = json.load(file)["logbook"]["lines"]
+    assert line == {"stage": 6, "notation": "x16x16x16x16x16x12", "bell": 1}, line
+    assert progress["rows"][0] == [1, {"latest": "lost", "fade": 0}], progress
+
+    with Trainer(folder) as trainer:
+        trainer.type("d")
+        trainer.wait_for("Drilling rows 1 to 8")
+        trainer.type("\x1b")
+        trainer.wait_for("Ropesight")
+
+        # This course has the most leads that 16 bells allow, and is far longer than any peal.
+        trainer.type("n" + "\x1b[A" * 10 + "\x1b[200~" + "9D.1450." * 501 + "\x1b[201~")
+        trainer.wait_for("Comes round in 140,280 changes")
+        trainer.type("\r" + "+" * 10 + "\r")
+        trainer.wait_for("Row 1 of 140280")
+        trainer.type("j")
+        trainer.wait_for("✓ move")
+        trainer.type("\x1b")
+        trainer.wait_for("ring it again")
+        trainer.quit()
