@@ -56,8 +56,9 @@ fn slip_list(rung: Touch) {
 fn slip(rung: Touch, row: Int) -> List<Run> {
   (from, to) = (rung.method.place_of(rung.bell, row - 1), rung.method.place_of(rung.bell, row))
   move = rung.card.beats[row].move
+  places = if move is :hold { "{to + 1}" } else { "{from + 1} to {to + 1}" }
   needed: List<Run> = [
-    Run { text: "Row {row}".pad_end(9) + "{move.name}, place {from + 1} to {to + 1}".pad_end(25) },
+    Run { text: "Row {row} ".pad_end(9) + "{move.name}, place {places}".pad_end(25) },
   ]
   needed + if rung.mark(row) is some(mark) { wording.mark(mark) } else { [wording.missed()] }
 }

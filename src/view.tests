@@ -159,8 +159,9 @@ test "Space pauses the band" {
 test "a finished course lists its slips, and can be rung again" {
   var trainer = Trainer.new()
   _ = trainer.press("\r")
-  trainer.ring_through(wrong: [12])
-  expect trainer.line_with("clean").contains("59 clean 1 wrong 0 early 0 late 0 missed")
+  trainer.ring_through(wrong: [2, 12])
+  expect trainer.line_with("clean").contains("58 clean 2 wrong 0 early 0 late 0 missed")
+  expect trainer.line_with("Row 2 ").contains("hold, place 1 ✗")
   expect trainer.line_with("Row 12").contains("later, place 3 to 4 ✗ wrong move ✓ on time")
   expect trainer.press("\r").contains("Look to!")
 }
