@@ -19,3 +19,26 @@
 5. A passage that's picked for me to drill is one that I've really been missing.
 6. My guide line fades only where I ring well, and comes back where I go wrong.
 7. My saved progress isn't lost or overwritten.
+
+## Other rules
+- A change's places have to be in order and named once, since `3614` usually lacks a dot. Notation
+  in which no bell ever moves is refused.
+- With commas, each part of the notation is rung forward and then back from its last change.
+- The band leaves one silent blow before each handstroke. No tenor rings behind an odd number of
+  bells.
+- On time means within 45%, 35% or 20% of the time between bells, for relaxed, fair and strict.
+- A press belongs to the row whose beat is nearest. The first press that's on time settles that row,
+  and until then the nearest press stands. So a press that's over half a row late leaves its own row
+  missed, and gives way to her real press for the next.
+- A row with no press is shown as missed. It counts toward drills and the guide only if she struck
+  the row before or after it, so watching a course changes nothing.
+- After a pause, the band goes back two rows, which keep their marks. Suspending the program for
+  over a second pauses it.
+- The right move at the wrong time leaves the guide as it was.
+- A slip is offered for drilling until its row has been rung cleanly twice running, in a course or a
+  drill. Any wrong move comes before any bad timing, and repeated or fresh slips come first.
+- Progress is kept for each bell of each method, however its notation was typed.
+- A typed method, and her choice of method, bell and pace, are remembered once she has struck a row
+  with them. A touch that's stopped early, even by a signal, is saved as far as it went.
+- If a save fails, she's told and can ring on. It's tried again after the next touch and at the end,
+  when a failure exits with 1. The program won't start on a logbook that it can't read.
