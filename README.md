@@ -47,7 +47,7 @@ Progress is saved after each touch, in `$XDG_STATE_HOME/ropesight/logbook.json`,
   changes that mark afterward. A press changes no row but the one whose beat is nearest.
 - A drill is at most eight rows, and has a row that your logbook says you slipped at in one of your
   last two tries. While there's such a row, a drill is picked.
-- A row's guide fades only when a clean try is recorded, and is all back after a wrong move.
+- A row's guide fades only when a clean try is recorded, and is all back when a wrong move is.
 
 ## What's only tested
 Reading typed notation, and the reasons for refusing it. That a course comes round at the first lead

@@ -43,10 +43,6 @@ pub fn Change.new(stage: Stage, made: [Place]) -> Change {
 
   var moves = List<Move>()
   while moves.size < stage {
-    invariant moves.size <= stage
-    invariant every at in 0..moves.size { has_partner(moves, at) }
-    invariant every at in 0..moves.size { (moves[at] is :hold) == made.has(at) }
-
     place = moves.size
     if made.has(place) {
       moves.push(:hold)

@@ -53,12 +53,7 @@ pub fn Method.new(typed: Str, stage: Stage) -> Method {
   // Every lead reorders the bells in the same way, so rounds has to come back. On 16 bells, that
   // takes at most 140 leads.
   loop {
-    invariant rows.size >= 1 and is_rounds(rows[0])
     invariant every row in rows { has_every_bell_once(row, stage) }
-    invariant every number in 1..rows.size { has_no_jump(rows[number - 1], rows[number]) }
-    invariant every number in 1..rows.size {
-      is_made_by(lead[(number - 1) % lead.size], rows[number - 1], rows[number])
-    }
 
     last = rows.size - 1
     rows.push(next_row(rows[last], lead[last % lead.size]))

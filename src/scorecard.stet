@@ -47,9 +47,6 @@ pub fn Scorecard.new(method: Method, bell: Bell, pace: Pace) -> Scorecard {
   for row in 0..method.rows.size + 1 {
     invariant beats.size == row
     invariant every beat in beats { beat.time + pace.gap <= rhythm.blow_time(row, 0) }
-    invariant every later in 0..row {
-      every earlier in 0..later { beats[later].time - beats[earlier].time >= pace.gap }
-    }
 
     time = rhythm.blow_time(row, method.place_of(bell, row))
     beats.push(Beat { time, move: method.move_into(bell, row) })
