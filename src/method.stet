@@ -34,6 +34,9 @@ spec fn is_rounds(row: [Bell]) -> Bool {
 spec fn has_every_bell_once(row: [Bell], stage: Int) -> Bool {
   row.size == stage
     and (every place in 0..row.size { row[place] < stage })
+    and (every bell in 0..stage {
+      any place in 0..row.size { row[place] == bell }
+    })
     and every a in 0..row.size {
       every b in 0..row.size { a == b or row[a] != row[b] }
     }
@@ -92,6 +95,9 @@ pub fn Method.row(self, number: Int) -> [Bell] {
 }
 
 pub fn Method.place_of(self, bell: Bell, number: Int) -> Place {
+  require bell < @stage
+
+  claim never panics
   claim result < @stage and @row(number)[result] == bell
 
   Place(@row(number).find(bell) else panic("the bell is one of this method's"))
@@ -99,6 +105,8 @@ pub fn Method.place_of(self, bell: Bell, number: Int) -> Place {
 
 // Returns the move that takes `bell` into row `number`.
 pub fn Method.move_into(self, bell: Bell, number: Int) -> Move {
+  require bell < @stage
+
   claim @place_of(bell, number) == @place_of(bell, number - 1) + result.offset
 
   from = @place_of(bell, number - 1)

@@ -1,5 +1,5 @@
 // When each bell strikes. Times are in milliseconds, from the first blow of row 0.
-import ./change { Stage }
+import ./change { Place, Stage }
 
 // The milliseconds from one bell's blow to the next.
 pub type Gap = Int where 150 <= it <= 1000
@@ -16,6 +16,11 @@ pub data Pace { gap: Gap = 400, tolerance: Tolerance = :fair }
 
 pub fn Pace.tolerance_ms(self) -> Int {
   claim 0 < result and 2 * result < @gap
+  claim match @tolerance {
+    :relaxed => result == @gap * 45 / 100
+    :fair => result == @gap * 35 / 100
+    :strict => result == @gap * 20 / 100
+  }
 
   @gap * @tolerance.percent / 100
 }
@@ -28,6 +33,14 @@ pub fn is_handstroke(row: Int) -> Bool { row.floor_mod(2) == 1 }
 // As in a tower, the band leaves one silent blow before each handstroke.
 pub fn Rhythm.blow_time(self, row: Int, place: Int) -> Int {
   (row * @stage + (row + 1).floor_div(2) + place) * @gap
+}
+
+// These three facts fix the time of every blow.
+pub proof fn blows_are_evenly_spaced(rhythm: Rhythm, row: i32, place: Place) {
+  claim rhythm.blow_time(0, 0) == 0
+  claim rhythm.blow_time(row, place + 1) == rhythm.blow_time(row, place) + rhythm.gap
+  claim rhythm.blow_time(Int(row) + 1, 0) - rhythm.blow_time(row, rhythm.stage - 1)
+    == if row % 2 == 0 { 2 * rhythm.gap } else { rhythm.gap }
 }
 
 // Returns the row that's being rung. A row takes over half a gap after the previous row's last

@@ -4,7 +4,7 @@
 // and her bell never leaves its true path, so a slip has no way to reach another row's mark.
 import ./change { Bell, Move }
 import ./method { Method }
-import ./rhythm { Pace, Rhythm }
+import ./rhythm { Gap, Pace, Rhythm }
 
 // When her bell should strike in a row, and the move that takes it there.
 pub data Beat { time: Int, move: Move }
@@ -38,9 +38,20 @@ pub type Scorecard {
       and (mark.timing is :early) == (mark.error < -@tolerance)
   }
 
+// Each row's beat is the blow at which `bell` strikes in it, and has the move that took it there.
+pub spec fn are_beats_of(beats: [Beat], method: Method, bell: Bell, gap: Gap) -> Bool {
+  bell < method.stage and beats.size == method.rows.size + 1 and every row in 0..beats.size {
+    place = method.place_of(bell, row)
+    beats[row].time == Rhythm { stage: method.stage, gap }.blow_time(row, place)
+      and beats[row].move.offset == place - method.place_of(bell, row - 1)
+  }
+}
+
 pub fn Scorecard.new(method: Method, bell: Bell, pace: Pace) -> Scorecard {
-  claim result.marks.is_empty() and result.beats.size == method.rows.size + 1
-  claim every row in 0..result.beats.size { result.beats[row].move == method.move_into(bell, row) }
+  require bell < method.stage
+
+  claim result.marks.is_empty() and result.tolerance == pace.tolerance_ms()
+  claim are_beats_of(result.beats, method, bell, pace.gap)
 
   rhythm = Rhythm { stage: method.stage, gap: pace.gap }
   var beats = List<Beat>()
