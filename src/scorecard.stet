@@ -75,14 +75,28 @@ pub fn Scorecard.nearest_row(self, time: Int) -> Size {
 
 spec fn distance(time: Int, beat: Beat) -> Int { max(time - beat.time, beat.time - time) }
 
-spec fn is_settled(marks: Map<Int, Mark>, row: Int) -> Bool {
+pub spec fn is_settled(marks: Map<Int, Mark>, row: Int) -> Bool {
   marks.get(row) is some(mark) and mark.timing is :on_time
+}
+
+// What a press at `time` does to a card's marks, which were `before` and are now `card.marks`.
+pub spec fn marks_press(before: Map<Int, Mark>, card: Scorecard, time: Int, steered: Move) -> Bool {
+  row = card.nearest_row(time)
+  error = time - card.beats[row].time
+  stands = before.get(row) is some(earlier)
+    and (earlier.timing is :on_time or earlier.error.abs() <= error.abs())
+  (every other: Int {
+    (other == row and not stands) or card.marks.get(other) == before.get(other)
+  })
+    and card.marks.get(row) is some(mark)
+    and (stands or (mark.steered == steered and mark.error == error))
 }
 
 // The first press that's on time settles a row. Until then the nearest one stands, so that a very
 // late press for one row can't take the place of her real press for the next.
 pub fn Scorecard.press(edit self, time: Int, steered: Move) {
   claim @beats == old @beats and @tolerance == old @tolerance
+  claim marks_press(old @marks, self, time, steered)
 
   // Whatever she did before, her first press on a row's beat is the one that's marked.
   claim every row in 0..@beats.size {

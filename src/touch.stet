@@ -3,7 +3,7 @@ import ./change { Bell, Move }
 import ./method { Method }
 import ./progress { Outcome }
 import ./rhythm { Pace, Rhythm }
-import ./scorecard { Mark, Scorecard }
+import ./scorecard { Mark, Scorecard, are_beats_of, is_settled, marks_press }
 
 // The band rings this many rows to set the beat, before any that's marked.
 pub const count_in_rows = 2
@@ -19,6 +19,7 @@ pub fn whole_course(method: Method) -> Passage { Passage { first: 1, last: metho
 pub type Touch {
   pub readonly method: Frozen<Method>,
   pub readonly bell: Bell,
+  pub readonly pace: Pace,
   pub readonly rhythm: Rhythm,
   pub readonly passage: Passage,
   pub readonly card: Scorecard,
@@ -27,7 +28,20 @@ pub type Touch {
   // The first row whose mark can still change.
   pub readonly open_row: Int,
   // When the band's time was last advanced, or none while she has paused.
-  last_tick: Duration? = none,
+  pub readonly last_tick: Duration? = none,
+}
+  // She's marked against her own bell's blows, as the band rings them at her pace.
+  claim @rhythm == Rhythm { stage: @method.stage, gap: @pace.gap }
+  claim are_beats_of(@card.beats, @method, @bell, @pace.gap)
+  claim @card.tolerance == @pace.tolerance_ms()
+
+  // Only rows of the passage are marked, and none that the band has yet to reach.
+  claim @passage.first <= @open_row <= @passage.last + 1 <= @method.rows.size
+  claim every row, _ in @card.marks { @passage.first <= row <= min(@open_row, @passage.last) }
+  claim every method { is_same_touch(old self, self) }
+
+pub spec fn is_same_touch(a: Touch, b: Touch) -> Bool {
+  a.method == b.method and a.bell == b.bell and a.pace == b.pace and a.passage == b.passage
 }
 
 pub fn Touch.new(
@@ -37,11 +51,15 @@ pub fn Touch.new(
   pace: Pace,
   now: Duration,
 ) -> Touch {
-  require passage.last <= method.change_count()
+  require bell < method.stage and passage.last <= method.change_count()
+
+  claim result.method == method and result.bell == bell and result.pace == pace
+  claim result.passage == passage and result.open_row == passage.first
+  claim result.card.marks.is_empty() and result.last_tick == now
 
   card = Scorecard.new(method, bell, pace)
   rhythm = Rhythm { stage: method.stage, gap: pace.gap }
-  var touch = Touch { method, bell, rhythm, passage, card, open_row: passage.first }
+  var touch = Touch { method, bell, pace, rhythm, passage, card, open_row: passage.first }
   touch.resume(now)
   touch
 }
@@ -50,16 +68,53 @@ pub fn Touch.is_drill(self) -> Bool { @passage != whole_course(@method) }
 
 pub fn Touch.is_paused(self) -> Bool { @last_tick is none }
 
-pub fn Touch.pause(edit self) { @last_tick = none }
+pub fn Touch.pause(edit self) {
+  claim identical(self, Touch { ..old self, last_tick: none })
+
+  @last_tick = none
+}
 
 // Goes back a little, so that she can pick up the beat before she's marked again.
 pub fn Touch.resume(edit self, now: Duration) {
+  claim identical(self, Touch { ..old self, time: @time, last_tick: now })
+
+  // She sees two whole rows before the first that can be marked.
+  claim @rhythm.blow_time(@open_row - 3, @method.stage - 1) < @time
+  claim @time < @rhythm.blow_time(@open_row - 2, 0)
+
   @time = @rhythm.blow_time(@open_row - count_in_rows, 0) - @rhythm.gap / 2
   @last_tick = now
 }
 
+// True if the band is still ringing at `now`: she hasn't paused it, or suspended the program.
+pub spec fn is_running(touch: Touch, now: Duration) -> Bool {
+  touch.last_tick is some(last) and now - last <= 1s
+}
+
+// The band's time keeps step with the clock while it's running, and otherwise stands still.
+pub spec fn keeps_time(before: Touch, after: Touch, now: Duration) -> Bool {
+  if before.last_tick is some(last) and is_running(before, now) {
+    after.time - before.time == now.ms() - last.ms() and after.last_tick == now
+  } else {
+    after.time == before.time and after.open_row == before.open_row and after.last_tick is none
+  }
+}
+
+// A row is closed only once it's too late to strike it on time, and is never opened again.
+pub spec fn closes_only_past_rows(before: Touch, after: Touch) -> Bool {
+  before.open_row <= after.open_row and every row in before.open_row..after.open_row {
+    after.time > after.card.beats[row].time + after.card.tolerance
+  }
+}
+
 pub fn Touch.tick(edit self, now: Duration) {
   claim identical(@card, old @card)
+  claim keeps_time(old self, self, now) and closes_only_past_rows(old self, self)
+
+  // Every row of the passage is closed once a later beat is nearer.
+  claim if is_running(old self, now) {
+    @open_row == min(max(old @open_row, @card.nearest_row(@time)), @passage.last + 1)
+  }
 
   last = @last_tick else return
   if now - last > longest_tick { return @pause() }
@@ -68,8 +123,35 @@ pub fn Touch.tick(edit self, now: Duration) {
   @open_row = min(max(@open_row, @card.nearest_row(@time)), @passage.last + 1)
 }
 
-// A press doesn't count during a pause or a count-in, or after the passage.
+// A press reaches the scorecard at the band's time. It doesn't count during a pause or a count-in,
+// or after the passage.
+pub spec fn takes_press(before: Touch, after: Touch, steered: Move, now: Duration) -> Bool {
+  row = after.card.nearest_row(after.time)
+  keeps_time(before, after, now)
+    and closes_only_past_rows(before, after)
+    and if is_running(before, now) and before.open_row <= row <= before.passage.last {
+      marks_press(before.card.marks, after.card, after.time, steered)
+    } else {
+      identical(after.card.marks, before.card.marks)
+    }
+}
+
 pub fn Touch.press(edit self, steered: Move, now: Duration) {
+  claim takes_press(old self, self, steered, now)
+
+  // Whatever she did before, the right key as her bell strikes makes a clean row, unless she has
+  // already struck that row on time or let it go by.
+  claim every row in old @open_row..=@passage.last {
+    place = @method.place_of(@bell, row)
+    if is_running(old self, now)
+        and (@time - @rhythm.blow_time(row, place)).abs() <= @pace.tolerance_ms()
+        and not is_settled(old @card.marks, row) {
+      @card.marks.get(row) is some(mark)
+        and mark.timing is :on_time
+        and mark.is_right_move == (steered == @method.move_into(@bell, row))
+    }
+  }
+
   // A row that's been closed keeps its mark, even when it's rung again after a pause.
   claim every row in 0..min(old @open_row, @card.beats.size) {
     @card.marks.get(row) == (old @card.marks).get(row)
