@@ -1,5 +1,5 @@
 // What the ringer has chosen, and what she can do. This module knows nothing about the terminal.
-import ./change { Bell, Stage }
+import ./change { Bell, Move, Stage }
 import ./draft { Draft }
 import ./drill
 import ./library { Listing }
@@ -7,7 +7,7 @@ import ./logbook { Entry, Line, Logbook }
 import ./method { Method }
 import ./progress { Progress }
 import ./rhythm { Gap, Pace, Tolerance }
-import ./touch { Passage, Touch, whole_course }
+import ./touch { Passage, Touch, is_same_touch, takes_press, whole_course }
 
 const first_method = "Plain Bob Minor"
 
@@ -17,7 +17,7 @@ const first_bell = 1
 pub type Screen = home | typing(Draft) | ringing(Touch) | results(Touch)
 
 pub type App {
-  pub screen: Screen = :home,
+  pub readonly screen: Screen = :home,
   pub readonly listings: List<Listing>,
   pub readonly selected: Size,
   // The state is copied for every event, and a course can be long.
@@ -92,10 +92,51 @@ fn App.add_listing(edit self, notation: Str, stage: Stage) -> Size {
 }
 
 pub fn App.ring(edit self, passage: Passage, now: Duration) {
+  // She rings the method and the bell that she chose, at her pace, and starts with no marks.
+  claim @screen is :ringing(started)
+    and (started.method == old @method and started.bell == old @bell and started.pace == old @pace)
+    and (started.passage == passage and started.open_row == passage.first)
+    and (started.card.marks.is_empty() and started.last_tick == now)
+
   @screen = :ringing(Touch.new(@method, @bell, passage, @pace, now))
 }
 
-pub fn App.ring_course(edit self, now: Duration) { @ring(whole_course(@method), now) }
+pub fn App.ring_course(edit self, now: Duration) {
+  claim @screen is :ringing(started)
+    and started.passage.first == 1
+    and started.passage.last == started.method.rows.size - 1
+
+  @ring(whole_course(@method), now)
+}
+
+pub fn App.press(edit self, steered: Move, now: Duration) {
+  claim if old @screen is :ringing(before) {
+    @screen is :ringing(after)
+      and is_same_touch(before, after)
+      and takes_press(before, after, steered, now)
+  }
+
+  if edit @screen is :ringing(ringing) { ringing.press(steered, now) }
+}
+
+pub fn App.toggle_pause(edit self, now: Duration) {
+  claim if old @screen is :ringing(before) {
+    @screen is :ringing(after)
+      and after.is_paused() != before.is_paused()
+      and after.open_row == before.open_row
+      and identical(after.card, before.card)
+  }
+
+  :ringing(ringing) = edit @screen else return
+  if ringing.is_paused() { ringing.resume(now) } else { ringing.pause() }
+}
+
+// Brings the band up to `now`, and ends the touch if it's over.
+pub fn App.tick(edit self, now: Duration) {
+  :ringing(ringing) = edit @screen else return
+  ringing.tick(now)
+  if ringing.is_over() { @stand() }
+}
 
 pub fn App.next_drill(self) -> Passage? { drill.pick(@progress(), @method.change_count()) }
 

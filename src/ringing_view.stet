@@ -1,7 +1,8 @@
 // The screen where she rings.
 import extra/term_ui as ui
+import extra/tui { Key }
 import ./app { App }
-import ./change { symbol }
+import ./change { Move, symbol }
 import ./rows_view
 import ./styles
 import ./touch { Touch }
@@ -13,11 +14,7 @@ const frame_time = 10ms
 const help = "← or j earlier    ↓ or k hold    → or l later    space pause    esc stop"
 
 pub fn show(edit app: App) {
-  if edit app.screen is :ringing(ringing) {
-    has_ended = handle_events(edit ringing)
-    if has_ended { app.stand() }
-  }
-
+  handle_events(edit app)
   if app.screen is :ringing(ringing) {
     ui.row(() => {
       ui.label(
@@ -34,22 +31,53 @@ pub fn show(edit app: App) {
   }
 }
 
-// Returns true when the touch ends.
-fn handle_events(edit ringing: Touch) -> Bool {
+// True if she has just pressed one of the keys for this move.
+spec fn has_asked_for(move: Move) -> Bool {
+  any ui.is_pressed(key, _, _) returned is_pressed { is_pressed and move_for(key) == move }
+}
+
+spec fn has_listened_for(key: Key) -> Bool {
+  any ui.is_pressed(asked, mods, _) returned _ { asked == key and mods is :plain }
+}
+
+spec fn is_clock_reading(now: Duration) -> Bool {
+  any ui.elapsed() returned reading { reading == now }
+}
+
+spec fn move_for(key: Key) -> Move? {
+  match key {
+    :left | :char('j') => :earlier
+    :down | :char('k') => :hold
+    :right | :char('l') => :later
+    else => none
+  }
+}
+
+fn handle_events(edit app: App) {
+  // Only her keys steer her bell, each by its own move and at the time that it's handled.
+  claim before App.press(_, steered, now) { has_asked_for(steered) and is_clock_reading(now) }
+  claim before App.tick(_, now) { is_clock_reading(now) }
+  claim before App.toggle_pause(_, now) { is_clock_reading(now) }
+
+  // It listens for all of those keys, and ignores none.
+  claim every key: Key {
+    if move_for(key) is some(move) { has_listened_for(key) or has_asked_for(move) }
+  }
+
+  claim every move: Move {
+    not has_asked_for(move) or any App.press(_, steered, _) returned _ { steered == move }
+  }
+
   now = ui.elapsed()
-  if ui.is_pressed(:left) or ui.is_pressed(:char('j')) { ringing.press(:earlier, now) }
-  if ui.is_pressed(:down) or ui.is_pressed(:char('k')) { ringing.press(:hold, now) }
-  if ui.is_pressed(:right) or ui.is_pressed(:char('l')) { ringing.press(:later, now) }
-  if ui.is_pressed(:char(' ')) {
-    if ringing.is_paused() { ringing.resume(now) } else { ringing.pause() }
+  if ui.is_pressed(:left) or ui.is_pressed(:char('j')) { app.press(:earlier, now) }
+  if ui.is_pressed(:down) or ui.is_pressed(:char('k')) { app.press(:hold, now) }
+  if ui.is_pressed(:right) or ui.is_pressed(:char('l')) { app.press(:later, now) }
+  if ui.is_pressed(:char(' ')) { app.toggle_pause(now) }
+  if app.screen is :ringing(ringing) and not ringing.is_paused() and ui.every("frame", frame_time) {
+    app.tick(now)
   }
 
-  if not ringing.is_paused() and ui.every("frame", frame_time) {
-    ringing.tick(now)
-    if ringing.is_over() { return true }
-  }
-
-  ui.is_pressed(:escape)
+  if ui.is_pressed(:escape) { app.stand() }
 }
 
 // What a conductor would say.
