@@ -3,11 +3,11 @@ import ./change { Bell, Move, Stage }
 import ./draft { Draft }
 import ./drill
 import ./library { Listing }
-import ./logbook { Entry, Line, Logbook }
+import ./logbook { Entry, Line, Logbook, adds_entry }
 import ./method { Method }
 import ./progress { Progress }
 import ./rhythm { Gap, Pace, Tolerance }
-import ./touch { Passage, Touch, is_same_touch, takes_press, whole_course }
+import ./touch { Passage, Touch, whole_course }
 
 const first_method = "Plain Bob Minor"
 
@@ -27,6 +27,37 @@ pub type App {
   pub readonly logbook: Logbook,
   // What this run has added to the logbook.
   pub readonly entries: List<Frozen<Entry>> = [],
+}
+  // However a touch ends, it's logged. Nothing else changes the logbook.
+  claim every method {
+    if old @screen is :ringing(rung) and not @is_ringing() {
+      logs_touch(old self, self, rung)
+    } else {
+      logs_nothing(old self, self)
+    }
+  }
+
+  // Until then, it's never swapped for another.
+  claim every method {
+    if old @screen is :ringing(before) and @screen is :ringing(after) {
+      touch.is_same_touch(before, after)
+    }
+  }
+
+spec fn logs_nothing(before: App, after: App) -> Bool {
+  identical(after.logbook, before.logbook) and identical(after.entries, before.entries)
+}
+
+// If she struck a row, there's one new entry, which has what each row earned, under the touch's
+// method and bell. It's added both to the logbook and to the entries that are to be saved.
+spec fn logs_touch(before: App, after: App, rung: Touch) -> Bool {
+  if rung.card.marks.is_empty() { return logs_nothing(before, after) }
+  entry = after.entries.last() else return false
+  identical(after.entries, before.entries + [entry])
+    and entry.line == Line.of(rung.method, rung.bell)
+    and entry.pace == rung.pace
+    and (every row: Int { entry.outcomes.get(row) == rung.earned(row) })
+    and adds_entry(before.logbook, after.logbook, entry)
 }
 
 // The methods that she has rung are listed, and the last of them is selected.
@@ -48,7 +79,13 @@ fn method_for(listing: Listing) -> Frozen<Method> {
   Frozen.of(Method.new(listing.notation, listing.stage) catch _ { panic("listed notation works") })
 }
 
-pub fn App.go_home(edit self) { @screen = :home }
+pub fn App.is_ringing(self) -> Bool { @screen is :ringing(_) }
+
+pub fn App.go_home(edit self) {
+  require not @is_ringing()
+
+  @screen = :home
+}
 
 pub fn App.listing(self) -> read Listing { @listings[@selected] }
 
@@ -72,6 +109,8 @@ pub fn App.next_tolerance(edit self) {
 }
 
 pub fn App.revise(edit self, typed: Str, stage: Stage) {
+  require not @is_ringing()
+
   @screen = :typing(Draft.new(typed, stage))
 }
 
@@ -92,6 +131,8 @@ fn App.add_listing(edit self, notation: Str, stage: Stage) -> Size {
 }
 
 pub fn App.ring(edit self, passage: Passage, now: Duration) {
+  require not @is_ringing()
+
   // She rings the method and the bell that she chose, at her pace, and starts with no marks.
   claim @screen is :ringing(started)
     and (started.method == old @method and started.bell == old @bell and started.pace == old @pace)
@@ -112,8 +153,8 @@ pub fn App.ring_course(edit self, now: Duration) {
 pub fn App.press(edit self, steered: Move, now: Duration) {
   claim if old @screen is :ringing(before) {
     @screen is :ringing(after)
-      and is_same_touch(before, after)
-      and takes_press(before, after, steered, now)
+      and touch.is_same_touch(before, after)
+      and touch.takes_press(before, after, steered, now)
   }
 
   if edit @screen is :ringing(ringing) { ringing.press(steered, now) }
@@ -131,19 +172,27 @@ pub fn App.toggle_pause(edit self, now: Duration) {
   if ringing.is_paused() { ringing.resume(now) } else { ringing.pause() }
 }
 
-// Brings the band up to `now`, and ends the touch if it's over.
+// Brings the band up to `now`.
 pub fn App.tick(edit self, now: Duration) {
-  :ringing(ringing) = edit @screen else return
-  ringing.tick(now)
-  if ringing.is_over() { @stand() }
+  claim if old @screen is :ringing(before) {
+    @screen is :ringing(after)
+      and touch.keeps_time(before, after, now)
+      and touch.closes_only_past_rows(before, after)
+      and identical(after.card, before.card)
+  }
+
+  if edit @screen is :ringing(ringing) { ringing.tick(now) }
 }
 
 pub fn App.next_drill(self) -> Passage? { drill.pick(@progress(), @method.change_count()) }
 
 // Ends the touch, if there is one.
 pub fn App.stand(edit self) {
+  claim not @is_ringing()
+
   :ringing(rung) = @screen else return
-  entry = Entry { line: Line.of(rung.method, rung.bell), pace: @pace, outcomes: rung.outcomes() }
+  line = Line.of(rung.method, rung.bell)
+  entry = Entry { line, pace: rung.pace, outcomes: rung.outcomes() }
   if not entry.outcomes.is_empty() {
     @logbook.add(entry)
     @entries.push(Frozen.of(entry))

@@ -2,7 +2,7 @@
 import json { Json }
 import ./change { Bell, Stage }
 import ./method { Method }
-import ./progress { Outcome, Progress }
+import ./progress { History, Outcome, Progress, after_try }
 import ./rhythm { Pace }
 
 // One bell's path through a method, whose notation is spelled out in full.
@@ -12,8 +12,8 @@ pub fn Line.of(method: Method, bell: Bell) -> Line {
   Line { stage: method.stage, notation: method.notation(), bell }
 }
 
-// What one touch adds to the logbook.
-pub data Entry { line: Line, pace: Pace, outcomes: List<(Int, Outcome)> }
+// What one touch adds to the logbook. `outcomes` goes by row number.
+pub data Entry { line: Line, pace: Pace, outcomes: Map<Int, Outcome> }
 
 // `last_line` and `pace` are those of her latest touch, so that she can carry on from there.
 pub type Logbook {
@@ -26,9 +26,29 @@ pub Logbook is Json
 
 pub fn Logbook.new() -> Logbook { Logbook {} }
 
-pub fn Logbook.progress(self, line: Line) -> Progress { @lines.get(line) else Progress.new() }
+pub spec fn Logbook.history(self, line: Line, row: Int) -> History? {
+  (try @lines.get(line)).rows.get(row)
+}
+
+pub fn Logbook.progress(self, line: Line) -> Progress {
+  claim every row: Int { result.rows.get(row) == @history(line, row) }
+
+  @lines.get(line) else Progress.new()
+}
+
+// True if `after` is `before` with each of the entry's outcomes recorded once, and nothing else.
+pub spec fn adds_entry(before: Logbook, after: Logbook, entry: Entry) -> Bool {
+  after.last_line == entry.line and after.pace == entry.pace and every line: Line {
+    every row: Int {
+      outcome = if line == entry.line { entry.outcomes.get(row) } else { none }
+      after.history(line, row) == after_try(before.history(line, row), outcome)
+    }
+  }
+}
 
 pub fn Logbook.add(edit self, entry: Entry) {
+  claim adds_entry(old self, self, entry)
+
   // Ringing one line never changes her progress on another.
   claim every other: Line {
     other == entry.line or identical(@lines.get(other), (old @lines).get(other))
@@ -37,5 +57,12 @@ pub fn Logbook.add(edit self, entry: Entry) {
   @last_line = entry.line
   @pace = entry.pace
   edit progress = @lines.get_or_insert(entry.line, Progress.new())
-  for (row, outcome) in entry.outcomes { progress.record(row, outcome) }
+  for row, outcome in entry.outcomes {
+    invariant every each: Int {
+      done = if _rest.has(each) { none } else { entry.outcomes.get(each) }
+      progress.rows.get(each) == after_try((old self).history(entry.line, each), done)
+    }
+
+    progress.record(row, outcome)
+  }
 }

@@ -11,7 +11,11 @@ fn file_for(run: Str) -> LogbookFile { LogbookFile { folder: "state", run } }
 fn hunting() -> Line { Line { stage: 4, notation: "x14", bell: 1 } }
 
 fn touch(row: Int, outcome: Outcome = :clean) -> Frozen<Entry> {
-  Frozen.of(Entry { line: hunting(), pace: Pace { gap: 300 }, outcomes: [(row, outcome)] })
+  Frozen.of(Entry {
+    line: hunting(),
+    pace: Pace { gap: 300 },
+    outcomes: Map.of_pairs([(row, outcome)]),
+  })
 }
 
 fn saved_fade(row: Int) -> Int { file_for("reader").load().progress(hunting()).fade(row) }

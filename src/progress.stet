@@ -19,7 +19,19 @@ pub fn Progress.new() -> Progress { Progress {} }
 
 pub fn Progress.fade(self, row: Int) -> Fade { @rows.get(row)?.fade else 0 }
 
+// A row's history after a touch, which has an `outcome` for it if it says anything about that row.
+pub spec fn after_try(before: History?, outcome: Outcome?) -> History? {
+  latest = outcome else return before
+  fade = before?.fade else 0
+  History {
+    latest,
+    previous: before?.latest,
+    fade: if latest is :lost { 0 } else if latest is :clean and fade < 3 { fade + 1 } else { fade },
+  }
+}
+
 pub fn Progress.record(edit self, row: Int, outcome: Outcome) {
+  claim @rows.get(row) == after_try((old @rows).get(row), outcome)
   claim @rows.get(row) is some(history)
     and history.latest == outcome
     and history.previous == (old @rows).get(row)?.latest

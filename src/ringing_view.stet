@@ -75,6 +75,7 @@ fn handle_events(edit app: App) {
   if ui.is_pressed(:char(' ')) { app.toggle_pause(now) }
   if app.screen is :ringing(ringing) and not ringing.is_paused() and ui.every("frame", frame_time) {
     app.tick(now)
+    if app.screen is :ringing(ticked) and ticked.is_over() { app.stand() }
   }
 
   if ui.is_pressed(:escape) { app.stand() }

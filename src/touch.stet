@@ -192,6 +192,7 @@ pub fn Touch.slips(self) -> List<Int> {
 // Returns what a row says about her ringing. A silent row says something only if she struck a row
 // next to it, since otherwise she was just watching, or away from the keyboard.
 fn Touch.outcome(self, row: Int) -> Outcome? {
+  claim if @passage.first <= row <= @passage.last { result == @earned(row) }
   claim if @mark(row) is some(mark) {
     result is some(outcome)
       and (outcome is :lost) == not mark.is_right_move
@@ -208,12 +209,32 @@ fn Touch.outcome(self, row: Int) -> Outcome? {
   if @is_missed(row) and was_ringing { :lost } else { none }
 }
 
-pub fn Touch.outcomes(self) -> List<(Int, Outcome)> {
-  claim every pair in result { @outcome(pair.0) == some(pair.1) }
+// What the logbook should be told about a row, going by what she pressed and when.
+pub spec fn Touch.earned(self, row: Int) -> Outcome? {
+  if not (@passage.first <= row <= @passage.last) { return none }
+  mark = @card.marks.get(row) else {
+    was_ringing = @card.marks.has(row - 1) or @card.marks.has(row + 1)
+    return if row < @open_row and was_ringing { :lost } else { none }
+  }
 
-  var outcomes = List<(Int, Outcome)>()
+  if mark.steered != @card.beats[row].move { return :lost }
+  if mark.error.abs() > @card.tolerance { :mistimed } else { :clean }
+}
+
+pub fn Touch.outcomes(self) -> Map<Int, Outcome> {
+  claim every row: Int { result.get(row) == @earned(row) }
+
+  // No row that she struck is left out, and a touch that she only watched says nothing.
+  claim every row, _ in @card.marks { result.has(row) }
+  claim result.is_empty() == @card.marks.is_empty()
+
+  var outcomes = Map<Int, Outcome>()
   for row in @passage.first..@rung_end() {
-    if @outcome(row) is some(outcome) { outcomes.push((row, outcome)) }
+    invariant every done: Int {
+      outcomes.get(done) == if done < row { @earned(done) } else { none }
+    }
+
+    if @outcome(row) is some(outcome) { outcomes[row] = outcome }
   }
 
   outcomes

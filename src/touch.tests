@@ -66,7 +66,7 @@ test "a long silence counts against her only where she lost the line and found i
   var touch = bob_touch()
   touch.strike(1)
   touch.strike(9, error: 200)
-  expect touch.outcomes() == [(1, :clean), (2, :lost), (8, :lost), (9, :mistimed)]
+  expect touch.outcomes() == Map.of_pairs([(1, :clean), (2, :lost), (8, :lost), (9, :mistimed)])
 }
 
 test "watching a course says nothing about her ringing" {
