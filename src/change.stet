@@ -34,11 +34,21 @@ spec fn has_partner(moves: [Move], place: Int) -> Bool {
 // The bell in this place should swap, but has no neighbor left to swap with.
 pub data Unpaired { place: Place }
 
+// True if the bells that stay put are just those in the places in `made`.
+pub spec fn Change.makes(self, made: [Place]) -> Bool {
+  every place in 0..@moves.size { (@moves[place] is :hold) == made.has(place) }
+}
+
 // Returns the change in which the places in `made` stay put, and the others swap in pairs.
 pub fn Change.new(stage: Stage, made: [Place]) -> Change {
   claim if succeeds {
     result.moves.size == stage
       and every place in 0..stage { (result.moves[place] is :hold) == made.has(place) }
+  }
+
+  // If any change makes just those places, this is it.
+  claim every other: Change {
+    if other.moves.size == stage and other.makes(made) { succeeds and result == other }
   }
 
   var moves = List<Move>()

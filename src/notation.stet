@@ -1,5 +1,6 @@
 // Reads place notation, such as x16x16x16x16x16x12, into the changes of one lead.
 import ./change { Change, Place, Stage, symbol }
+import ./meaning { is_written_as, place_named }
 
 // Why notation can't work. A Text is the change at fault, as it was typed.
 pub type Refusal =
@@ -69,7 +70,10 @@ fn split_changes(part: Str) -> List<Text> {
 }
 
 fn parse_change(typed: Str, stage: Stage) -> Change {
-  claim if succeeds { result.moves.size == stage }
+  claim if succeeds { is_written_as(result, typed, stage) }
+  claim every step: Change {
+    if is_written_as(step, typed, stage) { succeeds and result == step }
+  }
 
   if typed == "x" {
     return Change.new(stage, []) catch _ { fail Refusal.cross_on_odd_stage(stage) }
@@ -77,6 +81,10 @@ fn parse_change(typed: Str, stage: Stage) -> Change {
 
   var made = List<Place>()
   for char in typed.chars {
+    invariant made.size <= typed.size and _rest == typed.bytes[made.size..]
+    invariant every at, place in made { place_named(typed[at]) == place and place < stage }
+    invariant made.all_distinct(place => place)
+
     place = parse_place(char) else fail Refusal.unknown_symbol(char)
     if place >= stage { fail Refusal.beyond_stage(place, stage) }
     if made.has(place) { fail Refusal.repeated_place(typed, place) }
@@ -88,6 +96,8 @@ fn parse_change(typed: Str, stage: Stage) -> Change {
 }
 
 fn parse_place(char: Char) -> Place? {
+  claim result == place_named(Int(char))
+
   Place(try change.symbols.char_list().find_where(each => each.lower_ascii() == char.lower_ascii()))
 }
 
