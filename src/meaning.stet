@@ -17,6 +17,10 @@ pub spec fn place_named(code: Int) -> Int? {
 
 // x swaps every pair. Anything else lists the places that stay put, in order.
 pub spec fn is_written_as(step: Change, typed: [u8], stage: Int) -> Bool {
+  opaque
+
+  claim if result { step.moves.size == stage }
+
   if step.moves.size != stage { return false }
   if typed == "x" {
     return every move in step.moves { move is not :hold }
@@ -31,4 +35,55 @@ pub spec fn is_written_as(step: Change, typed: [u8], stage: Int) -> Bool {
     and every place in 0..stage {
       (step.moves[place] is :hold) == any byte in typed { place_named(byte) == place }
     }
+}
+
+pub spec fn is_cross(byte: u8) -> Bool { byte is 'x' | 'X' | '-' }
+
+pub spec fn is_separator(byte: u8) -> Bool { byte is '.' | ' ' | '\t' | '\n' | '\r' | 12 }
+
+pub spec fn ends_places(byte: u8) -> Bool { is_cross(byte) or is_separator(byte) }
+
+// The changes that are written in text with no commas. A cross is a change by itself, and a list of
+// places runs up to the next cross or separator.
+pub spec fn changes_in(part: [u8]) -> [[u8]] {
+  decreases part.size
+
+  first = part.first() else return []
+  if is_separator(first) { return changes_in(part[1..]) }
+  if is_cross(first) { return [['x']] + changes_in(part[1..]) }
+  end = part.find_where(byte => ends_places(byte)) else part.size
+  [part[..end]] + changes_in(part[end..])
+}
+
+// With commas, each part is rung forward and then back from its last change.
+pub spec fn changes_rung(part: [u8], is_mirrored: Bool) -> [[u8]] {
+  written = changes_in(part)
+  if is_mirrored and written.size > 0 {
+    written + written[..written.size - 1].reversed()
+  } else {
+    written
+  }
+}
+
+pub spec fn whole_lead(notation: [u8]) -> [[u8]] {
+  notation.parts(',').flat_map(part => changes_rung(part, notation.has(',')))
+}
+
+pub spec fn are_written_as(lead: [Change], written: [[u8]], stage: Int) -> Bool {
+  lead.size == written.size
+    and every at in 0..lead.size { is_written_as(lead[at], written[at], stage) }
+}
+
+pub spec fn has_movement(lead: [Change]) -> Bool {
+  any step in lead {
+    any move in step.moves { move is not :hold }
+  }
+}
+
+// True if `notation` stands for `lead` on this many bells. Notation can work if it stands for some
+// lead.
+pub spec fn stands_for(notation: [u8], stage: Int, lead: [Change]) -> Bool {
+  (every part in notation.parts(',') { changes_in(part).size > 0 })
+    and are_written_as(lead, whole_lead(notation), stage)
+    and has_movement(lead)
 }

@@ -1,5 +1,6 @@
 // A method and its plain course: the lead, repeated until the bells are back in rounds.
 import ./change { Bell, Change, Move, Place, Row, Stage, rounds }
+import ./meaning { stands_for }
 import ./notation
 
 // `rows` begins with the rounds that's rung before the first change, which is row 0.
@@ -50,6 +51,14 @@ spec fn has_no_jump(before: [Bell], after: [Bell]) -> Bool {
 
 // Fails with a `notation.Refusal` if the notation can't work.
 pub fn Method.new(typed: Str, stage: Stage) -> Method {
+  claim if succeeds {
+    result.stage == stage and stands_for(typed, stage, result.lead)
+  }
+
+  claim every meant: List<Change> {
+    if stands_for(typed, stage, meant) { succeeds and result.lead == meant }
+  }
+
   lead = notation.parse(typed, stage)
   var rows: List<Row> = [rounds(stage)]
 

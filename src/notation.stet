@@ -1,6 +1,11 @@
 // Reads place notation, such as x16x16x16x16x16x12, into the changes of one lead.
+part notation_proofs
+
 import ./change { Change, Place, Stage, symbol }
-import ./meaning { is_written_as, place_named }
+import ./meaning {
+  are_written_as, changes_in, changes_rung, ends_places, whole_lead, is_cross, is_written_as,
+  place_named, stands_for,
+}
 
 // Why notation can't work. A Text is the change at fault, as it was typed.
 pub type Refusal =
@@ -45,18 +50,60 @@ pub fn parse(notation: Str, stage: Stage) -> List<Change> {
     every each in result { each.moves.size == stage }
   }
 
+  // The lead is the one that was typed, and notation that can work is never refused.
+  claim if succeeds { stands_for(notation, stage, result) }
+  claim every meant: List<Change> {
+    if stands_for(notation, stage, meant) { succeeds and result == meant }
+  }
+
   is_mirrored = notation.has(',')
   var lead = List<Change>()
+  spec whole = whole_lead(notation)
   for part in notation.split(',') {
+    invariant lead.size <= whole.size and are_written_as(lead, whole[..lead.size], stage)
+    invariant whole[lead.size..]
+      == _rest.remaining().flat_map(each => changes_rung(each, is_mirrored))
+    invariant every each in notation.parts(',') {
+      changes_in(each).size > 0 or _rest.remaining().has(each)
+    }
+
+    invariant every each in _rest.remaining() { notation.parts(',').has(each) }
+
     written = split_changes(part)
     if written.is_empty() {
       fail if is_mirrored { Refusal.empty_beside_comma } else { Refusal.empty }
     }
 
-    for typed in written { lead.push(parse_change(typed, stage)) }
-    if is_mirrored {
-      for at in reverse 0..written.size - 1 { lead.push(parse_change(written[at], stage)) }
+    spec start = lead.size
+    spec rung = changes_rung(part, is_mirrored)
+    prove start + rung.size <= whole.size and whole[start..start + rung.size] == rung
+    prove every at in 0..written.size { whole[start + at] == written[at].bytes }
+    prove if is_mirrored {
+      every at in 0..written.size - 1 {
+        whole[start + 2 * written.size - 2 - at] == written[at].bytes
+      }
     }
+
+    for at, typed in written {
+      invariant lead.size == start + at and are_written_as(lead, whole[..lead.size], stage)
+
+      lead.push(parse_change(typed, stage))
+    }
+
+    if is_mirrored {
+      for at in reverse 0..written.size - 1 {
+        invariant lead.size == start + 2 * written.size - 1 - at
+        invariant are_written_as(lead, whole[..lead.size], stage)
+
+        lead.push(parse_change(written[at], stage))
+      }
+    }
+  }
+
+  prove every meant: List<Change> {
+    if are_written_as(meant, whole, stage) { meant == lead }
+  } by {
+    proof has_one_meaning(meant, lead, whole, stage)
   }
 
   if lead.all(each => each.moves.all(move => move is :hold)) { fail Refusal.nothing_moves }
@@ -65,6 +112,9 @@ pub fn parse(notation: Str, stage: Stage) -> List<Change> {
 
 // Dots and spaces separate changes, and an x or a dash is a change by itself.
 fn split_changes(part: Str) -> List<Text> {
+  claim result.map(word => word.bytes) == changes_in(part)
+
+  proof spacing_finds_changes(part)
   spaced = part.replace(".", " ").replace("X", "x").replace("-", "x").replace("x", " x ")
   spaced.words().map(word => Text(word))
 }

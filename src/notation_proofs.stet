@@ -1,0 +1,133 @@
+// Lemmas for the claims in notation.stet.
+part of notation
+
+// What `split_changes` does to a part before it takes the words.
+spec fn spaced_out(part: [u8]) -> [u8] {
+  part.replace(".", " ").replace("X", "x").replace("-", "x").replace("x", " x ")
+}
+
+proof fn replaces_first_byte(first: u8, rest: [u8], byte: u8, by: [u8]) {
+  claim ([first] + rest).replace([byte], by)
+    == (if first == byte { by } else { [first] }) + rest.replace([byte], by)
+
+  text = [first] + rest
+  finds_one_byte(text, byte)
+  finds_one_byte(rest, byte)
+  if first == byte {
+    prove text.find(byte) == 0 and text[1..] == rest
+  } else if rest.find(byte) is some(at) {
+    prove text.find(byte) == at + 1 and text[at + 2..] == rest[at + 1..]
+  } else {
+    prove text.find(byte) is none
+  }
+}
+
+proof fn finds_one_byte(text: [u8], byte: u8) {
+  claim text.find_bytes([byte]) == text.find(byte)
+
+  prove every at in 0..text.size { appears_at(text, [byte], at) == (text[at] == byte) }
+}
+
+proof fn spaces_first_byte(part: [u8]) {
+  require part.size > 0
+
+  claim spaced_out(part)
+    == (if is_cross(part[0]) { " x ".bytes } else if part[0] == '.' { [' '] } else { [part[0]] })
+      + spaced_out(part[1..])
+
+  a = part[0]
+  b: u8 = if a == '.' { ' ' } else { a }
+  c: u8 = if b == 'X' { 'x' } else { b }
+  d: u8 = if c == '-' { 'x' } else { c }
+  rest = part[1..]
+  prove part == [a] + rest
+  replaces_first_byte(a, rest, '.', " ")
+  replaces_first_byte(b, rest.replace(".", " "), 'X', "x")
+  replaces_first_byte(c, rest.replace(".", " ").replace("X", "x"), '-', "x")
+  replaces_first_byte(d, rest.replace(".", " ").replace("X", "x").replace("-", "x"), 'x', " x ")
+}
+
+proof fn leaves_places_alone(part: [u8], end: Int) {
+  require 0 <= end <= part.size, every at in 0..end { not ends_places(part[at]) }
+  decreases end
+
+  claim spaced_out(part) == part[..end] + spaced_out(part[end..])
+
+  if end > 0 {
+    spaces_first_byte(part)
+    leaves_places_alone(part[1..], end - 1)
+  }
+}
+
+proof fn skips_space(space: u8, rest: [u8]) {
+  require space.is_space()
+
+  claim ([space] + rest).word_list() == rest.word_list()
+
+  text = [space] + rest
+  start = rest.word_start(0)
+  prove text.word_start(0) == start + 1
+  if start < rest.size {
+    prove text.word_end(start + 2) == rest.word_end(start + 1) + 1
+  }
+}
+
+proof fn takes_word(word: [u8], rest: [u8]) {
+  require word.size > 0, every byte in word { not byte.is_space() }
+  require rest.size == 0 or rest[0].is_space()
+
+  claim (word + rest).word_list() == [word] + rest.word_list()
+
+  prove (word + rest).word_start(0) == 0
+  prove (word + rest).word_end(1) == word.size
+}
+
+proof fn spacing_finds_changes(part: [u8]) {
+  decreases part.size
+
+  claim spaced_out(part).word_list() == changes_in(part)
+
+  if part.size == 0 { return }
+  if ends_places(part[0]) {
+    rest = spaced_out(part[1..])
+    spaces_first_byte(part)
+    spacing_finds_changes(part[1..])
+    if is_cross(part[0]) {
+      skips_space(' ', rest)
+      takes_word(['x'], [' '] + rest)
+      skips_space(' ', ['x'] + ([' '] + rest))
+    } else {
+      skips_space(if part[0] == '.' { ' ' } else { part[0] }, rest)
+    }
+  } else {
+    end = part.find_where(byte => ends_places(byte)) else part.size
+    leaves_places_alone(part, end)
+    if end < part.size { spaces_first_byte(part[end..]) }
+    takes_word(part[..end], spaced_out(part[end..]))
+    spacing_finds_changes(part[end..])
+  }
+}
+
+proof fn has_one_meaning(a: [Change], b: [Change], written: [[u8]], stage: Int) {
+  require are_written_as(a, written, stage), are_written_as(b, written, stage)
+
+  claim a == b
+
+  prove every at in 0..a.size { a[at] == b[at] } by {
+    prove every place in 0..stage {
+      (a[at].moves[place] is :hold) == (b[at].moves[place] is :hold)
+    }
+
+    same_places_same_change(a[at], b[at], stage)
+  }
+}
+
+proof fn same_places_same_change(a: Change, b: Change, end: Int) {
+  require 0 <= end <= a.moves.size, a.moves.size == b.moves.size
+  require every place in 0..end { (a.moves[place] is :hold) == (b.moves[place] is :hold) }
+  decreases end
+
+  claim every place in 0..end { a.moves[place] == b.moves[place] }
+
+  if end > 0 { same_places_same_change(a, b, end - 1) }
+}
