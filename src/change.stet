@@ -1,5 +1,6 @@
 // One change: which places stay put and which pairs swap between one row and the next.
 // Places and bells count from 0 in the code, and from 1 on the screen.
+import ./meaning { place_named }
 
 // The symbols that ringers write for bells and places. No tower has more bells than this.
 pub const symbols = "1234567890ETABCD"
@@ -80,6 +81,10 @@ pub fn Change.apply(self, row: [Bell]) -> Row {
 
 pub fn rounds(stage: Stage) -> Row { List.filled_by(stage, place => Bell(place)) }
 
-pub fn symbol(bell: Bell) -> Str { symbols[bell..bell + 1] }
+pub fn symbol(bell: Bell) -> Str {
+  claim result.size == 1 and place_named(result[0]) == bell
+
+  symbols[bell..bell + 1]
+}
 
 pub fn row_text(row: [Bell]) -> Text { row.map(bell => symbol(bell)).join("") }

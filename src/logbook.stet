@@ -1,7 +1,9 @@
 // Her progress on every line that she has rung.
 import json { Json }
 import ./change { Bell, Stage }
+import ./meaning { stands_for }
 import ./method { Method }
+import ./notation as place_notation
 import ./progress { History, Outcome, Progress, after_try }
 import ./rhythm { Pace }
 
@@ -9,7 +11,23 @@ import ./rhythm { Pace }
 pub data Line { stage: Stage, notation: Text, bell: Bell } where bell < stage
 
 pub fn Line.of(method: Method, bell: Bell) -> Line {
+  claim result.stage == method.stage and result.bell == bell
+  claim stands_for(result.notation, method.stage, method.lead)
+
   Line { stage: method.stage, notation: method.notation(), bell }
+}
+
+// Two methods or bells never share their progress, and one never has it in two places.
+pub proof fn lines_are_told_apart(a: Method, a_bell: Bell, b: Method, b_bell: Bell) {
+  require a_bell < a.stage, b_bell < b.stage
+
+  claim if Line.of(a, a_bell) returns first and Line.of(b, b_bell) returns second {
+    (first == second) == (a.lead == b.lead and a_bell == b_bell)
+  }
+
+  if Line.of(a, a_bell) returns first {
+    place_notation.is_unambiguous(first.notation, a.stage, a.lead, b.lead)
+  }
 }
 
 // What one touch adds to the logbook. `outcomes` goes by row number.

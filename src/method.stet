@@ -1,6 +1,6 @@
 // A method and its plain course: the lead, repeated until the bells are back in rounds.
 import ./change { Bell, Change, Move, Place, Row, Stage, rounds }
-import ./meaning { stands_for }
+import ./meaning { has_movement, stands_for }
 import ./notation
 
 // `rows` begins with the rounds that's rung before the first change, which is row 0.
@@ -10,6 +10,7 @@ pub type Method {
   pub readonly rows: List<Row>,
 }
   claim @rows.size >= 2 and @lead.size >= 1
+  claim has_movement(@lead) and every step in @lead { step.moves.size == @stage }
   claim every row in @rows { has_every_bell_once(row, @stage) }
   claim is_rounds(@rows[0]) and is_rounds(@rows[@rows.size - 1])
 
@@ -83,7 +84,11 @@ fn next_row(row: [Bell], step: Change) -> Row {
   step.apply(row)
 }
 
-pub fn Method.notation(self) -> Text { notation.spell_out(@lead) }
+pub fn Method.notation(self) -> Text {
+  claim stands_for(result, @stage, @lead)
+
+  notation.spell_out(@lead)
+}
 
 pub fn Method.change_count(self) -> Size { @rows.size - 1 }
 

@@ -3,8 +3,8 @@ part notation_proofs
 
 import ./change { Change, Place, Stage, symbol }
 import ./meaning {
-  are_written_as, changes_in, changes_rung, ends_places, whole_lead, is_cross, is_written_as,
-  place_named, stands_for,
+  are_written_as, changes_in, changes_rung, ends_places, has_movement, whole_lead, is_cross,
+  is_written_as, place_named, stands_for,
 }
 
 // Why notation can't work. A Text is the change at fault, as it was typed.
@@ -153,17 +153,51 @@ fn parse_place(char: Char) -> Place? {
 
 // Writes a lead out in full. However a method was typed, it has just one such spelling.
 pub fn spell_out(lead: [Change]) -> Text {
+  claim every stage: Stage {
+    if has_movement(lead) and every each in lead { each.moves.size == stage } {
+      stands_for(result, stage, lead)
+    }
+  }
+
   var notation = "", follows_places = false
-  for each in lead {
-    var places = ""
-    for place, move in each.moves {
-      if move is :hold { places.add(symbol(place)) }
+  for at, each in lead {
+    invariant not notation.has(',')
+    invariant follows_places == (notation.size > 0 and not ends_places(notation[notation.size - 1]))
+    invariant changes_in(notation).size == at
+    invariant every done in 0..at {
+      is_written_as(lead[done], changes_in(notation)[done], lead[done].moves.size)
     }
 
+    places = places_made(each)
+    proof adds_change(notation, places)
     if follows_places and not places.is_empty() { notation.add(".") }
     notation.add(if places.is_empty() { "x" } else { places })
     follows_places = not places.is_empty()
   }
 
+  proof parts_one(notation, ',')
   notation
+}
+
+fn places_made(step: Change) -> Text {
+  claim every byte in result.bytes { place_named(byte) is not none }
+  claim is_written_as(step, if result.is_empty() { "x" } else { result }, step.moves.size)
+
+  var places = ""
+  for place, move in step.moves {
+    invariant every byte in places.bytes { place_named(byte) is some(named) and named < place }
+    invariant every later in 0..places.size {
+      every earlier in 0..later {
+        (place_named(places[earlier]) else 0) < (place_named(places[later]) else 0)
+      }
+    }
+
+    invariant every done in 0..place {
+      (step.moves[done] is :hold) == any byte in places.bytes { place_named(byte) == done }
+    }
+
+    if move is :hold { places.add(symbol(place)) }
+  }
+
+  places
 }

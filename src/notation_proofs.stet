@@ -108,6 +108,15 @@ proof fn spacing_finds_changes(part: [u8]) {
   }
 }
 
+// No notation stands for two leads.
+pub proof fn is_unambiguous(notation: [u8], stage: Int, a: [Change], b: [Change]) {
+  claim if stands_for(notation, stage, a) and stands_for(notation, stage, b) { a == b }
+
+  if stands_for(notation, stage, a) and stands_for(notation, stage, b) {
+    has_one_meaning(a, b, whole_lead(notation), stage)
+  }
+}
+
 proof fn has_one_meaning(a: [Change], b: [Change], written: [[u8]], stage: Int) {
   require are_written_as(a, written, stage), are_written_as(b, written, stage)
 
@@ -130,4 +139,40 @@ proof fn same_places_same_change(a: Change, b: Change, end: Int) {
   claim every place in 0..end { a.moves[place] == b.moves[place] }
 
   if end > 0 { same_places_same_change(a, b, end - 1) }
+}
+
+// A list of places can't run on past a cross or a separator.
+proof fn joins_changes(a: [u8], b: [u8]) {
+  require a.size == 0 or b.size == 0 or ends_places(a[a.size - 1]) or ends_places(b[0])
+  decreases a.size
+
+  claim changes_in(a + b) == changes_in(a) + changes_in(b)
+
+  if a.size == 0 or b.size == 0 { return }
+  end = if ends_places(a[0]) { 1 } else { a.find_where(byte => ends_places(byte)) else a.size }
+  prove ends_places(a[0]) or (a + b).find_where(byte => ends_places(byte)) == end
+  prove (a + b)[..end] == a[..end] and (a + b)[end..] == a[end..] + b
+  joins_changes(a[end..], b)
+}
+
+// The three ways in which `spell_out` adds a change.
+proof fn adds_change(text: [u8], places: [u8]) {
+  require every byte in places { place_named(byte) is not none }
+
+  claim changes_in(text + ['x']) == changes_in(text) + [['x']]
+  claim if places.size > 0 {
+    changes_in(text + ['.'] + places) == changes_in(text) + [places]
+  }
+
+  claim if places.size > 0 and (text.size == 0 or ends_places(text[text.size - 1])) {
+    changes_in(text + places) == changes_in(text) + [places]
+  }
+
+  prove places.find_where(byte => ends_places(byte)) is none
+  prove if places.size > 0 { changes_in(places) == [places] }
+
+  joins_changes(text, ['x'])
+  joins_changes(text, ['.'])
+  joins_changes(text + ['.'], places)
+  if text.size == 0 or ends_places(text[text.size - 1]) { joins_changes(text, places) }
 }
