@@ -1,10 +1,12 @@
 // What the ringer has chosen, and what she can do. This module knows nothing about the terminal.
-import ./change { Bell, Move, Stage }
+import ./change { Bell, Change, Move, Stage }
 import ./draft { Draft }
 import ./drill
 import ./library { Listing }
 import ./logbook { Entry, Line, Logbook, adds_entry }
+import ./meaning { stands_for }
 import ./method { Method }
+import ./notation as place_notation
 import ./progress { Progress }
 import ./rhythm { Gap, Pace, Tolerance }
 import ./touch { Passage, Touch, whole_course }
@@ -28,6 +30,10 @@ pub type App {
   // What this run has added to the logbook.
   pub readonly entries: List<Frozen<Entry>> = [],
 }
+  // The method is the one that's selected in the list, and her bell is one of its bells.
+  claim @selected < @listings.size and lists(@listings[@selected], @method.lead, @method.stage)
+  claim @bell < @method.stage
+
   // However a touch ends, it's logged. Nothing else changes the logbook.
   claim every method {
     if old @screen is :ringing(rung) and not @is_ringing() {
@@ -43,6 +49,10 @@ pub type App {
       touch.is_same_touch(before, after)
     }
   }
+
+spec fn lists(listing: Listing, lead: [Change], stage: Int) -> Bool {
+  listing.stage == stage and stands_for(listing.notation, stage, lead)
+}
 
 spec fn logs_nothing(before: App, after: App) -> Bool {
   identical(after.logbook, before.logbook) and identical(after.entries, before.entries)
@@ -62,6 +72,8 @@ spec fn logs_touch(before: App, after: App, rung: Touch) -> Bool {
 
 // The methods that she has rung are listed, and the last of them is selected.
 pub fn App.new(take logbook: Logbook) -> App {
+  claim identical(result.logbook, old logbook) and result.entries.is_empty()
+
   listings = library.standard
   selected = listings.find_where(each => each.name == first_method) else panic("it's listed")
   method = method_for(listings[selected])
@@ -76,6 +88,8 @@ pub fn App.new(take logbook: Logbook) -> App {
 }
 
 fn method_for(listing: Listing) -> Frozen<Method> {
+  claim lists(listing, result.lead, result.stage)
+
   Frozen.of(Method.new(listing.notation, listing.stage) catch _ { panic("listed notation works") })
 }
 
@@ -89,9 +103,17 @@ pub fn App.go_home(edit self) {
 
 pub fn App.listing(self) -> read Listing { @listings[@selected] }
 
-pub fn App.progress(self) -> Progress { @logbook.progress(Line.of(@method, @bell)) }
+pub fn App.progress(self) -> Progress {
+  claim every row: Int {
+    result.rows.get(row) == @logbook.history(Line.of(@method, @bell), row)
+  }
+
+  @logbook.progress(Line.of(@method, @bell))
+}
 
 pub fn App.select(edit self, position: Size) {
+  claim @selected == position and @listings == old @listings
+
   @selected = position
   @method = method_for(@listings[position])
   @bell = min(@bell, @method.stage - 1)
@@ -116,15 +138,38 @@ pub fn App.revise(edit self, typed: Str, stage: Stage) {
 
 // Selects the method that she typed, unless it can't work.
 pub fn App.accept(edit self, typed: Draft) {
+  claim if typed.reading is :works(_, _) {
+    @method.stage == typed.stage and stands_for(typed.typed, typed.stage, @method.lead)
+  } else {
+    identical(self, old self)
+  }
+
   :works(made, _) = typed.reading else return
   @select(@add_listing(made.notation(), made.stage))
+  proof place_notation.is_unambiguous(
+    @listings[@selected].notation,
+    made.stage,
+    @method.lead,
+    made.lead,
+  )
   @go_home()
 }
 
 // Lists the method unless it's already there, and returns its position.
 fn App.add_listing(edit self, notation: Str, stage: Stage) -> Size {
+  claim result < @listings.size
+  claim every lead: List<Change> {
+    if stands_for(notation, stage, lead) { lists(@listings[result], lead, stage) }
+  }
+
   new = Listing { name: "{stage} bells: {notation}", stage, notation }
   lead = new.lead()
+  prove every meant: List<Change> {
+    if stands_for(notation, stage, meant) { meant == lead }
+  } by {
+    place_notation.is_unambiguous(notation, stage, meant, lead)
+  }
+
   if @listings.find_where(each => each.lead() == lead) is some(position) { return position }
   @listings.push(new)
   @listings.size - 1

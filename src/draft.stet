@@ -1,5 +1,6 @@
 // Notation that's being typed, and what it means so far.
-import ./change { Stage, max_stage, min_stage }
+import ./change { Change, Stage, max_stage, min_stage }
+import ./meaning { stands_for }
 import ./method { Method }
 import ./notation
 
@@ -11,12 +12,26 @@ pub type Draft {
   pub readonly stage: Stage,
   pub readonly reading: Reading,
 }
+  claim is_reading_of(@reading, @typed, @stage)
+
+// It's the method that was typed, or else no method fits what was typed, and there's a reason.
+spec fn is_reading_of(reading: Reading, typed: [u8], stage: Int) -> Bool {
+  match reading {
+    :works(made, _) => made.stage == stage and stands_for(typed, stage, made.lead)
+    :refused(reason) => reason.size > 0
+      and every lead: List<Change> { not stands_for(typed, stage, lead) }
+  }
+}
 
 pub fn Draft.new(typed: Str, stage: Stage) -> Draft {
+  claim result.typed == typed and result.stage == stage
+
   Draft { typed, stage, reading: read_notation(typed, stage) }
 }
 
 fn read_notation(typed: Str, stage: Stage) -> Reading {
+  claim is_reading_of(result, typed, stage)
+
   made = Method.new(typed, stage) catch refusal {
     hint = if stage_that_works(typed) is some(other) {
       " It would work on {other} bells."

@@ -1,10 +1,13 @@
 // The methods that come with the trainer, roughly in the order that ringers learn them.
 import ./change { Change, Stage }
+import ./meaning { stands_for }
 import ./notation as place_notation
 
 pub data Listing { name: Text, stage: Stage, notation: Text }
 
 pub fn Listing.lead(self) -> List<Change> {
+  claim stands_for(@notation, @stage, result)
+
   place_notation.parse(@notation, @stage) catch _ { panic("listed notation works") }
 }
 

@@ -20,6 +20,8 @@ pub type Refusal =
   | nothing_moves
 
 pub fn Refusal.reason(self) -> Text {
+  claim result.size > 0
+
   match self {
     :empty => "There are no changes to ring."
     :empty_beside_comma => "A comma needs changes on both sides of it."
