@@ -229,7 +229,22 @@ pub fn App.tick(edit self, now: Duration) {
   if edit @screen is :ringing(ringing) { ringing.tick(now) }
 }
 
-pub fn App.next_drill(self) -> Passage? { drill.pick(@progress(), @method.change_count()) }
+// True if she slipped at this row of the chosen method and bell in one of her last two tries.
+spec fn App.has_been_missing(self, row: Int) -> Bool {
+  @logbook.history(Line.of(@method, @bell), row) is some(history)
+    and (history.latest is not :clean or history.previous is some(:mistimed | :lost))
+}
+
+pub fn App.next_drill(self) -> Passage? {
+  claim if result is some(passage) {
+    passage.last < @method.rows.size
+      and any row in passage.first..=passage.last { @has_been_missing(row) }
+  } else {
+    every row in 1..@method.rows.size { not @has_been_missing(row) }
+  }
+
+  drill.pick(@progress(), @method.change_count())
+}
 
 // Ends the touch, if there is one.
 pub fn App.stand(edit self) {

@@ -20,14 +20,32 @@ fn trouble(learned: Progress, row: Int) -> Int {
 }
 
 fn passage_trouble(learned: Progress, passage: Passage) -> Int {
+  claim if has_lost_row(learned, passage) {
+    result >= 25
+  } else {
+    result <= 3 * (passage.last - passage.first + 1)
+  }
+
   var total = 0
-  for row in passage.first..=passage.last { total += trouble(learned, row) }
+  for row in passage.first..=passage.last {
+    invariant total >= 0
+    invariant if any done in passage.first..row { was_lost_lately(learned, done) } {
+      total >= 25
+    } else {
+      total <= 3 * (row - passage.first)
+    }
+
+    total += trouble(learned, row)
+  }
+
   total
 }
 
 // The passage starts at handstroke, as ringing always does.
 fn passage_around(row: Int, change_count: Int) -> Passage {
   require 1 <= row <= change_count
+
+  claim result.first <= row <= result.last <= change_count and result.last - result.first < 8
 
   start = max(row - least_run_up, 1)
   first = if is_handstroke(start) { start } else { start - 1 }
@@ -37,6 +55,15 @@ fn passage_around(row: Int, change_count: Int) -> Passage {
 spec fn has_slipped_lately(learned: Progress, row: Int) -> Bool {
   learned.rows.get(row) is some(history)
     and (history.latest is not :clean or history.previous is some(:mistimed | :lost))
+}
+
+spec fn was_lost_lately(learned: Progress, row: Int) -> Bool {
+  learned.rows.get(row) is some(history)
+    and (history.latest is :lost or history.previous is some(:lost))
+}
+
+spec fn has_lost_row(learned: Progress, passage: Passage) -> Bool {
+  any row in passage.first..=passage.last { was_lost_lately(learned, row) }
 }
 
 pub fn pick(learned: Progress, change_count: Size) -> Passage? {
@@ -52,7 +79,28 @@ pub fn pick(learned: Progress, change_count: Size) -> Passage? {
     every row in 1..=change_count { not has_slipped_lately(learned, row) }
   }
 
-  troubled = List.filled_by(change_count, at => at + 1).filter(row => trouble(learned, row) > 0)
+  // She's never sent to polish her timing while there's a row where she got lost.
+  claim every row in 1..=change_count {
+    if was_lost_lately(learned, row) { result is some(passage) and has_lost_row(learned, passage) }
+  }
+
+  rows = List.filled_by(change_count, at => at + 1)
+  troubled = rows.filter(row => trouble(learned, row) > 0)
+  prove every row in 1..=change_count {
+    if has_slipped_lately(learned, row) { troubled.has(row) }
+  } by {
+    prove rows[row - 1] == row
+  }
+
   worst = try troubled.max_by(row => passage_trouble(learned, passage_around(row, change_count)))
+  spec most = passage_trouble(learned, passage_around(worst, change_count))
+  prove every row in 1..=change_count {
+    if was_lost_lately(learned, row) { most >= 25 }
+  } by {
+    prove troubled.has(row)
+    prove has_lost_row(learned, passage_around(row, change_count))
+    prove passage_trouble(learned, passage_around(row, change_count)) <= most
+  }
+
   passage_around(worst, change_count)
 }

@@ -53,6 +53,10 @@ pub fn Progress.record(edit self, row: Int, outcome: Outcome) {
 
 // How much of the guide has faded over a course, which is 100 only once all of it has gone.
 pub fn Progress.percent_faded(self, change_count: Int) -> Int {
+  require change_count > 0
+
+  claim (result == 100) == every row in 1..=change_count { @fade(row) == fully_faded }
+
   var total = 0
   for row in 1..=change_count { total += @fade(row) }
   100 * total / (fully_faded * change_count)
