@@ -23,6 +23,11 @@ pub type Method {
     is_made_by(@lead[(number - 1) % @lead.size], @rows[number - 1], @rows[number])
   }
 
+  // The course stops at the first lead end that's rounds.
+  claim every number in 1..@rows.size - 1 {
+    number % @lead.size != 0 or not is_rounds(@rows[number])
+  }
+
 spec fn is_made_by(step: Change, before: [Bell], after: [Bell]) -> Bool {
   step.moves.size == before.size and every place in 0..before.size {
     after.get(place + step.moves[place].offset) == some(before[place])
@@ -67,6 +72,9 @@ pub fn Method.new(typed: Str, stage: Stage) -> Method {
   // takes at most 140 leads.
   loop {
     invariant every row in rows { has_every_bell_once(row, stage) }
+    invariant every number in 1..rows.size {
+      number % lead.size != 0 or not is_rounds(rows[number])
+    }
 
     last = rows.size - 1
     rows.push(next_row(rows[last], lead[last % lead.size]))
@@ -94,8 +102,17 @@ pub fn Method.change_count(self) -> Size { @rows.size - 1 }
 
 // A method is true if no row is rung twice.
 pub fn Method.is_true(self) -> Bool {
+  claim result == every later in 1..@rows.size {
+    every earlier in 1..later { @rows[earlier] != @rows[later] }
+  }
+
   var seen = Set<Row>()
-  for row in @rows[1..] {
+  for at, row in @rows[1..] {
+    invariant every each in seen {
+      any earlier in 1..=at { @rows[earlier] == each }
+    }
+
+    prove row == @rows[at + 1]
     if seen.has(row) { return false }
     seen.add(row)
   }

@@ -244,6 +244,14 @@ pub fn Touch.outcomes(self) -> Map<Int, Outcome> {
 pub data Tally { clean: Int = 0, wrong: Int = 0, early: Int = 0, late: Int = 0, missed: Int = 0 }
 
 pub fn Touch.tally(self) -> Tally {
+  // Her keys alone decide the count of wrong moves, and her timing alone the early and the late.
+  spec marks = @card.marks.values()
+  claim result.wrong == marks.count(mark => not mark.is_right_move)
+  claim result.early == marks.count(mark => mark.error < -@card.tolerance)
+  claim result.late == marks.count(mark => mark.error > @card.tolerance)
+  claim result.clean
+    == marks.count(mark => mark.is_right_move and mark.error.abs() <= @card.tolerance)
+
   var tally = Tally { missed: @rung_end() - @passage.first - @card.marks.size }
   for _, mark in @card.marks {
     if not mark.is_right_move { tally.wrong += 1 }
