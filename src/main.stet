@@ -8,8 +8,14 @@ import terminal
 import extra/term_ui as ui
 import ./app { App }
 import ./logbook_file { LogbookFile }
+import ./ringing_view
+import ./scorecard
 import ./styles
 import ./view
+
+// Nothing else can write or remove her logbook, or make a mark for her.
+claim never uses files except [files.read, LogbookFile.save]
+claim never uses scorecard.Scorecard.press except [ringing_view.handle_events]
 
 // Practice ringing one bell through a method, on the beat.
 data Options is cli.Cli {}
