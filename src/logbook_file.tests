@@ -1,3 +1,4 @@
+import sim
 import system { FakeDisk }
 import tasks
 import ./logbook { Line }
@@ -49,6 +50,35 @@ test "a power cut in a save keeps what was saved before" {
   file.save([touch(1), touch(2)]) catch _ {}
   Disk.restart(each(0..10))
   expect saved_fade(1) == 1
+}
+
+test "whatever fails, a save that succeeded is kept, and no touch counts twice" {
+  file_for("earlier").save([touch(1)])
+  is_saved = simulate(() => sim.with_crashes(() => {
+    file_for("a").save([touch(1), touch(2)]) catch _ { return false }
+    true
+  }))
+
+  Disk.restart(Sim.below(9))
+  fades = (saved_fade(1), saved_fade(2))
+  expect fades == (2, 1) or (not is_saved and fades == (1, 0))
+}
+
+test "a logbook from the first version is still read" {
+  io.make_folders("state")
+  io.save(
+    file_for("a").path(),
+    `{"logbook":{"lines":[[{"stage":4,"notation":"x14","bell":1},{"rows":[`
+      + `[1,{"latest":"clean","previous":"mistimed","fade":2}],[2,{"latest":"lost","fade":0}]]}]],`
+      + `"last_line":{"stage":4,"notation":"x14","bell":1},`
+      + `"pace":{"gap":300,"tolerance":"strict"}},"entries_by_run":{"0123456789abcdef":3}}`,
+  )
+  loaded = file_for("a").load()
+  expect loaded.last_line == hunting() and loaded.pace == Pace { gap: 300, tolerance: :strict }
+  expect loaded.progress(hunting()).rows == Map.of_pairs([
+    (1, History { latest: :clean, previous: :mistimed, fade: 2 }),
+    (2, History { latest: :lost, fade: 0 }),
+  ])
 }
 
 test "a damaged file is refused and left alone" {

@@ -79,3 +79,8 @@ test "it won't start on a damaged logbook, and says where that is" {
   expect main() == 1 and Log.lines.any(line => line.contains(saved_path))
   expect Fs.files[saved_path] == "shopping list"
 }
+
+test "it won't start with nowhere to keep a logbook" {
+  Env.vars.clear()
+  expect main() == 2 and Log.lines.any(line => line.contains("HOME"))
+}

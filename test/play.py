@@ -7,6 +7,7 @@ import os
 import pty
 import re
 import select
+import signal
 import struct
 import subprocess
 import tempfile
@@ -105,6 +106,20 @@ with tempfile.TemporaryDirectory() as folder:
         [(line, progress)] = json.load(file)["logbook"]["lines"]
     assert line == {"stage": 6, "notation": "x16x16x16x16x16x12", "bell": 1}, line
     assert progress["rows"][0] == [1, {"latest": "lost", "fade": 0}], progress
+
+    # A touch is saved as far as it went if her terminal's window is closed.
+    with Trainer(folder) as trainer:
+        trainer.type("d")
+        trainer.wait_for("Drilling rows 1 to 8")
+        trainer.type("l")
+        trainer.wait_for("wrong move")
+        os.close(trainer.keyboard)
+        trainer.process.send_signal(signal.SIGHUP)
+        trainer.process.wait(30)
+
+    with open(path) as file:
+        [(line, progress)] = json.load(file)["logbook"]["lines"]
+    assert progress["rows"][0] == [1, {"latest": "lost", "previous": "lost", "fade": 0}], progress
 
     with Trainer(folder) as trainer:
         trainer.type("d")

@@ -1,0 +1,99 @@
+// These tests run whole copies of the program on one simulated machine, and look at what they save.
+import json { Json }
+import server/scenarios { HostProcess, main_host, read_file, start_command, wait, write_file }
+import ./logbook { Line, Logbook }
+import ./main
+
+fn start_trainer() -> HostProcess {
+  trainer = start_command("", has_terminal: true)
+  wait(100ms)
+  trainer
+}
+
+// Starts a touch in each trainer, and rings row 1 of Plain Bob Minor cleanly on the 2.
+fn ring_one_clean_row(trainers: [HostProcess]) {
+  for trainer in trainers { trainer.type_text("\r") }
+  wait(5400ms)
+  for trainer in trainers { trainer.type_text("j") }
+  wait(100ms)
+}
+
+fn ring_and_stand(trainers: [HostProcess]) {
+  ring_one_clean_row(trainers)
+  for trainer in trainers { trainer.type_text("\x1b") }
+  wait(1s)
+}
+
+const state_setting = "XDG_STATE_HOME=state"
+const state_path = "state/ropesight/logbook.json"
+
+data Contents is Json { logbook: Logbook }
+
+// Each clean try fades the row by one, so this counts the touches that were saved.
+fn saved_tries() -> Int {
+  text = read_file(state_path) else return 0
+  line = Line { stage: 6, notation: "x16x16x16x16x16x12", bell: 1 }
+  json.decode<Contents>(text).logbook.progress(line).fade(1)
+}
+
+test "each touch is saved as it ends, so a kill loses none of them" with scenarios {
+  scenarios.run(main.main, autostart: false, settings: [state_setting], () => {
+    trainer = start_trainer()
+    for count in 1..=2 {
+      ring_and_stand([trainer])
+      expect saved_tries() == count
+    }
+
+    trainer.signal(:kill)
+    ring_and_stand([start_trainer()])
+    expect saved_tries() == 3
+  })
+}
+
+test "copies that ring at the same time all keep their touches" with scenarios {
+  scenarios.run(main.main, autostart: false, settings: [state_setting], () => {
+    trainers = [start_trainer(), start_trainer(), start_trainer()]
+    ring_and_stand(trainers)
+    for trainer in trainers { trainer.type_text("q") }
+    for trainer in trainers { expect trainer.wait_for_exit(1s) == 0 }
+    expect saved_tries() == 3
+  })
+}
+
+test "a touch is saved if she presses Ctrl-C in it" with scenarios {
+  scenarios.run(main.main, autostart: false, settings: [state_setting], () => {
+    trainer = start_trainer()
+    ring_one_clean_row([trainer])
+    trainer.type_text("\x03")
+    expect trainer.wait_for_exit(1s) == 130 and saved_tries() == 1
+  })
+}
+
+test "a save that failed is made up after the next touch, or at the end" with scenarios {
+  rings_again = each(true, false)
+  scenarios.run(main.main, autostart: false, settings: [state_setting], () => {
+    trainer = start_trainer()
+    main_host().edit_disk((edit disk) => disk.free_bytes = 0)
+    ring_and_stand([trainer])
+    expect saved_tries() == 0
+
+    main_host().edit_disk((edit disk) => disk.free_bytes = 1_000_000)
+    if rings_again {
+      ring_and_stand([trainer])
+      expect saved_tries() == 2
+    }
+
+    trainer.type_text("q")
+    expect trainer.wait_for_exit(1s) == 0 and saved_tries() == if rings_again { 2 } else { 1 }
+  })
+}
+
+test "a logbook that's damaged while she rings isn't overwritten" with scenarios {
+  scenarios.run(main.main, autostart: false, settings: [state_setting], () => {
+    trainer = start_trainer()
+    write_file(state_path, "shopping list")
+    ring_and_stand([trainer])
+    trainer.type_text("q")
+    expect trainer.wait_for_exit(1s) == 1 and read_file(state_path) == "shopping list"
+  })
+}
