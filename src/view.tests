@@ -1,7 +1,8 @@
 // These tests use the whole interface, with no terminal.
 import extra/tui { Frame }
-import ./change { Move }
+import ./change { Move, symbol }
 import ./logbook { Logbook }
+import ./progress { Outcome }
 import ./touch { Touch }
 
 const up = "\x1b[A"
@@ -254,4 +255,164 @@ test "every screen can be drawn in a tiny terminal" {
 test "Up changes the bells even when the notation is wider than the screen" {
   var trainer = Trainer.new()
   expect trainer.press("n" + "x18".repeat(40) + up + up).contains("Comes round in")
+}
+
+// What she does in one row. Each press is at the very edge of the tolerance, or just past it.
+type Strike = soonest | latest | too_soon | too_late
+type Try = silent | press(Move, Strike, uses_letters: Bool) | pause_then_press(Move)
+type Tries = List<Try> where it.size <= 8
+data Choices { method: u8, bell: u8, pace: u8, tolerance: u8 }
+
+table letter_for(move: Move) -> Str {
+  :earlier => "j"
+  :hold    => "k"
+  :later   => "l"
+}
+
+// A ringer who counts the blows for herself, and never looks at the program's clock or its beats.
+// `time` is hers, in milliseconds from the first blow of row 0.
+type Ringer { trainer: Trainer, gap: Int, tolerance: Int, time: Int = 0 }
+
+fn Ringer.new(choices: Choices) -> Ringer {
+  var trainer = Trainer.new()
+  (slowed, stricter) = (Int(choices.pace) % 35, Int(choices.tolerance) % 3)
+  _ = trainer.press(up.repeat(5) + down.repeat(choices.method % 18))
+  _ = trainer.press(right.repeat(choices.bell % 12))
+  _ = trainer.press("+".repeat(10) + "-".repeat(slowed) + "t".repeat(stricter) + "\r")
+  gap = 150 + 25 * slowed
+  var ringer = Ringer { trainer, gap, tolerance: gap * [35, 20, 45][stricter] / 100 }
+  ringer.hear_count_in(1)
+  ringer
+}
+
+fn Ringer.row_start(self, row: Int) -> Int {
+  stage = @trainer.app.method.stage
+  var blows = -stage
+  for earlier in -1..row {
+    blows += if earlier % 2 == 0 { stage + 1 } else { stage }
+  }
+
+  blows * @gap
+}
+
+fn Ringer.hear_count_in(edit self, row: Int) { @time = @row_start(row - 2) - @gap / 2 }
+
+fn Ringer.place(self, row: Int) -> Int {
+  @trainer.app.method.rows[row].find(@trainer.app.bell) else panic("her bell rings in every row")
+}
+
+fn Ringer.beat(self, row: Int) -> Int { @row_start(row) + @place(row) * @gap }
+
+fn Ringer.wait_until(edit self, time: Int) {
+  while @time < time {
+    step = min(time - @time, 1000)
+    @trainer.session.advance(Duration.from_ms(step))
+    @time += step
+    _ = @trainer.frame()
+  }
+}
+
+// Makes the try, checks the mark beside the row, and returns what it should count as.
+fn Ringer.ring(edit self, row: Int, attempt: Try) -> Outcome? {
+  (steered, error, key) = match attempt {
+    :silent => {
+      // Her bell flashes within a frame of the beat, and never before it.
+      @wait_until(@beat(row) - 1)
+      expect ui.highlighted_text(@trainer.frame()).is_blank()
+      @wait_until(@beat(row) + 10)
+      expect ui.highlighted_text(@trainer.frame()).trim() == symbol(@trainer.app.bell)
+      return none
+    }
+    :press(move, strike, uses_letters) => {
+      off = @tolerance + if strike is :too_soon | :too_late { 1 } else { 0 }
+      (
+        move,
+        if strike is :soonest | :too_soon { -off } else { off },
+        if uses_letters { letter_for(move) } else { key_for(move) },
+      )
+    }
+    :pause_then_press(move) => {
+      @wait_until(@beat(row) - @tolerance - 1)
+      _ = @trainer.press(" jkl")
+      @trainer.session.advance(1m)
+      _ = @trainer.press(" jkl")
+      @hear_count_in(row)
+      (move, 0, key_for(move))
+    }
+  }
+
+  @wait_until(@beat(row) + error)
+  _ = @trainer.press(key)
+  is_right = [Move.earlier, :hold, :later][@place(row) - @place(row - 1) + 1] == steered
+  timing = if error.abs() <= @tolerance {
+    "✓ on time"
+  } else if error < 0 {
+    "« early {-error} ms"
+  } else {
+    "» late {error} ms"
+  }
+
+  expect @trainer.line_with("▸").starts_with("{row} ")
+  expect @trainer.line_with("▸")
+    .ends_with("{if is_right { "✓ move" } else { "✗ wrong move" }} {timing}")
+  if not is_right { :lost } else if error.abs() <= @tolerance { :clean } else { :mistimed }
+}
+
+fn check_ringing(choices: Choices, tries: [Try]) {
+  var ringer = Ringer.new(choices), struck = Map<Int, Outcome>()
+  for at, attempt in tries {
+    if ringer.ring(at + 1, attempt) is some(outcome) { struck[at + 1] = outcome }
+  }
+
+  // She stops just before the next row's beat.
+  ringer.wait_until(ringer.beat(tries.size + 1) - ringer.tolerance - 1)
+  _ = ringer.trainer.press(escape)
+  var expected = copy struck
+  for row in 1..=tries.size {
+    if not struck.has(row) and (struck.has(row - 1) or struck.has(row + 1)) {
+      expected[row] = :lost
+    }
+  }
+
+  app = ringer.trainer.app
+  expect Map.of(app.progress().rows.entry_list(), each => (each.key, each.value.latest)) == expected
+  expect app.logbook.lines.size == min(struck.size, 1)
+  expect (app.next_drill() is none) == expected.all((_, outcome) => outcome is :clean)
+}
+
+test "any ringing is marked and logged as the notes say" (choices: Choices, tries: Tries) {
+  check_ringing(choices, tries)
+}
+
+test "a beat that falls between two frames still flashes" {
+  choices = Choices { method: 0, bell: 2, pace: 5, tolerance: 0 }
+  check_ringing(choices, [:press(:later, :too_late, uses_letters: false), :silent])
+}
+
+test "a drill from the results is of the worst slip, and Enter rings that drill again" {
+  var trainer = Trainer.new()
+  _ = trainer.press("\r")
+  trainer.ring_through(wrong: [30])
+  for key in ["d", "\r"] {
+    _ = trainer.press(key)
+    expect (trainer.touch().passage.first, trainer.touch().passage.last) == (27, 34)
+    trainer.ring_through(wrong: [30])
+  }
+
+  // Only the drill's own rows were recorded again.
+  learned = trainer.app.progress()
+  expect [26, 27, 30, 34, 35].map(row => learned.fade(row)) == [1, 3, 0, 3, 1]
+}
+
+test "every method that she has struck a row of is listed next time, and no other" {
+  var trainer = Trainer.new()
+  for typed in ["x14x36", "x12x36", "x56x14"] {
+    _ = trainer.press("n{typed}\r\r")
+    if typed == "x12x36" { trainer.wait_until(8000) } else { trainer.strike(1) }
+    _ = trainer.press(escape)
+    _ = trainer.press(escape)
+  }
+
+  next = App.new(trainer.app.logbook)
+  expect next.listings[18..].map(each => each.name) == ["6 bells: x14x36", "6 bells: x56x14"]
 }
