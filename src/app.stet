@@ -74,6 +74,16 @@ spec fn logs_touch(before: App, after: App, rung: Touch) -> Bool {
 pub fn App.new(take logbook: Logbook) -> App {
   claim identical(result.logbook, old logbook) and result.entries.is_empty()
 
+  // She carries on with the method, the bell and the pace of her last touch.
+  claim result.pace == old logbook.pace
+  claim if old logbook.last_line is some(line) {
+    result.bell == line.bell and every lead: List<Change> {
+      if stands_for(line.notation, line.stage, lead) {
+        lists(result.listings[result.selected], lead, line.stage)
+      }
+    }
+  }
+
   listings = library.standard
   selected = listings.find_where(each => each.name == first_method) else panic("it's listed")
   method = method_for(listings[selected])
