@@ -47,6 +47,10 @@ fn read_notation(typed: Str, stage: Stage) -> Reading {
 }
 
 fn stage_that_works(typed: Str) -> Stage? {
+  claim if result is some(stage) {
+    any lead: List<Change> { stands_for(typed, stage, lead) }
+  }
+
   for stage in min_stage..=max_stage {
     _ = notation.parse(typed, stage) catch _ { continue }
     return stage

@@ -28,3 +28,9 @@ test "the longest course on 16 bells has 140 leads" {
   // These two changes hunt groups of 4, 5 and 7 bells among themselves.
   expect Method.new("9D.1450", 16).change_count() == 280
 }
+
+// The proofs are about the calls of `Method.new` that return, and this checks that they do.
+test "any lead comes round within 140 leads" (stage: Stage, swaps: List<u16>) {
+  lead = notation.lead_from(swaps.first_items(20) + [1], stage)
+  expect Method.new(notation.spell_out(lead), stage).change_count() <= 140 * lead.size
+}

@@ -36,10 +36,10 @@ test "any text is read or refused" (notation: Text, stage: Stage) {
   expect not reason_for(notation, stage).is_empty()
 }
 
-// Progress is saved under a method's full spelling, so that has to name the same method again.
-test "a lead reads back from its full spelling" (stage: Stage, swaps: List<u16>) {
+// Each number is a change, whose bits say where a swap starts.
+pub fn lead_from(swaps: [u16], stage: Stage) -> List<Change> {
   var lead = List<Change>()
-  for bits in swaps + [1] {
+  for bits in swaps {
     var made = List<Place>(), place = 0
     while place < stage {
       is_swap = place + 1 < stage and ((bits >> place) & 1) == 1
@@ -50,5 +50,51 @@ test "a lead reads back from its full spelling" (stage: Stage, swaps: List<u16>)
     lead.push(Change.new(stage, made))
   }
 
+  lead
+}
+
+// Progress is saved under a method's full spelling, so that has to name the same method again.
+test "a lead reads back from its full spelling" (stage: Stage, swaps: List<u16>) {
+  lead = lead_from(swaps + [1], stage)
   expect parse(spell_out(lead), stage) == lead
+}
+
+// True if what the refusal says about the notation is so. This only knows places 1 to 9.
+fn is_true_of(refusal: Refusal, notation: Str, stage: Stage) -> Bool {
+  parts = notation.split(',').list()
+  lists = notation.split_in(ascii_set("x.,")).list()
+  match refusal {
+    :empty => notation.trim_chars(".").is_empty()
+    :empty_beside_comma => parts.size > 1 and parts.any(part => part.trim_chars(".").is_empty())
+    :unknown_symbol(char) => char == '?' and notation.has('?')
+    :beyond_stage(place, told) => told == stage <= place and notation.contains("{place + 1}")
+    :repeated_place(typed, place) => lists.has(typed) and typed.count("{place + 1}") > 1
+    :out_of_order(typed) => lists.has(typed) and not typed.bytes.is_sorted()
+    :cross_on_odd_stage(told) => told == stage and stage % 2 == 1 and notation.has('x')
+    :unpaired(typed, place, told) => {
+      // It's the last of an odd number of bells in a row that should swap.
+      picture =
+        List.filled_by(stage, at => if typed.contains("{at + 1}") { "|" } else { "." }).join("")
+      run = picture[..place + 1].split('|').last() else ""
+      told == stage and lists.has(typed) and run.size % 2 == 1 and picture.get(place + 1) != '.'
+    }
+    :nothing_moves =>
+      not notation.has('x') and lists.all(typed => typed.is_empty() or typed.size == stage)
+  }
+}
+
+test "every refusal of short notation gives a reason that's true" {
+  var notations: List<Text> = [""]
+  for _ in 0..5 {
+    notations =
+      [""] + notations.flat_map(start => "1234x.,?".char_list().map(char => "{start}{char}"))
+  }
+
+  stage = Stage(each(2..=5))
+  for notation in notations {
+    _ = parse(notation, stage) catch refusal {
+      expect is_true_of(refusal, notation, stage)
+      continue
+    }
+  }
 }
