@@ -165,7 +165,12 @@ pub fn Touch.press(edit self, steered: Move, now: Duration) {
 
 pub fn Touch.current_row(self) -> Int { @rhythm.row_at(@time) }
 
-pub fn Touch.is_over(self) -> Bool { @open_row > @passage.last and @current_row() > @passage.last }
+pub fn Touch.is_over(self) -> Bool {
+  // A touch doesn't end by itself while she can still strike a row of it.
+  claim if result { @open_row > @passage.last }
+
+  @open_row > @passage.last and @current_row() > @passage.last
+}
 
 pub fn Touch.mark(self, row: Int) -> Mark? { @card.marks.get(row) }
 
@@ -181,6 +186,15 @@ pub fn Touch.rung_end(self) -> Int {
 
 // Returns the rows that were rung, but not cleanly.
 pub fn Touch.slips(self) -> List<Int> {
+  claim every row: Int {
+    result.has(row)
+      == if @card.marks.get(row) is some(mark) {
+        not mark.is_right_move or mark.timing is not :on_time
+      } else {
+        @passage.first <= row < @open_row
+      }
+  }
+
   var rows = List<Int>()
   for row in @passage.first..@rung_end() {
     if not (@mark(row) is some(mark) and mark.is_clean()) { rows.push(row) }
