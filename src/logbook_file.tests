@@ -88,6 +88,7 @@ test "a damaged file is refused and left alone" {
   damaged = each(
     Text(""),
     good.replace("x14", "x13"),
+    good.replace(`"last_line":{"stage":4`, `"last_line":{"stage":5`),
     good.replace(`"bell":1`, `"bell":4`),
     good.replace(`"fade":1`, `"fade":1,"newer":1`),
   )
@@ -95,4 +96,14 @@ test "a damaged file is refused and left alone" {
   expect file.load() fails Damaged { .. }
   expect file.save([touch(1), touch(2)]) fails Damaged { .. }
   expect io.read_text(file.path()) == damaged
+}
+
+test "a logbook that she may not read isn't taken for an empty one" {
+  file = file_for("a")
+  file.save([touch(1)])
+  Fs.denied = ["state/logbook.json"]
+  expect file.load() fails io.Error { reason: :denied, .. }
+  expect file.save([touch(1), touch(2)]) fails io.Error { reason: :denied, .. }
+  Fs.denied = []
+  expect saved_fade(1) == 1 and saved_fade(2) == 0
 }

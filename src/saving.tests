@@ -1,5 +1,6 @@
 // These tests run whole copies of the program on one simulated machine, and look at what they save.
 import json { Json }
+import extra/tui
 import server/scenarios { HostProcess, main_host, read_file, start_command, wait, write_file }
 import ./logbook { Line, Logbook }
 import ./main
@@ -8,6 +9,12 @@ fn start_trainer() -> HostProcess {
   trainer = start_command("", has_terminal: true)
   wait(100ms)
   trainer
+}
+
+fn screen(trainer: HostProcess) -> Text {
+  var pane = tui.Pane.new(80, 24, 0)
+  _ = pane.push(trainer.terminal_output().bytes)
+  pane.frame(0).text()
 }
 
 // Starts a touch in each trainer, and rings row 1 of Plain Bob Minor cleanly on the 2.
@@ -75,12 +82,12 @@ test "a save that failed is made up after the next touch, or at the end" with sc
     trainer = start_trainer()
     main_host().edit_disk((edit disk) => disk.free_bytes = 0)
     ring_and_stand([trainer])
-    expect saved_tries() == 0
+    expect saved_tries() == 0 and screen(trainer).contains("Progress isn't saved")
 
     main_host().edit_disk((edit disk) => disk.free_bytes = 1_000_000)
     if rings_again {
       ring_and_stand([trainer])
-      expect saved_tries() == 2
+      expect saved_tries() == 2 and not screen(trainer).contains("Progress isn't saved")
     }
 
     trainer.type_text("q")

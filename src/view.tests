@@ -1,6 +1,6 @@
 // These tests use the whole interface, with no terminal.
 import extra/tui { Frame }
-import ./change { Move, symbol }
+import ./change { Move, row_text, symbol }
 import ./logbook { Logbook }
 import ./progress { Outcome }
 import ./touch { Touch }
@@ -186,7 +186,7 @@ test "stopping in the count-in goes back to the list" {
 // Counts the Braille dots on the screen, once the band has reached that row.
 fn Trainer.guide_dots_at(edit self, row: Int) -> Int {
   @wait_until(@touch().rhythm.blow_time(row, 0))
-  patterns = @screen().char_list().filter(char => char is '\u{2800}'..='⣿')
+  patterns = @screen().char_list().filter(char => is_braille(char))
   patterns.sum(char => (Int(char) - 0x2800).to_radix(2, 1).count("1"))
 }
 
@@ -399,6 +399,8 @@ test "a drill from the results is of the worst slip, and Enter rings that drill 
     trainer.ring_through(wrong: [30])
   }
 
+  expect trainer.line_with("clean").contains("7 clean 1 wrong 0 early 0 late 0 missed")
+
   // Only the drill's own rows were recorded again.
   learned = trainer.app.progress()
   expect [26, 27, 30, 34, 35].map(row => learned.fade(row)) == [1, 3, 0, 3, 1]
@@ -415,4 +417,50 @@ test "every method that she has struck a row of is listed next time, and no othe
 
   next = App.new(trainer.app.logbook)
   expect next.listings[18..].map(each => each.name) == ["6 bells: x14x36", "6 bells: x56x14"]
+}
+
+test "the number of bells stays as she set it while she types" {
+  var trainer = Trainer.new()
+  expect trainer.press("n" + up + up + "x14x36\r").contains("8 bells: x14x36")
+}
+
+test "the results list an early strike and a missed row, but no clean one" {
+  var trainer = Trainer.new()
+  _ = trainer.press("\r")
+  trainer.strike(1, error: -200)
+  trainer.strike(3)
+  screen = trainer.press(escape)
+  expect trainer.line_with("Row 1 ").contains("earlier, place 2 to 1 ✓ move « early 200 ms")
+  expect trainer.line_with("Row 2 ").contains("hold, place 1 – missed")
+  expect not screen.contains("Row 3 ") and screen.contains("100 ms before the beat")
+}
+
+fn is_braille(char: Char) -> Bool { char is '\u{2800}'..='⣿' }
+
+// The cells of the current row's line and of the line below it, from the column of first place.
+fn Trainer.current_cells(edit self) -> (List<Char>, List<Char>) {
+  screen = @screen()
+  lines = screen.lines().map(line => (line + " ".repeat(80)).char_list())
+  at = lines.find_where(line => line.has('▸')) else panic("no current row in {screen}")
+  start = (lines[at].find('▸') else panic("it's there")) + 3
+  (lines[at][start..], lines[at + 1][start..])
+}
+
+test "the whole course is shown, and the guide follows whichever bell is hers" {
+  var trainer = Trainer.new()
+  _ = trainer.press(right.repeat(each(0..6)) + "\r")
+  (method, bell) = (trainer.app.method, trainer.app.bell)
+  for row in 1..60 {
+    place = method.rows[row].find(bell) else panic("her bell rings in every row")
+    next_place = method.rows[row + 1].find(bell) else panic("her bell rings in every row")
+
+    // Places are four columns apart, so halfway to the next row the line is two columns across.
+    trainer.wait_until(trainer.touch().rhythm.blow_time(row, 0) - 50)
+    (cells, below) = trainer.current_cells()
+    expect cells.find('○') == 4 * place and is_braille(below[2 * (place + next_place)])
+
+    trainer.wait_until(trainer.touch().rhythm.blow_time(row, 5) + 50)
+    (rung, _) = trainer.current_cells()
+    expect List.filled_by(6, at => "{rung[4 * at]}").join("") == row_text(method.rows[row])
+  }
 }
