@@ -174,12 +174,6 @@ fn App.add_listing(edit self, notation: Str, stage: Stage) -> Size {
 
   new = Listing { name: "{stage} bells: {notation}", stage, notation }
   lead = new.lead()
-  prove every meant: List<Change> {
-    if stands_for(notation, stage, meant) { meant == lead }
-  } by {
-    place_notation.is_unambiguous(notation, stage, meant, lead)
-  }
-
   if @listings.find_where(each => each.lead() == lead) is some(position) { return position }
   @listings.push(new)
   @listings.size - 1

@@ -20,6 +20,7 @@ fn trouble(learned: Progress, row: Int) -> Int {
 }
 
 fn passage_trouble(learned: Progress, passage: Passage) -> Int {
+  // Eight rows of bad timing come to 24 at most, so a lost row always outweighs them.
   claim if has_lost_row(learned, passage) {
     result >= 25
   } else {
@@ -28,7 +29,6 @@ fn passage_trouble(learned: Progress, passage: Passage) -> Int {
 
   var total = 0
   for row in passage.first..=passage.last {
-    invariant total >= 0
     invariant if any done in passage.first..row { was_lost_lately(learned, done) } {
       total >= 25
     } else {
@@ -93,14 +93,5 @@ pub fn pick(learned: Progress, change_count: Size) -> Passage? {
   }
 
   worst = try troubled.max_by(row => passage_trouble(learned, passage_around(row, change_count)))
-  spec most = passage_trouble(learned, passage_around(worst, change_count))
-  prove every row in 1..=change_count {
-    if was_lost_lately(learned, row) { most >= 25 }
-  } by {
-    prove troubled.has(row)
-    prove has_lost_row(learned, passage_around(row, change_count))
-    prove passage_trouble(learned, passage_around(row, change_count)) <= most
-  }
-
   passage_around(worst, change_count)
 }

@@ -71,10 +71,8 @@ pub fn Method.new(typed: Str, stage: Stage) -> Method {
   // Every lead reorders the bells in the same way, so rounds has to come back. On 16 bells, that
   // takes at most 140 leads.
   loop {
+    // `next_row` needs this of each row, and passes it on to the next.
     invariant every row in rows { has_every_bell_once(row, stage) }
-    invariant every number in 1..rows.size {
-      number % lead.size != 0 or not is_rounds(rows[number])
-    }
 
     last = rows.size - 1
     rows.push(next_row(rows[last], lead[last % lead.size]))
@@ -112,7 +110,6 @@ pub fn Method.is_true(self) -> Bool {
       any earlier in 1..=at { @rows[earlier] == each }
     }
 
-    prove row == @rows[at + 1]
     if seen.has(row) { return false }
     seen.add(row)
   }

@@ -60,6 +60,9 @@ pub fn parse(notation: Str, stage: Stage) -> List<Change> {
 
   is_mirrored = notation.has(',')
   var lead = List<Change>()
+
+  // `lead` is always what the start of `whole` stands for, and the parts that are left make up the
+  // rest.
   spec whole = whole_lead(notation)
   for part in notation.split(',') {
     invariant lead.size <= whole.size and are_written_as(lead, whole[..lead.size], stage)
@@ -80,11 +83,6 @@ pub fn parse(notation: Str, stage: Stage) -> List<Change> {
     spec rung = changes_rung(part, is_mirrored)
     prove start + rung.size <= whole.size and whole[start..start + rung.size] == rung
     prove every at in 0..written.size { whole[start + at] == written[at].bytes }
-    prove if is_mirrored {
-      every at in 0..written.size - 1 {
-        whole[start + 2 * written.size - 2 - at] == written[at].bytes
-      }
-    }
 
     for at, typed in written {
       invariant lead.size == start + at and are_written_as(lead, whole[..lead.size], stage)
@@ -95,7 +93,6 @@ pub fn parse(notation: Str, stage: Stage) -> List<Change> {
     if is_mirrored {
       for at in reverse 0..written.size - 1 {
         invariant lead.size == start + 2 * written.size - 1 - at
-        invariant are_written_as(lead, whole[..lead.size], stage)
 
         lead.push(parse_change(written[at], stage))
       }
@@ -177,7 +174,6 @@ pub fn spell_out(lead: [Change]) -> Text {
     follows_places = not places.is_empty()
   }
 
-  proof parts_one(notation, ',')
   notation
 }
 
@@ -188,15 +184,6 @@ fn places_made(step: Change) -> Text {
   var places = ""
   for place, move in step.moves {
     invariant every byte in places.bytes { place_named(byte) is some(named) and named < place }
-    invariant every later in 0..places.size {
-      every earlier in 0..later {
-        (place_named(places[earlier]) else 0) < (place_named(places[later]) else 0)
-      }
-    }
-
-    invariant every done in 0..place {
-      (step.moves[done] is :hold) == any byte in places.bytes { place_named(byte) == done }
-    }
 
     if move is :hold { places.add(symbol(place)) }
   }

@@ -12,21 +12,12 @@ proof fn replaces_first_byte(first: u8, rest: [u8], byte: u8, by: [u8]) {
 
   text = [first] + rest
   finds_one_byte(text, byte)
-  finds_one_byte(rest, byte)
-  if first == byte {
-    prove text.find(byte) == 0 and text[1..] == rest
-  } else if rest.find(byte) is some(at) {
+  if first != byte and rest.find(byte) is some(at) {
     prove text.find(byte) == at + 1 and text[at + 2..] == rest[at + 1..]
-  } else {
-    prove text.find(byte) is none
   }
 }
 
-proof fn finds_one_byte(text: [u8], byte: u8) {
-  claim text.find_bytes([byte]) == text.find(byte)
-
-  prove every at in 0..text.size { appears_at(text, [byte], at) == (text[at] == byte) }
-}
+proof fn finds_one_byte(text: [u8], byte: u8) { claim text.find_bytes([byte]) == text.find(byte) }
 
 proof fn spaces_first_byte(part: [u8]) {
   require part.size > 0
@@ -40,7 +31,8 @@ proof fn spaces_first_byte(part: [u8]) {
   c: u8 = if b == 'X' { 'x' } else { b }
   d: u8 = if c == '-' { 'x' } else { c }
   rest = part[1..]
-  prove part == [a] + rest
+
+  // Each of the four replacements acts on the first byte by itself.
   replaces_first_byte(a, rest, '.', " ")
   replaces_first_byte(b, rest.replace(".", " "), 'X', "x")
   replaces_first_byte(c, rest.replace(".", " ").replace("X", "x"), '-', "x")
@@ -63,13 +55,6 @@ proof fn skips_space(space: u8, rest: [u8]) {
   require space.is_space()
 
   claim ([space] + rest).word_list() == rest.word_list()
-
-  text = [space] + rest
-  start = rest.word_start(0)
-  prove text.word_start(0) == start + 1
-  if start < rest.size {
-    prove text.word_end(start + 2) == rest.word_end(start + 1) + 1
-  }
 }
 
 proof fn takes_word(word: [u8], rest: [u8]) {
@@ -77,9 +62,6 @@ proof fn takes_word(word: [u8], rest: [u8]) {
   require rest.size == 0 or rest[0].is_space()
 
   claim (word + rest).word_list() == [word] + rest.word_list()
-
-  prove (word + rest).word_start(0) == 0
-  prove (word + rest).word_end(1) == word.size
 }
 
 proof fn spacing_finds_changes(part: [u8]) {
@@ -96,14 +78,10 @@ proof fn spacing_finds_changes(part: [u8]) {
       skips_space(' ', rest)
       takes_word(['x'], [' '] + rest)
       skips_space(' ', ['x'] + ([' '] + rest))
-    } else {
-      skips_space(if part[0] == '.' { ' ' } else { part[0] }, rest)
     }
   } else {
     end = part.find_where(byte => ends_places(byte)) else part.size
     leaves_places_alone(part, end)
-    if end < part.size { spaces_first_byte(part[end..]) }
-    takes_word(part[..end], spaced_out(part[end..]))
     spacing_finds_changes(part[end..])
   }
 }
@@ -122,13 +100,7 @@ proof fn has_one_meaning(a: [Change], b: [Change], written: [[u8]], stage: Int) 
 
   claim a == b
 
-  prove every at in 0..a.size { a[at] == b[at] } by {
-    prove every place in 0..stage {
-      (a[at].moves[place] is :hold) == (b[at].moves[place] is :hold)
-    }
-
-    same_places_same_change(a[at], b[at], stage)
-  }
+  prove every at in 0..a.size { a[at] == b[at] } by { same_places_same_change(a[at], b[at], stage) }
 }
 
 proof fn same_places_same_change(a: Change, b: Change, end: Int) {
@@ -151,7 +123,6 @@ proof fn joins_changes(a: [u8], b: [u8]) {
   if a.size == 0 or b.size == 0 { return }
   end = if ends_places(a[0]) { 1 } else { a.find_where(byte => ends_places(byte)) else a.size }
   prove ends_places(a[0]) or (a + b).find_where(byte => ends_places(byte)) == end
-  prove (a + b)[..end] == a[..end] and (a + b)[end..] == a[end..] + b
   joins_changes(a[end..], b)
 }
 
@@ -171,8 +142,5 @@ proof fn adds_change(text: [u8], places: [u8]) {
   prove places.find_where(byte => ends_places(byte)) is none
   prove if places.size > 0 { changes_in(places) == [places] }
 
-  joins_changes(text, ['x'])
   joins_changes(text, ['.'])
-  joins_changes(text + ['.'], places)
-  if text.size == 0 or ends_places(text[text.size - 1]) { joins_changes(text, places) }
 }

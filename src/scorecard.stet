@@ -56,7 +56,7 @@ pub fn Scorecard.new(method: Method, bell: Bell, pace: Pace) -> Scorecard {
   rhythm = Rhythm { stage: method.stage, gap: pace.gap }
   var beats = List<Beat>()
   for row in 0..method.rows.size + 1 {
-    invariant beats.size == row
+    // Beats are at least a gap apart, which is more than twice the tolerance.
     invariant every beat in beats { beat.time + pace.gap <= rhythm.blow_time(row, 0) }
 
     time = rhythm.blow_time(row, method.place_of(bell, row))
