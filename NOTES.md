@@ -9,6 +9,8 @@
 - **Does a course end if rounds comes up partway through the notation?** No. The notation is always
   rung whole. A method that repeats a row is called false on the screen, but it can be rung.
 - **Is a late strike a "miss" to drill?** Yes, but it counts for much less than a wrong move.
+- **Is a shorter lead with the same course the same method?** `x16` gives the rows of Plain Hunt on
+  6, which is listed as `x16x16x16,16`. They're taken as two methods, each with its own progress.
 
 ## Rules that must always hold
 1. No bell ever moves more than one place between rows, and every bell rings once in each row.

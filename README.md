@@ -38,20 +38,58 @@ Progress is saved after each touch, in `$XDG_STATE_HOME/ropesight/logbook.json`,
 `~/.local/state`.
 
 ## What's proved
-- Every course starts and ends in rounds, has each bell once in each row, and never moves a bell
-  more than one place. Its rows follow its changes in order, and in a change just the named places
-  stay put.
-- On the scorecard, whether a move is right depends only on the key, and whether it's early or late
-  only on the time.
+Each proof is about the calls that return, so none rules out a panic or a hang.
+
+**Methods and notation**
+- Every course starts in rounds, has each bell once in each row, and never moves a bell more than
+  one place. Its rows follow its changes in order, up to the first lead end that's rounds. It's
+  called false just when it repeats a row.
+- A method's changes are those that its notation stands for. Notation that can work is never
+  refused, and any other is refused with a reason. src/meaning.stet says what notation stands for.
+- Accepting typed notation selects that method, and a touch starts with the selected method, your
+  bell and your pace.
+
+**Marking**
+- A row's beat is the blow at which your bell strikes in it, at your pace, and the tolerance is the
+  one that you chose.
+- Each steering key that the ringing screen is given reaches the scorecard, as its own move and at
+  the band's time, unless it comes in a pause, in a count-in or after the passage. Nothing else
+  makes a mark. The band's time keeps step with the clock, except in a pause, which a jump of over a
+  second also starts.
+- Whether a move is right depends only on the key, and whether it's early or late only on the time.
+  The same goes for the counts of wrong, early and late rows.
 - Whatever was pressed before, the first press on a row's beat is the one that's marked, and nothing
-  changes that mark afterward. A press changes no row but the one whose beat is nearest.
-- A drill is at most eight rows, and has a row that your logbook says you slipped at in one of your
-  last two tries. While there's such a row, a drill is picked.
-- A row's guide fades only when a clean try is recorded, and is all back when a wrong move is.
+  changes that mark afterward. A row stays open until it's too late to strike it on time. A press
+  changes no row but the one whose beat is nearest.
+- The slips are just the rows that were missed or weren't clean.
+
+**The logbook, drills and the guide**
+- When a touch ends, each row that you struck goes into the logbook once, as what it earned, and so
+  does each missed row next to one. Nothing else changes the logbook in a run.
+- It goes under that touch's method and bell. Two touches share their progress just when their bell
+  and the changes of their lead are the same.
+- A drill is at most eight rows of the selected method and bell, and has a row that you slipped at
+  in one of your last two tries. While there's such a row, a drill is picked. If one of those slips
+  was a wrong move or a missed row, the drill has such a row.
+- A row's guide fades by one step at each clean try, stays at a mistimed one, and is all back after
+  a wrong move or a logged miss.
+- The logbook that a save works out has all the tries that the file had, and then each of this run's
+  touches that the file hasn't counted. There's none if the file can't be read. Only a save can
+  change a file.
+- A run starts with the method, bell and pace of the logbook's last touch.
+
+## What's checked as it runs
+Going to another screen or starting a touch is refused while one is being rung, since that one
+would never be logged. The saved logbook is checked as it's read.
 
 ## What's only tested
-Reading typed notation, and the reasons for refusing it. That a course comes round at the first lead
-end that it can. The standard methods. The times of the beats, and getting a key to the scorecard,
-through count-ins and pauses. That a touch's marks all reach the logbook. That the drill is the
-*worst* passage. Everything on the screen. Saving, including with a full disk, a power cut and
-several copies at once.
+- That every course does come round, that a refusal's reason is the right one, and that the standard
+  methods are the published ones.
+- Getting a key from the terminal to the ringing screen, and the clock that it's timed by. That the
+  band keeps ringing, and that a touch ends when it's over or the program stops.
+- All the other keys, including that `d` starts the drill that was picked.
+- Everything that's drawn, including that your bell flashes on its beat and that the guide is your
+  bell's line. The count of missed rows.
+- Which slip is drilled first, among wrong moves or among mistimed strikes.
+- That a save is made after each touch, and writes the logbook that it worked out. The file's
+  format. Saving with a full disk, a kill, a power cut, a closed terminal and several copies at once.

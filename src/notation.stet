@@ -150,7 +150,7 @@ fn parse_place(char: Char) -> Place? {
   Place(try change.symbols.char_list().find_where(each => each.lower_ascii() == char.lower_ascii()))
 }
 
-// Writes a lead out in full. However a method was typed, it has just one such spelling.
+// Writes a lead out in full. However its changes were typed, it has just one such spelling.
 pub fn spell_out(lead: [Change]) -> Text {
   claim every stage: Stage {
     if has_movement(lead) and every each in lead { each.moves.size == stage } {
