@@ -146,6 +146,14 @@ test "a wrong move, a late strike and a missed row each get their own mark" {
   expect trainer.line_with("clean").ends_with("1 clean 1 wrong 0 early 1 late 1 missed")
 }
 
+test "a very late strike doesn't make the next row's late strike a wrong move" {
+  var trainer = Trainer.new()
+  _ = trainer.press("\r")
+  trainer.strike(1, error: 1700)
+  trainer.strike(2, error: 800)
+  expect trainer.line_with("2 B").ends_with("✓ move » late 800 ms")
+}
+
 test "Space pauses the band" {
   var trainer = Trainer.new()
   _ = trainer.press("\r")
