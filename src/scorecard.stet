@@ -79,6 +79,14 @@ pub spec fn is_settled(marks: Map<Int, Mark>, row: Int) -> Bool {
   marks.get(row) is some(mark) and mark.timing is :on_time
 }
 
+spec fn is_clean_row(marks: Map<Int, Mark>, row: Int) -> Bool {
+  marks.get(row) is some(mark) and mark.is_right_move and mark.timing is :on_time
+}
+
+spec fn is_struck_since_beat(card: Scorecard, row: Int) -> Bool {
+  card.marks.get(row) is some(mark) and mark.error >= -card.tolerance
+}
+
 // What a press at `time` does to a card's marks, which were `before` and are now `card.marks`.
 pub spec fn marks_press(before: Map<Int, Mark>, card: Scorecard, time: Int, steered: Move) -> Bool {
   row = card.nearest_row(time)
@@ -105,7 +113,16 @@ pub fn Scorecard.press(edit self, time: Int, steered: Move) {
     }
   }
 
-  // Whatever she does afterward, that mark stays.
+  // After a slip, nothing that she pressed before the next beat keeps her press for that row from
+  // being marked, however badly it's timed.
+  spec struck = (old self).nearest_row(time)
+  claim if not is_clean_row(old @marks, struck - 1) and not is_struck_since_beat(old self, struck) {
+    @marks.get(struck) is some(mark)
+      and mark.steered == steered
+      and mark.error == time - @beats[struck].time
+  }
+
+  // Whatever she does afterward, a mark that's on time stays.
   claim every row: Int {
     if is_settled(old @marks, row) { @marks.get(row) == (old @marks).get(row) }
   }

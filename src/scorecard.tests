@@ -51,3 +51,29 @@ test "after any muddle, good ringing scores in full" (pace: Pace, muddle: List<(
   for row in 10..=60 { card.press(card.beats[row].time, card.beats[row].move) }
   for row in 10..=60 { expect card.verdict(row) == some((true, Timing.on_time)) }
 }
+
+// How far a press is through the times at which it could come.
+type Percent = Int where 0 <= it <= 100
+data Press { when: Percent, steered: Move }
+
+fn Press.time(self, from: Int, to: Int) -> Int { from + (to - from) * @when / 100 }
+
+test "the row after a slip is marked as if she hadn't slipped" (
+  pace: Pace,
+  slip: Press,
+  next: Press,
+) {
+  var slipped = Scorecard.new(Method.new("x14x14,12", 4), 1, pace)
+  var clean = copy slipped
+  row = each(1..=8)
+  (beat, next_beat) = (clean.beats[row].time, clean.beats[row + 1].time)
+  next_time = next.time((beat + next_beat) / 2 + 1, (next_beat + clean.beats[row + 2].time) / 2)
+
+  // A press that's on time for the next row can't be told from her press for that row.
+  slipped.press(slip.time(beat, min(next_time, next_beat - clean.tolerance) - 1), slip.steered)
+  clean.press(beat, clean.beats[row].move)
+
+  slipped.press(next_time, next.steered)
+  clean.press(next_time, next.steered)
+  expect clean.marks.has(row + 1) and slipped.marks.get(row + 1) == clean.marks.get(row + 1)
+}
