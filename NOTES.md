@@ -30,8 +30,9 @@
   bells.
 - On time means within 45%, 35% or 20% of the time between bells, for relaxed, fair and strict.
 - A press belongs to the row whose beat is nearest. The first press that's on time settles that row,
-  and until then the nearest press stands. So a press that's over half a row late leaves its own row
-  missed, and gives way to her real press for the next.
+  and until then the nearest press stands. But unless the row before was clean, an early press gives
+  way to any later one. So a press that's over half a row late leaves its own row missed, and gives
+  way to her real press for the next.
 - A row with no press is shown as missed. It counts toward drills and the guide only if she struck
   the row before or after it, so watching a course changes nothing.
 - After a pause, the band goes back two rows, which keep their marks. Suspending the program for

@@ -93,6 +93,7 @@ pub spec fn marks_press(before: Map<Int, Mark>, card: Scorecard, time: Int, stee
   error = time - card.beats[row].time
   stands = before.get(row) is some(earlier)
     and (earlier.timing is :on_time or earlier.error.abs() <= error.abs())
+    and (earlier.timing is not :early or is_clean_row(before, row - 1))
   (every other: Int {
     (other == row and not stands) or card.marks.get(other) == before.get(other)
   })
@@ -100,8 +101,8 @@ pub spec fn marks_press(before: Map<Int, Mark>, card: Scorecard, time: Int, stee
     and (stands or (mark.steered == steered and mark.error == error))
 }
 
-// The first press that's on time settles a row. Until then the nearest one stands, so that a very
-// late press for one row can't take the place of her real press for the next.
+// The first press that's on time settles a row, and until then the nearest one stands. But after a
+// slip, an early press may really be a very late one for that slip's row, so it always gives way.
 pub fn Scorecard.press(edit self, time: Int, steered: Move) {
   claim @beats == old @beats and @tolerance == old @tolerance
   claim marks_press(old @marks, self, time, steered)
@@ -141,9 +142,15 @@ pub fn Scorecard.press(edit self, time: Int, steered: Move) {
 
   row = @nearest_row(time)
   error = time - @beats[row].time
-  if @marks.get(row) is some(mark)
-      and (mark.timing is :on_time or mark.error.abs() <= error.abs()) {
-    return
+  if @marks.get(row) is some(mark) {
+    is_nearer = mark.error.abs() <= error.abs()
+    stands = match mark.timing {
+      :early => is_nearer and @marks.get(row - 1) is some(previous) and previous.is_clean()
+      :on_time => true
+      :late => is_nearer
+    }
+
+    if stands { return }
   }
 
   timing: Timing = if error > @tolerance {

@@ -44,6 +44,14 @@ test "of two presses off the beat, the nearer stands" {
   expect card.verdict(1) == some((true, Timing.late))
 }
 
+test "after a clean row, an early wrong move isn't taken back by a press that's further off" {
+  var card = bob_card()
+  card.press(2800, :earlier)
+  card.press(5000, :later)
+  card.press(5600, :hold)
+  expect card.verdict(2) == some((false, Timing.early))
+}
+
 test "after any muddle, good ringing scores in full" (pace: Pace, muddle: List<(u16, Move)>) {
   var card = Scorecard.new(Method.new("x16x16x16,12", 6), 3, pace)
   recovery = card.beats[10].time - card.tolerance
