@@ -165,6 +165,19 @@ test "Space pauses the band" {
   expect trainer.line_with("clean").ends_with("2 clean 0 wrong 0 early 0 late 0 missed")
 }
 
+test "a pause doesn't wipe out the wrong move that she has just made" {
+  var trainer = Trainer.new()
+  _ = trainer.press("\r")
+  trainer.strike(1)
+  trainer.strike(2, error: each(-200, 0, 200), key: "l")
+  trainer.wait_until(trainer.touch().card.beats[2].time + 700)
+  _ = trainer.press("  ")
+  trainer.strike(2)
+  _ = trainer.press(escape)
+  expect trainer.line_with("clean").contains("1 clean 1 wrong")
+  expect trainer.app.progress().fade(2) == 0 and trainer.app.next_drill() is not none
+}
+
 test "a finished course lists its slips, and can be rung again" {
   var trainer = Trainer.new()
   _ = trainer.press("\r")
