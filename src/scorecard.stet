@@ -79,7 +79,7 @@ pub spec fn is_settled(marks: Map<Int, Mark>, row: Int) -> Bool {
   marks.get(row) is some(mark) and mark.timing is :on_time
 }
 
-spec fn is_clean_row(marks: Map<Int, Mark>, row: Int) -> Bool {
+pub spec fn is_clean_row(marks: Map<Int, Mark>, row: Int) -> Bool {
   marks.get(row) is some(mark) and mark.is_right_move and mark.timing is :on_time
 }
 

@@ -3,7 +3,7 @@ import ./change { Bell, Move }
 import ./method { Method }
 import ./progress { Outcome }
 import ./rhythm { Pace, Rhythm }
-import ./scorecard { Mark, Scorecard, are_beats_of, is_settled, marks_press }
+import ./scorecard { Mark, Scorecard, are_beats_of, is_clean_row, is_settled, marks_press }
 
 // The band rings this many rows to set the beat, before any that's marked.
 pub const count_in_rows = 2
@@ -74,9 +74,27 @@ pub fn Touch.pause(edit self) {
   @last_tick = none
 }
 
+pub spec fn Touch.is_past_beat(self, row: Int) -> Bool {
+  @time > @card.beats[row].time + @card.tolerance
+}
+
+// True if this row's mark is surely for her try at it. Until the row is closed, an early press may
+// be left over from the row before, unless that was clean and this beat has gone by with no other.
+pub spec fn Touch.has_struck(self, row: Int) -> Bool {
+  mark = @card.marks.get(row) else return false
+  row < @open_row
+    or mark.timing is not :early
+    or (is_clean_row(@card.marks, row - 1) and @is_past_beat(row))
+}
+
 // Goes back a little, so that she can pick up the beat before she's marked again.
 pub fn Touch.resume(edit self, now: Duration) {
   claim identical(self, Touch { ..old self, time: @time, last_tick: now })
+
+  // Going back never gives her a second try at a beat that she has had her try at.
+  claim every row in @open_row..=@passage.last {
+    not ((old self).has_struck(row) and (old self).is_past_beat(row))
+  }
 
   // She sees two whole rows before the first that can be marked.
   claim @rhythm.blow_time(@open_row - 3, @method.stage - 1) < @time
