@@ -213,7 +213,7 @@ pub fn App.toggle_pause(edit self, now: Duration) {
   claim if old @screen is :ringing(before) {
     @screen is :ringing(after)
       and after.is_paused() != before.is_paused()
-      and after.open_row == before.open_row
+      and touch.closes_only_struck_rows(before, after)
       and identical(after.card, before.card)
   }
 

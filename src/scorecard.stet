@@ -101,8 +101,14 @@ pub spec fn marks_press(before: Map<Int, Mark>, card: Scorecard, time: Int, stee
     and (stands or (mark.steered == steered and mark.error == error))
 }
 
-// The first press that's on time settles a row, and until then the nearest one stands. But after a
-// slip, an early press may really be a very late one for that slip's row, so it always gives way.
+// True if this row's mark may really be a very late press for the row before.
+pub fn Scorecard.may_be_left_over(self, row: Int) -> Bool {
+  @marks.get(row)?.timing is some(:early)
+    and not (@marks.get(row - 1) is some(previous) and previous.is_clean())
+}
+
+// The first press that's on time settles a row. Until then the nearest one stands, unless it may be
+// left over, since a slip mustn't take the place of her real press for the next row.
 pub fn Scorecard.press(edit self, time: Int, steered: Move) {
   claim @beats == old @beats and @tolerance == old @tolerance
   claim marks_press(old @marks, self, time, steered)
@@ -142,15 +148,10 @@ pub fn Scorecard.press(edit self, time: Int, steered: Move) {
 
   row = @nearest_row(time)
   error = time - @beats[row].time
-  if @marks.get(row) is some(mark) {
-    is_nearer = mark.error.abs() <= error.abs()
-    stands = match mark.timing {
-      :early => is_nearer and @marks.get(row - 1) is some(previous) and previous.is_clean()
-      :on_time => true
-      :late => is_nearer
-    }
-
-    if stands { return }
+  if @marks.get(row) is some(mark)
+      and (mark.timing is :on_time or mark.error.abs() <= error.abs())
+      and not @may_be_left_over(row) {
+    return
   }
 
   timing: Timing = if error > @tolerance {

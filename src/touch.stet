@@ -87,9 +87,26 @@ pub spec fn Touch.has_struck(self, row: Int) -> Bool {
     or (is_clean_row(@card.marks, row - 1) and @is_past_beat(row))
 }
 
+// Breaking off never costs her a row that she has yet to strike, or could still strike on time.
+pub spec fn closes_only_struck_rows(before: Touch, after: Touch) -> Bool {
+  before.open_row <= after.open_row and every row in before.open_row..after.open_row {
+    before.has_struck(row) and before.is_past_beat(row)
+  }
+}
+
+// Closes the open row ahead of time, if she has had her try at it.
+fn Touch.close_struck_row(edit self) {
+  if @card.marks.has(@open_row)
+      and not @card.may_be_left_over(@open_row)
+      and @time > @card.beats[@open_row].time + @card.tolerance {
+    @open_row += 1
+  }
+}
+
 // Goes back a little, so that she can pick up the beat before she's marked again.
 pub fn Touch.resume(edit self, now: Duration) {
-  claim identical(self, Touch { ..old self, time: @time, last_tick: now })
+  claim identical(self, Touch { ..old self, time: @time, open_row: @open_row, last_tick: now })
+  claim closes_only_struck_rows(old self, self)
 
   // Going back never gives her a second try at a beat that she has had her try at.
   claim every row in @open_row..=@passage.last {
@@ -100,6 +117,7 @@ pub fn Touch.resume(edit self, now: Duration) {
   claim @rhythm.blow_time(@open_row - 3, @method.stage - 1) < @time
   claim @time < @rhythm.blow_time(@open_row - 2, 0)
 
+  @close_struck_row()
   @time = @rhythm.blow_time(@open_row - count_in_rows, 0) - @rhythm.gap / 2
   @last_tick = now
 }
