@@ -198,6 +198,19 @@ test "stopping early reports just the rows that were rung" {
   expect screen.contains("50 ms after the beat")
 }
 
+test "a very late press doesn't count against the next row if she stops before striking that" {
+  var trainer = Trainer.new()
+  _ = trainer.press(up + "\r")
+  trainer.ring_through()
+  _ = trainer.press("\r")
+  trainer.strike(1)
+  trainer.strike(2, error: 1700)
+  trainer.wait_until(trainer.touch().card.beats[3].time + each(-1000, 500))
+  expect not trainer.press(escape).contains("Row 3 ")
+  expect trainer.line_with("clean").contains("1 clean 0 wrong 0 early 0 late 1 missed")
+  expect [1, 2, 3].map(row => trainer.app.progress().fade(row)) == [2, 0, 1]
+}
+
 test "stopping in the count-in goes back to the list" {
   var trainer = Trainer.new()
   _ = trainer.press("\r")
