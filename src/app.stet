@@ -43,7 +43,14 @@ pub type App {
     }
   }
 
-  // Until then, it's never swapped for another.
+  // A row is logged only if she had her try at it, or let it go by.
+  claim every method {
+    if old @screen is :ringing(rung) and @entries.get(old @entries.size) is some(entry) {
+      every row, _ in entry.outcomes { rung.has_struck(row) or row < rung.open_row }
+    }
+  }
+
+  // Until it ends, a touch is never swapped for another.
   claim every method {
     if old @screen is :ringing(before) and @screen is :ringing(after) {
       touch.is_same_touch(before, after)
