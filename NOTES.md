@@ -30,19 +30,20 @@
   bells.
 - On time means within 45%, 35% or 20% of the time between bells, for relaxed, fair and strict.
 - A press belongs to the row whose beat is nearest. The first press that's on time settles that row,
-  and until then the nearest press stands. But unless the row before was clean, an early press gives
-  way to any later one. So a press that's over half a row late leaves its own row missed, and gives
-  way to her real press for the next.
+  and until then the nearest press stands. A press that's over half a row late leaves its own row
+  missed, and looks like an early one for the next. So after a slip, an early press gives way to any
+  later one, and isn't held against her if she pauses or stops in that row.
 - A row with no press is shown as missed. It counts toward drills and the guide only if she struck
   the row before or after it, so watching a course changes nothing.
 - After a pause, the band goes back two rows, which keep their marks. A row that she paused in is
-  one of them if she had struck it and its beat had gone by. An early press counts for that only
-  after a clean row. Suspending the program for over a second pauses it.
+  one of them if she had struck it and its beat had gone by. Suspending the program for over a
+  second pauses it.
 - The right move at the wrong time leaves the guide as it was.
 - A slip is offered for drilling until its row has been rung cleanly twice running, in a course or a
   drill. Any wrong move comes before any bad timing, and repeated or fresh slips come first.
 - Progress is kept for each bell of each method, however its notation was typed.
 - A typed method, and her choice of method, bell and pace, are remembered once she has struck a row
-  with them. A touch that's stopped early, even by a signal, is saved as far as it went.
+  with them. A touch that's stopped early, even by a signal, is saved as far as it went, without an
+  early press whose beat hadn't gone by.
 - If a save fails, she's told and can ring on. It's tried again after the next touch and at the end,
   when a failure exits with 1. The program won't start on a logbook that it can't read.

@@ -37,7 +37,7 @@ pub type App {
   // However a touch ends, it's logged. Nothing else changes the logbook.
   claim every method {
     if old @screen is :ringing(rung) and not @is_ringing() {
-      logs_touch(old self, self, rung)
+      logs_touch(old self, self, rung.stopped())
     } else {
       logs_nothing(old self, self)
     }
@@ -261,7 +261,8 @@ pub fn App.next_drill(self) -> Passage? {
 pub fn App.stand(edit self) {
   claim not @is_ringing()
 
-  :ringing(rung) = @screen else return
+  :ringing(ringing) = @screen else return
+  rung = ringing.stopped()
   line = Line.of(rung.method, rung.bell)
   entry = Entry { line, pace: rung.pace, outcomes: rung.outcomes() }
   if not entry.outcomes.is_empty() {

@@ -17,10 +17,11 @@ pub data Mark { steered: Move, is_right_move: Bool, error: Int, timing: Timing }
 pub fn Mark.is_clean(self) -> Bool { @is_right_move and @timing is :on_time }
 
 // `beats` and `marks` go by row number. There's a beat for the rounds at each end too, so that a
-// press there isn't taken for part of the course.
+// press there isn't taken for part of the course. She isn't asked to ring before `first_row`.
 pub type Scorecard {
   pub readonly beats: Frozen<List<Beat>>,
   pub readonly tolerance: Int,
+  pub readonly first_row: Int,
   pub readonly marks: Map<Int, Mark>,
 }
   claim @beats.size > 0 and @tolerance > 0
@@ -47,11 +48,11 @@ pub spec fn are_beats_of(beats: [Beat], method: Method, bell: Bell, gap: Gap) ->
   }
 }
 
-pub fn Scorecard.new(method: Method, bell: Bell, pace: Pace) -> Scorecard {
+pub fn Scorecard.new(method: Method, bell: Bell, pace: Pace, first_row: Int = 1) -> Scorecard {
   require bell < method.stage
 
   claim result.marks.is_empty() and result.tolerance == pace.tolerance_ms()
-  claim are_beats_of(result.beats, method, bell, pace.gap)
+  claim are_beats_of(result.beats, method, bell, pace.gap) and result.first_row == first_row
 
   rhythm = Rhythm { stage: method.stage, gap: pace.gap }
   var beats = List<Beat>()
@@ -63,7 +64,7 @@ pub fn Scorecard.new(method: Method, bell: Bell, pace: Pace) -> Scorecard {
     beats.push(Beat { time, move: method.move_into(bell, row) })
   }
 
-  Scorecard { beats: Frozen.of(beats), tolerance: pace.tolerance_ms(), marks: Map() }
+  Scorecard { beats: Frozen.of(beats), tolerance: pace.tolerance_ms(), first_row, marks: Map() }
 }
 
 pub fn Scorecard.nearest_row(self, time: Int) -> Size {
@@ -79,8 +80,9 @@ pub spec fn is_settled(marks: Map<Int, Mark>, row: Int) -> Bool {
   marks.get(row) is some(mark) and mark.timing is :on_time
 }
 
-pub spec fn is_clean_row(marks: Map<Int, Mark>, row: Int) -> Bool {
-  marks.get(row) is some(mark) and mark.is_right_move and mark.timing is :on_time
+pub spec fn follows_slip(marks: Map<Int, Mark>, first_row: Int, row: Int) -> Bool {
+  row > first_row
+    and not (marks.get(row - 1) is some(mark) and mark.is_right_move and mark.timing is :on_time)
 }
 
 spec fn is_struck_since_beat(card: Scorecard, row: Int) -> Bool {
@@ -93,7 +95,7 @@ pub spec fn marks_press(before: Map<Int, Mark>, card: Scorecard, time: Int, stee
   error = time - card.beats[row].time
   stands = before.get(row) is some(earlier)
     and (earlier.timing is :on_time or earlier.error.abs() <= error.abs())
-    and (earlier.timing is not :early or is_clean_row(before, row - 1))
+    and (earlier.timing is not :early or not follows_slip(before, card.first_row, row))
   (every other: Int {
     (other == row and not stands) or card.marks.get(other) == before.get(other)
   })
@@ -104,13 +106,14 @@ pub spec fn marks_press(before: Map<Int, Mark>, card: Scorecard, time: Int, stee
 // True if this row's mark may really be a very late press for the row before.
 pub fn Scorecard.may_be_left_over(self, row: Int) -> Bool {
   @marks.get(row)?.timing is some(:early)
+    and row > @first_row
     and not (@marks.get(row - 1) is some(previous) and previous.is_clean())
 }
 
 // The first press that's on time settles a row. Until then the nearest one stands, unless it may be
 // left over, since a slip mustn't take the place of her real press for the next row.
 pub fn Scorecard.press(edit self, time: Int, steered: Move) {
-  claim @beats == old @beats and @tolerance == old @tolerance
+  claim identical(self, Scorecard { ..old self, marks: @marks })
   claim marks_press(old @marks, self, time, steered)
 
   // Whatever she did before, her first press on a row's beat is the one that's marked.
@@ -123,7 +126,8 @@ pub fn Scorecard.press(edit self, time: Int, steered: Move) {
   // After a slip, nothing that she pressed before the next beat keeps her press for that row from
   // being marked, however badly it's timed.
   spec struck = (old self).nearest_row(time)
-  claim if not is_clean_row(old @marks, struck - 1) and not is_struck_since_beat(old self, struck) {
+  claim if follows_slip(old @marks, @first_row, struck)
+      and not is_struck_since_beat(old self, struck) {
     @marks.get(struck) is some(mark)
       and mark.steered == steered
       and mark.error == time - @beats[struck].time
@@ -164,3 +168,5 @@ pub fn Scorecard.press(edit self, time: Int, steered: Move) {
 
   @marks[row] = Mark { steered, is_right_move: steered == @beats[row].move, error, timing }
 }
+
+pub fn Scorecard.erase(edit self, row: Int) { _ = @marks.swap_remove(row) }

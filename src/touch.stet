@@ -3,7 +3,7 @@ import ./change { Bell, Move }
 import ./method { Method }
 import ./progress { Outcome }
 import ./rhythm { Pace, Rhythm }
-import ./scorecard { Mark, Scorecard, are_beats_of, is_clean_row, is_settled, marks_press }
+import ./scorecard { Mark, Scorecard, are_beats_of, follows_slip, is_settled, marks_press }
 
 // The band rings this many rows to set the beat, before any that's marked.
 pub const count_in_rows = 2
@@ -33,7 +33,7 @@ pub type Touch {
   // She's marked against her own bell's blows, as the band rings them at her pace.
   claim @rhythm == Rhythm { stage: @method.stage, gap: @pace.gap }
   claim are_beats_of(@card.beats, @method, @bell, @pace.gap)
-  claim @card.tolerance == @pace.tolerance_ms()
+  claim @card.tolerance == @pace.tolerance_ms() and @card.first_row == @passage.first
 
   // Only rows of the passage are marked, and none that the band has yet to reach.
   claim @passage.first <= @open_row <= @passage.last + 1 <= @method.rows.size
@@ -57,7 +57,7 @@ pub fn Touch.new(
   claim result.passage == passage and result.open_row == passage.first
   claim result.card.marks.is_empty() and result.last_tick == now
 
-  card = Scorecard.new(method, bell, pace)
+  card = Scorecard.new(method, bell, pace, passage.first)
   rhythm = Rhythm { stage: method.stage, gap: pace.gap }
   var touch = Touch { method, bell, pace, rhythm, passage, card, open_row: passage.first }
   touch.resume(now)
@@ -79,12 +79,12 @@ pub spec fn Touch.is_past_beat(self, row: Int) -> Bool {
 }
 
 // True if this row's mark is surely for her try at it. Until the row is closed, an early press may
-// be left over from the row before, unless that was clean and this beat has gone by with no other.
+// be left over from the row before, unless that was no slip and this row's beat has gone by.
 pub spec fn Touch.has_struck(self, row: Int) -> Bool {
   mark = @card.marks.get(row) else return false
   row < @open_row
     or mark.timing is not :early
-    or (is_clean_row(@card.marks, row - 1) and @is_past_beat(row))
+    or (not follows_slip(@card.marks, @passage.first, row) and @is_past_beat(row))
 }
 
 // Breaking off never costs her a row that she has yet to strike, or could still strike on time.
@@ -120,6 +120,19 @@ pub fn Touch.resume(edit self, now: Duration) {
   @close_struck_row()
   @time = @rhythm.blow_time(@open_row - count_in_rows, 0) - @rhythm.gap / 2
   @last_tick = now
+}
+
+// Returns the touch as it counts if it ends now.
+pub fn Touch.stopped(self) -> Touch {
+  claim is_same_touch(self, result) and closes_only_struck_rows(self, result)
+  claim every row: Int {
+    result.card.marks.get(row) == if @has_struck(row) { @card.marks.get(row) } else { none }
+  }
+
+  var rung = self
+  rung.close_struck_row()
+  if rung.mark(rung.open_row)?.timing is some(:early) { rung.card.erase(rung.open_row) }
+  rung
 }
 
 // True if the band is still ringing at `now`: she hasn't paused it, or suspended the program.

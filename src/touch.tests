@@ -69,6 +69,17 @@ test "a long silence counts against her only where she lost the line and found i
   expect touch.outcomes() == Map.of_pairs([(1, :clean), (2, :lost), (8, :lost), (9, :mistimed)])
 }
 
+test "an early strike that follows no slip counts if she stops once its beat has gone by" {
+  var touch = Touch.new(bob_touch().method, 1, Passage { first: 9, last: 16 }, Pace {}, 0s)
+  row = each(9, 10)
+  for clean in 9..row { touch.strike(clean) }
+  touch.strike(row, error: -200)
+  touch.run_until(touch.card.beats[row].time + 140)
+  expect touch.stopped().outcomes().get(row) is none
+  touch.run_until(touch.time + 1)
+  expect touch.stopped().outcomes().get(row) is some(:mistimed)
+}
+
 test "watching a course says nothing about her ringing" {
   var touch = bob_touch()
   touch.run_until(touch.rhythm.blow_time(62, 0))
