@@ -111,6 +111,11 @@ test "notation that can't work stays on the screen with the reason, until it's m
   expect trainer.press("\r").contains("8 bells: x18x12")
 }
 
+test "her bell is named while she rings a method with a long name" {
+  var trainer = Trainer.new()
+  expect trainer.press("nx36x14x12x36x14x56,16\r\r").lower_ascii().contains("bell 2")
+}
+
 test "a false method is pointed out" {
   var trainer = Trainer.new()
   expect trainer.press("nxx12").contains("it's false")
