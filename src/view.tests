@@ -116,6 +116,15 @@ test "her bell is named while she rings a method with a long name" {
   expect trainer.press("nx36x14x12x36x14x56,16\r\r").lower_ascii().contains("bell 2")
 }
 
+test "the headings of any touch and its results name her bell" (length: u8, steps: u8) {
+  var trainer = Trainer.new()
+  _ = trainer.press("n" + "x16".repeat(length % 40) + "x12\r" + right.repeat(steps % 6) + "\r")
+  her_bell = "bell {(Int(steps) + 1) % 6 + 1}"
+  trainer.strike(1)
+  expect trainer.screen().lines()[0].lower_ascii().contains(her_bell)
+  expect trainer.press(escape).lines()[0].lower_ascii().contains(her_bell)
+}
+
 test "a false method is pointed out" {
   var trainer = Trainer.new()
   expect trainer.press("nxx12").contains("it's false")
