@@ -2,14 +2,13 @@
 import extra/term_ui as ui
 import extra/tui { Run, Style }
 import ./app { App }
-import ./change { symbol }
 import ./diagram
 import ./styles
 import ./touch { Touch }
 import ./wording
 
 pub fn show(edit app: App, rung: Touch) {
-  title = "{app.listing().name}, bell {symbol(rung.bell)}"
+  title = wording.heading(rung.bell, app.listing().name)
   ui.panel(title, height: :fill, padding: (1, 0), () => {
     ui.styled_text(wording.tally(rung.tally()), wraps: false)
     ui.label(striking(rung))

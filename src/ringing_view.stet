@@ -2,7 +2,7 @@
 import extra/term_ui as ui
 import extra/tui { Key }
 import ./app { App }
-import ./change { Move, symbol }
+import ./change { Move }
 import ./rows_view
 import ./styles
 import ./touch { Touch }
@@ -18,7 +18,7 @@ pub fn show(edit app: App) {
   if app.screen is :ringing(ringing) {
     ui.row(() => {
       ui.label(
-        "{app.listing().name}, bell {symbol(ringing.bell)}",
+        wording.heading(ringing.bell, app.listing().name),
         style: styles.strong,
         width: :fill,
       )

@@ -1,8 +1,12 @@
 // How marks and passages are put into words.
 import extra/tui { Run }
+import ./change { Bell, symbol }
 import ./scorecard { Mark }
 import ./styles
 import ./touch { Passage, Tally }
+
+// Her bell comes first, since a typed method's name can be too long to fit.
+pub fn heading(bell: Bell, method_name: Str) -> Text { "Bell {symbol(bell)} in {method_name}" }
 
 // The move and the timing each have a column of their own.
 pub fn mark(marked: Mark) -> List<Run> {
