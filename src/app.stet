@@ -246,12 +246,24 @@ spec fn App.has_been_missing(self, row: Int) -> Bool {
     and (history.latest is not :clean or history.previous is some(:mistimed | :lost))
 }
 
+spec fn App.has_been_lost(self, row: Int) -> Bool {
+  @logbook.history(Line.of(@method, @bell), row) is some(history)
+    and (history.latest is :lost or history.previous is some(:lost))
+}
+
 pub fn App.next_drill(self) -> Passage? {
   claim if result is some(passage) {
     passage.last < @method.rows.size
+      and passage.last - passage.first < 8
       and any row in passage.first..=passage.last { @has_been_missing(row) }
   } else {
     every row in 1..@method.rows.size { not @has_been_missing(row) }
+  }
+
+  claim every lost in 1..@method.rows.size {
+    if @has_been_lost(lost) {
+      result is some(passage) and any row in passage.first..=passage.last { @has_been_lost(row) }
+    }
   }
 
   drill.pick(@progress(), @method.change_count())

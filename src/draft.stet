@@ -17,7 +17,9 @@ pub type Draft {
 // It's the method that was typed, or else no method fits what was typed, and there's a reason.
 spec fn is_reading_of(reading: Reading, typed: [u8], stage: Int) -> Bool {
   match reading {
-    :works(made, _) => made.stage == stage and stands_for(typed, stage, made.lead)
+    :works(made, is_true) => made.stage == stage
+      and stands_for(typed, stage, made.lead)
+      and is_true == made.repeats_no_row()
     :refused(reason) => reason.size > 0
       and every lead: List<Change> { not stands_for(typed, stage, lead) }
   }

@@ -13,9 +13,10 @@ import ./scorecard
 import ./styles
 import ./view
 
-// Nothing else can write or remove her logbook, or make a mark for her.
+// Nothing else can write or remove her logbook, or make or erase a mark for her.
 claim never uses files except [files.read, LogbookFile.save]
 claim never uses scorecard.Scorecard.press except [ringing_view.handle_events]
+claim never uses scorecard.Scorecard.erase except [App.stand]
 
 // Practice ringing one bell through a method, on the beat.
 data Options is cli.Cli {}
@@ -41,6 +42,9 @@ fn autosave(file: LogbookFile, edit state: State) {
 
 // Takes over the terminal, runs the view until it ends, and then puts the terminal back.
 fn run_on_screen(file: LogbookFile, edit state: State) -> ui.Ending {
+  // App's claims are about its methods, so no screen may start afresh with another App.
+  claim never uses App.new
+
   (ending, received) = terminal.full_screen(time_to_stop, screen => with ScreenIo = screen.io() {
     ui.run(edit state, (edit draft, edit provider) => with ui.View = edit provider {
       view.show(edit draft.app)

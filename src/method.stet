@@ -98,11 +98,15 @@ pub fn Method.notation(self) -> Text {
 
 pub fn Method.change_count(self) -> Size { @rows.size - 1 }
 
-// A method is true if no row is rung twice.
-pub fn Method.is_true(self) -> Bool {
-  claim result == every later in 1..@rows.size {
+pub spec fn Method.repeats_no_row(self) -> Bool {
+  every later in 1..@rows.size {
     every earlier in 1..later { @rows[earlier] != @rows[later] }
   }
+}
+
+// A method is true if no row is rung twice.
+pub fn Method.is_true(self) -> Bool {
+  claim result == @repeats_no_row()
 
   var seen = Set<Row>()
   for at, row in @rows[1..] {

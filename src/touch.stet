@@ -218,6 +218,9 @@ pub fn Touch.is_over(self) -> Bool {
   // A touch doesn't end by itself while she can still strike a row of it.
   claim if result { @open_row > @passage.last }
 
+  // After that, it ends by the time that the band starts the next row.
+  claim if @open_row > @passage.last and @time >= @rhythm.blow_time(@passage.last + 1, 0) { result }
+
   @open_row > @passage.last and @current_row() > @passage.last
 }
 
