@@ -76,6 +76,22 @@ test "a touch is saved if she presses Ctrl-C in it" with scenarios {
   })
 }
 
+test "Ctrl-Z pauses the band, so no miss is saved while she gets ready again" with scenarios {
+  scenarios.run(main.main, autostart: false, settings: [state_setting], () => {
+    trainer = start_trainer()
+    ring_one_clean_row([trainer])
+    trainer.type_text("\x1a")
+    wait(5s)
+    trainer.signal(:cont)
+    wait(5s)
+    expect screen(trainer).contains("Paused")
+
+    trainer.type_text("\x03")
+    expect trainer.wait_for_exit(1s) == 130
+    expect read_file(state_path) is some(text) and not text.contains("lost")
+  })
+}
+
 test "a save that failed is made up after the next touch, or at the end" with scenarios {
   rings_again = each(true, false)
   scenarios.run(main.main, autostart: false, settings: [state_setting], () => {
