@@ -76,11 +76,20 @@ test "a touch is saved if she presses Ctrl-C in it" with scenarios {
   })
 }
 
-test "Ctrl-Z pauses the band, so no miss is saved while she gets ready again" with scenarios {
+type Suspension = ctrl_z | space_then_ctrl_z | stop_signal
+
+test "however it's suspended, the band pauses, and no miss is saved" with scenarios {
+  (suspension, ringing_on) = (each(Suspension.all), each(0s, 1s, 2s))
   scenarios.run(main.main, autostart: false, settings: [state_setting], () => {
     trainer = start_trainer()
     ring_one_clean_row([trainer])
-    trainer.type_text("\x1a")
+    wait(ringing_on)
+    match suspension {
+      :ctrl_z => trainer.type_text("\x1a")
+      :space_then_ctrl_z => trainer.type_text(" \x1a")
+      :stop_signal => trainer.signal(:stop)
+    }
+
     wait(5s)
     trainer.signal(:cont)
     wait(5s)
