@@ -36,8 +36,8 @@
 - A row with no press is shown as missed. It counts toward drills and the guide only if she struck
   the row before or after it, so watching a course changes nothing.
 - After a pause, the band goes back two rows, which keep their marks. A row that she paused in is
-  one of them if she had struck it and its beat had gone by. Suspending the program for over a
-  second pauses it.
+  one of them if she had struck it and its beat had gone by. Ctrl-Z pauses the band too, and so
+  does anything else that holds the program up for over a second.
 - The right move at the wrong time leaves the guide as it was.
 - A slip is offered for drilling until its row has been rung cleanly twice running, in a course or a
   drill. Any wrong move comes before any bad timing, and repeated or fresh slips come first.

@@ -112,6 +112,11 @@ fn method_for(listing: Listing) -> Frozen<Method> {
 
 pub fn App.is_ringing(self) -> Bool { @screen is :ringing(_) }
 
+// True during a touch, unless it's paused.
+pub fn App.is_band_ringing(self) -> Bool {
+  @screen is :ringing(ringing) and not ringing.is_paused()
+}
+
 pub fn App.go_home(edit self) {
   require not @is_ringing()
 

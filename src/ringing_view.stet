@@ -14,6 +14,7 @@ const frame_time = 10ms
 const help = "← or j earlier    ↓ or k hold    → or l later    space pause    esc stop"
 
 pub fn show(edit app: App) {
+  pause_before_suspending(edit app)
   handle_events(edit app)
   if app.screen is :ringing(ringing) {
     ui.row(() => {
@@ -29,6 +30,16 @@ pub fn show(edit app: App) {
     ui.label(call(ringing), style: styles.strong, align: :center)
     ui.label(help, style: styles.muted, align: :center)
   }
+}
+
+// The screen's clock stands still under Ctrl-Z, so the touch can't tell that she was away. The key
+// is passed on, and still suspends the program.
+fn pause_before_suspending(edit app: App) {
+  now = ui.elapsed()
+  ui.intercept_keys(event => {
+    if event is :key(:char('z'), :ctrl) and app.is_band_ringing() { app.toggle_pause(now) }
+    false
+  })
 }
 
 // True if she has just pressed one of the keys for this move.
@@ -73,7 +84,7 @@ fn handle_events(edit app: App) {
   if ui.is_pressed(:down) or ui.is_pressed(:char('k')) { app.press(:hold, now) }
   if ui.is_pressed(:right) or ui.is_pressed(:char('l')) { app.press(:later, now) }
   if ui.is_pressed(:char(' ')) { app.toggle_pause(now) }
-  if app.screen is :ringing(ringing) and not ringing.is_paused() and ui.every("frame", frame_time) {
+  if app.is_band_ringing() and ui.every("frame", frame_time) {
     app.tick(now)
     if app.screen is :ringing(ticked) and ticked.is_over() { app.stand() }
   }
