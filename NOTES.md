@@ -1,6 +1,14 @@
 # Notes
 
 ## Open questions about the spec
+- **May a press that's over half a row late touch the next row?** It can't be told from a press for
+  that row. It marks that row if it lands on its beat, or if she rings on without another press
+  there. Giving it to the row that she owes would instead spoil the row after every real miss.
+- **Which silent rows has she "really been missing"?** Just those next to a row that she struck. So
+  if she stops ringing and is slow to press Esc, one row is drilled, and if she's lost for five rows,
+  the middle three aren't. Either all silent rows could count, or only those between two strikes.
+- **Should `61` be read as `16`?** It could work, but it's refused, since places that are out of
+  order or repeated, as in `3614`, usually lack a dot.
 - **Are outside places implied?** Some ringers write `x1x1x1,2` for `x16x16x16,12`. The spec says
   that digits name the places that stay, so the short form is refused, and the reason names the
   place that has no partner.
@@ -23,8 +31,7 @@
 7. My saved progress isn't lost or overwritten.
 
 ## Other rules
-- A change's places have to be in order and named once, since `3614` usually lacks a dot. Notation
-  in which no bell ever moves is refused.
+- Notation in which no bell ever moves is refused.
 - With commas, each part of the notation is rung forward and then back from its last change.
 - The band leaves one silent blow before each handstroke. No tenor rings behind an odd number of
   bells.

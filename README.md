@@ -45,7 +45,8 @@ Each proof is about the calls that return, so none rules out a panic or a hang.
   one place. Its rows follow its changes in order, up to the first lead end that's rounds. It's
   called false just when it repeats a row.
 - A method's changes are those that its notation stands for. Notation that can work is never
-  refused, and any other is refused with a reason. src/meaning.stet says what notation stands for.
+  refused, and any other is refused with a reason. src/meaning.stet says what notation stands for,
+  and asks for all of a change's places, in order.
 - Accepting typed notation selects that method, and a touch starts with the selected method, your
   bell and your pace.
 
@@ -61,6 +62,10 @@ Each proof is about the calls that return, so none rules out a panic or a hang.
 - Whatever was pressed before, the first press on a row's beat is the one that's marked, and nothing
   changes that mark afterward. A row stays open until it's too late to strike it on time. A press
   changes no row but the one whose beat is nearest.
+- After a slip, an early press for the next row never keeps a later one from being marked.
+- Carrying on from a pause changes no mark and makes no row missed. It gives no second try at a row
+  that you *struck* and whose beat has gone by. In the row where you pause or stop, an early press
+  counts as a strike only if it follows no slip and its beat has gone by.
 - The slips are just the rows that were missed or weren't clean.
 
 **The logbook, drills and the guide**
@@ -76,7 +81,7 @@ Each proof is about the calls that return, so none rules out a panic or a hang.
 - The logbook that a save works out has all the tries that the file had, and then each of this run's
   touches that the file hasn't counted. There's none if the file can't be read. Only a save can
   change a file.
-- A run starts with the method, bell and pace of the logbook's last touch.
+- Given a logbook, the trainer starts with the method, bell and pace of its last touch.
 
 ## What's checked as it runs
 Going to another screen or starting a touch is refused while one is being rung, since that one
@@ -86,10 +91,12 @@ would never be logged. The saved logbook is checked as it's read.
 - That every course does come round, that a refusal's reason is the right one, and that the standard
   methods are the published ones.
 - Getting a key from the terminal to the ringing screen, and the clock that it's timed by. That the
-  band keeps ringing, and that a touch ends when it's over or the program stops.
+  band keeps ringing, that Ctrl-Z pauses it, and that a touch ends when it's over or the program
+  stops.
 - All the other keys, including that `d` starts the drill that was picked.
 - Everything that's drawn, including that your bell flashes on its beat and that the guide is your
   bell's line. The count of missed rows.
 - Which slip is drilled first, among wrong moves or among mistimed strikes.
+- That a run starts from the logbook that was saved.
 - That a save is made after each touch, and writes the logbook that it worked out. The file's
   format. Saving with a full disk, a kill, a power cut, a closed terminal and several copies at once.
