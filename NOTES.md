@@ -50,7 +50,6 @@
   drill. Any wrong move comes before any bad timing, and repeated or fresh slips come first.
 - Progress is kept for each bell of each method, however its notation was typed.
 - A typed method, and her choice of method, bell and pace, are remembered once she has struck a row
-  with them. A touch that's stopped early, even by a signal, is saved as far as it went, without an
-  early press whose beat hadn't gone by.
+  with them. A touch that's stopped early, even by a signal, is saved as far as it went.
 - If a save fails, she's told and can ring on. It's tried again after the next touch and at the end,
   when a failure exits with 1. The program won't start on a logbook that it can't read.

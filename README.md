@@ -64,8 +64,8 @@ Each proof is about the calls that return, so none rules out a panic or a hang.
   changes no row but the one whose beat is nearest.
 - After a slip, an early press for the next row never keeps a later one from being marked.
 - Carrying on from a pause changes no mark and makes no row missed. It gives no second try at a row
-  that you *struck* and whose beat has gone by. In the row where you pause or stop, an early press
-  counts as a strike only if it follows no slip and its beat has gone by.
+  that you struck and whose beat has gone by. In the row where you pause or stop, an early press
+  that follows a slip doesn't count as a strike.
 - The slips are just the rows that were missed or weren't clean.
 
 **The logbook, drills and the guide**

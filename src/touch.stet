@@ -79,27 +79,16 @@ pub spec fn Touch.is_past_beat(self, row: Int) -> Bool {
 }
 
 // True if this row's mark is surely for her try at it. Until the row is closed, an early press may
-// be left over from the row before, unless that was no slip and this row's beat has gone by.
+// be left over from a slip in the row before.
 pub spec fn Touch.has_struck(self, row: Int) -> Bool {
   mark = @card.marks.get(row) else return false
-  row < @open_row
-    or mark.timing is not :early
-    or (not follows_slip(@card.marks, @passage.first, row) and @is_past_beat(row))
+  row < @open_row or mark.timing is not :early or not follows_slip(@card.marks, @passage.first, row)
 }
 
-// Breaking off never costs her a row that she has yet to strike, or could still strike on time.
+// A pause never costs her a row that she has yet to strike, or could still strike on time.
 pub spec fn closes_only_struck_rows(before: Touch, after: Touch) -> Bool {
   before.open_row <= after.open_row and every row in before.open_row..after.open_row {
     before.has_struck(row) and before.is_past_beat(row)
-  }
-}
-
-// Closes the open row ahead of time, if she has had her try at it.
-fn Touch.close_struck_row(edit self) {
-  if @card.marks.has(@open_row)
-      and not @card.may_be_left_over(@open_row)
-      and @time > @card.beats[@open_row].time + @card.tolerance {
-    @open_row += 1
   }
 }
 
@@ -117,21 +106,25 @@ pub fn Touch.resume(edit self, now: Duration) {
   claim @rhythm.blow_time(@open_row - 3, @method.stage - 1) < @time
   claim @time < @rhythm.blow_time(@open_row - 2, 0)
 
-  @close_struck_row()
+  if @card.marks.has(@open_row)
+      and not @card.may_be_left_over(@open_row)
+      and @time > @card.beats[@open_row].time + @card.tolerance {
+    @open_row += 1
+  }
+
   @time = @rhythm.blow_time(@open_row - count_in_rows, 0) - @rhythm.gap / 2
   @last_tick = now
 }
 
 // Returns the touch as it counts if it ends now.
 pub fn Touch.stopped(self) -> Touch {
-  claim is_same_touch(self, result) and closes_only_struck_rows(self, result)
+  claim is_same_touch(self, result) and result.open_row == @open_row
   claim every row: Int {
     result.card.marks.get(row) == if @has_struck(row) { @card.marks.get(row) } else { none }
   }
 
   var rung = self
-  rung.close_struck_row()
-  if rung.mark(rung.open_row)?.timing is some(:early) { rung.card.erase(rung.open_row) }
+  if @card.may_be_left_over(@open_row) { rung.card.erase(@open_row) }
   rung
 }
 

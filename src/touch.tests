@@ -69,14 +69,12 @@ test "a long silence counts against her only where she lost the line and found i
   expect touch.outcomes() == Map.of_pairs([(1, :clean), (2, :lost), (8, :lost), (9, :mistimed)])
 }
 
-test "an early strike that follows no slip counts if she stops once its beat has gone by" {
+test "an early strike that follows no slip counts, however soon she stops" {
   var touch = Touch.new(bob_touch().method, 1, Passage { first: 9, last: 16 }, Pace {}, 0s)
   row = each(9, 10)
   for clean in 9..row { touch.strike(clean) }
   touch.strike(row, error: -200)
-  touch.run_until(touch.card.beats[row].time + 140)
-  expect touch.stopped().outcomes().get(row) is none
-  touch.run_until(touch.time + 1)
+  touch.run_until(touch.card.beats[row].time + each(-200, 140, 141))
   expect touch.stopped().outcomes().get(row) is some(:mistimed)
 }
 
