@@ -512,3 +512,26 @@ test "the whole course is shown, and the guide follows whichever bell is hers" {
     expect List.filled_by(6, at => "{rung[4 * at]}").join("") == row_text(method.rows[row])
   }
 }
+
+// Plain Bob Minor on the 2, with 200 ms between bells and fair timing.
+const brisk_bob = Choices { method: 5, bell: 0, pace: 2, tolerance: 0 }
+
+// The right key for that, in rows 1 to 8.
+fn right_key(row: Int) -> Str { "jklllllk"[row - 1..row] }
+
+fn Ringer.press_at(edit self, time: Int, key: Str) {
+  @wait_until(time)
+  _ = @trainer.press(key)
+}
+
+// Stops soon after her beat in row 8, and returns the counts that the results show.
+fn Ringer.stop_in_row_8(edit self) -> Text {
+  @press_at(@beat(8) + 350, escape)
+  @trainer.line_with("clean").replace("│", "").trim()
+}
+
+test "eight early strikes are all counted, though she stops in the last one's row" {
+  var ringer = Ringer.new(brisk_bob)
+  for row in 1..=8 { ringer.press_at(ringer.beat(row) - 264, right_key(row)) }
+  expect ringer.stop_in_row_8() == "0 clean 0 wrong 8 early 0 late 0 missed"
+}
