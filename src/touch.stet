@@ -116,11 +116,24 @@ pub fn Touch.resume(edit self, now: Duration) {
   @last_tick = now
 }
 
+// True if she has made the right move in this row and in the one before, and its beat has gone by.
+// She then owes the row before no press, and can no longer strike this one on time.
+pub spec fn Touch.has_kept_to_line(self, row: Int) -> Bool {
+  (@card.marks.get(row - 1) is some(previous) and previous.is_right_move)
+    and (@card.marks.get(row) is some(mark) and mark.is_right_move)
+    and @is_past_beat(row)
+}
+
 // Returns the touch as it counts if it ends now.
 pub fn Touch.stopped(self) -> Touch {
   claim is_same_touch(self, result) and result.open_row == @open_row
   claim every row: Int {
     result.card.marks.get(row) == if @has_struck(row) { @card.marks.get(row) } else { none }
+  }
+
+  // Bad timing alone never loses her a row that she has rung.
+  claim every row, mark in @card.marks {
+    if @has_kept_to_line(row) { result.card.marks.get(row) == mark }
   }
 
   var rung = self
