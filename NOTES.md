@@ -1,6 +1,10 @@
 # Notes
 
 ## Open questions about the spec
+- **Does an early press after a slip count, if she stops in that row?** It may be a very late one
+  for the row before, so as a rule it doesn't. But eight early strikes and then Esc are meant to be
+  eight, so it counts if both rows' moves were right and its beat has gone by. It could count in
+  more cases, at the risk of one slip costing two rows.
 - **May a press that's over half a row late touch the next row?** It can't be told from a press for
   that row. It marks that row if it lands on its beat, or if she rings on without another press
   there. Giving it to the row that she owes would instead spoil the row after every real miss.
@@ -39,7 +43,8 @@
 - A press belongs to the row whose beat is nearest. The first press that's on time settles that row,
   and until then the nearest press stands. A press that's over half a row late leaves its own row
   missed, and looks like an early one for the next. So after a slip, an early press gives way to any
-  later one, and isn't held against her if she pauses or stops in that row.
+  later one, and doesn't count as a strike if she pauses or stops in that row. It does count if she
+  stops after its beat, and made the right move both there and in the row before.
 - A row with no press is shown as missed. It counts toward drills and the guide only if she struck
   the row before or after it, so watching a course changes nothing.
 - After a pause, the band goes back two rows, which keep their marks. A row that she paused in is

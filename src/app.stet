@@ -46,7 +46,9 @@ pub type App {
   // A row is logged only if she had her try at it, or let it go by.
   claim every method {
     if old @screen is :ringing(rung) and @entries.get(old @entries.size) is some(entry) {
-      every row, _ in entry.outcomes { rung.has_struck(row) or row < rung.open_row }
+      every row, _ in entry.outcomes {
+        rung.has_struck(row) or rung.has_kept_to_line(row) or row < rung.open_row
+      }
     }
   }
 

@@ -127,17 +127,20 @@ pub spec fn Touch.has_kept_to_line(self, row: Int) -> Bool {
 // Returns the touch as it counts if it ends now.
 pub fn Touch.stopped(self) -> Touch {
   claim is_same_touch(self, result) and result.open_row == @open_row
-  claim every row: Int {
-    result.card.marks.get(row) == if @has_struck(row) { @card.marks.get(row) } else { none }
-  }
 
   // Bad timing alone never loses her a row that she has rung.
-  claim every row, mark in @card.marks {
-    if @has_kept_to_line(row) { result.card.marks.get(row) == mark }
+  claim every row: Int {
+    is_kept = @has_struck(row) or @has_kept_to_line(row)
+    result.card.marks.get(row) == if is_kept { @card.marks.get(row) } else { none }
   }
 
   var rung = self
-  if @card.may_be_left_over(@open_row) { rung.card.erase(@open_row) }
+  if @card.may_be_left_over(@open_row) {
+    is_on_line = [@open_row - 1, @open_row].all(row => @mark(row)?.is_right_move else false)
+    is_too_late = @time > @card.beats[@open_row].time + @card.tolerance
+    if not (is_on_line and is_too_late) { rung.card.erase(@open_row) }
+  }
+
   rung
 }
 

@@ -78,6 +78,19 @@ test "an early strike that follows no slip counts, however soon she stops" {
   expect touch.stopped().outcomes().get(row) is some(:mistimed)
 }
 
+test "after a slip, an early strike counts at a stop only once it's surely for that row" {
+  var touch = bob_touch()
+  (before, steered) = (each(none, Move.later, Move.hold), each(Move.later, Move.hold))
+  since_beat = each(140, 141)
+
+  // Rows 3 and 4 both take her later.
+  if before is not none { touch.strike(3, error: 200, steered: before) }
+  touch.strike(4, error: -200, steered: steered)
+  touch.run_until(touch.card.beats[4].time + since_beat)
+  counts = before == :later and steered == :later and since_beat == 141
+  expect touch.stopped().outcomes().get(4) == if counts { Outcome.mistimed } else { none }
+}
+
 test "watching a course says nothing about her ringing" {
   var touch = bob_touch()
   touch.run_until(touch.rhythm.blow_time(62, 0))
