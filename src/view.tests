@@ -535,3 +535,30 @@ test "eight early strikes are all counted, though she stops in the last one's ro
   for row in 1..=8 { ringer.press_at(ringer.beat(row) - 264, right_key(row)) }
   expect ringer.stop_in_row_8() == "0 clean 0 wrong 8 early 0 late 0 missed"
 }
+
+// The keyboard sends the key at `from`, and then every 33 ms up to `to`.
+fn Ringer.repeat_key(edit self, key: Str, from: Int, to: Int) {
+  for time in from..=to by 33 { @press_at(time, key) }
+}
+
+test "a key that's held until her move changes doesn't spoil the next row" {
+  var ringer = Ringer.new(brisk_bob)
+  for row in 1..=8 {
+    ringer.press_at(ringer.beat(row), right_key(row))
+    if row is 1 | 2 | 7 {
+      ringer.repeat_key(right_key(row), ringer.beat(row) + 400, ringer.beat(row + 1) - 1)
+    }
+  }
+
+  expect ringer.stop_in_row_8() == "8 clean 0 wrong 0 early 0 late 0 missed"
+  expect ringer.trainer.app.next_drill() is none
+}
+
+test "a key that's held across the beat is as early as its first press" {
+  var ringer = Ringer.new(brisk_bob)
+  for row in 1..=8 {
+    ringer.repeat_key(right_key(row), ringer.beat(row) - 264, ringer.beat(row) + 264)
+  }
+
+  expect ringer.stop_in_row_8() == "0 clean 0 wrong 8 early 0 late 0 missed"
+}
