@@ -96,3 +96,32 @@ test "watching a course says nothing about her ringing" {
   touch.run_until(touch.rhythm.blow_time(62, 0))
   expect touch.is_over() and touch.outcomes().is_empty()
 }
+
+// She waits, and presses a key. While she holds it, the keyboard repeats it after each of
+// `repeats`.
+type Wait = Int where 0 <= it <= 3000
+type RepeatWait = Int where 0 <= it < 100
+data Hold { wait: Wait, steered: Move, repeats: List<RepeatWait> }
+
+test "however long she holds her keys, just her own presses are marked" (
+  pace: Pace,
+  holds: List<Hold>,
+) {
+  var touch = bob_touch(pace: pace), previous: Move? = none
+  var expected = copy touch.card
+
+  // She starts in the count-in, just before row 1 can be marked.
+  touch.run_until(touch.card.beats[0].time + pace.gap * 2)
+  for hold in holds {
+    // A finger takes 100 ms to press the same key again, but another key can follow at once.
+    touch.run_until(touch.time + hold.wait + if hold.steered == previous { 100 } else { 0 })
+    touch.press(hold.steered, touch.now())
+    if 1 <= expected.nearest_row(touch.time) <= 60 { expected.press(touch.time, hold.steered) }
+    for wait in hold.repeats {
+      touch.press(hold.steered, touch.now() + Duration.from_ms(wait))
+    }
+
+    expect touch.card.marks == expected.marks
+    previous = hold.steered
+  }
+}
