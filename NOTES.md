@@ -33,6 +33,7 @@
 5. A passage that's picked for me to drill is one that I've really been missing.
 6. My guide line fades only where I ring well, and comes back where I go wrong.
 7. My saved progress isn't lost or overwritten.
+8. A keyboard's fast repeats never make or change a mark.
 
 ## Other rules
 - Notation in which no bell ever moves is refused.

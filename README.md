@@ -26,6 +26,10 @@ stops.
 H and B are handstroke and backstroke. The guide line fades at each row that you ring cleanly, is
 gone after three clean tries, and comes back where you go wrong.
 
+A key that you hold down isn't marked again as it repeats: a press is ignored if it comes less than
+100 ms after your last one, and is for the same move. But a keyboard waits longer before its first
+repeat, so that one can't be told from a press, and counts as one.
+
 | On the first screen | |
 |-|-|
 | `d` | Drill up to eight rows around your worst recent slips |
@@ -54,14 +58,16 @@ Each proof is about the calls that return, so none rules out a panic or a hang.
 - A row's beat is the blow at which your bell strikes in it, at your pace, and the tolerance is the
   one that you chose.
 - Each steering key that the ringing screen is given reaches the scorecard, as its own move and at
-  the band's time, unless it comes in a pause, in a count-in or after the passage. Nothing else
-  makes a mark. The band's time keeps step with the clock, except in a pause, which a jump of over a
-  second also starts.
+  the band's time, unless it comes in a pause, in a count-in or after the passage, or is a repeat.
+  Nothing else makes a mark. The band's time keeps step with the clock, except in a pause, which a
+  jump of over a second also starts.
+- A repeat is a press for the same move as the touch's last steering press, less than 100 ms after
+  it, even if that one was a repeat too. It makes no mark and changes none.
 - Whether a move is right depends only on the key, and whether it's early or late only on the time.
   The same goes for the counts of wrong, early and late rows.
-- Whatever was pressed before, the first press on a row's beat is the one that's marked, and nothing
-  changes that mark afterward. A row stays open until it's too late to strike it on time. A press
-  changes no row but the one whose beat is nearest.
+- Repeats aside, the first press on a row's beat is the one that's marked, whatever was pressed
+  before, and nothing changes that mark afterward. A row stays open until it's too late to strike it
+  on time. A press changes no row but the one whose beat is nearest.
 - After a slip, an early press for the next row never keeps a later one from being marked.
 - Carrying on from a pause changes no mark and makes no row missed. It gives no second try at a row
   that you struck and whose beat has gone by. In the row where you pause or stop, an early press

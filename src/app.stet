@@ -201,6 +201,7 @@ pub fn App.ring(edit self, passage: Passage, now: Duration) {
     and (started.method == old @method and started.bell == old @bell and started.pace == old @pace)
     and (started.passage == passage and started.open_row == passage.first)
     and (started.card.marks.is_empty() and started.last_tick == now)
+    and started.last_press is none
 
   @screen = :ringing(Touch.new(@method, @bell, passage, @pace, now))
 }
@@ -229,6 +230,7 @@ pub fn App.toggle_pause(edit self, now: Duration) {
       and after.is_paused() != before.is_paused()
       and touch.closes_only_struck_rows(before, after)
       and identical(after.card, before.card)
+      and after.last_press == before.last_press
   }
 
   :ringing(ringing) = edit @screen else return
@@ -242,6 +244,7 @@ pub fn App.tick(edit self, now: Duration) {
       and touch.keeps_time(before, after, now)
       and touch.closes_only_past_rows(before, after)
       and identical(after.card, before.card)
+      and after.last_press == before.last_press
   }
 
   if edit @screen is :ringing(ringing) { ringing.tick(now) }

@@ -11,6 +11,12 @@ pub const count_in_rows = 2
 // If the clock jumps by more than this, the program was suspended, and she saw none of those rows.
 const longest_tick = 1s
 
+// A terminal doesn't say that a key is held. It just sends it again, faster than a finger could.
+const shortest_second_press = 100ms
+
+// A steering key, and when it arrived.
+pub data KeyPress { steered: Move, when: Duration }
+
 // The rows that are marked, including both ends.
 pub data Passage { first: Int, last: Int } where 1 <= first <= last
 
@@ -29,6 +35,8 @@ pub type Touch {
   pub readonly open_row: Int,
   // When the band's time was last advanced, or none while she has paused.
   pub readonly last_tick: Duration? = none,
+  // Her latest steering press, even if it was a repeat or marked nothing.
+  pub readonly last_press: KeyPress? = none,
 }
   // She's marked against her own bell's blows, as the band rings them at her pace.
   claim @rhythm == Rhythm { stage: @method.stage, gap: @pace.gap }
@@ -55,7 +63,7 @@ pub fn Touch.new(
 
   claim result.method == method and result.bell == bell and result.pace == pace
   claim result.passage == passage and result.open_row == passage.first
-  claim result.card.marks.is_empty() and result.last_tick == now
+  claim result.card.marks.is_empty() and result.last_tick == now and result.last_press is none
 
   card = Scorecard.new(method, bell, pace, passage.first)
   rhythm = Rhythm { stage: method.stage, gap: pace.gap }
@@ -166,7 +174,7 @@ pub spec fn closes_only_past_rows(before: Touch, after: Touch) -> Bool {
 }
 
 pub fn Touch.tick(edit self, now: Duration) {
-  claim identical(@card, old @card)
+  claim identical(@card, old @card) and @last_press == old @last_press
   claim keeps_time(old self, self, now) and closes_only_past_rows(old self, self)
 
   // Every row of the passage is closed once a later beat is nearer.
@@ -181,27 +189,36 @@ pub fn Touch.tick(edit self, now: Duration) {
   @open_row = min(max(@open_row, @card.nearest_row(@time)), @passage.last + 1)
 }
 
+// True if a press is the keyboard repeating the one before it.
+pub spec fn is_repeat(before: Touch, steered: Move, now: Duration) -> Bool {
+  before.last_press is some(last) and last.steered == steered and now - last.when < 100ms
+}
+
 // A press reaches the scorecard at the band's time. It doesn't count during a pause or a count-in,
-// or after the passage.
+// after the passage, or if it's a repeat.
 pub spec fn takes_press(before: Touch, after: Touch, steered: Move, now: Duration) -> Bool {
   row = after.card.nearest_row(after.time)
   keeps_time(before, after, now)
     and closes_only_past_rows(before, after)
-    and if is_running(before, now) and before.open_row <= row <= before.passage.last {
-      marks_press(before.card.marks, after.card, after.time, steered)
-    } else {
-      identical(after.card.marks, before.card.marks)
-    }
+    and after.last_press == KeyPress { steered, when: now }
+    and if is_running(before, now)
+        and before.open_row <= row <= before.passage.last
+        and not is_repeat(before, steered, now) {
+          marks_press(before.card.marks, after.card, after.time, steered)
+        } else {
+          identical(after.card.marks, before.card.marks)
+        }
 }
 
 pub fn Touch.press(edit self, steered: Move, now: Duration) {
   claim takes_press(old self, self, steered, now)
 
   // Whatever she did before, the right key as her bell strikes makes a clean row, unless she has
-  // already struck that row on time or let it go by.
+  // already struck that row on time or let it go by, or is just holding the key down.
   claim every row in old @open_row..=@passage.last {
     place = @method.place_of(@bell, row)
     if is_running(old self, now)
+        and not is_repeat(old self, steered, now)
         and (@time - @rhythm.blow_time(row, place)).abs() <= @pace.tolerance_ms()
         and not is_settled(old @card.marks, row) {
       @card.marks.get(row) is some(mark)
@@ -215,8 +232,12 @@ pub fn Touch.press(edit self, steered: Move, now: Duration) {
     @card.marks.get(row) == (old @card.marks).get(row)
   }
 
+  is_held = @last_press is some(last)
+    and last.steered == steered
+    and now - last.when < shortest_second_press
+  @last_press = KeyPress { steered, when: now }
   @tick(now)
-  if not @is_paused() and @open_row <= @card.nearest_row(@time) <= @passage.last {
+  if not is_held and not @is_paused() and @open_row <= @card.nearest_row(@time) <= @passage.last {
     @card.press(@time, steered)
   }
 }

@@ -554,6 +554,15 @@ test "a key that's held until her move changes doesn't spoil the next row" {
   expect ringer.trainer.app.next_drill() is none
 }
 
+test "a press is a repeat just if it's for the same move, in under 100 ms" {
+  (first, wait) = (each("j", left, "k"), each(99, 100))
+  var ringer = Ringer.new(brisk_bob)
+  ringer.press_at(ringer.beat(1) - wait, first)
+  ringer.press_at(ringer.beat(1), "j")
+  timing = if first != "k" and wait == 99 { "« early 99 ms" } else { "✓ on time" }
+  expect ringer.trainer.line_with("1 H").ends_with("✓ move {timing}")
+}
+
 test "a key that's held across the beat is as early as its first press" {
   var ringer = Ringer.new(brisk_bob)
   for row in 1..=8 {
