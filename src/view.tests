@@ -423,7 +423,7 @@ fn check_ringing(choices: Choices, tries: [Try]) {
   }
 
   app = ringer.trainer.app
-  expect Map.of(app.progress().rows.entry_list(), each => (each.key, each.value.latest)) == expected
+  expect ringer.trainer.logged() == expected
   expect app.logbook.lines.size == min(struck.size, 1)
   expect (app.next_drill() is none) == expected.all((_, outcome) => outcome is :clean)
 }
@@ -570,4 +570,32 @@ test "a key that's held across the beat is as early as its first press" {
   }
 
   expect ringer.stop_in_row_8() == "0 clean 0 wrong 8 early 0 late 0 missed"
+}
+
+// Each row that's in the logbook, with her latest try at it.
+fn Trainer.logged(self) -> Map<Int, Outcome> {
+  Map.of(@app.progress().rows.entry_list(), each => (each.key, each.value.latest))
+}
+
+test "her guide comes back at every row of a long silence, if she rings on" {
+  var ringer = Ringer.new(brisk_bob)
+  for _ in 0..3 {
+    for row in 1..=8 { ringer.press_at(ringer.beat(row), right_key(row)) }
+    _ = ringer.stop_in_row_8()
+    _ = ringer.trainer.press("\r")
+    ringer.hear_count_in(1)
+  }
+
+  for row in [1, 2, 8] { ringer.press_at(ringer.beat(row), right_key(row)) }
+  expect ringer.stop_in_row_8() == "3 clean 0 wrong 0 early 0 late 5 missed"
+  expect List.filled_by(8, at => ringer.trainer.app.progress().fade(at + 1))
+    == [3, 3, 0, 0, 0, 0, 0, 3]
+  for row in 3..=7 { expect ringer.trainer.logged()[row] is :lost }
+}
+
+test "of the silence before her first strike and after her last, one row each is saved" {
+  var ringer = Ringer.new(brisk_bob)
+  for row in [4, 5] { ringer.press_at(ringer.beat(row), right_key(row)) }
+  _ = ringer.stop_in_row_8()
+  expect ringer.trainer.logged() == Map.of_pairs([(3, :lost), (4, :clean), (5, :clean), (6, :lost)])
 }
