@@ -7,7 +7,7 @@ import ./logbook { Entry, Line, Logbook, adds_entry }
 import ./meaning { stands_for }
 import ./method { Method }
 import ./notation as place_notation
-import ./progress { Progress }
+import ./progress { History, Progress }
 import ./rhythm { Gap, Pace, Tolerance }
 import ./touch { Passage, Touch, whole_course }
 
@@ -279,9 +279,25 @@ pub fn App.next_drill(self) -> Passage? {
   drill.pick(@progress(), @method.change_count())
 }
 
+spec fn is_lost(history: History?) -> Bool {
+  history is some(tries) and tries.latest is :lost and tries.fade == 0
+}
+
 // Ends the touch, if there is one.
 pub fn App.stand(edit self) {
   claim not @is_ringing()
+
+  // If she rang on after getting lost, her guide is all back at every row that she missed.
+  claim if old @screen is :ringing(before) {
+    marks = before.stopped().card.marks
+    every first, _ in marks {
+      every last, _ in marks {
+        every row in first..last {
+          marks.has(row) or is_lost(@logbook.history(Line.of(before.method, before.bell), row))
+        }
+      }
+    }
+  }
 
   :ringing(ringing) = @screen else return
   rung = ringing.stopped()

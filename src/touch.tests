@@ -69,6 +69,21 @@ test "a long silence counts against her only where she lost the line and found i
   expect touch.outcomes() == Map.of_pairs([(1, :clean), (2, :lost), (8, :lost), (9, :mistimed)])
 }
 
+test "whichever rows of a drill she strikes, it's logged from just before them to just after" {
+  var touch = Touch.new(bob_touch().method, 1, Passage { first: 9, last: 16 }, Pace {}, 0s)
+  bits = each(1..256)
+  struck = List.filled_by(8, at => at + 9).filter(row => ((bits >> (row - 9)) & 1) == 1)
+  for row in struck { touch.strike(row) }
+  touch.run_until(touch.rhythm.blow_time(18, 0))
+
+  var expected = Map<Int, Outcome>()
+  for row in max(struck[0] - 1, 9)..=min(struck[struck.size - 1] + 1, 16) {
+    expected[row] = if struck.has(row) { :clean } else { :lost }
+  }
+
+  expect touch.outcomes() == expected
+}
+
 test "an early strike that follows no slip counts, however soon she stops" {
   var touch = Touch.new(bob_touch().method, 1, Passage { first: 9, last: 16 }, Pace {}, 0s)
   row = each(9, 10)

@@ -417,7 +417,8 @@ fn check_ringing(choices: Choices, tries: [Try]) {
   _ = ringer.trainer.press(escape)
   var expected = copy struck
   for row in 1..=tries.size {
-    if not struck.has(row) and (struck.has(row - 1) or struck.has(row + 1)) {
+    is_between = struck.any((other, _) => other < row) and struck.any((other, _) => other > row)
+    if not struck.has(row) and (is_between or struck.has(row - 1) or struck.has(row + 1)) {
       expected[row] = :lost
     }
   }
