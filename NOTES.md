@@ -8,9 +8,6 @@
 - **May a press that's over half a row late touch the next row?** It can't be told from a press for
   that row. It marks that row if it lands on its beat, or if she rings on without another press
   there. Giving it to the row that she owes would instead spoil the row after every real miss.
-- **Which silent rows has she "really been missing"?** Just those next to a row that she struck. So
-  if she stops ringing and is slow to press Esc, one row is drilled, and if she's lost for five rows,
-  the middle three aren't. Either all silent rows could count, or only those between two strikes.
 - **Should `61` be read as `16`?** It could work, but it's refused, since places that are out of
   order or repeated, as in `3614`, usually lack a dot.
 - **Are outside places implied?** Some ringers write `x1x1x1,2` for `x16x16x16,12`. The spec says
@@ -31,7 +28,8 @@
 3. A wrong move and a late strike are marked separately: my key decides one, and my timing the other.
 4. One slip never spoils the scoring of later rows.
 5. A passage that's picked for me to drill is one that I've really been missing.
-6. My guide line fades only where I ring well, and comes back where I go wrong.
+6. My guide line fades only where I ring well, and comes back where I go wrong. If I ring on after
+   getting lost, it comes back at every row that I missed.
 7. My saved progress isn't lost or overwritten.
 8. A keyboard's fast repeats never make or change a mark.
 
@@ -46,8 +44,9 @@
   missed, and looks like an early one for the next. So after a slip, an early press gives way to any
   later one, and doesn't count as a strike if she pauses or stops in that row. It does count if she
   stops after its beat, and made the right move both there and in the row before.
-- A row with no press is shown as missed. It counts toward drills and the guide only if she struck
-  the row before or after it, so watching a course changes nothing.
+- A row with no press is shown as missed. It counts toward drills and the guide if it's between two
+  rows that she struck in that touch, just before her first strike or just after her last. Other
+  silent rows don't count, so watching a course changes nothing.
 - After a pause, the band goes back two rows, which keep their marks. A row that she paused in is
   one of them if she had struck it and its beat had gone by. Ctrl-Z pauses the band too, and so
   does anything else that holds the program up for over a second.

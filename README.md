@@ -24,7 +24,9 @@ stops.
     5 H    ·   ·   ·  ⠈○⡀  ·   ·
 
 H and B are handstroke and backstroke. The guide line fades at each row that you ring cleanly, is
-gone after three clean tries, and comes back where you go wrong.
+gone after three clean tries, and comes back where you go wrong. That includes every row that you
+miss between two strikes, the one just before your first strike and the one just after your last. So
+if you only mean to leave off, pause or stop promptly.
 
 A key that you hold down isn't marked again as it repeats: a press is ignored if it comes less than
 100 ms after your last one, and is for the same move. But a keyboard waits longer before its first
@@ -77,14 +79,15 @@ Each proof is about the calls that return, so none rules out a panic or a hang.
 
 **The logbook, drills and the guide**
 - When a touch ends, each row that you struck goes into the logbook once, as what it earned, and so
-  does each missed row next to one. Nothing else changes the logbook in a run.
+  does each missed row that's between two of those or next to one. Nothing else changes the logbook
+  in a run.
 - It goes under that touch's method and bell. Two touches share their progress just when their bell
   and the changes of their lead are the same.
 - A drill is at most eight rows of the selected method and bell, and has a row that you slipped at
   in one of your last two tries. While there's such a row, a drill is picked. If one of those slips
   was a wrong move or a missed row, the drill has such a row.
 - A row's guide fades by one step at each clean try, stays at a mistimed one, and is all back after
-  a wrong move or a logged miss.
+  a wrong move or a logged miss. So it's all back at every row that you missed between two strikes.
 - The logbook that a save works out has all the tries that the file had, and then each of this run's
   touches that the file hasn't counted. There's none if the file can't be read. Only a save can
   change a file.

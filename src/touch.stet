@@ -285,9 +285,18 @@ pub fn Touch.slips(self) -> List<Int> {
   rows
 }
 
-// Returns what a row says about her ringing. A silent row says something only if she struck a row
-// next to it, since otherwise she was just watching, or away from the keyboard.
-fn Touch.outcome(self, row: Int) -> Outcome? {
+// True if this row is between two that she struck, or next to one.
+spec fn Touch.was_ringing_at(self, row: Int) -> Bool {
+  has_begun = any struck, _ in @card.marks { struck < row }
+  rings_on = any struck, _ in @card.marks { struck > row }
+  (has_begun and rings_on) or @card.marks.has(row - 1) or @card.marks.has(row + 1)
+}
+
+// Returns what a row says about her ringing. A silent row says something only if she was ringing
+// then, and not just watching, or away from the keyboard.
+fn Touch.outcome(self, row: Int, was_ringing: Bool) -> Outcome? {
+  proved require @card.marks.has(row) or was_ringing == @was_ringing_at(row)
+
   claim if @passage.first <= row <= @passage.last { result == @earned(row) }
   claim if @mark(row) is some(mark) {
     result is some(outcome)
@@ -301,7 +310,6 @@ fn Touch.outcome(self, row: Int) -> Outcome? {
     return if not mark.is_right_move { :lost } else if mark.is_clean() { :clean } else { :mistimed }
   }
 
-  was_ringing = @mark(row - 1) is not none or @mark(row + 1) is not none
   if @is_missed(row) and was_ringing { :lost } else { none }
 }
 
@@ -309,8 +317,7 @@ fn Touch.outcome(self, row: Int) -> Outcome? {
 pub spec fn Touch.earned(self, row: Int) -> Outcome? {
   if not (@passage.first <= row <= @passage.last) { return none }
   mark = @card.marks.get(row) else {
-    was_ringing = @card.marks.has(row - 1) or @card.marks.has(row + 1)
-    return if row < @open_row and was_ringing { :lost } else { none }
+    return if row < @open_row and @was_ringing_at(row) { :lost } else { none }
   }
 
   if mark.steered != @card.beats[row].move { return :lost }
@@ -325,12 +332,15 @@ pub fn Touch.outcomes(self) -> Map<Int, Outcome> {
   claim result.is_empty() == @card.marks.is_empty()
 
   var outcomes = Map<Int, Outcome>()
+  struck = @card.marks.keys()
+  (some(first), some(last)) = (struck.min(), struck.max()) else return outcomes
   for row in @passage.first..@rung_end() {
     invariant every done: Int {
       outcomes.get(done) == if done < row { @earned(done) } else { none }
     }
 
-    if @outcome(row) is some(outcome) { outcomes[row] = outcome }
+    was_ringing = first - 1 <= row <= last + 1
+    if @outcome(row, was_ringing) is some(outcome) { outcomes[row] = outcome }
   }
 
   outcomes

@@ -62,11 +62,13 @@ test "rows aren't missed while the program is suspended" {
   expect touch.is_paused() and touch.tally() == Tally { clean: 1 }
 }
 
-test "a long silence counts against her only where she lost the line and found it" {
+test "all of a long silence counts against her, if she finds the line again" {
   var touch = bob_touch()
   touch.strike(1)
   touch.strike(9, error: 200)
-  expect touch.outcomes() == Map.of_pairs([(1, :clean), (2, :lost), (8, :lost), (9, :mistimed)])
+  var expected: Map<Int, Outcome> = Map.of_pairs([(1, :clean), (9, :mistimed)])
+  for row in 2..=8 { expected[row] = :lost }
+  expect touch.outcomes() == expected
 }
 
 test "whichever rows of a drill she strikes, it's logged from just before them to just after" {
