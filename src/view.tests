@@ -103,6 +103,30 @@ test "typing a standard method selects it" {
   expect trainer.app.listing().name == "Little Bob Minor"
 }
 
+test "notation as ringers print it selects the listed method" {
+  (typed, bells, changes, name) = each(
+    ("x3x4x2x3x4x5,2", Text(), 120, "Cambridge Surprise Minor"),
+    ("-5-4.5-5.36.4-4.5-4-1,1", up + up, 224, "Bristol Surprise Major"),
+    ("5.1.5.1.5,2", Text(down), 40, "Plain Bob Doubles"),
+    ("x1x1x1,2", Text(), 60, "Plain Bob Minor"),
+  )
+  var trainer = Trainer.new()
+  expect trainer.press("n{bells}{typed}").contains("Comes round in {changes} changes.")
+  _ = trainer.press("\r")
+  expect trainer.app.listing().name == name and trainer.app.listings.size == 18
+}
+
+test "a typed method has one entry and one guide, however its places are written" {
+  var trainer = Trainer.new()
+  _ = trainer.press("nx4x3\r\r")
+  trainer.strike(1)
+  _ = trainer.press(escape)
+  _ = trainer.press(escape)
+  _ = trainer.press("nx14x36\r")
+  expect trainer.app.listings[18..].map(each => each.name) == ["6 bells: x14x36"]
+  expect trainer.app.progress().fade(1) == 1
+}
+
 test "notation that can't work stays on the screen with the reason, until it's mended" {
   var trainer = Trainer.new()
   expect trainer.press("nx18x12\r")
