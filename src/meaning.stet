@@ -15,7 +15,30 @@ pub spec fn place_named(code: Int) -> Int? {
   }
 }
 
-// x swaps every pair. Anything else lists the places that stay put, in order.
+spec fn lists_places_in_order(typed: [u8], stage: Int) -> Bool {
+  (every byte in typed { place_named(byte) is some(place) and place < stage })
+    and every later in 0..typed.size {
+      every earlier in 0..later {
+        (place_named(typed[earlier]) else 0) < (place_named(typed[later]) else 0)
+      }
+    }
+}
+
+spec fn is_named(place: Int, typed: [u8]) -> Bool {
+  any byte in typed { place_named(byte) == place }
+}
+
+// The first place is implied if an odd number of places lie below the lowest one that's named, and
+// the last if an odd number lie above the highest.
+pub spec fn is_implied(place: Int, typed: [u8], stage: Int) -> Bool {
+  if typed.size == 0 { return false }
+  below = place_named(typed[0]) else 0
+  above = stage - 1 - (place_named(typed[typed.size - 1]) else 0)
+  (place == 0 and below % 2 == 1) or (place == stage - 1 and above % 2 == 1)
+}
+
+// x swaps every pair. Anything else lists the places that stay put, in order, but may leave out the
+// outside ones.
 pub spec fn is_written_as(step: Change, typed: [u8], stage: Int) -> Bool {
   opaque
 
@@ -26,15 +49,22 @@ pub spec fn is_written_as(step: Change, typed: [u8], stage: Int) -> Bool {
     return every move in step.moves { move is not :hold }
   }
 
-  (every byte in typed { place_named(byte) is some(place) and place < stage })
-    and (every later in 0..typed.size {
-      every earlier in 0..later {
-        (place_named(typed[earlier]) else 0) < (place_named(typed[later]) else 0)
-      }
-    })
-    and every place in 0..stage {
-      (step.moves[place] is :hold) == any byte in typed { place_named(byte) == place }
-    }
+  lists_places_in_order(typed, stage) and every place in 0..stage {
+    (step.moves[place] is :hold) == (is_named(place, typed) or is_implied(place, typed, stage))
+  }
+}
+
+// The same, with no place left out.
+pub spec fn is_written_in_full(step: Change, typed: [u8], stage: Int) -> Bool {
+  opaque
+
+  if step.moves.size != stage { return false }
+  if typed == "x" {
+    return every move in step.moves { move is not :hold }
+  }
+
+  lists_places_in_order(typed, stage)
+    and every place in 0..stage { (step.moves[place] is :hold) == is_named(place, typed) }
 }
 
 pub spec fn is_cross(byte: u8) -> Bool { byte is 'x' | 'X' | '-' }
@@ -85,5 +115,14 @@ pub spec fn has_movement(lead: [Change]) -> Bool {
 pub spec fn stands_for(notation: [u8], stage: Int, lead: [Change]) -> Bool {
   (every part in notation.parts(',') { changes_in(part).size > 0 })
     and are_written_as(lead, whole_lead(notation), stage)
+    and has_movement(lead)
+}
+
+// The same, for notation that leaves out no place. The logbook only holds this kind.
+pub spec fn stands_in_full_for(notation: [u8], stage: Int, lead: [Change]) -> Bool {
+  written = whole_lead(notation)
+  (every part in notation.parts(',') { changes_in(part).size > 0 })
+    and lead.size == written.size
+    and (every at in 0..lead.size { is_written_in_full(lead[at], written[at], stage) })
     and has_movement(lead)
 }

@@ -4,7 +4,7 @@ part notation_proofs
 import ./change { Change, Place, Stage, symbol }
 import ./meaning {
   are_written_as, changes_in, changes_rung, ends_places, has_movement, whole_lead, is_cross,
-  is_written_as, place_named, stands_for,
+  is_written_as, is_written_in_full, place_named, stands_for, stands_in_full_for,
 }
 
 // Why notation can't work. A Text is the change at fault, as it was typed.
@@ -154,7 +154,7 @@ fn parse_place(char: Char) -> Place? {
 pub fn spell_out(lead: [Change]) -> Text {
   claim every stage: Stage {
     if has_movement(lead) and every each in lead { each.moves.size == stage } {
-      stands_for(result, stage, lead)
+      stands_in_full_for(result, stage, lead) and stands_for(result, stage, lead)
     }
   }
 
@@ -164,7 +164,7 @@ pub fn spell_out(lead: [Change]) -> Text {
     invariant follows_places == (notation.size > 0 and not ends_places(notation[notation.size - 1]))
     invariant changes_in(notation).size == at
     invariant every done in 0..at {
-      is_written_as(lead[done], changes_in(notation)[done], lead[done].moves.size)
+      is_written_in_full(lead[done], changes_in(notation)[done], lead[done].moves.size)
     }
 
     places = places_made(each)
@@ -174,12 +174,13 @@ pub fn spell_out(lead: [Change]) -> Text {
     follows_places = not places.is_empty()
   }
 
+  proof full_notation_implies_nothing(notation, lead.first()?.moves.size else 0, lead)
   notation
 }
 
 fn places_made(step: Change) -> Text {
   claim every byte in result.bytes { place_named(byte) is not none }
-  claim is_written_as(step, if result.is_empty() { "x" } else { result }, step.moves.size)
+  claim is_written_in_full(step, if result.is_empty() { "x" } else { result }, step.moves.size)
 
   var places = ""
   for place, move in step.moves {

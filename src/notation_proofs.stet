@@ -113,6 +113,41 @@ proof fn same_places_same_change(a: Change, b: Change, end: Int) {
   if end > 0 { same_places_same_change(a, b, end - 1) }
 }
 
+// Notation that names all of its places stands for just those.
+pub proof fn full_notation_implies_nothing(notation: [u8], stage: Int, lead: [Change]) {
+  claim if stands_in_full_for(notation, stage, lead) { stands_for(notation, stage, lead) }
+
+  if stands_in_full_for(notation, stage, lead) {
+    written = whole_lead(notation)
+    prove every at in 0..lead.size { is_written_as(lead[at], written[at], stage) } by {
+      full_change_implies_nothing(lead[at], written[at], stage)
+    }
+  }
+}
+
+proof fn full_change_implies_nothing(step: Change, typed: [u8], stage: Int) {
+  require is_written_in_full(step, typed, stage)
+
+  claim is_written_as(step, typed, stage)
+
+  if typed != "x" and typed.size > 0 {
+    swaps_come_in_pairs(step, 0, place_named(typed[0]) else 0)
+    swaps_come_in_pairs(step, (place_named(typed[typed.size - 1]) else 0) + 1, stage)
+  }
+}
+
+// A run of bells that all swap, with no swap across either end, is of an even number.
+proof fn swaps_come_in_pairs(step: Change, from: Int, to: Int) {
+  require 0 <= from <= to <= step.moves.size
+  require every place in from..to { step.moves[place] is not :hold }
+  require step.moves.get(from - 1) is not some(:later), step.moves.get(to) is not some(:earlier)
+  decreases to - from
+
+  claim (to - from) % 2 == 0
+
+  if from < to { swaps_come_in_pairs(step, from + 2, to) }
+}
+
 // A list of places can't run on past a cross or a separator.
 proof fn joins_changes(a: [u8], b: [u8]) {
   require a.size == 0 or b.size == 0 or ends_places(a[a.size - 1]) or ends_places(b[0])
