@@ -10,9 +10,6 @@
   there. Giving it to the row that she owes would instead spoil the row after every real miss.
 - **Should `61` be read as `16`?** It could work, but it's refused, since places that are out of
   order or repeated, as in `3614`, usually lack a dot.
-- **Are outside places implied?** Some ringers write `x1x1x1,2` for `x16x16x16,12`. The spec says
-  that digits name the places that stay, so the short form is refused, and the reason names the
-  place that has no partner.
 - **Is "her beat" where the method puts her bell, or where she steered it?** It's taken to be where
   the method puts it. Her bell stays on the right path whatever she presses.
 - **Does a course end if rounds comes up partway through the notation?** No. The notation is always
@@ -32,9 +29,13 @@
    getting lost, it comes back at every row that I missed.
 7. My saved progress isn't lost or overwritten.
 8. A keyboard's fast repeats never make or change a mark.
+9. Notation that names all of its places means just those, and my saved progress still opens.
 
 ## Other rules
 - Notation in which no bell ever moves is refused.
+- In a change that names places, place 1 also stays put if an odd number of places lie below the
+  lowest one named, and the last place does if an odd number lie above the highest. No other place
+  is implied, and x on an odd number of bells is refused.
 - With commas, each part of the notation is rung forward and then back from its last change.
 - The band leaves one silent blow before each handstroke. No tenor rings behind an odd number of
   bells.

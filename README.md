@@ -35,7 +35,7 @@ repeat, so that one can't be told from a press, and counts as one.
 | On the first screen | |
 |-|-|
 | `d` | Drill up to eight rows around your worst recent slips |
-| `n` | Type place notation, such as `x16x16x16x16x16x12` or `-16-16-16,12`. ↑ ↓ set the number of bells, from 2 to 16 |
+| `n` | Type place notation, such as `x16x16x16x16x16x12`, `-16-16-16,12` or, without the outside places, `x1x1x1,2`. ↑ ↓ set the number of bells, from 2 to 16 |
 | `+` `-` | Ring faster or slower: 150 to 1000 ms between bells |
 | `t` | Change how near the beat counts as on time |
 | `q` | Quit |
@@ -52,7 +52,9 @@ Each proof is about the calls that return, so none rules out a panic or a hang.
   called false just when it repeats a row.
 - A method's changes are those that its notation stands for. Notation that can work is never
   refused, and any other is refused with a reason. src/meaning.stet says what notation stands for,
-  and asks for all of a change's places, in order.
+  including which outside places are implied.
+- Notation that works with just the places that it names has none implied. A method's progress is
+  saved under a spelling that names them all.
 - Accepting typed notation selects that method, and a touch starts with the selected method, your
   bell and your pace.
 

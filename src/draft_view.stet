@@ -7,8 +7,8 @@ import ./draft { Draft }
 import ./styles
 
 const legend = "x swaps every pair. Digits name the places that stay put, with 0, E and T for "
-  + "10, 11 and 12, and a dot between two such changes. With a comma, each side is rung forward "
-  + "and then back: x16x16x16,12."
+  + "10, 11 and 12, and a dot between two such changes. The outside places may be left out. With a "
+  + "comma, each side is rung forward and then back: x16x16x16,12."
 
 pub fn show(edit app: App, current: Draft) {
   var typed = copy current.typed

@@ -1,7 +1,7 @@
 // Her progress on every line that she has rung.
 import json { Json }
 import ./change { Bell, Stage }
-import ./meaning { stands_for }
+import ./meaning { stands_for, stands_in_full_for }
 import ./method { Method }
 import ./notation as place_notation
 import ./progress { History, Outcome, Progress, after_try }
@@ -13,6 +13,7 @@ pub data Line { stage: Stage, notation: Text, bell: Bell } where bell < stage
 pub fn Line.of(method: Method, bell: Bell) -> Line {
   claim result.stage == method.stage and result.bell == bell
   claim stands_for(result.notation, method.stage, method.lead)
+  claim stands_in_full_for(result.notation, method.stage, method.lead)
 
   Line { stage: method.stage, notation: method.notation(), bell }
 }

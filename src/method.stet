@@ -1,6 +1,6 @@
 // A method and its plain course: the lead, repeated until the bells are back in rounds.
 import ./change { Bell, Change, Move, Place, Row, Stage, rounds }
-import ./meaning { has_movement, stands_for }
+import ./meaning { has_movement, stands_for, stands_in_full_for }
 import ./notation
 
 // `rows` begins with the rounds that's rung before the first change, which is row 0.
@@ -91,7 +91,7 @@ fn next_row(row: [Bell], step: Change) -> Row {
 }
 
 pub fn Method.notation(self) -> Text {
-  claim stands_for(result, @stage, @lead)
+  claim stands_for(result, @stage, @lead) and stands_in_full_for(result, @stage, @lead)
 
   notation.spell_out(@lead)
 }

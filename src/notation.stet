@@ -141,7 +141,17 @@ fn parse_change(typed: Str, stage: Stage) -> Change {
   }
 
   if not made.is_sorted() { fail Refusal.out_of_order(typed) }
-  Change.new(stage, made) catch e { fail Refusal.unpaired(typed, e.place, stage) }
+  Change.new(stage, with_outside_places(made, stage)) catch e {
+    fail Refusal.unpaired(typed, e.place, stage)
+  }
+}
+
+// Ringers leave out the first or the last place where its bell would have nobody to swap with.
+fn with_outside_places(named: [Place], stage: Stage) -> List<Place> {
+  var made = copy named
+  if named.first() is some(lowest) and lowest % 2 == 1 { made.push(0) }
+  if named.last() is some(highest) and (stage - 1 - highest) % 2 == 1 { made.push(stage - 1) }
+  made
 }
 
 fn parse_place(char: Char) -> Place? {

@@ -15,6 +15,11 @@ test "each side of a comma is mirrored" {
   expect in_full("3.1.5.3.1.3,1", 5) == "3.1.5.3.1.3.1.3.5.1.3.1"
 }
 
+test "an outside place is implied where an odd number of places lie beyond those named" {
+  expect in_full("1.2.3.4.5.6.23.34.45", 6) == "16.12.36.14.56.16.1236.34.1456"
+  expect in_full("1.2.3.4.5", 5) == "1.125.3.145.5" and in_full("x3x0xE", 12) == "x3Tx10xET"
+}
+
 test "places past 9 are 0, E, T and A to D" { expect in_full("x10xetx1d", 16) == "x10xETx1D" }
 
 test "notation that can't work is refused with its reason" {
@@ -26,10 +31,11 @@ test "notation that can't work is refused with its reason" {
   expect reason_for("x1T", 10) == "There's no place T (12) on 10 bells."
   expect reason_for("x1612", 6) == "1612 names place 1 twice. Is a dot missing?"
   expect reason_for("x3614", 6) == "The places in 3614 are out of order. Is a dot missing?"
+  expect reason_for("x61", 6) == "The places in 61 are out of order. Is a dot missing?"
   expect reason_for("x1", 5) == "x swaps every pair, but on 5 bells one is left over."
   expect reason_for("x13", 6) == "In 13 on 6 bells, the bell in place 2 has nobody to swap with."
-  expect reason_for("x1", 6) == "In 1 on 6 bells, the bell in place 6 has nobody to swap with."
-  expect reason_for("1234", 4) == "Every bell stays put, so there's nothing to ring."
+  expect reason_for("x24", 6) == "In 24 on 6 bells, the bell in place 3 has nobody to swap with."
+  expect reason_for(each("1234", "23"), 4) == "Every bell stays put, so there's nothing to ring."
 }
 
 test "any text is read or refused" (notation: Text, stage: Stage) {
@@ -72,14 +78,19 @@ fn is_true_of(refusal: Refusal, notation: Str, stage: Stage) -> Bool {
     :out_of_order(typed) => lists.has(typed) and not typed.bytes.is_sorted()
     :cross_on_odd_stage(told) => told == stage and stage % 2 == 1 and notation.has('x')
     :unpaired(typed, place, told) => {
-      // It's the last of an odd number of bells in a row that should swap.
+      // It's the last of an odd number of bells in a row that should swap, between two named
+      // places.
       picture =
         List.filled_by(stage, at => if typed.contains("{at + 1}") { "|" } else { "." }).join("")
       run = picture[..place + 1].split('|').last() else ""
-      told == stage and lists.has(typed) and run.size % 2 == 1 and picture.get(place + 1) != '.'
+      is_inside = run.size <= place and picture.get(place + 1) == '|'
+      told == stage and lists.has(typed) and run.size % 2 == 1 and is_inside
     }
-    :nothing_moves =>
-      not notation.has('x') and lists.all(typed => typed.is_empty() or typed.size == stage)
+    :nothing_moves => {
+      // Every inside place is named, which leaves the outside ones nobody to swap with.
+      inside = "12345"[1..stage - 1]
+      not notation.has('x') and lists.all(typed => typed.is_empty() or typed.contains(inside))
+    }
   }
 }
 
