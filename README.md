@@ -35,7 +35,7 @@ repeat, so that one can't be told from a press, and counts as one.
 | On the first screen | |
 |-|-|
 | `d` | Drill up to eight rows around your worst recent slips |
-| `n` | Type place notation, such as `x16x16x16x16x16x12`, `-16-16-16,12` or, without the outside places, `x1x1x1,2`. ↑ ↓ set the number of bells, from 2 to 16 |
+| `n` | Type place notation, such as `x16x16x16x16x16x12`, `-16-16-16,12` or, without the outside places, `x1x1x1,2`. ↑ ↓ set the number of bells, from 2 to 16. If places were left out, it's shown in full too, so that you can check that number |
 | `+` `-` | Ring faster or slower: 150 to 1000 ms between bells |
 | `t` | Change how near the beat counts as on time |
 | `q` | Quit |
@@ -101,7 +101,7 @@ would never be logged. The saved logbook is checked as it's read.
 
 ## What's only tested
 - That every course does come round, that a refusal's reason is the right one, and that the standard
-  methods are the published ones.
+  methods are the published ones. Writing the implied places in, for the typing screen.
 - Getting a key from the terminal to the ringing screen, and the clock that it's timed by. That the
   band keeps ringing, that Ctrl-Z pauses it, and that a touch ends when it's over or the program
   stops.

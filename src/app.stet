@@ -162,13 +162,13 @@ pub fn App.revise(edit self, typed: Str, stage: Stage) {
 
 // Selects the method that she typed, unless it can't work.
 pub fn App.accept(edit self, typed: Draft) {
-  claim if typed.reading is :works(_, _) {
+  claim if typed.reading is :works(_, _, _) {
     @method.stage == typed.stage and stands_for(typed.typed, typed.stage, @method.lead)
   } else {
     identical(self, old self)
   }
 
-  :works(made, _) = typed.reading else return
+  :works(made, _, _) = typed.reading else return
   @select(@add_listing(made.notation(), made.stage))
   proof place_notation.is_unambiguous(
     @listings[@selected].notation,

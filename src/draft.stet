@@ -4,7 +4,8 @@ import ./meaning { stands_for }
 import ./method { Method }
 import ./notation
 
-pub type Reading = works(Frozen<Method>, is_true: Bool) | refused(Text)
+// `in_full` is the notation with its implied places written in, if it has any.
+pub type Reading = works(Frozen<Method>, is_true: Bool, in_full: Text?) | refused(Text)
 
 // `reading` is kept because a long course is too slow to work out for every frame.
 pub type Draft {
@@ -17,7 +18,7 @@ pub type Draft {
 // It's the method that was typed, or else no method fits what was typed, and there's a reason.
 spec fn is_reading_of(reading: Reading, typed: [u8], stage: Int) -> Bool {
   match reading {
-    :works(made, is_true) => made.stage == stage
+    :works(made, is_true, _) => made.stage == stage
       and stands_for(typed, stage, made.lead)
       and is_true == made.repeats_no_row()
     :refused(reason) => reason.size > 0
@@ -45,7 +46,8 @@ fn read_notation(typed: Str, stage: Stage) -> Reading {
   }
 
   is_true = made.is_true()
-  :works(Frozen.of(made), is_true: is_true)
+  in_full = notation.write_in_places(typed, stage) catch _ { panic("it has just been read") }
+  :works(Frozen.of(made), is_true: is_true, in_full: in_full)
 }
 
 fn stage_that_works(typed: Str) -> Stage? {

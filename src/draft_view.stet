@@ -42,7 +42,8 @@ fn preview(current: Draft) {
   match current.reading {
     :refused(reason) =>
       ui.text(reason, style: if current.typed.is_empty() { styles.muted } else { styles.wrong })
-    :works(made, is_true) => {
+    :works(made, is_true, in_full) => {
+      if in_full is some(notation) { ui.label("In full   {notation}") }
       truth = if is_true { "" } else { ", but it's false: it repeats a row" }
       length = made.change_count().with_noun("change", "changes")
       ui.text("Comes round in {length}{truth}. Press Enter to use it.", style: styles.right)

@@ -188,6 +188,24 @@ pub fn spell_out(lead: [Change]) -> Text {
   notation
 }
 
+// Returns the notation with its implied places written in, or none if it leaves none out. It keeps
+// its commas, so that she can compare it with what she typed.
+pub fn write_in_places(notation: Str, stage: Stage) -> Text? {
+  var parts = List<Text>(), has_implied = false
+  for part in notation.split(',') {
+    var changes = List<Change>()
+    for typed in split_changes(part) {
+      step = parse_change(typed, stage)
+      if places_made(step).size > typed.size { has_implied = true }
+      changes.push(step)
+    }
+
+    parts.push(spell_out(changes))
+  }
+
+  if has_implied { parts.join(",") } else { none }
+}
+
 fn places_made(step: Change) -> Text {
   claim every byte in result.bytes { place_named(byte) is not none }
   claim is_written_in_full(step, if result.is_empty() { "x" } else { result }, step.moves.size)

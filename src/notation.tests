@@ -65,6 +65,27 @@ test "a lead reads back from its full spelling" (stage: Stage, swaps: List<u16>)
   expect parse(spell_out(lead), stage) == lead
 }
 
+test "just the places that were left out are written in" (stage: Stage, swaps: List<u16>) {
+  (drops_first, drops_last) = (each(false, true), each(false, true))
+  changes = lead_from(swaps + [1], stage)
+  short = changes.map(step => {
+    var places = spell_out([step])
+    if drops_first and step.moves[1] is not :hold and places.size > 1 {
+      places = places.trim_prefix("1")
+    }
+
+    if drops_last and step.moves[stage - 2] is not :hold and places.size > 1 {
+      places = places.trim_suffix(symbol(stage - 1))
+    }
+
+    places
+  })
+
+  is_short = short != changes.map(step => spell_out([step]))
+  (typed, full) = (short.join("."), spell_out(changes))
+  expect write_in_places("{typed},{full}", stage) == if is_short { "{full},{full}" } else { none }
+}
+
 // True if what the refusal says about the notation is so. This only knows places 1 to 9.
 fn is_true_of(refusal: Refusal, notation: Str, stage: Stage) -> Bool {
   parts = notation.split(',').list()

@@ -116,6 +116,26 @@ test "notation as ringers print it selects the listed method" {
   expect trainer.app.listing().name == name and trainer.app.listings.size == 18
 }
 
+test "implied places are shown written in, for the number of bells that she has set" {
+  var trainer = Trainer.new()
+  expect trainer.press("nx1x1x1,2").contains("Comes round in 60 changes")
+  expect trainer.line_with("In full") == "│ In full x16x16x16,12 │"
+  _ = trainer.press(up + up)
+  expect trainer.line_with("In full") == "│ In full x18x18x18,12 │"
+}
+
+test "notation that names all of its places isn't shown twice" {
+  var trainer = Trainer.new()
+  screen = trainer.press("n-16-16-16 , 12")
+  expect screen.contains("Comes round in") and not screen.contains("In full")
+}
+
+test "long notation is written in as far as it fits, and hides nothing" {
+  var trainer = Trainer.new()
+  expect trainer.press("n" + "x1".repeat(200) + "x2").contains("Press Enter")
+  expect trainer.line_with("In full") == "│ In full {"x16".repeat(21)}x1… │"
+}
+
 test "a typed method has one entry and one guide, however its places are written" {
   var trainer = Trainer.new()
   _ = trainer.press("nx4x3\r\r")
