@@ -111,8 +111,16 @@ fn decode(contents: [u8]) -> Saved {
   var lines = saved.logbook.lines.keys()
   if saved.logbook.last_line is some(line) { lines.push(line) }
   for line in lines {
-    _ = notation.parse(line.notation, line.stage) catch e {
+    in_full = {
+      _ = notation.parse(line.notation, line.stage)
+      notation.write_in_places(line.notation, line.stage)
+    } catch e {
       fail Damaged { reason: "{e.reason()}" }
+    }
+
+    // Progress is looked up by the full spelling, so she'd never see what's under a short one.
+    if in_full is not none {
+      fail Damaged { reason: "a method's notation leaves out places" }
     }
   }
 

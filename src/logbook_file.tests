@@ -88,6 +88,7 @@ test "a damaged file is refused and left alone" {
   damaged = each(
     Text(""),
     good.replace("x14", "x13"),
+    good.replace("x14", "x1"),
     good.replace(`"last_line":{"stage":4`, `"last_line":{"stage":5`),
     good.replace(`"bell":1`, `"bell":4`),
     good.replace(`"fade":1`, `"fade":1,"newer":1`),
