@@ -644,3 +644,14 @@ test "of the silence before her first strike and after her last, one row each is
   _ = ringer.stop_in_row_8()
   expect ringer.trainer.logged() == Map.of_pairs([(3, :lost), (4, :clean), (5, :clean), (6, :lost)])
 }
+
+test "she can ring and quit with Caps Lock on" {
+  var ringer = Ringer.new(brisk_bob)
+  for row in 1..=8 {
+    ringer.press_at(ringer.beat(row), right_key(row).upper_ascii())
+  }
+
+  expect ringer.stop_in_row_8() == "8 clean 0 wrong 0 early 0 late 0 missed"
+  _ = ringer.trainer.press("Q")
+  expect ringer.trainer.session.has_quit()
+}
