@@ -57,9 +57,9 @@ spec fn is_clock_reading(now: Duration) -> Bool {
 
 spec fn move_for(key: Key) -> Move? {
   match key {
-    :left | :char('j') => :earlier
-    :down | :char('k') => :hold
-    :right | :char('l') => :later
+    :left | :char('j' | 'J') => :earlier
+    :down | :char('k' | 'K') => :hold
+    :right | :char('l' | 'L') => :later
     else => none
   }
 }

@@ -655,3 +655,37 @@ test "she can ring and quit with Caps Lock on" {
   _ = ringer.trainer.press("Q")
   expect ringer.trainer.session.has_quit()
 }
+
+type CommandScreen = home | ringing | results
+
+// Returns what comes of that key, on a screen where she has a slip to drill.
+fn after_key(screen: CommandScreen, key: Str) -> (Text, Bool) {
+  var trainer = Trainer.new()
+  _ = trainer.press("\r")
+  trainer.strike(1, key: right)
+  _ = trainer.press(escape)
+  match screen {
+    :home => _ = trainer.press(escape)
+    :results => {}
+    :ringing => {
+      _ = trainer.press("\r")
+      trainer.wait_until(trainer.touch().card.beats[1].time)
+    }
+  }
+
+  shown = trainer.press(key)
+  (shown, trainer.session.has_quit())
+}
+
+test "on every screen but the typing one, a capital does just what its small letter does" {
+  screen = each(CommandScreen.all)
+  for letter in "abcdefghijklmnopqrstuvwxyz".chars {
+    expect after_key(screen, "{letter}".upper_ascii()) == after_key(screen, "{letter}")
+  }
+}
+
+test "letters are typed into notation as they are" {
+  var trainer = Trainer.new()
+  _ = trainer.press("nXx1tTdDnNqQ")
+  expect trainer.line_with("Notation").contains(" Xx1tTdDnNqQ ") and not trainer.session.has_quit()
+}
