@@ -11,7 +11,7 @@ It needs a terminal of about 80 by 24 or more, with a font that has Braille patt
 Pick a method with ↑ ↓ and a bell with ← →, and press Enter. The band rings two rows to set the
 beat. Then, **at the moment that your bell should strike** in each row, press the move that took it
 there: ← or `j` for earlier, ↓ or `k` to hold your place, → or `l` for later. Space pauses, and Esc
-stops.
+stops. Every letter that's a command, on any screen, works as a capital too.
 
     1 H    2   1   4   3   6   5  ✓ move        ✓ on time
            ⡇

@@ -4,6 +4,7 @@ import extra/tui { Run, Style }
 import ./app { App }
 import ./change { rounds, symbol }
 import ./diagram
+import ./keys { is_letter_pressed }
 import ./progress { Progress }
 import ./styles
 import ./wording
@@ -20,14 +21,14 @@ pub fn show(edit app: App) {
   if ui.is_pressed(:right) { app.step_bell(1) }
   if ui.is_pressed(:char('+')) or ui.is_pressed(:char('=')) { app.change_gap(-gap_step) }
   if ui.is_pressed(:char('-')) { app.change_gap(gap_step) }
-  if ui.is_pressed(:char('t')) { app.next_tolerance() }
+  if is_letter_pressed('t') { app.next_tolerance() }
   if ui.is_pressed(:enter, help: "ring") { app.ring_course(ui.elapsed()) }
-  if app.next_drill() is some(passage) and ui.is_pressed(:char('d'), help: "drill") {
+  if app.next_drill() is some(passage) and is_letter_pressed('d', help: "drill") {
     app.ring(passage, ui.elapsed())
   }
 
-  if ui.is_pressed(:char('n'), help: "type notation") { app.revise("", app.method.stage) }
-  if ui.is_pressed(:char('q'), help: "quit") { ui.quit() }
+  if is_letter_pressed('n', help: "type notation") { app.revise("", app.method.stage) }
+  if is_letter_pressed('q', help: "quit") { ui.quit() }
   ui.key_help()
 }
 

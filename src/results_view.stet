@@ -3,6 +3,7 @@ import extra/term_ui as ui
 import extra/tui { Run, Style }
 import ./app { App }
 import ./diagram
+import ./keys { is_letter_pressed }
 import ./styles
 import ./touch { Touch }
 import ./wording
@@ -23,12 +24,12 @@ pub fn show(edit app: App, rung: Touch) {
 
   if ui.is_pressed(:enter, help: "ring it again") { app.ring(rung.passage, ui.elapsed()) }
   if app.next_drill() is some(passage)
-      and ui.is_pressed(:char('d'), help: "drill {wording.rows(passage)}") {
+      and is_letter_pressed('d', help: "drill {wording.rows(passage)}") {
     app.ring(passage, ui.elapsed())
   }
 
   if ui.is_pressed(:escape, help: "back") { app.go_home() }
-  if ui.is_pressed(:char('q'), help: "quit") { ui.quit() }
+  if is_letter_pressed('q', help: "quit") { ui.quit() }
   ui.key_help()
 }
 

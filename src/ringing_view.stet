@@ -3,6 +3,7 @@ import extra/term_ui as ui
 import extra/tui { Key }
 import ./app { App }
 import ./change { Move }
+import ./keys { is_letter_pressed }
 import ./rows_view
 import ./styles
 import ./touch { Touch }
@@ -80,9 +81,9 @@ fn handle_events(edit app: App) {
   }
 
   now = ui.elapsed()
-  if ui.is_pressed(:left) or ui.is_pressed(:char('j')) { app.press(:earlier, now) }
-  if ui.is_pressed(:down) or ui.is_pressed(:char('k')) { app.press(:hold, now) }
-  if ui.is_pressed(:right) or ui.is_pressed(:char('l')) { app.press(:later, now) }
+  if ui.is_pressed(:left) or is_letter_pressed('j') { app.press(:earlier, now) }
+  if ui.is_pressed(:down) or is_letter_pressed('k') { app.press(:hold, now) }
+  if ui.is_pressed(:right) or is_letter_pressed('l') { app.press(:later, now) }
   if ui.is_pressed(:char(' ')) { app.toggle_pause(now) }
   if app.is_band_ringing() and ui.every("frame", frame_time) {
     app.tick(now)
