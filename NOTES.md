@@ -5,25 +5,14 @@
   for the row before, so as a rule it doesn't. But eight early strikes and then Esc are meant to be
   eight, so it counts if both rows' moves were right and its beat has gone by. It could count in
   more cases, at the risk of one slip costing two rows.
-- **May a press that's over half a row late touch the next row?** It can't be told from a press for
-  that row. It marks that row if it lands on its beat, or if she rings on without another press
-  there. Giving it to the row that she owes would instead spoil the row after every real miss.
-- **Should `61` be read as `16`?** It could work, but it's refused, since places that are out of
-  order or repeated, as in `3614`, usually lack a dot.
-- **Is "her beat" where the method puts her bell, or where she steered it?** It's taken to be where
-  the method puts it. Her bell stays on the right path whatever she presses.
-- **Does a course end if rounds comes up partway through the notation?** No. The notation is always
-  rung whole. A method that repeats a row is called false on the screen, but it can be rung.
-- **Is a late strike a "miss" to drill?** Yes, but it counts for much less than a wrong move.
-- **Is a shorter lead with the same course the same method?** `x16` gives the rows of Plain Hunt on
-  6, which is listed as `x16x16x16,16`. They're taken as two methods, each with its own progress.
 
 ## Rules that must always hold
 1. No bell ever moves more than one place between rows, and every bell rings once in each row.
 2. I ring the method that I asked for, from rounds back to rounds. Notation that can't work is
    refused, and I'm told why.
 3. A wrong move and a late strike are marked separately: my key decides one, and my timing the other.
-4. One slip never spoils the scoring of later rows.
+4. One slip never spoils the scoring of later rows. The limit is a press that's over half a row
+   late, which can't be told from one for the next row.
 5. A passage that's picked for me to drill is one that I've really been missing.
 6. My guide line fades only where I ring well, and comes back where I go wrong. If I ring on after
    getting lost, it comes back at every row that I missed.
@@ -36,9 +25,14 @@
 - In a change that names places, place 1 also stays put if an odd number of places lie below the
   lowest one named, and the last place does if an odd number lie above the highest. No other place
   is implied, and x on an odd number of bells is refused.
+- Places that are out of order or repeated are refused, as are `&` and `+`.
+- Notation is always rung whole, even if rounds comes up partway through it. A method that repeats a
+  row is called false on the screen, but it can be rung.
+- A shorter lead with the same course, such as `x16` for Plain Hunt on 6, is a method of its own.
 - With commas, each part of the notation is rung forward and then back from its last change.
 - The band leaves one silent blow before each handstroke. No tenor rings behind an odd number of
   bells.
+- Her beat is where the method puts her bell, which stays on the right path whatever she presses.
 - On time means within 45%, 35% or 20% of the time between bells, for relaxed, fair and strict.
 - A press belongs to the row whose beat is nearest. The first press that's on time settles that row,
   and until then the nearest press stands. A press that's over half a row late leaves its own row
@@ -53,7 +47,8 @@
   does anything else that holds the program up for over a second.
 - The right move at the wrong time leaves the guide as it was.
 - A slip is offered for drilling until its row has been rung cleanly twice running, in a course or a
-  drill. Any wrong move comes before any bad timing, and repeated or fresh slips come first.
+  drill. A late or early strike may be drilled, but any wrong move comes before any bad timing, and
+  repeated or fresh slips come first.
 - Progress is kept for each bell of each method, however its notation was typed.
 - A typed method, and her choice of method, bell and pace, are remembered once she has struck a row
   with them. A touch that's stopped early, even by a signal, is saved as far as it went.

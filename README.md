@@ -32,6 +32,9 @@ A key that you hold down isn't marked again as it repeats: a press is ignored if
 100 ms after your last one, and is for the same move. But a keyboard waits longer before its first
 repeat, so that one can't be told from a press, and counts as one.
 
+A press that's over half a row late can't be told from one for the next row. Its own row is missed,
+and it marks the next if it lands on that beat, or if you ring on without another press there.
+
 | On the first screen | |
 |-|-|
 | `d` | Drill up to eight rows around your worst recent slips |

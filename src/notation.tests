@@ -26,6 +26,8 @@ test "notation that can't work is refused with its reason" {
   expect reason_for(each("", " ", ".."), 6) == "There are no changes to ring."
   expect reason_for(each("x16,", ",12"), 6) == "A comma needs changes on both sides of it."
   expect reason_for("x1é", 6) == `"é" isn't a place, an x, a dot or a comma.`
+  expect reason_for("&x1x1x1,2", 6) == `"&" isn't a place, an x, a dot or a comma.`
+  expect reason_for("x1x1x1,+2", 6) == `"+" isn't a place, an x, a dot or a comma.`
   expect reason_for("x\x1b", 6) == "A control character isn't a place, an x, a dot or a comma."
   expect reason_for("x18", 6) == "There's no place 8 on 6 bells."
   expect reason_for("x1T", 10) == "There's no place T (12) on 10 bells."
