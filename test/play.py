@@ -128,8 +128,10 @@ with tempfile.TemporaryDirectory() as folder:
         trainer.wait_for("Ropesight")
 
         # This course has the most leads that 16 bells allow, and is far longer than any peal.
-        trainer.type("n" + "\x1b[A" * 10 + "\x1b[200~" + "9D.1450." * 501 + "\x1b[201~")
+        notation = "9.450." + "9D.1450." * 500
+        trainer.type("n" + "\x1b[A" * 10 + "\x1b[200~" + notation + "\x1b[201~")
         trainer.wait_for("Comes round in 140,280 changes")
+        trainer.wait_for("In full   9D.1450.9D.1450.")
         trainer.type("\r" + "+" * 10 + "\r")
         trainer.wait_for("Row 1 of 140280")
         trainer.type("j")
