@@ -5,6 +5,9 @@
   for the row before, so as a rule it doesn't. But eight early strikes and then Esc are meant to be
   eight, so it counts if both rows' moves were right and its beat has gone by. It could count in
   more cases, at the risk of one slip costing two rows.
+- **Has she rung on, if she comes back with one early press and stops in that row?** That press
+  doesn't count as a strike, so it's taken that she hasn't, and only the first row of the silence is
+  saved. The whole silence could be saved instead.
 
 ## Rules that must always hold
 1. No bell ever moves more than one place between rows, and every bell rings once in each row.

@@ -108,6 +108,18 @@ test "after a slip, an early strike counts at a stop only once it's surely for t
   expect touch.stopped().outcomes().get(4) == if counts { Outcome.mistimed } else { none }
 }
 
+test "an early press ends a long silence, unless it's dropped because she stops in its row" {
+  var touch = bob_touch()
+  stops_in = each(8, 9)
+  touch.strike(2)
+  touch.strike(8, error: -200)
+  touch.run_until(touch.card.beats[stops_in].time + 200)
+  lost = touch.stopped()
+    .outcomes()
+    .filter_map((row, outcome) => if outcome is :lost { row } else { none })
+  expect lost == if stops_in == 8 { [1, 3] } else { [1, 3, 4, 5, 6, 7] }
+}
+
 test "watching a course says nothing about her ringing" {
   var touch = bob_touch()
   touch.run_until(touch.rhythm.blow_time(62, 0))
