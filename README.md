@@ -78,8 +78,8 @@ Each proof is about the calls that return, so none rules out a panic or a hang.
 - After a slip, an early press for the next row never keeps a later one from being marked.
 - Carrying on from a pause changes no mark and makes no row missed. It gives no second try at a row
   that you struck and whose beat has gone by. In the row where you pause or stop, an early press
-  that follows a slip doesn't count as a strike, unless you stop after its beat and both rows' moves
-  were right.
+  that follows a slip doesn't count as a strike, unless you stop after its beat, with the right move
+  both in that row and in the one before.
 - The slips are just the rows that were missed or weren't clean.
 
 **The logbook, drills and the guide**

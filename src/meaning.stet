@@ -30,7 +30,7 @@ spec fn is_named(place: Int, typed: [u8]) -> Bool {
 
 // The first place is implied if an odd number of places lie below the lowest one that's named, and
 // the last if an odd number lie above the highest.
-pub spec fn is_implied(place: Int, typed: [u8], stage: Int) -> Bool {
+spec fn is_implied(place: Int, typed: [u8], stage: Int) -> Bool {
   if typed.size == 0 { return false }
   below = place_named(typed[0]) else 0
   above = stage - 1 - (place_named(typed[typed.size - 1]) else 0)

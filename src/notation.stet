@@ -61,10 +61,10 @@ pub fn parse(notation: Str, stage: Stage) -> List<Change> {
   is_mirrored = notation.has(',')
   var lead = List<Change>()
 
-  // `lead` is always what the start of `whole` stands for, and the parts that are left make up the
-  // rest.
   spec whole = whole_lead(notation)
   for part in notation.split(',') {
+    // `lead` is always what the start of `whole` stands for, and the parts that are left make up
+    // the rest.
     invariant lead.size <= whole.size and are_written_as(lead, whole[..lead.size], stage)
     invariant whole[lead.size..]
       == _rest.remaining().flat_map(each => changes_rung(each, is_mirrored))

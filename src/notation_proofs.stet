@@ -12,9 +12,6 @@ proof fn replaces_first_byte(first: u8, rest: [u8], byte: u8, by: [u8]) {
 
   text = [first] + rest
   finds_one_byte(text, byte)
-  if first != byte and rest.find(byte) is some(at) {
-    prove text.find(byte) == at + 1 and text[at + 2..] == rest[at + 1..]
-  }
 }
 
 proof fn finds_one_byte(text: [u8], byte: u8) { claim text.find_bytes([byte]) == text.find(byte) }
@@ -34,8 +31,8 @@ proof fn spaces_first_byte(part: [u8]) {
 
   // Each of the four replacements acts on the first byte by itself.
   replaces_first_byte(a, rest, '.', " ")
-  replaces_first_byte(b, rest.replace(".", " "), 'X', "x")
-  replaces_first_byte(c, rest.replace(".", " ").replace("X", "x"), '-', "x")
+  replaces_first_byte(b, rest.replace(".", " "), 'X', "x")                    // A capital cross.
+  replaces_first_byte(c, rest.replace(".", " ").replace("X", "x"), '-', "x")  // A dash.
   replaces_first_byte(d, rest.replace(".", " ").replace("X", "x").replace("-", "x"), 'x', " x ")
 }
 
@@ -174,7 +171,6 @@ proof fn adds_change(text: [u8], places: [u8]) {
     changes_in(text + places) == changes_in(text) + [places]
   }
 
-  prove places.find_where(byte => ends_places(byte)) is none
   prove if places.size > 0 { changes_in(places) == [places] }
 
   joins_changes(text, ['.'])

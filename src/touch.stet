@@ -198,16 +198,15 @@ pub spec fn is_repeat(before: Touch, steered: Move, now: Duration) -> Bool {
 // after the passage, or if it's a repeat.
 pub spec fn takes_press(before: Touch, after: Touch, steered: Move, now: Duration) -> Bool {
   row = after.card.nearest_row(after.time)
+  is_open = is_running(before, now) and before.open_row <= row <= before.passage.last
   keeps_time(before, after, now)
     and closes_only_past_rows(before, after)
     and after.last_press == KeyPress { steered, when: now }
-    and if is_running(before, now)
-        and before.open_row <= row <= before.passage.last
-        and not is_repeat(before, steered, now) {
-          marks_press(before.card.marks, after.card, after.time, steered)
-        } else {
-          identical(after.card.marks, before.card.marks)
-        }
+    and if is_open and not is_repeat(before, steered, now) {
+      marks_press(before.card.marks, after.card, after.time, steered)
+    } else {
+      identical(after.card.marks, before.card.marks)
+    }
 }
 
 pub fn Touch.press(edit self, steered: Move, now: Duration) {
