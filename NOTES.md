@@ -1,13 +1,10 @@
 # Notes
 
 ## Open questions about the spec
-- **Does an early press after a slip count, if she stops in that row?** It may be a very late one
-  for the row before, so as a rule it doesn't. But eight early strikes and then Esc are meant to be
-  eight, so it counts if both rows' moves were right and its beat has gone by. It could count in
-  more cases, at the risk of one slip costing two rows.
-- **Has she rung on, if she comes back with one early press and stops in that row?** That press
-  doesn't count as a strike, so it's taken that she hasn't, and only the first row of the silence is
-  saved. The whole silence could be saved instead.
+- **Should a drill stop short of a call that it won't reach?** "Bob!" shows from two rows ahead, in
+  drills too, but she's never to be told of a call that isn't rung. A drill of rows 3 to 10 with a
+  bob in row 12 would break one rule or the other, so it ends at row 9. It could instead run on to
+  the call, and be longer than eight rows.
 
 ## Rules that must always hold
 1. No bell ever moves more than one place between rows, and every bell rings once in each row.
@@ -22,6 +19,9 @@
 7. My saved progress isn't lost or overwritten.
 8. A keyboard's fast repeats never make or change a mark.
 9. Notation that names all of its places means just those, and my saved progress still opens.
+10. A touch is my method with just the calls that I asked for, from rounds back to rounds.
+11. I'm told of every call two rows before it takes effect, and never of one that isn't rung.
+12. Ringing one touch never changes my progress in another, or in the plain course.
 
 ## Other rules
 - Notation in which no bell ever moves is refused.
@@ -44,7 +44,8 @@
   stops after its beat, and made the right move both there and in the row before.
 - A row with no press is shown as missed. It counts toward drills and the guide if it's between two
   rows that she struck in that touch, just before her first strike or just after her last. Other
-  silent rows don't count, so watching a course changes nothing.
+  silent rows don't count, so watching a course changes nothing. If she comes back from a silence
+  with one early press and stops in that row, she hasn't rung on, so only its first row counts.
 - After a pause, the band goes back two rows, which keep their marks. A row that she paused in is
   one of them if she had struck it and its beat had gone by. Ctrl-Z pauses the band too, and so
   does anything else that holds the program up for over a second.
@@ -52,8 +53,18 @@
 - A slip is offered for drilling until its row has been rung cleanly twice running, in a course or a
   drill. A late or early strike may be drilled, but any wrong move comes before any bad timing, and
   repeated or fresh slips come first.
-- Progress is kept for each bell of each method, however its notation was typed.
-- A typed method, and her choice of method, bell and pace, are remembered once she has struck a row
-  with them. A touch that's stopped early, even by a signal, is saved as far as it went.
+- Progress is kept for each bell of each touch, however its notation and its calling were typed.
+  Callings that ring the same calls, lead for lead, are one touch, and one with no calls is the plain
+  course.
+- A typed method, and her choice of method, calling, bell and pace, are remembered once she has
+  struck a row with them. A touch that's stopped early, even by a signal, is saved as far as it went.
+- A calling is remembered in the fewest letters that ring that touch, so `bbb` comes back as `b`. ↑
+  starts from the one that she rang last, on any bell. The plain course isn't among them.
+- The calling screen opens empty. A calling of just p's is refused too if it comes round before its
+  last letter, but never for its length.
+- Accepting typed notation selects its plain course, even if that method was already selected.
+- Both of the rows of a Grandsire call count as replaced, though a bob's second change is the same
+  as a plain lead's.
+- A call stays on the screen while she's paused in one of its rows.
 - If a save fails, she's told and can ring on. It's tried again after the next touch and at the end,
   when a failure exits with 1. The program won't start on a logbook that it can't read.
