@@ -145,3 +145,14 @@ pub fn Method.move_into(self, bell: Bell, number: Int) -> Move {
   to = @place_of(bell, number)
   if to < from { :earlier } else if to > from { :later } else { :hold }
 }
+
+// Returns the place from which `bell` started the lead that row `number` is in.
+pub fn Method.place_bell(self, bell: Bell, number: Int) -> Place {
+  require bell < @stage, number >= 1
+
+  claim every start in 0..number {
+    if start % @lead.size == 0 and number <= start + @lead.size { @row(start)[result] == bell }
+  }
+
+  @place_of(bell, (number - 1) / @lead.size * @lead.size)
+}

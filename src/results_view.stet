@@ -8,6 +8,11 @@ import ./styles
 import ./touch { Touch }
 import ./wording
 
+// The columns of a slip. Its whereabouts go below it if there's no room for them beside it.
+const row_number_width = 9
+const slip_width = 67
+const whereabouts_width = 25
+
 pub fn show(edit app: App, rung: Touch) {
   title = wording.heading(rung.bell, app.listing().name)
   ui.panel(title, height: :fill, padding: (1, 0), () => {
@@ -50,7 +55,23 @@ fn row_style(rung: Touch, row: Int) -> Style {
 fn slip_list(rung: Touch) {
   slips = rung.slips()
   if slips.is_empty() { return ui.label("No slips. Well rung!", style: styles.right) }
-  ui.scroll_list("slips", slips.size, at => ui.styled_text(slip(rung, slips[at]), wraps: false))
+  ui.with_size((columns, _) => ui.scroll_list("slips", slips.size, at => {
+    (what, whereabouts) = (slip(rung, slips[at]), whereabouts_of(rung, slips[at]))
+    if columns >= slip_width + whereabouts_width {
+      ui.row(() => {
+        ui.styled_text(what, wraps: false, width: :fixed(slip_width))
+        ui.label(whereabouts)
+      })
+    } else {
+      ui.styled_text(what, wraps: false)
+      ui.label(" ".repeat(row_number_width) + whereabouts)
+    }
+  }))
+}
+
+// Where a row comes in the method, as ringers would say it.
+fn whereabouts_of(rung: Touch, row: Int) -> Text {
+  wording.place_bell(rung.method.place_bell(rung.bell, row))
 }
 
 fn slip(rung: Touch, row: Int) -> List<Run> {
@@ -58,7 +79,9 @@ fn slip(rung: Touch, row: Int) -> List<Run> {
   move = rung.card.beats[row].move
   places = if move is :hold { "{to + 1}" } else { "{from + 1} to {to + 1}" }
   needed: List<Run> = [
-    Run { text: "Row {row} ".pad_end(9) + "{move.name}, place {places}".pad_end(25) },
+    Run {
+      text: "Row {row} ".pad_end(row_number_width) + "{move.name}, place {places}".pad_end(25),
+    },
   ]
   needed + if rung.mark(row) is some(mark) { wording.mark(mark) } else { [wording.missed()] }
 }

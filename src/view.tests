@@ -689,3 +689,19 @@ test "letters are typed into notation as they are" {
   _ = trainer.press("nXx1tTdDnNqQ")
   expect trainer.line_with("Notation").contains(" Xx1tTdDnNqQ ") and not trainer.session.has_quit()
 }
+
+// Returns all that the results say about the slip in this row, on one line or on two.
+fn Trainer.slip_in(edit self, row: Int) -> Text {
+  screen = @screen()
+  (_, some(rest)) = screen.cut_text("Row {row} ") else panic("no slip in row {row} in {screen}")
+  rest.cut_text("Row ").0.cut_text("╰").0.replace("│", " ").words().list().join(" ")
+}
+
+test "each slip names the place bell of its lead, in a narrow terminal or a wide one" {
+  var trainer = Trainer.new((each(80, 95, 96, 120), 24))
+  _ = trainer.press("\r")
+  trainer.ring_through(wrong: [12, 13, 60])
+  expect trainer.slip_in(12) == "later, place 3 to 4 ✗ wrong move ✓ on time 2nds place bell"
+  expect trainer.slip_in(13).ends_with("✓ on time 4ths place bell")
+  expect trainer.slip_in(60).ends_with("✓ on time 3rds place bell")
+}

@@ -1,6 +1,6 @@
 // How marks and passages are put into words.
 import extra/tui { Run }
-import ./change { Bell, symbol }
+import ./change { Bell, Place, symbol }
 import ./scorecard { Mark }
 import ./styles
 import ./touch { Passage, Tally }
@@ -40,3 +40,12 @@ pub fn tally(counts: Tally) -> List<Run> {
 }
 
 pub fn rows(passage: Passage) -> Text { "rows {passage.first} to {passage.last}" }
+
+table place_name(place: Place) -> Text {
+  0    => "1sts"
+  1    => "2nds"
+  2    => "3rds"
+  else => "{place + 1}ths"
+}
+
+pub fn place_bell(place: Place) -> Text { "{place_name(place)} place bell" }
