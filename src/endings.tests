@@ -1,0 +1,56 @@
+import ./change { max_stage }
+
+// The bob and the single, with their implied places written in.
+fn calls_of(typed: Str, stage: Stage) -> Text {
+  endings = Endings.of(notation.parse(typed, stage), stage) else return "none"
+  "{notation.spell_out(endings.bob)} {notation.spell_out(endings.single)}"
+}
+
+test "each listed method has the calls that ringers use in it" {
+  expect library.standard.map(each => "{each.name}: {calls_of(each.notation, each.stage)}") == [
+    "Plain Hunt on 5: none",
+    "Plain Bob Doubles: 145 123",
+    "Grandsire Doubles: 3.1 3.123",
+    "Stedman Doubles: none",
+    "Plain Hunt on 6: none",
+    "Plain Bob Minor: 14 1234",
+    "Little Bob Minor: 14 1234",
+    "St Clement's Bob Minor: 14 1234",
+    "Kent Treble Bob Minor: 14 1234",
+    "Cambridge Surprise Minor: 14 1234",
+    "Grandsire Triples: 3.1 3.123",
+    "Stedman Triples: none",
+    "Plain Bob Major: 14 1234",
+    "Cambridge Surprise Major: 14 1234",
+    "Yorkshire Surprise Major: 14 1234",
+    "Bristol Surprise Major: 14 1234",
+    "Grandsire Caters: 3.1 3.123",
+    "Cambridge Surprise Maximus: 14 1234",
+  ]
+}
+
+test "a typed method's calls go by its last change, and have their outside places implied" {
+  expect calls_of("7.1.7.1.7.1.7,2", 7) == "147 12347"
+  expect calls_of("3.1.5.2", 5) == "145 123"
+  expect calls_of("x1x1x1x1,1", 8) == "14 1234" and calls_of("x1x1", 6) == "14 1234"
+  for stage in 6..=max_stage { expect calls_of("3.1.3.2", stage) != "none" }
+}
+
+test "a listed method has its own calls, or none, however it's typed" {
+  expect calls_of("3.1.5.1.5.1.5.1.5.1", 5) == "3.1 3.123"
+  expect calls_of("x1".repeat(6), 6) == "none"
+}
+
+test "no other method has calls" {
+  (typed, stage) = each(
+    ("x14x2", 4),
+    ("x14x1", 4),
+    ("5.1.5.145", 5),
+    ("1x2", 6),
+    ("x1x4", 6),
+    ("x1x1256", 6),
+    ("7.1.7.1", 7),
+    ("3,1.E.1.E.1.E.1.E.1.E.1", 11),
+  )
+  expect calls_of(typed, stage) == "none"
+}
