@@ -1,4 +1,5 @@
 // The changes that a bob and a single put at the end of a lead, in each method that has calls.
+import ./calling { Call }
 import ./change { Change, Stage }
 import ./library
 import ./notation
@@ -17,6 +18,14 @@ pub fn Endings.of(lead: [Change], stage: Stage) -> Endings? {
 
   (bob, single) = try notation_of_calls(lead, stage)
   Endings { bob: ending(bob, stage), single: ending(single, stage) }
+}
+
+pub fn Endings.for_call(self, call: Call) -> [Change] {
+  match call {
+    :plain => []
+    :bob => @bob
+    :single => @single
+  }
 }
 
 pub spec fn fits(changes: [Change], lead: [Change], stage: Int) -> Bool {

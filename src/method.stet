@@ -1,12 +1,18 @@
-// A method and its plain course: the lead, repeated until the bells are back in rounds.
+// A method and one touch of it: the lead, repeated with any calls until the bells are back in
+// rounds.
+import ./calling as callings { Call, Refusal }
 import ./change { Bell, Change, Move, Place, Row, Stage, rounds }
+import ./endings { Endings }
 import ./meaning { has_movement, stands_for, stands_in_full_for }
 import ./notation
 
-// `rows` begins with the rounds that's rung before the first change, which is row 0.
+// `rows` begins with the rounds that's rung before the first change, which is row 0. `calling` is
+// empty for the plain course.
 pub type Method {
   pub readonly stage: Stage,
   pub readonly lead: List<Change>,
+  pub readonly endings: Endings?,
+  pub readonly calling: List<Call>,
   pub readonly rows: List<Row>,
 }
   claim @rows.size >= 2 and @lead.size >= 1
@@ -17,16 +23,46 @@ pub type Method {
   // No bell moves more than one place between rows.
   claim every number in 1..@rows.size { has_no_jump(@rows[number - 1], @rows[number]) }
 
-  // The rows are those of the notation, rung whole each time.
+  // A touch has calls, which are this method's own. It uses all of its calling, and isn't too long.
+  claim @endings == Endings.of(@lead, @stage)
+  claim @calling.is_empty() or (has_calls(@calling) and @endings is not none)
+  claim @calling.is_empty() or @calling.size <= (@rows.size - 1) / @lead.size
+  claim @calling.is_empty() or @rows.size - 1 <= 6000
+
+  // The rows are those of the notation, rung whole each time, but for what the calls replace.
   claim (@rows.size - 1) % @lead.size == 0
   claim every number in 1..@rows.size {
-    is_made_by(@lead[(number - 1) % @lead.size], @rows[number - 1], @rows[number])
+    is_made_by(change_meant(@lead, @endings, @calling, number), @rows[number - 1], @rows[number])
   }
 
   // The course stops at the first lead end that's rounds.
   claim every number in 1..@rows.size - 1 {
     number % @lead.size != 0 or not is_rounds(@rows[number])
   }
+
+pub spec fn has_calls(calling: [Call]) -> Bool {
+  any call in calling { call is not :plain }
+}
+
+// The calling has a letter for each lead, and repeats.
+spec fn call_meant(calling: [Call], lead_number: Int) -> Call {
+  if calling.size == 0 { :plain } else { calling[lead_number.floor_mod(calling.size)] }
+}
+
+spec fn ending_meant(endings: Endings?, call: Call) -> [Change] {
+  if endings is some(known) and call is :bob { return known.bob }
+  if endings is some(known) and call is :single { return known.single }
+  []
+}
+
+// The change into row `number`. A call's changes take the place of the last ones of its lead.
+spec fn change_meant(lead: [Change], endings: Endings?, calling: [Call], number: Int) -> Change {
+  require lead.size >= 1, number >= 1
+
+  ending = ending_meant(endings, call_meant(calling, (number - 1) / lead.size))
+  at = (number - 1) % lead.size
+  if at < lead.size - ending.size { lead[at] } else { ending[at - (lead.size - ending.size)] }
+}
 
 spec fn is_made_by(step: Change, before: [Bell], after: [Bell]) -> Bool {
   step.moves.size == before.size and every place in 0..before.size {
@@ -55,10 +91,10 @@ spec fn has_no_jump(before: [Bell], after: [Bell]) -> Bool {
   }
 }
 
-// Fails with a `notation.Refusal` if the notation can't work.
+// Returns the plain course. Fails with a `notation.Refusal` if the notation can't work.
 pub fn Method.new(typed: Str, stage: Stage) -> Method {
   claim if succeeds {
-    result.stage == stage and stands_for(typed, stage, result.lead)
+    result.stage == stage and stands_for(typed, stage, result.lead) and result.calling.is_empty()
   }
 
   claim every meant: List<Change> {
@@ -66,20 +102,56 @@ pub fn Method.new(typed: Str, stage: Stage) -> Method {
   }
 
   lead = notation.parse(typed, stage)
+  Method.called(lead, stage, []) catch _ { panic("nothing was called") }
+}
+
+// Returns the touch that this calling gives. Fails with a `calling.Refusal` if it can't be rung.
+pub fn Method.called(lead: [Change], stage: Stage, asked: [Call]) -> Method {
+  proved require has_movement(lead) and every step in lead { step.moves.size == stage }
+
+  claim if succeeds {
+    result.stage == stage
+      and result.lead == lead
+      and if has_calls(asked) { result.calling == asked } else { result.calling.is_empty() }
+  }
+
+  endings = Endings.of(lead, stage)
+  calling = if asked.any(call => call is not :plain) { asked } else { [] }
+  if endings is none and not calling.is_empty() { fail Refusal.no_calls }
   var rows: List<Row> = [rounds(stage)]
 
-  // Every lead reorders the bells in the same way, so rounds has to come back. On 16 bells, that
-  // takes at most 140 leads.
+  // Every plain lead reorders the bells in the same way, so rounds has to come back. On 16 bells,
+  // that takes at most 140 leads.
   loop {
     // `next_row` needs this of each row, and passes it on to the next.
     invariant every row in rows { has_every_bell_once(row, stage) }
 
-    last = rows.size - 1
-    rows.push(next_row(rows[last], lead[last % lead.size]))
-    if (last + 1) % lead.size == 0 and rows[last + 1] == rounds(stage) { break }
+    number = rows.size
+    if number > callings.max_changes and not calling.is_empty() { fail Refusal.too_long }
+    rows.push(next_row(rows[number - 1], change_into(lead, endings, calling, number)))
+    if number % lead.size == 0 and rows[number] == rounds(stage) { break }
   }
 
-  Method { stage, lead, rows }
+  lead_count = (rows.size - 1) / lead.size
+  if lead_count < asked.size { fail Refusal.comes_round_early(lead: lead_count) }
+  Method { stage, lead, endings, calling, rows }
+}
+
+// Leads count from 0.
+fn call_in(calling: [Call], lead_number: Size) -> Call {
+  if calling.is_empty() { :plain } else { calling[lead_number % calling.size] }
+}
+
+fn change_into(lead: [Change], endings: Endings?, calling: [Call], number: Int) -> read Change {
+  require lead.size >= 1, number >= 1
+
+  claim result == change_meant(lead, endings, calling, number)
+
+  at = (number - 1) % lead.size
+  known = endings else return lead[at]
+  ending = known.for_call(call_in(calling, (number - 1) / lead.size))
+  changes_left = lead.size - at
+  if changes_left <= ending.size { ending[ending.size - changes_left] } else { lead[at] }
 }
 
 fn next_row(row: [Bell], step: Change) -> Row {

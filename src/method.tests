@@ -1,4 +1,5 @@
 import ./change { row_text }
+import ./library
 
 test "Plain Bob Minor comes round after five leads" {
   bob = Method.new("x16x16x16x16x16x12", 6)
@@ -33,4 +34,106 @@ test "the longest course on 16 bells has 140 leads" {
 test "any lead comes round within 140 leads" (stage: Stage, swaps: List<u16>) {
   lead = notation.lead_from(swaps.first_items(20) + [1], stage)
   expect Method.new(notation.spell_out(lead), stage).change_count() <= 140 * lead.size
+}
+
+fn touch_of(name: Str, typed: Str) -> Method {
+  listing = library.standard.first_where(each => each.name == name) else panic("it's listed")
+  Method.called(listing.lead(), listing.stage, callings.parse(typed))
+}
+
+fn Method.lead_ends(self) -> List<Text> {
+  List.filled_by(@change_count() / @lead.size, at => row_text(@rows[(at + 1) * @lead.size]))
+}
+
+test "three bobs bring Plain Bob Minor round" {
+  bobbed = touch_of("Plain Bob Minor", "b")
+  expect bobbed.lead_ends() == ["123564", "123645", "123456"]
+  expect bobbed.change_count() == 36 and bobbed.is_true()
+  expect touch_of("Plain Bob Minor", "s").change_count() == 72
+}
+
+test "the extents of Doubles are true" {
+  (grandsire, bob) =
+    (touch_of("Grandsire Doubles", "pbpbps"), touch_of("Plain Bob Doubles", "pppb"))
+  expect grandsire.change_count() == 120 and grandsire.is_true()
+  expect grandsire.lead_ends()[..2] == ["12534", "13425"]
+  expect bob.change_count() == 120 and bob.is_true()
+}
+
+test "bobs work in Bristol, and in a typed method on an odd number of bells" {
+  bristol = touch_of("Bristol Surprise Major", "b")
+  expect bristol.change_count() == 96 and bristol.lead_ends()[0] == "14235678"
+  expect Method.called(notation.parse("7.1.7.1.7.1.7,2", 7), 7, [:bob]).change_count() == 56
+}
+
+test "a touch can end partway through its calling, and can be false" {
+  mixed = touch_of("Plain Bob Minor", "bs")
+  expect mixed.change_count() == 108 and not mixed.is_true()
+}
+
+test "a calling with no calls is the plain course" {
+  expect touch_of("Plain Bob Minor", each("", "pp", "ppppp")) == Method.new("x16x16x16,12", 6)
+}
+
+test "a calling that can't be rung is refused" {
+  expect touch_of("Plain Bob Minor", "bbbp") fails Refusal.comes_round_early(lead: 3)
+  expect touch_of("Plain Bob Minor", each("pppppb", "pppppp")) fails Refusal.comes_round_early(
+    lead: 5
+  )
+  expect touch_of("Cambridge Surprise Maximus", "pppbss") fails Refusal.too_long
+  expect touch_of("Stedman Triples", "b") fails Refusal.no_calls
+}
+
+test "a touch may have 6,000 changes and no more, but a plain course has no limit" {
+  // Pairs of x's lengthen the lead of Plain Bob Minor, and leave its lead ends as they were.
+  bob = "x16x16x16x16x16x12"
+  expect Method.called(notation.parse("xx".repeat(994) + bob, 6), 6, [:bob]).change_count() == 6000
+  longer = notation.parse("xx".repeat(995) + bob, 6)
+  expect Method.called(longer, 6, [:bob]) fails Refusal.too_long
+  expect Method.called(longer, 6, [:plain]).change_count() == 10_010
+}
+
+// Rings a calling as a ringer would prick it out on paper, a lead at a time, and stops once it's
+// over 6,000 changes. The calls are given, so that it shares no table with the program.
+fn pricked(lead: [Change], stage: Stage, bob: Str, single: Str, asked: [Call]) -> List<Row> {
+  var rows: List<Row> = [rounds(stage)]
+  loop {
+    for call in asked {
+      ending = if call is :plain {
+        []
+      } else {
+        notation.parse(if call is :bob { bob } else { single }, stage)
+      }
+
+      for step in copy lead[..lead.size - ending.size] + ending {
+        rows.push(step.apply(rows[rows.size - 1]))
+      }
+
+      if rows[rows.size - 1] == rounds(stage) or rows.size > 6001 { return rows }
+    }
+  }
+}
+
+type Calling = List<Call> where 1 <= it.size <= 12
+
+test "any calling gives the rows that are pricked out for it, or the right refusal" (
+  asked: Calling,
+) {
+  (typed, stage, bob, single) = each(
+    ("3,1.5.1.5.1", 5, "3.1", "3.123"),
+    ("5.1.5.1.5,125", 5, "145", "123"),
+    ("x1x1", 6, "14", "1234"),
+    ("7.1.7.1.7.1.7,2", 7, "147", "12347"),
+    ("x3x4x25x36x47x58x69x70x8x9x0xE,2", 12, "14", "1234"),
+  )
+  lead = notation.parse(typed, stage)
+  rows = pricked(lead, stage, bob, single, asked)
+  lead_count = (rows.size - 1) / lead.size
+  if rows.size > 6001 {
+    expect Method.called(lead, stage, asked) fails Refusal.too_long
+  } else if lead_count < asked.size {
+    expect Method.called(lead, stage, asked) fails Refusal.comes_round_early(lead: lead_count)
+  } else {
+    expect Method.called(lead, stage, asked).rows == rows
+  }
 }

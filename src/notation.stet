@@ -37,7 +37,7 @@ pub fn Refusal.reason(self) -> Text {
   }
 }
 
-fn quoted(char: Char) -> Text {
+pub fn quoted(char: Char) -> Text {
   if char.is_unsafe_to_print() { "A control character" } else { "\"{char}\"" }
 }
 
