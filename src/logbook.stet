@@ -1,5 +1,6 @@
 // Her progress on every line that she has rung.
 import json { Json }
+import ./calling { Call }
 import ./change { Bell, Stage }
 import ./meaning { stands_for, stands_in_full_for }
 import ./method { Method }
@@ -7,23 +8,25 @@ import ./notation as place_notation
 import ./progress { History, Outcome, Progress, after_try }
 import ./rhythm { Pace }
 
-// One bell's path through a method, whose notation is spelled out in full.
-pub data Line { stage: Stage, notation: Text, bell: Bell } where bell < stage
+// One bell's path through a touch of a method, whose notation is spelled out in full. `calls` has
+// one for every lead, however the calling was typed, and is none for the plain course.
+pub data Line { stage: Stage, notation: Text, bell: Bell, calls: List<Call>? = none }
+  where bell < stage
 
 pub fn Line.of(method: Method, bell: Bell) -> Line {
-  claim result.stage == method.stage and result.bell == bell
+  claim result.stage == method.stage and result.bell == bell and result.calls == method.calls()
   claim stands_for(result.notation, method.stage, method.lead)
   claim stands_in_full_for(result.notation, method.stage, method.lead)
 
-  Line { stage: method.stage, notation: method.notation(), bell }
+  Line { stage: method.stage, notation: method.notation(), bell, calls: method.calls() }
 }
 
-// Two methods or bells never share their progress, and one never has it in two places.
+// Two methods, touches or bells never share their progress, and one never has it in two places.
 pub proof fn lines_are_told_apart(a: Method, a_bell: Bell, b: Method, b_bell: Bell) {
   require a_bell < a.stage, b_bell < b.stage
 
   claim if Line.of(a, a_bell) returns first and Line.of(b, b_bell) returns second {
-    (first == second) == (a.lead == b.lead and a_bell == b_bell)
+    (first == second) == (a.lead == b.lead and a.calls() == b.calls() and a_bell == b_bell)
   }
 
   if Line.of(a, a_bell) returns first {

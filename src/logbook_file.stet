@@ -3,6 +3,7 @@ import io
 import json { Json }
 import settings
 import ./logbook { Entry, Line, Logbook }
+import ./method { Method }
 import ./notation
 import ./progress { History, after_try }
 
@@ -122,7 +123,22 @@ fn decode(contents: [u8]) -> Saved {
     if in_full is not none {
       fail Damaged { reason: "a method's notation leaves out places" }
     }
+
+    if not has_whole_touch(line) {
+      fail Damaged { reason: "a touch's calls don't bring it round" }
+    }
   }
 
   saved
+}
+
+// True if this is a plain course, or its calls are those of a touch from its first lead to its
+// last.
+fn has_whole_touch(line: Line) -> Bool {
+  calls = line.calls else return true
+  {
+    Method.called(notation.parse(line.notation, line.stage), line.stage, calls).calls() == calls
+  } catch _ {
+    false
+  }
 }

@@ -1,6 +1,7 @@
 import sim
 import system { FakeDisk }
 import tasks
+import ./calling
 import ./logbook { Line }
 import ./progress { Outcome }
 import ./rhythm { Pace }
@@ -107,4 +108,42 @@ test "a logbook that she may not read isn't taken for an empty one" {
   expect file.save([touch(1), touch(2)]) fails io.Error { reason: :denied, .. }
   Fs.denied = []
   expect saved_fade(1) == 1 and saved_fade(2) == 0
+}
+
+// A clean first row on the 2, in a touch of Plain Bob Minor.
+fn called(typed: Str) -> Frozen<Entry> {
+  made = Method.called(notation.parse("x16x16x16,12", 6), 6, calling.parse(typed))
+  Frozen.of(Entry { ..touch(1), line: Line.of(made, 1) })
+}
+
+test "callings that ring the same calls share their progress, and no others do" {
+  file_for("a").save(["b", "bb", "B B B", "bs", "", "pp"].map(typed => called(typed)))
+  loaded = file_for("b").load()
+  expect ["b", "bs", "sb", "s", ""].map(typed => loaded.progress(called(typed).line).fade(1))
+    == [3, 1, 0, 0, 2]
+}
+
+test "a touch is saved with a call for each lead, and a plain course with none" {
+  file = file_for("a")
+  file.save([called(""), called("b")])
+  saved = io.read_text(file.path())
+  expect saved.contains(`"bell":1},`) and saved.contains(`"bell":1,"calls":["bob","bob","bob"]},`)
+}
+
+test "a file is refused and left alone if its calls aren't a whole touch" {
+  file = file_for("a")
+  file.save([called("b")])
+  (good, bobs) = (io.read_text(file.path()), `"bob","bob","bob"`)
+  damaged = each(
+    good.replace(bobs, ""),
+    good.replace(bobs, `"bob"`),
+    good.replace(bobs, `"bob","bob","bob","bob"`),
+    good.replace(bobs, `"plain","plain","plain","plain","plain"`),
+    good.replace(bobs, `"bob","bob","extreme"`),
+    good.replace("x12", "x16"),
+  )
+  io.save(file.path(), damaged)
+  expect file.load() fails Damaged { .. }
+  expect file.save([called("b"), called("s")]) fails Damaged { .. }
+  expect io.read_text(file.path()) == damaged
 }

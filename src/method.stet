@@ -170,6 +170,18 @@ pub fn Method.notation(self) -> Text {
 
 pub fn Method.change_count(self) -> Size { @rows.size - 1 }
 
+// Returns what's called in each lead, or none for the plain course.
+pub fn Method.calls(self) -> List<Call>? {
+  claim (result is none) == @calling.is_empty()
+  claim if result is some(calls) {
+    calls.size == @change_count() / @lead.size
+      and every at, call in calls { call == call_meant(@calling, at) }
+  }
+
+  if @calling.is_empty() { return none }
+  List.filled_by(@change_count() / @lead.size, at => call_in(@calling, at))
+}
+
 pub spec fn Method.repeats_no_row(self) -> Bool {
   every later in 1..@rows.size {
     every earlier in 1..later { @rows[earlier] != @rows[later] }
