@@ -1,4 +1,5 @@
 // What the ringer has chosen, and what she can do. This module knows nothing about the terminal.
+import ./calling_draft { CallingDraft }
 import ./change { Bell, Change, Move, Stage }
 import ./draft { Draft }
 import ./drill
@@ -16,7 +17,7 @@ const first_method = "Plain Bob Minor"
 // The treble only hunts in most methods, so the 2 is the more useful bell to start with.
 const first_bell = 1
 
-pub type Screen = home | typing(Draft) | ringing(Touch) | results(Touch)
+pub type Screen = home | typing(Draft) | calling(CallingDraft) | ringing(Touch) | results(Touch)
 
 pub type App {
   pub readonly screen: Screen = :home,
@@ -24,6 +25,8 @@ pub type App {
   pub readonly selected: Size,
   // The state is copied for every event, and a course can be long.
   pub readonly method: Frozen<Method>,
+  // True once she has asked for a calling in this method, and it has no calls.
+  pub readonly is_refused_calls: Bool = false,
   pub readonly bell: Bell,
   pub readonly pace: Pace,
   pub readonly logbook: Logbook,
@@ -33,6 +36,11 @@ pub type App {
   // The method is the one that's selected in the list, and her bell is one of its bells.
   claim @selected < @listings.size and lists(@listings[@selected], @method.lead, @method.stage)
   claim @bell < @method.stage
+
+  // A calling is always one for the selected method.
+  claim if @screen is :calling(current) and current.reading is :works(preview) {
+    preview.made.lead == @method.lead and preview.made.stage == @method.stage
+  }
 
   // However a touch ends, it's logged. Nothing else changes the logbook.
   claim every method {
@@ -107,7 +115,7 @@ pub fn App.new(take logbook: Logbook) -> App {
 }
 
 fn method_for(listing: Listing) -> Frozen<Method> {
-  claim lists(listing, result.lead, result.stage)
+  claim lists(listing, result.lead, result.stage) and result.calling.is_empty()
 
   Frozen.of(Method.new(listing.notation, listing.stage) catch _ { panic("listed notation works") })
 }
@@ -135,15 +143,23 @@ pub fn App.progress(self) -> Progress {
   @logbook.progress(Line.of(@method, @bell))
 }
 
+// Selects a method's plain course.
 pub fn App.select(edit self, position: Size) {
-  claim @selected == position and @listings == old @listings
+  require @screen is not :calling(_)
+
+  claim @selected == position and @listings == old @listings and @method.calling.is_empty()
 
   @selected = position
+  @is_refused_calls = false
   @method = method_for(@listings[position])
   @bell = min(@bell, @method.stage - 1)
 }
 
-pub fn App.step_bell(edit self, step: Int) { @bell = (@bell + step).floor_mod(@method.stage) }
+pub fn App.step_bell(edit self, step: Int) {
+  claim @method == old @method
+
+  @bell = (@bell + step).floor_mod(@method.stage)
+}
 
 // The pace stays as it is at either end of its range.
 pub fn App.change_gap(edit self, ms: Int) {
@@ -176,6 +192,39 @@ pub fn App.accept(edit self, typed: Draft) {
     @method.lead,
     made.lead,
   )
+  @go_home()
+}
+
+// Opens the calling screen, if the method has calls.
+pub fn App.start_calling(edit self) {
+  require not @is_ringing()
+
+  claim @method == old @method
+
+  if @method.endings is none { @is_refused_calls = true } else { @revise_calling("") }
+}
+
+pub fn App.revise_calling(edit self, typed: Str) {
+  require not @is_ringing()
+
+  claim @method == old @method and @screen is :calling(current) and current.typed == typed
+
+  @screen = :calling(CallingDraft.new(@method, @bell, typed))
+}
+
+// Selects the touch that she typed, unless it was refused.
+pub fn App.accept_calling(edit self) {
+  claim if old @screen is :calling(current) and current.reading is :works(_) {
+    calling_draft.rings(@method, current.typed)
+      and @method.lead == old @method.lead
+      and @bell == old @bell
+  } else {
+    identical(self, old self)
+  }
+
+  :calling(current) = @screen else return
+  :works(preview) = current.reading else return
+  @method = preview.made
   @go_home()
 }
 

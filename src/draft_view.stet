@@ -5,6 +5,7 @@ import ./change { Stage }
 import ./diagram
 import ./draft { Draft }
 import ./styles
+import ./wording
 
 const legend = "x swaps every pair. Digits name the places that stay put, with 0, E and T for "
   + "10, 11 and 12, and a dot between two such changes. The outside places may be left out. With a "
@@ -44,9 +45,7 @@ fn preview(current: Draft) {
       ui.text(reason, style: if current.typed.is_empty() { styles.muted } else { styles.wrong })
     :works(made, is_true, in_full) => {
       if in_full is some(notation) { ui.label("In full   {notation}") }
-      truth = if is_true { "" } else { ", but it's false: it repeats a row" }
-      length = made.change_count().with_noun("change", "changes")
-      ui.text("Comes round in {length}{truth}. Press Enter to use it.", style: styles.right)
+      ui.text(wording.comes_round(made.change_count(), is_true), style: styles.right)
       ui.canvas((edit frame) => diagram.draw(edit frame, made, 1, _ => styles.line))
     }
   }

@@ -2,6 +2,7 @@
 import extra/term_ui as ui
 import extra/tui { Run, Style }
 import ./app { App }
+import ./calling
 import ./change { rounds, symbol }
 import ./diagram
 import ./keys { is_letter_pressed }
@@ -27,6 +28,7 @@ pub fn show(edit app: App) {
     app.ring(passage, ui.elapsed())
   }
 
+  if is_letter_pressed('c', help: "calling") { app.start_calling() }
   if is_letter_pressed('n', help: "type notation") { app.revise("", app.method.stage) }
   if is_letter_pressed('q', help: "quit") { ui.quit() }
   ui.key_help()
@@ -45,6 +47,7 @@ fn details(app: App) {
   length = app.method.change_count().with_noun("change", "changes")
   ui.label("{app.method.stage} bells, {length}", style: styles.muted)
   ui.label("")
+  setting("Calling", "c  ", [calling_shown(app)])
   setting("Bell", "← →", bell_choices(app))
   setting("Pace", "- +", [Run { text: "{app.pace.gap} ms between bells" }])
   setting("Timing", "t  ", [
@@ -58,6 +61,15 @@ fn details(app: App) {
   ui.canvas(
     (edit frame) => diagram.draw(edit frame, app.method, app.bell, row => row_style(learned, row))
   )
+}
+
+fn calling_shown(app: App) -> Run {
+  if app.is_refused_calls {
+    return Run { text: calling.Refusal.no_calls.reason(), style: styles.wrong }
+  }
+
+  if app.method.calling.is_empty() { return Run { text: "plain course" } }
+  Run { text: calling.letters(app.method.calling) }
 }
 
 fn drill_offer(app: App) -> Run {
@@ -75,7 +87,7 @@ fn row_style(learned: Progress, row: Int) -> Style {
 }
 
 fn setting(name: Str, keys: Str, value: [Run]) {
-  label: List<Run> = [Run { text: name.pad_end(7) }, Run { text: "{keys}  ", style: styles.muted }]
+  label: List<Run> = [Run { text: name.pad_end(8) }, Run { text: "{keys}  ", style: styles.muted }]
   ui.styled_text(label + value, wraps: false)
 }
 

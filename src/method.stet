@@ -240,3 +240,18 @@ pub fn Method.place_bell(self, bell: Bell, number: Int) -> Place {
 
   @place_of(bell, (number - 1) / @lead.size * @lead.size)
 }
+
+// Counts the calls that leave `bell` in another place than a plain lead would have.
+pub fn Method.affecting_call_count(self, bell: Bell) -> Int {
+  require bell < @stage
+
+  var count = 0
+  for at, call in @calls() else [] {
+    if call is :plain { continue }
+    var place: Int = @place_of(bell, at * @lead.size)
+    for step in @lead { place += step.moves[place].offset }
+    if place != @place_of(bell, (at + 1) * @lead.size) { count += 1 }
+  }
+
+  count
+}

@@ -328,6 +328,7 @@ test "she drills the passage that she missed until it's clean twice" {
 
 test "no keys panic, at any size of terminal" (columns: u8, rows: u8, steps: List<(u8, u16)>) {
   keys: List<Text> = ["\r", escape, up, down, left, right, " ", "d", "n", "t", "+", "x", "14", "k"]
+    + ["c", "b", "ps", "cb\r"]
   var trainer = Trainer.new((columns, rows % 64))
   for (key, wait_ms) in steps.first_items(30) {
     _ = trainer.press(keys[key % keys.size])
@@ -339,7 +340,7 @@ test "no keys panic, at any size of terminal" (columns: u8, rows: u8, steps: Lis
 
 test "every screen can be drawn in a tiny terminal" {
   var trainer = Trainer.new(each((1, 1), (12, 4), (40, 10)))
-  _ = trainer.press("nx14\r\r")
+  _ = trainer.press(each("nx14\r\r", "cb\r\r"))
   trainer.ring_through(wrong: [1])
   expect trainer.app.screen is :results(_)
 }
@@ -677,7 +678,7 @@ fn after_key(screen: CommandScreen, key: Str) -> (Text, Bool) {
   (shown, trainer.session.has_quit())
 }
 
-test "on every screen but the typing one, a capital does just what its small letter does" {
+test "on every screen but the typing ones, a capital does just what its small letter does" {
   screen = each(CommandScreen.all)
   for letter in "abcdefghijklmnopqrstuvwxyz".chars {
     expect after_key(screen, "{letter}".upper_ascii()) == after_key(screen, "{letter}")
@@ -704,4 +705,106 @@ test "each slip names the place bell of its lead, in a narrow terminal or a wide
   expect trainer.slip_in(12) == "later, place 3 to 4 ✗ wrong move ✓ on time 2nds place bell"
   expect trainer.slip_in(13).ends_with("✓ on time 4ths place bell")
   expect trainer.slip_in(60).ends_with("✓ on time 3rds place bell")
+}
+
+// Moves through the list to the method with this name.
+fn Trainer.choose(edit self, name: Str) {
+  position = @app.listings.find_where(each => each.name == name) else panic("it's listed")
+  _ = @press(up.repeat(@app.selected) + down.repeat(position))
+}
+
+// What the first screen says has been selected.
+fn Trainer.calling_shown(edit self) -> Text {
+  (@line_with("Calling").cut_text("Calling c").1 else "").replace("│", "").trim()
+}
+
+test "as she types a calling, she sees its length, its calls and how many affect her" {
+  var trainer = Trainer.new()
+  expect trainer.press("c").contains("Comes round in 60 changes.")
+  screen = trainer.press("b")
+  expect screen.contains("Comes round in 36 changes.") and screen.contains("bob 14, single 1234")
+  expect screen.contains("3 of 3 calls affect bell 2.")
+  _ = trainer.press(escape)
+  expect trainer.press(right.repeat(3) + "cb").contains("1 of 3 calls affects bell 5.")
+}
+
+test "a call doesn't affect the bell that it leaves where a plain lead would" {
+  var trainer = Trainer.new()
+  trainer.choose("Plain Bob Doubles")
+  screen = trainer.press(right.repeat(3) + "cpppb")
+  expect screen.contains("120 changes.") and screen.contains("0 of 3 calls affect bell 5.")
+}
+
+test "a Grandsire bob affects all but the treble and the bell that makes thirds anyway" {
+  // A plain lead gives 12534 and a bobbed one 14523, so 5ths place bell is left alone.
+  var counts = List<Text>()
+  for bell in 0..5 {
+    var trainer = Trainer.new()
+    trainer.choose("Grandsire Doubles")
+    expect trainer.press(left + right.repeat(bell) + "cb").contains("bob 3.1, single 3.123")
+    counts.push(trainer.line_with(" of 2 calls")[4..5])
+  }
+
+  expect counts == ["0", "2", "1", "2", "1"]
+}
+
+test "a typed method's calls are shown with their outside places" {
+  var trainer = Trainer.new()
+  screen = trainer.press("n{up}7.1.7.1.7.1.7,2\rcb")
+  expect screen.contains("bob 147, single 12347") and screen.contains("56 changes")
+}
+
+test "c says when a method has no calls, until she moves on" {
+  var trainer = Trainer.new()
+  trainer.choose(each("Stedman Triples", "Plain Hunt on 6"))
+  expect trainer.press("c").contains("This method has no calls.") and trainer.app.screen is :home
+  expect not trainer.press(down).contains("no calls")
+}
+
+test "Enter selects a calling, which the first screen shows with its length" {
+  var trainer = Trainer.new()
+  expect trainer.calling_shown() == "plain course"
+  expect trainer.press("cB s").contains("108 changes, but it's false")
+  expect trainer.press("\r").contains("6 bells, 108 changes") and trainer.calling_shown() == "bs"
+  _ = trainer.press("\r")
+  trainer.ring_through()
+  expect trainer.screen().contains("108 clean")
+}
+
+test "Esc leaves the calling as it was, and one with no calls selects the plain course" {
+  var trainer = Trainer.new()
+  _ = trainer.press("cb\rcs")
+  expect trainer.press(escape).contains("36 changes") and trainer.calling_shown() == "b"
+  expect trainer.press(each("c\r", "cpp\r")).contains("60 changes")
+  expect trainer.calling_shown() == "plain course"
+}
+
+test "a refused calling stays on the screen with the reason, and isn't selected" {
+  (name, typed, reason) = each(
+    ("Plain Bob Minor", "bbbp", "It comes round after lead 3,"),
+    ("Plain Bob Minor", "pppppb", "It comes round after lead 5,"),
+    ("Plain Bob Minor", "pbx", `"x" isn't p for plain`),
+    ("Cambridge Surprise Maximus", "pppbss", "too long: it runs to over 6,000 changes"),
+  )
+  var trainer = Trainer.new()
+  trainer.choose(name)
+  expect trainer.press("c{typed}\r").contains(reason)
+  _ = trainer.press(escape)
+  expect trainer.calling_shown() == "plain course"
+}
+
+test "changing bell keeps the calling, and changing method drops it" {
+  var trainer = Trainer.new()
+  expect trainer.press("cb\r" + right).contains("[3]") and trainer.calling_shown() == "b"
+  _ = trainer.press(each(down + up, Text("nx1x1x1,2\r")))
+  expect trainer.calling_shown() == "plain course"
+}
+
+// The right keys for rows 11 to 14, in each of these callings of Plain Bob Minor on the 2.
+test "she's marked against the touch that she called" {
+  (typed, keys) = each(("b", "jjjk"), ("s", "jkll"), ("", "jljj"))
+  var trainer = Trainer.new()
+  _ = trainer.press("c{typed}\r\r")
+  for at in 0..4 { trainer.strike(11 + at, key: keys[at..at + 1]) }
+  expect trainer.line_with("clean").contains("4 clean 0 wrong")
 }

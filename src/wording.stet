@@ -49,3 +49,8 @@ table place_name(place: Place) -> Text {
 }
 
 pub fn place_bell(place: Place) -> Text { "{place_name(place)} place bell" }
+
+pub fn comes_round(change_count: Int, is_true: Bool) -> Text {
+  truth = if is_true { "" } else { ", but it's false: it repeats a row" }
+  "Comes round in {change_count.with_noun("change", "changes")}{truth}. Press Enter to use it."
+}
