@@ -1,4 +1,5 @@
 // What the ringer has chosen, and what she can do. This module knows nothing about the terminal.
+import ./calling
 import ./calling_draft { CallingDraft }
 import ./change { Bell, Change, Move, Stage }
 import ./draft { Draft }
@@ -6,7 +7,7 @@ import ./drill
 import ./library { Listing }
 import ./logbook { Entry, Line, Logbook, adds_entry }
 import ./meaning { stands_for }
-import ./method { Method }
+import ./method { Method, call_meant, has_calls }
 import ./notation as place_notation
 import ./progress { History, Progress }
 import ./rhythm { Gap, Pace, Tolerance }
@@ -101,6 +102,13 @@ pub fn App.new(take logbook: Logbook) -> App {
     }
   }
 
+  // She carries on with its calls too.
+  claim if old logbook.last_line is some(line) and line.calls is some(calls) and has_calls(calls) {
+    every at, call in calls { call_meant(result.method.calling, at) == call }
+  } else {
+    result.method.calling.is_empty()
+  }
+
   listings = library.standard
   selected = listings.find_where(each => each.name == first_method) else panic("it's listed")
   method = method_for(listings[selected])
@@ -109,6 +117,17 @@ pub fn App.new(take logbook: Logbook) -> App {
   if copy app.logbook.last_line is some(line) {
     app.select(app.add_listing(line.notation, line.stage))
     app.bell = line.bell
+    if line.calls is some(calls) {
+      saved = Method.called(
+        app.method.lead,
+        app.method.stage,
+        calling.shortest_for(calls),
+      ) catch _ {
+        panic("a logbook's touches are checked as it's read")
+      }
+
+      app.method = Frozen.of(saved)
+    }
   }
 
   app

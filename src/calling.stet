@@ -61,6 +61,34 @@ pub fn parse(typed: Str) -> List<Call> {
 
 pub fn letters(calls: [Call]) -> Text { calls.map(call => call.letter).join("") }
 
+// Returns the shortest calling that, repeated, has these calls in its first leads.
+pub fn shortest_for(calls: [Call]) -> List<Call> {
+  claim result.size <= calls.size
+    and every at, call in calls { result.get(at % max(result.size, 1)) == call }
+
+  for size in 1..calls.size {
+    if repeats_after(size, calls) { return copy calls[..size] }
+  }
+
+  copy calls
+}
+
+fn repeats_after(size: Int, calls: [Call]) -> Bool {
+  require size >= 1
+
+  for at, call in calls {
+    if call != calls[at % size] { return false }
+  }
+
+  true
+}
+
+test "the shortest calling may be cut off partway through a repeat" {
+  expect ["bbb", "pppbpppbpppb", "bsbsbsbsb", "ppb", "s"].map(
+    typed => letters(shortest_for(parse(typed)))
+  ) == ["b", "pppb", "bs", "ppb", "s"]
+}
+
 test "capitals work, and spaces are ignored" {
   expect letters(parse(" pB  sPbS ")) == "pbspbs" and parse("  ").is_empty()
 }

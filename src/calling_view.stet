@@ -9,16 +9,20 @@ import ./styles
 import ./wording
 
 const legend = "Type a letter for each lead: p for plain, b for bob and s for single. The calling "
-  + "repeats until a lead end is rounds. Leave it empty for the plain course."
+  + "repeats until a lead end is rounds. Leave it empty for the plain course. ↑ and ↓ go "
+  + "through the callings that you've rung."
 
 pub fn show(edit app: App, current: CallingDraft) {
   var typed = copy current.typed
+  rung_before = app.logbook.callings(app.method)
   title = wording.heading(app.bell, app.listing().name)
   ui.panel(title, height: :fill, gap: 1, padding: (1, 0), () => {
     ui.text(legend, style: styles.muted)
     ui.row(() => {
       ui.label("Calling   ")
-      if ui.text_input("calling", edit typed, placeholder: "plain course") { app.accept_calling() }
+      if ui.text_input("calling", edit typed, placeholder: "plain course", history: rung_before) {
+        app.accept_calling()
+      }
     })
 
     if app.method.endings is some(endings) {

@@ -58,6 +58,21 @@ pub fn Logbook.progress(self, line: Line) -> Progress {
   @lines.get(line) else Progress.new()
 }
 
+// Returns the callings in which she has struck a row of this method, with the latest last.
+pub fn Logbook.callings(self, method: Method) -> List<Text> {
+  notation = method.notation()
+  var callings = List<Text>()
+  for line, _ in @lines {
+    if line.stage == method.stage and line.notation == notation and line.calls is some(calls) {
+      letters = calling.letters(calling.shortest_for(calls))
+      callings.retain(each => each != letters)
+      callings.push(letters)
+    }
+  }
+
+  callings
+}
+
 // True if `after` is `before` with each of the entry's outcomes recorded once, and nothing else.
 pub spec fn adds_entry(before: Logbook, after: Logbook, entry: Entry) -> Bool {
   after.last_line == entry.line and after.pace == entry.pace and every line: Line {
@@ -78,6 +93,14 @@ pub fn Logbook.add(edit self, entry: Entry) {
 
   @last_line = entry.line
   @pace = entry.pace
+
+  // A touch with calls moves to the end, so that her callings are in the order that she last rang
+  // them.
+  if entry.line.calls is not none and copy @lines.get(entry.line) is some(earlier) {
+    @lines.retain((line, _) => line != entry.line)
+    @lines[entry.line] = earlier
+  }
+
   edit progress = @lines.get_or_insert(entry.line, Progress.new())
   for row, outcome in entry.outcomes {
     invariant every each: Int {

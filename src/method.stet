@@ -45,7 +45,7 @@ pub spec fn has_calls(calling: [Call]) -> Bool {
 }
 
 // The calling has a letter for each lead, and repeats.
-spec fn call_meant(calling: [Call], lead_number: Int) -> Call {
+pub spec fn call_meant(calling: [Call], lead_number: Int) -> Call {
   if calling.size == 0 { :plain } else { calling[lead_number.floor_mod(calling.size)] }
 }
 

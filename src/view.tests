@@ -1,5 +1,6 @@
 // These tests use the whole interface, with no terminal.
 import extra/tui { Frame }
+import ./calling { Call }
 import ./change { Move, row_text, symbol }
 import ./logbook { Logbook }
 import ./progress { Outcome }
@@ -807,4 +808,59 @@ test "she's marked against the touch that she called" {
   _ = trainer.press("c{typed}\r\r")
   for at in 0..4 { trainer.strike(11 + at, key: keys[at..at + 1]) }
   expect trainer.line_with("clean").contains("4 clean 0 wrong")
+}
+
+// Selects the calling, strikes its first row, and goes back to the first screen.
+fn Trainer.try_calling(edit self, typed: Str) {
+  _ = @press("c{typed}\r\r")
+  @strike(1)
+  _ = @press(escape)
+  _ = @press(escape)
+}
+
+// Presses each key on the calling screen, and returns what's typed there after each.
+fn Trainer.recalled(edit self, keys: [Str]) -> List<Text> {
+  _ = @press("c")
+  keys.map(key => {
+    _ = @press(key)
+    :calling(current) = @app.screen else panic("she isn't typing a calling")
+    current.typed
+  })
+}
+
+test "the arrows go through this method's callings, from the one that she last struck a row of" {
+  var trainer = Trainer.new()
+  for typed in ["bbb", "s", "", "bs"] { trainer.try_calling(typed) }
+  _ = trainer.press(right)
+  trainer.try_calling("s")
+  _ = trainer.press(left)
+  trainer.try_calling("b")
+
+  // She only watches this touch, and rings the next in another method.
+  _ = trainer.press("cpb\r\r")
+  trainer.wait_until(8000)
+  _ = trainer.press(escape)
+  _ = trainer.press(escape)
+  _ = trainer.press(down)
+  trainer.try_calling("sp")
+  _ = trainer.press(up)
+  expect trainer.recalled([up, up, up, up, down, down, down])
+    == ["b", "s", "bs", "bs", "s", "b", ""]
+}
+
+test "the arrows work in a calling that's wider than the screen" {
+  var trainer = Trainer.new()
+  trainer.try_calling("s")
+  expect trainer.recalled(["b".repeat(200), up, down]) == ["b".repeat(200), "s", "b".repeat(200)]
+}
+
+type Calling = List<Call> where it.size <= 12
+
+test "the trainer starts with the touch that she last rang, whatever its calling" (asked: Calling) {
+  var trainer = Trainer.new()
+  _ = trainer.press("c{calling.letters(asked)}\r")
+  if trainer.app.screen is :calling(_) { return }
+  trainer.try_calling(calling.letters(asked))
+  next = App.new(trainer.app.logbook)
+  expect next.method.rows == trainer.app.method.rows and next.progress().fade(1) == 1
 }
