@@ -7,6 +7,9 @@ pub table Call | letter: Str {
   single       | "s"
 }
 
+// A call is made this many rows before the first change that it replaces.
+pub const rows_of_notice = 2
+
 // The most changes in a touch that has calls.
 pub const max_changes = 6000
 

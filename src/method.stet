@@ -182,6 +182,23 @@ pub fn Method.calls(self) -> List<Call>? {
   List.filled_by(@change_count() / @lead.size, at => call_in(@calling, at))
 }
 
+// True if the change into row `number` is one of this call's, in place of the method's own.
+pub spec fn Method.is_replaced_by(self, call: Call, number: Int) -> Bool {
+  1 <= number < @rows.size
+    and call == call_meant(@calling, (number - 1) / @lead.size)
+    and (number - 1) % @lead.size >= @lead.size - ending_meant(@endings, call).size
+}
+
+// Returns the bob or the single that replaces the change into row `number`, if one does.
+pub fn Method.call_replacing(self, number: Int) -> Call? {
+  claim every call: Call { (result == call) == @is_replaced_by(call, number) }
+
+  if not (1 <= number < @rows.size) { return none }
+  call = call_in(@calling, (number - 1) / @lead.size)
+  changes_left = @lead.size - (number - 1) % @lead.size
+  if changes_left <= (try @endings).for_call(call).size { call } else { none }
+}
+
 pub spec fn Method.repeats_no_row(self) -> Bool {
   every later in 1..@rows.size {
     every earlier in 1..later { @rows[earlier] != @rows[later] }

@@ -11,8 +11,9 @@ import ./wording
 // Every other line is left clear for her line to cross.
 const lines_per_row = 2
 
-// The columns beside the bells, for a row's number and for its marks.
+// The columns beside the bells, for a row's number, for its call and for its marks.
 const label_width = 9
+const call_width = 8
 const marks_width = 34
 
 // `left` is the column of the first place, and `pitch` is the columns from one place to the next.
@@ -20,10 +21,11 @@ data Grid { left: Int, pitch: Int, current_row: Int, current_line: Int }
 
 fn Grid.new(frame: Frame, ringing: Touch) -> Grid {
   stage = ringing.method.stage
-  pitch = ((frame.columns - label_width - marks_width) / stage).clamp(2, 4)
+  margin = label_width + if ringing.method.calling.is_empty() { 0 } else { call_width }
+  pitch = ((frame.columns - margin - marks_width) / stage).clamp(2, 4)
   width = (stage - 1) * pitch + 1
   Grid {
-    left: max(min((frame.columns - width) / 2, frame.columns - width - marks_width), label_width),
+    left: max(min((frame.columns - width) / 2, frame.columns - width - marks_width), margin),
     pitch,
     current_row: ringing.current_row(),
     current_line: frame.rows * 3 / 5,
@@ -64,10 +66,16 @@ pub fn draw(edit frame: Frame, ringing: Touch, learned: Progress) {
 
   path.paint(edit frame)
   for row in first..=last {
-    draw_label(edit frame, grid, row)
+    draw_label(edit frame, grid, ringing, row)
     for place in 0..ringing.method.stage { draw_blow(edit frame, grid, ringing, row, place) }
     draw_target(edit frame, grid, ringing, row, learned.fade(row))
     frame.put_row(grid.column(ringing.method.stage - 1) + 3, grid.line(row), marks(ringing, row))
+  }
+
+  // This is on the clear line above the current row, where she's already looking.
+  if ringing.call_heard() is some(call) {
+    shout = " {wording.shout(call)} "
+    frame.put(grid.left - 2 - shout.size, grid.current_line - 1, shout, styles.shout)
   }
 }
 
@@ -95,13 +103,21 @@ fn draw_target(edit frame: Frame, grid: Grid, ringing: Touch, row: Int, fade: Fa
   }
 }
 
-fn draw_label(edit frame: Frame, grid: Grid, row: Int) {
+fn draw_label(edit frame: Frame, grid: Grid, ringing: Touch, row: Int) {
   number = if row > 0 { "{row}" } else { "" }
   label = "{number} {if is_handstroke(row) { "H" } else { "B" }}"
   is_current = row == grid.current_row
   style = if is_current { styles.strong } else { styles.muted }
   frame.put(grid.left - 4 - label.size, grid.line(row), label, style)
   if is_current { frame.put(grid.left - 3, grid.line(row), "▸", style) }
+
+  // After a pause, the band goes back over rows that have been rung.
+  is_rung = row <= grid.current_row or ringing.passage.first <= row < ringing.open_row
+  if is_rung
+      and row % ringing.method.lead.size == 0
+      and ringing.method.call_replacing(row) is some(call) {
+    frame.put(grid.left - 5 - label.size - call.name.size, grid.line(row), call.name, styles.call)
+  }
 }
 
 // A bell isn't shown until it strikes, or the row would give her move away.

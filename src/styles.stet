@@ -10,3 +10,5 @@ pub const her_bell = Style { color: :cyan, bold: true }
 pub const right = Style { color: :green }
 pub const wrong = Style { color: :red, bold: true }
 pub const mistimed = Style { color: :yellow, bold: true }
+pub const call = Style { color: :magenta, bold: true }
+pub const shout = Style { ..call, reverse: true }

@@ -1,4 +1,5 @@
 // One go at ringing a course or a passage: the band's clock, and her marks so far.
+import ./calling { Call, rows_of_notice }
 import ./change { Bell, Move }
 import ./method { Method }
 import ./progress { Outcome }
@@ -242,6 +243,24 @@ pub fn Touch.press(edit self, steered: Move, now: Duration) {
 }
 
 pub fn Touch.current_row(self) -> Int { @rhythm.row_at(@time) }
+
+// Returns the bob or the single that the conductor is calling in the current row.
+pub fn Touch.call_heard(self) -> Call? {
+  // She's told of each call from two rows before it takes effect until its last change, and never
+  // of one that isn't about to be rung.
+  spec now = @current_row()
+  claim every call: Call {
+    (result == call)
+      == any row in now..=now + 2 { row <= @passage.last and @method.is_replaced_by(call, row) }
+  }
+
+  current = @current_row()
+  for row in current..=min(current + rows_of_notice, @passage.last) {
+    if @method.call_replacing(row) is some(call) { return call }
+  }
+
+  none
+}
 
 pub fn Touch.is_over(self) -> Bool {
   // A touch doesn't end by itself while she can still strike a row of it.

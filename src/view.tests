@@ -864,3 +864,78 @@ test "the trainer starts with the touch that she last rang, whatever its calling
   next = App.new(trainer.app.logbook)
   expect next.method.rows == trainer.app.method.rows and next.progress().fade(1) == 1
 }
+
+// Lets the band ring on through row `last`, and lists the rows in which a call is on the screen, as
+// in "10 Bob!". It has to be there for the whole of each.
+fn Trainer.calls_heard(edit self, last: Int) -> List<Text> {
+  var heard = List<Text>()
+  ringing = @touch()
+  for row in ringing.current_row()..=last {
+    shown = [0, ringing.method.stage - 1].map(place => {
+      @wait_until(ringing.rhythm.blow_time(row, place) - 50)
+      screen = @screen()
+      ["Bob!", "Single!"].filter(shout => screen.contains(shout)).join(" ")
+    })
+
+    expect shown[0] == shown[1]
+    if not shown[0].is_empty() { heard.push("{row} {shown[0]}") }
+  }
+
+  heard
+}
+
+fn shouts(shout: Str, rows: [Int]) -> List<Text> { rows.map(row => "{row} {shout}") }
+
+test "a bob is called two rows ahead, until its lead ends" {
+  var trainer = Trainer.new()
+  _ = trainer.press("cb\r\r")
+  expect trainer.calls_heard(37) == shouts("Bob!", [10, 11, 12, 22, 23, 24, 34, 35, 36])
+}
+
+test "a call in Grandsire comes a row sooner, and a plain lead has none" {
+  var trainer = Trainer.new()
+  trainer.choose("Grandsire Doubles")
+  _ = trainer.press("cpbpbps\r\r")
+  expect trainer.calls_heard(70)
+    == shouts("Bob!", [17, 18, 19, 20, 37, 38, 39, 40]) + shouts("Single!", [57, 58, 59, 60])
+}
+
+test "calls in the shortest leads don't run together" {
+  var trainer = Trainer.new()
+  _ = trainer.press("nx1x1\rcbs\r\r")
+  expect trainer.calls_heard(9) == shouts("Bob!", [2, 3, 4]) + shouts("Single!", [6, 7, 8])
+}
+
+test "a call stands out, and is heard again in the count-in after a pause" {
+  var trainer = Trainer.new()
+  _ = trainer.press("cb\r\r")
+  trainer.wait_until(trainer.touch().rhythm.blow_time(13, 0))
+  expect not trainer.press(" ").contains("Bob!")
+  _ = trainer.press(" ")
+  expect ui.highlighted_text(trainer.frame()).trim() == "Bob!"
+  expect trainer.calls_heard(14) == shouts("Bob!", [11, 12])
+}
+
+test "a call that has been rung stays marked beside its lead's last row" {
+  var trainer = Trainer.new()
+  _ = trainer.press("cb\r\r")
+  trainer.strike(11)
+  expect not trainer.screen().contains("bob")
+  for row in 12..=15 {
+    trainer.strike(row)
+    expect trainer.line_with("bob").starts_with("bob 12 B") and trainer.screen().count("bob") == 1
+    if row == 12 {
+      trainer.wait_until(trainer.touch().rhythm.blow_time(13, 0))
+      expect trainer.press("  ").contains("bob 12 B")
+    }
+  }
+}
+
+test "a call and the marks both fit beside sixteen bells" {
+  var trainer = Trainer.new()
+  _ = trainer.press("n" + up.repeat(10) + "x1x2\rcs\r\r")
+  trainer.strike(4, error: -1000)
+  expect trainer.calls_heard(4) == shouts("Single!", [3, 4])
+  expect trainer.line_with("single").starts_with("single 4 B ▸")
+  expect trainer.line_with("single").ends_with("« early 1000 ms")
+}

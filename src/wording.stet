@@ -1,5 +1,6 @@
 // How marks and passages are put into words.
 import extra/tui { Run }
+import ./calling { Call }
 import ./change { Bell, Place, symbol }
 import ./scorecard { Mark }
 import ./styles
@@ -54,3 +55,5 @@ pub fn comes_round(change_count: Int, is_true: Bool) -> Text {
   truth = if is_true { "" } else { ", but it's false: it repeats a row" }
   "Comes round in {change_count.with_noun("change", "changes")}{truth}. Press Enter to use it."
 }
+
+pub fn shout(call: Call) -> Text { "{call.name[..1].upper_ascii()}{call.name[1..]}!" }
