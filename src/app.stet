@@ -344,7 +344,7 @@ pub fn App.next_drill(self) -> Passage? {
     }
   }
 
-  drill.pick(@progress(), @method.change_count())
+  drill.pick(@progress(), @method)
 }
 
 spec fn is_lost(history: History?) -> Bool {

@@ -1,4 +1,6 @@
 // Picks the passage that she most needs to practice.
+import ./calling { rows_of_notice }
+import ./method { Method }
 import ./progress { Outcome, Progress }
 import ./rhythm { is_handstroke }
 import ./touch { Passage }
@@ -42,14 +44,31 @@ fn passage_trouble(learned: Progress, passage: Passage) -> Int {
 }
 
 // The passage starts at handstroke, as ringing always does.
-fn passage_around(row: Int, change_count: Int) -> Passage {
-  require 1 <= row <= change_count
+fn passage_around(row: Int, method: Method) -> Passage {
+  require 1 <= row <= method.change_count()
 
-  claim result.first <= row <= result.last <= change_count and result.last - result.first < 8
+  claim result.first <= row <= result.last <= method.change_count()
+    and result.last - result.first < 8
 
   start = max(row - least_run_up, 1)
   first = if is_handstroke(start) { start } else { start - 1 }
-  Passage { first, last: min(first + passage_rows - 1, change_count) }
+  Passage {
+    first,
+    last: short_of_call(min(first + passage_rows - 1, method.change_count()), method),
+  }
+}
+
+// If a drill that ended at `last` would stop between a call and its first change, returns the row
+// before that call is made. Otherwise she'd be told of a call that she doesn't get to ring.
+fn short_of_call(last: Int, method: Method) -> Int {
+  claim last - 2 <= result <= last and (last < method.change_count() or result == last)
+
+  if method.call_replacing(last) is not none { return last }
+  for row in last + 1..=last + rows_of_notice {
+    if method.call_replacing(row) is not none { return row - rows_of_notice - 1 }
+  }
+
+  last
 }
 
 spec fn has_slipped_lately(learned: Progress, row: Int) -> Bool {
@@ -66,24 +85,25 @@ spec fn has_lost_row(learned: Progress, passage: Passage) -> Bool {
   any row in passage.first..=passage.last { was_lost_lately(learned, row) }
 }
 
-pub fn pick(learned: Progress, change_count: Size) -> Passage? {
+pub fn pick(learned: Progress, method: Method) -> Passage? {
   // She's only ever sent to a row where she slipped in one of her last two tries.
   claim if result is some(passage) {
-    passage.last <= change_count
+    passage.last <= method.change_count()
       and passage.last - passage.first < 8
       and any row in passage.first..=passage.last { has_slipped_lately(learned, row) }
   }
 
   // While there's such a row, there's something to drill.
   claim if result is none {
-    every row in 1..=change_count { not has_slipped_lately(learned, row) }
+    every row in 1..=method.change_count() { not has_slipped_lately(learned, row) }
   }
 
   // She's never sent to polish her timing while there's a row where she got lost.
-  claim every row in 1..=change_count {
+  claim every row in 1..=method.change_count() {
     if was_lost_lately(learned, row) { result is some(passage) and has_lost_row(learned, passage) }
   }
 
+  change_count = method.change_count()
   rows = List.filled_by(change_count, at => at + 1)
   troubled = rows.filter(row => trouble(learned, row) > 0)
   prove every row in 1..=change_count {
@@ -92,6 +112,6 @@ pub fn pick(learned: Progress, change_count: Size) -> Passage? {
     prove rows[row - 1] == row
   }
 
-  worst = try troubled.max_by(row => passage_trouble(learned, passage_around(row, change_count)))
-  passage_around(worst, change_count)
+  worst = try troubled.max_by(row => passage_trouble(learned, passage_around(row, method)))
+  passage_around(worst, method)
 }

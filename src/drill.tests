@@ -1,3 +1,7 @@
+import ./notation
+import ./touch { Touch }
+import ./rhythm { Pace }
+
 fn after(tries: [(Int, Outcome)]) -> Progress {
   var learned = Progress.new()
   for (row, outcome) in tries { learned.record(row, outcome) }
@@ -5,7 +9,7 @@ fn after(tries: [(Int, Outcome)]) -> Progress {
 }
 
 fn picked(tries: [(Int, Outcome)]) -> (Int, Int)? {
-  pick(after(tries), 60).map(passage => (passage.first, passage.last))
+  pick(after(tries), Method.new("x16x16x16,12", 6)).map(passage => (passage.first, passage.last))
 }
 
 test "there's nothing to drill until she slips" {
@@ -36,4 +40,44 @@ test "a wrong move is drilled before any amount of bad timing" (lost: CourseRow)
   for row in 1..=60 { tries.append([(row, :mistimed), (row, :mistimed)]) }
   tries.append([(lost, :lost), (lost, :clean)])
   expect picked(tries) is some((first, last)) and first <= lost <= last
+}
+
+fn called(typed: Str, stage: Int, letters: Str) -> Method {
+  Method.called(notation.parse(typed, stage), stage, calling.parse(letters))
+}
+
+test "a drill doesn't end between a call and its change" {
+  bobs = called("x16x16x16,12", 6, "b")
+  expect [5, 6, 8].map(row => pick(after([(row, :lost)]), bobs)?.last else 0) == [8, 9, 12]
+  expect picked([(6, :lost)]) == (3, 10)
+}
+
+// Returns what the conductor is calling when the band is in this row of the passage.
+fn call_in_row(made: Method, passage: Passage, row: Int) -> calling.Call? {
+  var ringing = Touch.new(Frozen.of(made), 1, passage, Pace { gap: 150 }, 0s), now = 0s
+  while ringing.current_row() < row {
+    now += 500ms
+    ringing.tick(now)
+  }
+
+  ringing.call_heard()
+}
+
+test "wherever she slipped, each row of her drill has the call that it has in the whole touch" {
+  made = each(
+    called("x16x16x16,12", 6, "b"),
+    called("3,1.5.1.5.1", 5, "bs"),
+    called("x1x1", 6, "bs"),
+    called("3.1.5.1.2", 5, "s"),
+  )
+  whole = List.filled_by(made.rows.size, row => call_in_row(made, touch.whole_course(made), row))
+  for slip in 1..=made.change_count() {
+    passage = pick(after([(slip, :lost)]), made) else panic("she has slipped")
+    expect passage.first <= slip <= passage.last
+    for row in max(passage.first - 2, 0)..=passage.last {
+      expect call_in_row(made, passage, row) == whole[row]
+    }
+
+    expect call_in_row(made, passage, passage.last + 1) is none
+  }
 }
