@@ -71,7 +71,9 @@ fn slip_list(rung: Touch) {
 
 // Where a row comes in the method, as ringers would say it.
 fn whereabouts_of(rung: Touch, row: Int) -> Text {
-  wording.place_bell(rung.method.place_bell(rung.bell, row))
+  place_bell = wording.place_bell(rung.method.place_bell(rung.bell, row))
+  call = rung.method.call_replacing(row) else return place_bell
+  "{place_bell}, {call.name}"
 }
 
 fn slip(rung: Touch, row: Int) -> List<Run> {

@@ -939,3 +939,52 @@ test "a call and the marks both fit beside sixteen bells" {
   expect trainer.line_with("single").starts_with("single 4 B ▸")
   expect trainer.line_with("single").ends_with("« early 1000 ms")
 }
+
+// With three bobs, she rings 16 rows cleanly but for two wrong moves, and stops.
+fn slipped_at_bob() -> Trainer {
+  var trainer = Trainer.new()
+  _ = trainer.press("cb\r\r")
+  for row in 1..=16 {
+    trainer.strike(row, key: if row is 12 | 14 { "l" } else { none })
+  }
+
+  _ = trainer.press(escape)
+  trainer
+}
+
+test "a slip names the call that replaced its row, and its drill has that call" {
+  var trainer = slipped_at_bob()
+  expect trainer.line_with("clean").contains("14 clean 2 wrong 0 early 0 late 0 missed")
+  expect trainer.slip_in(12).ends_with("✓ on time 2nds place bell, bob")
+  expect trainer.slip_in(14).ends_with("✓ on time 2nds place bell")
+  _ = trainer.press("d")
+  passage = trainer.touch().passage
+  expect passage.first <= 12 <= passage.last
+  expect trainer.calls_heard(passage.last) == shouts("Bob!", [10, 11, 12])
+}
+
+test "a slip in either row of a Grandsire call names it" {
+  var trainer = Trainer.new()
+  trainer.choose("Grandsire Doubles")
+  _ = trainer.press("cs\r\r")
+  trainer.ring_through(wrong: [8, 9, 10, 11])
+  expect [8, 9, 10, 11].map(row => trainer.slip_in(row).ends_with("place bell, single"))
+    == [false, true, true, false]
+}
+
+test "a drill is offered just for the touch and the bell that she slipped in" {
+  var trainer = slipped_at_bob()
+  _ = trainer.press(escape)
+  offer = trainer.line_with("Drill")
+  expect offer.contains("rows 9 to 16")
+  for typed in ["s", "bb", "", "B B B", "pp", "b"] {
+    screen = trainer.press("c{typed}\r")
+    if typed is "s" | "" | "pp" {
+      expect screen.contains("no recent slips") and screen.contains(" 0% faded")
+    } else {
+      expect trainer.line_with("Drill") == offer and screen.contains("12% faded")
+    }
+  }
+
+  expect trainer.press(right).contains("no recent slips")
+}
