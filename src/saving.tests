@@ -129,3 +129,66 @@ test "a logbook that's damaged while she rings isn't overwritten" with scenarios
     expect trainer.wait_for_exit(1s) == 1 and read_file(state_path) == "shopping list"
   })
 }
+
+fn type_keys(trainer: HostProcess, keys: Str) -> Text {
+  trainer.type_text(keys)
+  wait(200ms)
+  screen(trainer)
+}
+
+// Starts a touch of Plain Bob Minor on the 2, makes a wrong move in row 1, and stops.
+fn slip_in_row_1(trainer: HostProcess) {
+  trainer.type_text("\r")
+  wait(5400ms)
+  _ = type_keys(trainer, "l")
+  _ = type_keys(trainer, "\x1b")
+}
+
+test "the next run has her touch and its drill, and the arrows bring it back" with scenarios {
+  scenarios.run(main.main, autostart: false, settings: [state_setting], () => {
+    first = start_trainer()
+    _ = type_keys(first, "cbbb\r")
+    slip_in_row_1(first)
+    first.type_text("q")
+    expect first.wait_for_exit(1s) == 0
+
+    next = start_trainer()
+    opening = screen(next)
+    for shown in ["╭ Plain Bob Minor ─", "[2]", "36 changes", "Calling c    b ", "rows 1 to 8"] {
+      expect opening.contains(shown)
+    }
+
+    plain = type_keys(next, "\x1b[B\x1b[A")
+    for shown in ["60 changes", "plain course", "no recent slips"] { expect plain.contains(shown) }
+    expect type_keys(next, "c\x1b[A\r") == opening
+  })
+}
+
+test "copies that ring different touches at the same time keep them apart" with scenarios {
+  scenarios.run(main.main, autostart: false, settings: [state_setting], () => {
+    trainers = [start_trainer(), start_trainer(), start_trainer()]
+    for at, typed in ["b", "s", ""] { _ = type_keys(trainers[at], "c{typed}\r") }
+    ring_and_stand(trainers)
+    lines = json.decode<Contents>(read_file(state_path) else "").logbook.lines
+    expect saved_tries() == 1 and lines.values().map(each => each.fade(1)) == [1, 1, 1]
+  })
+}
+
+test "a logbook from before there were calls opens at the plain course" with scenarios {
+  scenarios.run(main.main, autostart: false, settings: [state_setting], () => {
+    line = `{"stage":6,"notation":"x16x16x16x16x16x12","bell":1}`
+    write_file(
+      state_path,
+      `{"logbook":{"lines":[[`
+        + line
+        + `,{"rows":[[11,{"latest":"clean","previous":"clean","fade":2}],`
+        + `[12,{"latest":"lost","fade":0}]]}]],"last_line":`
+        + line
+        + `,"pace":{"gap":400,"tolerance":"fair"}},"entries_by_run":{"0123456789abcdef":2}}`,
+    )
+    opening = screen(start_trainer())
+    for shown in ["plain course", "60 changes", "[2]", " 1% faded", "rows 9 to 16"] {
+      expect opening.contains(shown)
+    }
+  })
+}

@@ -139,3 +139,27 @@ with tempfile.TemporaryDirectory() as folder:
         trainer.type("\x1b")
         trainer.wait_for("ring it again")
         trainer.quit()
+
+    with Trainer(folder) as trainer:
+        # Three bobbed leads of this method make the longest touch that's allowed.
+        trainer.type("n" + "\x1b[B" * 10 + "\x1b[200~" + "xx" * 994 + "x16x16x16x16x16x12\x1b[201~")
+        trainer.wait_for("Comes round in 10,000 changes")
+        trainer.type("\rcs")
+        trainer.wait_for("over 6,000 changes")
+        trainer.type("\x7fb")
+        trainer.wait_for("Comes round in 6,000 changes")
+        trainer.type("\r\r")
+        trainer.wait_for("Row 1 of 6000")
+        trainer.type("j")
+        trainer.wait_for("✓ move")
+        trainer.type("\x1b")
+        trainer.wait_for("ring it again")
+        trainer.quit()
+
+    with Trainer(folder) as trainer:
+        trainer.wait_for("6 bells, 6,000 changes")
+
+        # A call comes up in real time, and is marked once it has been rung.
+        trainer.type("nx1x1\rcb\r\r")
+        trainer.wait_for("Bob!")
+        trainer.wait_for("bob 4 B")
