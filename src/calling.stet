@@ -50,6 +50,9 @@ pub fn parse(typed: Str) -> List<Call> {
 
   var calls = List<Call>()
   for char in typed.chars {
+    invariant _rest.size <= typed.size and _rest == typed.bytes[typed.size - _rest.size..]
+    invariant spells(typed.bytes[..typed.size - _rest.size], calls)
+
     match char {
       'p' | 'P' => calls.push(:plain)
       'b' | 'B' => calls.push(:bob)

@@ -29,6 +29,13 @@ pub fn CallingDraft.new(method: Method, bell: Bell, typed: Str) -> CallingDraft 
     preview.made.lead == method.lead and preview.made.stage == method.stage
   }
 
+  // It's refused only if no touch of this method has that calling.
+  claim every other: Method {
+    if other.lead == method.lead and other.stage == method.stage and spells(typed, other.calling) {
+      result.reading is :works(_)
+    }
+  }
+
   made = Method.called(method.lead, method.stage, calling.parse(typed)) catch refusal {
     return CallingDraft { typed, reading: :refused(refusal.reason()) }
   }

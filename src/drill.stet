@@ -62,6 +62,7 @@ fn passage_around(row: Int, method: Method) -> Passage {
 // before that call is made. Otherwise she'd be told of a call that she doesn't get to ring.
 fn short_of_call(last: Int, method: Method) -> Int {
   claim last - 2 <= result <= last and (last < method.change_count() or result == last)
+  claim if method.calling.is_empty() { result == last }
 
   if method.call_replacing(last) is not none { return last }
   for row in last + 1..=last + rows_of_notice {

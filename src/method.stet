@@ -115,6 +115,13 @@ pub fn Method.called(lead: [Change], stage: Stage, asked: [Call]) -> Method {
       and if has_calls(asked) { result.calling == asked } else { result.calling.is_empty() }
   }
 
+  // A calling is never refused if some touch has it.
+  claim every other: Method {
+    if other.stage == stage and other.lead == lead and other.calling == asked {
+      succeeds and result == other
+    }
+  }
+
   endings = Endings.of(lead, stage)
   calling = if asked.any(call => call is not :plain) { asked } else { [] }
   if endings is none and not calling.is_empty() { fail Refusal.no_calls }
@@ -125,6 +132,11 @@ pub fn Method.called(lead: [Change], stage: Stage, asked: [Call]) -> Method {
   loop {
     // `next_row` needs this of each row, and passes it on to the next.
     invariant every row in rows { has_every_bell_once(row, stage) }
+    invariant every other: Method {
+      if other.stage == stage and other.lead == lead and other.calling == asked {
+        rows.size < other.rows.size and every at, row in rows { row == other.rows[at] }
+      }
+    }
 
     number = rows.size
     if number > callings.max_changes and not calling.is_empty() { fail Refusal.too_long }
@@ -158,6 +170,9 @@ fn next_row(row: [Bell], step: Change) -> Row {
   proved require has_every_bell_once(row, step.moves.size)
   claim has_every_bell_once(result, step.moves.size) and has_no_jump(row, result)
   claim is_made_by(step, row, result)
+  claim every other: Row {
+    if other.size == row.size and is_made_by(step, row, other) { other == result }
+  }
 
   step.apply(row)
 }
