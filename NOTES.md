@@ -54,10 +54,11 @@
   drill. A late or early strike may be drilled, but any wrong move comes before any bad timing, and
   repeated or fresh slips come first.
 - Progress is kept for each bell of each touch, however its notation and its calling were typed.
-  Callings that ring the same calls, lead for lead, are one touch, and one with no calls is the plain
-  course.
+  Callings that ring the same calls, lead for lead, are one touch, and one with no calls is the
+  plain course.
 - A typed method, and her choice of method, calling, bell and pace, are remembered once she has
-  struck a row with them. A touch that's stopped early, even by a signal, is saved as far as it went.
+  struck a row with them. A touch that's stopped early, even by a signal, is saved as far as it
+  went.
 - A calling is remembered in the fewest letters that ring that touch, so `bbb` comes back as `b`. ↑
   starts from the one that she rang last, on any bell. The plain course isn't among them.
 - The calling screen opens empty. A calling of just p's is refused too if it comes round before its

@@ -38,6 +38,7 @@ and it marks the next if it lands on that beat, or if you ring on without anothe
 | On the first screen | |
 |-|-|
 | `d` | Drill up to eight rows around your worst recent slips |
+| `c` | Type a calling, to ring a touch with bobs and singles |
 | `n` | Type place notation, such as `x16x16x16x16x16x12`, `-16-16-16,12` or, without the outside places, `x1x1x1,2`. ↑ ↓ set the number of bells, from 2 to 16. If places were left out, it's shown in full too, so that you can check that number |
 | `+` `-` | Ring faster or slower: 150 to 1000 ms between bells |
 | `t` | Change how near the beat counts as on time |
@@ -46,20 +47,62 @@ and it marks the next if it lands on that beat, or if you ring on without anothe
 Progress is saved after each touch, in `$XDG_STATE_HOME/ropesight/logbook.json`, or else under
 `~/.local/state`.
 
+The results name your place bell for each slip, which is your place in the row that its lead started
+from. They name the call too, if one replaced that row.
+
+## Bobs and singles
+A calling has a letter for each lead: `p` for plain, `b` for bob and `s` for single. Capitals work,
+and spaces are ignored. It repeats, and the touch ends at the first lead end that's rounds, so `b`
+gives three bobbed leads of Plain Bob Minor. As you type, you see the touch's length, whether it's
+false, which bob and single it uses, and how many of its calls affect your bell. ↑ and ↓ go through
+the callings that you've rung in this method, and an empty one is the plain course.
+
+A call replaces the last change of a lead, or the last two in Grandsire. Outside places are implied.
+
+| Method, listed or typed | Bob | Single |
+|-|-|-|
+| The three listed Grandsires | 3.1 | 3.123 |
+| Five bells, lead ending in 125 | 145 | 123 |
+| Six or more, lead ending in 12, or in just the first and last places | 14 | 1234 |
+
+**No other method has calls.** Nor does Plain Hunt as it's listed, or any lead of under four
+changes. A calling is refused if it has any other character, if it comes round before all of its
+letters have been used, or if it has calls and runs to over 6,000 changes.
+
+"Bob!" or "Single!" shows above the current row, from two rows before the first change that it
+replaces until that lead's last row, which then stays marked. A drill stops short of a call that it
+wouldn't reach.
+
+Each bell of each touch has its own guide and drills. Callings that ring the same calls, lead for
+lead, are one touch, which is remembered by its shortest calling. Changing bell keeps your calling,
+and changing method goes back to the plain course.
+
 ## What's proved
 Each proof is about the calls that return, so none rules out a panic or a hang.
 
 **Methods and notation**
-- Every course starts in rounds, has each bell once in each row, and never moves a bell more than
-  one place. Its rows follow its changes in order, up to the first lead end that's rounds. It's
-  called false just when it repeats a row.
+- Every course or touch starts in rounds, has each bell once in each row, and never moves a bell
+  more than one place. Its rows follow its changes in order, up to the first lead end that's rounds.
+  It's called false just when it repeats a row.
 - A method's changes are those that its notation stands for. Notation that can work is never
   refused, and any other is refused with a reason. src/meaning.stet says what notation stands for,
   including which outside places are implied.
 - Notation that works with just the places that it names has none implied. A method's progress is
   saved under a spelling that names them all.
-- Accepting typed notation selects that method, and a touch starts with the selected method, your
-  bell and your pace.
+- Accepting typed notation selects that method, and a touch starts with the selected method and
+  calling, your bell and your pace.
+
+**Calls**
+- A touch has the method's own changes, except at the end of each lead for which its calling has a
+  bob or a single, where it has that call's. Which changes those are, for each method, is only
+  tested.
+- A touch with calls uses all of its calling, and has at most 6,000 changes. A calling that gives
+  such a touch is never refused.
+- Accepting a calling selects the touch that was typed, or the plain course if it has no calls. A
+  refused one changes nothing. Changing bell keeps the calling, and selecting a method drops it.
+- The ringing screen is given a call just when it replaces the current row or one of the next two,
+  within the passage that's being rung. Finding the current row and drawing the call are only
+  tested.
 
 **Marking**
 - A row's beat is the blow at which your bell strikes in it, at your pace, and the tolerance is the
@@ -86,9 +129,10 @@ Each proof is about the calls that return, so none rules out a panic or a hang.
 - When a touch ends, each row that you struck goes into the logbook once, as what it earned, and so
   does each missed row that's between two of those or next to one. Nothing else changes the logbook
   in a run.
-- It goes under that touch's method and bell. Two touches share their progress just when their bell
-  and the changes of their lead are the same.
-- A drill is at most eight rows of the selected method and bell, and has a row that you slipped at
+- It goes under that touch's method, calls and bell, and changes no other progress. Two touches
+  share their progress just when they have the same bell, the same changes in a plain lead and the
+  same call in every lead.
+- A drill is at most eight rows of the selected touch and bell, and has a row that you slipped at
   in one of your last two tries. While there's such a row, a drill is picked. If one of those slips
   was a wrong move or a missed row, the drill has such a row.
 - A row's guide fades by one step at each clean try, stays at a mistimed one, and is all back after
@@ -96,7 +140,8 @@ Each proof is about the calls that return, so none rules out a panic or a hang.
 - The logbook that a save works out has all the tries that the file had, and then each of this run's
   touches that the file hasn't counted. There's none if the file can't be read. Only a save can
   change a file.
-- Given a logbook, the trainer starts with the method, bell and pace of its last touch.
+- Given a logbook, the trainer starts with the method, bell and pace of its last touch, and a
+  calling that makes that touch's calls in each of its leads.
 
 ## What's checked as it runs
 Going to another screen or starting a touch is refused while one is being rung, since that one
@@ -105,6 +150,10 @@ would never be logged. The saved logbook is checked as it's read.
 ## What's only tested
 - That every course does come round, that a refusal's reason is the right one, and that the standard
   methods are the published ones. Writing the implied places in, for the typing screen.
+- Which methods have calls, and what they are. That a calling of just p's isn't refused if the plain
+  course has that many leads. How many calls affect your bell, the callings that ↑ and ↓ go through,
+  and that a drill never ends between a call and its change.
+- The place bell and the call that a slip shows.
 - Getting a key from the terminal to the ringing screen, and the clock that it's timed by. That the
   band keeps ringing, that Ctrl-Z pauses it, and that a touch ends when it's over or the program
   stops.
@@ -114,4 +163,5 @@ would never be logged. The saved logbook is checked as it's read.
 - Which slip is drilled first, among wrong moves or among mistimed strikes.
 - That a run starts from the logbook that was saved.
 - That a save is made after each touch, and writes the logbook that it worked out. The file's
-  format. Saving with a full disk, a kill, a power cut, a closed terminal and several copies at once.
+  format, and that older logbooks still open. Saving with a full disk, a kill, a power cut, a closed
+  terminal and several copies at once.
