@@ -1,10 +1,13 @@
 # Notes
 
 ## Open questions about the spec
-- **Should a drill stop short of a call that it won't reach?** "Bob!" shows from two rows ahead, in
-  drills too, but she's never to be told of a call that isn't rung. A drill of rows 3 to 10 with a
-  bob in row 12 would break one rule or the other, so it ends at row 9. It could instead run on to
-  the call, and be longer than eight rows.
+- **Which row of the plain course does a row of a touch take its guide from?** The ticket doesn't
+  say, and its cases fit either the same row number or the same work. They differ after the first
+  call: in `b`, the 2 rings 2nds place bell in row 13, where the plain course has 4ths. Going by
+  number would hide the guide for work that she has never rung, against rule 6, and give no credit
+  past row 60. So it goes by the work, as the rules below say.
+- **Should a call that doesn't affect her bell have its guide?** It has, until she tries it, since
+  the plain course can't show that she knows what to do at a call.
 
 ## Rules that must always hold
 1. No bell ever moves more than one place between rows, and every bell rings once in each row.
@@ -15,13 +18,15 @@
    late, which can't be told from one for the next row.
 5. A passage that's picked for me to drill is one that I've really been missing.
 6. My guide line fades only where I ring well, and comes back where I go wrong. If I ring on after
-   getting lost, it comes back at every row that I missed.
+   getting lost, it comes back at every row that I missed. Until I've tried a row in a touch, it's
+   my ringing in the plain course that counts.
 7. My saved progress isn't lost or overwritten.
 8. A keyboard's fast repeats never make or change a mark.
 9. Notation that names all of its places means just those, and my saved progress still opens.
 10. A touch is my method with just the calls that I asked for, from rounds back to rounds.
 11. I'm told of every call two rows before it takes effect, and never of one that isn't rung.
-12. Ringing one touch never changes my progress in another, or in the plain course.
+12. Ringing a touch never changes my guide or my drills in the plain course, or in another touch.
+13. Once I've tried a row in a touch, only that touch changes its guide there.
 
 ## Other rules
 - Notation in which no bell ever moves is refused.
@@ -50,6 +55,17 @@
   one of them if she had struck it and its beat had gone by. Ctrl-Z pauses the band too, and so
   does anything else that holds the program up for over a second.
 - The right move at the wrong time leaves the guide as it was.
+- Until she has tried a row in a touch, its guide follows the row of the plain course, on the same
+  bell, that's as far into a lead of the same place bell. It's whole in a row that a call replaces,
+  and for a place bell that her plain course doesn't have.
+- If her plain course has that place bell in several leads, as the treble's does, it's the lead with
+  the same number, or else the next that has it, counting on round the course.
+- Her first try at a row in a touch goes on from the guide that she was shown, even if another copy
+  of the program has changed the plain course by the time that it's saved. A miss that counts is a
+  try.
+- A touch's drills, and the colors in its diagram, come only from her tries in that touch.
+- A drill stops short of a call that it won't reach: rows 3 to 10 become 3 to 9 if there's a bob in
+  row 12.
 - A slip is offered for drilling until its row has been rung cleanly twice running, in a course or a
   drill. A late or early strike may be drilled, but any wrong move comes before any bad timing, and
   repeated or fresh slips come first.
