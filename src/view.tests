@@ -988,3 +988,26 @@ test "a drill is offered just for the touch and the bell that she slipped in" {
 
   expect trainer.press(right).contains("no recent slips")
 }
+
+// Rings rows 1 to `last` cleanly, but for those given, stops promptly and goes back to the first
+// screen.
+fn Trainer.have_a_go(edit self, last: Int = 8, wrong: [Int] = [], late: [Int] = []) {
+  _ = @press("\r")
+  for row in 1..=last {
+    wrong_key = key_for(if @touch().card.beats[row].move is :hold { :later } else { :hold })
+    error = if late.has(row) { 250 } else { 0 }
+    @strike(row, error, key: if wrong.has(row) { wrong_key } else { none })
+  }
+
+  _ = @press(escape)
+  _ = @press(escape)
+}
+
+test "a drill stops short of a bob that it won't reach, and never calls it" {
+  var trainer = Trainer.new()
+  _ = trainer.press("cb\r")
+  trainer.have_a_go(wrong: [6])
+  expect trainer.line_with("Drill").contains("rows 3 to 9")
+  _ = trainer.press("d")
+  expect trainer.calls_heard(10).is_empty()
+}
