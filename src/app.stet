@@ -4,6 +4,7 @@ import ./calling_draft { CallingDraft }
 import ./change { Bell, Change, Move, Stage }
 import ./draft { Draft }
 import ./drill
+import ./guide { Guide }
 import ./library { Listing }
 import ./logbook { Entry, Line, Logbook, adds_entry }
 import ./meaning { stands_for }
@@ -26,6 +27,8 @@ pub type App {
   pub readonly selected: Size,
   // The state is copied for every event, and a course can be long.
   pub readonly method: Frozen<Method>,
+  // That method with no calls, whose guide a touch starts with.
+  pub readonly plain_course: Frozen<Method>,
   // True once she has asked for a calling in this method, and it has no calls.
   pub readonly is_refused_calls: Bool = false,
   pub readonly bell: Bell,
@@ -37,6 +40,7 @@ pub type App {
   // The method is the one that's selected in the list, and her bell is one of its bells.
   claim @selected < @listings.size and lists(@listings[@selected], @method.lead, @method.stage)
   claim @bell < @method.stage
+  claim @plain_course.lead == @method.lead and @plain_course.calling.is_empty()
 
   // A calling is always one for the selected method.
   claim if @screen is :calling(current) and current.reading is :works(preview) {
@@ -112,7 +116,16 @@ pub fn App.new(take logbook: Logbook) -> App {
   listings = library.standard
   selected = listings.find_where(each => each.name == first_method) else panic("it's listed")
   method = method_for(listings[selected])
-  var app = App { listings, selected, method, bell: first_bell, pace: logbook.pace, logbook }
+  var app = App {
+    listings,
+    selected,
+    method,
+    plain_course: method,
+    bell: first_bell,
+    pace: logbook.pace,
+    logbook,
+  }
+
   for line in app.logbook.lines.keys() { _ = app.add_listing(line.notation, line.stage) }
   if copy app.logbook.last_line is some(line) {
     app.select(app.add_listing(line.notation, line.stage))
@@ -162,6 +175,8 @@ pub fn App.progress(self) -> Progress {
   @logbook.progress(Line.of(@method, @bell))
 }
 
+pub fn App.guide(self) -> Guide { Guide.new(@logbook, @plain_course, @method, @bell) }
+
 // Selects a method's plain course.
 pub fn App.select(edit self, position: Size) {
   require @screen is not :calling(_)
@@ -170,7 +185,8 @@ pub fn App.select(edit self, position: Size) {
 
   @selected = position
   @is_refused_calls = false
-  @method = method_for(@listings[position])
+  @plain_course = method_for(@listings[position])
+  @method = @plain_course
   @bell = min(@bell, @method.stage - 1)
 }
 

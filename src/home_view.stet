@@ -53,11 +53,10 @@ fn details(app: App) {
   setting("Timing", "t  ", [
     Run { text: "{app.pace.tolerance.name}, within {app.pace.tolerance_ms()} ms" },
   ])
-  learned = app.progress()
-  faded = learned.percent_faded(app.method.change_count())
-  setting("Guide", "   ", [Run { text: "{faded}% faded" }])
+  setting("Guide", "   ", [Run { text: "{app.guide().percent_faded()}% faded" }])
   setting("Drill", "d  ", [drill_offer(app)])
   ui.label("")
+  learned = app.progress()
   ui.canvas(
     (edit frame) => diagram.draw(edit frame, app.method, app.bell, row => row_style(learned, row))
   )

@@ -51,17 +51,6 @@ pub fn Progress.record(edit self, row: Int, outcome: Outcome) {
   @rows[row] = History { latest: outcome, previous: @rows.get(row)?.latest, fade }
 }
 
-// How much of the guide has faded over a course, which is 100 only once all of it has gone.
-pub fn Progress.percent_faded(self, change_count: Int) -> Int {
-  require change_count > 0
-
-  claim (result == 100) == every row in 1..=change_count { @fade(row) == fully_faded }
-
-  var total = 0
-  for row in 1..=change_count { total += @fade(row) }
-  100 * total / (fully_faded * change_count)
-}
-
 test "three clean tries fade a row, a late one leaves it, and a wrong one brings it back" {
   var progress = Progress.new()
   tries: List<Outcome> = [:clean, :mistimed, :clean, :clean, :clean, :lost]

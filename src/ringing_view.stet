@@ -27,7 +27,7 @@ pub fn show(edit app: App) {
       ui.styled_text(wording.tally(ringing.tally()), wraps: false)
     })
 
-    ui.canvas((edit frame) => rows_view.draw(edit frame, ringing, app.progress()))
+    ui.canvas((edit frame) => rows_view.draw(edit frame, ringing, app.guide()))
     ui.label(call(ringing), style: styles.strong, align: :center)
     ui.label(help, style: styles.muted, align: :center)
   }

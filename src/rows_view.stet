@@ -1,8 +1,9 @@
 // Draws the rows of a touch as they climb the screen, with her line through them and her marks.
 import extra/tui { Frame, Run, Style }
 import ./change { symbol }
+import ./guide { Guide }
 import ./plot { Plot, dots_across, dots_down }
-import ./progress { Fade, Progress }
+import ./progress { Fade }
 import ./rhythm { is_handstroke }
 import ./styles
 import ./touch { Touch, count_in_rows }
@@ -50,7 +51,7 @@ table guide_pen(fade: Fade) -> Pen? {
   else => none
 }
 
-pub fn draw(edit frame: Frame, ringing: Touch, learned: Progress) {
+pub fn draw(edit frame: Frame, ringing: Touch, guide: Guide) {
   grid = Grid.new(frame, ringing)
   reach = frame.rows / lines_per_row + 1
   first = max(grid.current_row - reach, ringing.passage.first - count_in_rows)
@@ -61,14 +62,14 @@ pub fn draw(edit frame: Frame, ringing: Touch, learned: Progress) {
       draw_lead_end(edit frame, grid, ringing, row)
     }
 
-    if row > 0 { plot_move(edit path, grid, ringing, row, learned.fade(row)) }
+    if row > 0 { plot_move(edit path, grid, ringing, row, guide.fade(row)) }
   }
 
   path.paint(edit frame)
   for row in first..=last {
     draw_label(edit frame, grid, ringing, row)
     for place in 0..ringing.method.stage { draw_blow(edit frame, grid, ringing, row, place) }
-    draw_target(edit frame, grid, ringing, row, learned.fade(row))
+    draw_target(edit frame, grid, ringing, row, guide.fade(row))
     frame.put_row(grid.column(ringing.method.stage - 1) + 3, grid.line(row), marks(ringing, row))
   }
 

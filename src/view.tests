@@ -4,6 +4,7 @@ import ./calling { Call }
 import ./change { Move, row_text, symbol }
 import ./logbook { Logbook }
 import ./progress { Outcome }
+import ./styles
 import ./touch { Touch }
 
 const up = "\x1b[A"
@@ -276,11 +277,15 @@ test "stopping in the count-in goes back to the list" {
   expect trainer.press(escape).contains("Stedman Doubles")
 }
 
+fn dots_in(text: Str) -> Int {
+  patterns = text.char_list().filter(char => is_braille(char))
+  patterns.sum(char => (Int(char) - 0x2800).to_radix(2, 1).count("1"))
+}
+
 // Counts the Braille dots on the screen, once the band has reached that row.
 fn Trainer.guide_dots_at(edit self, row: Int) -> Int {
   @wait_until(@touch().rhythm.blow_time(row, 0))
-  patterns = @screen().char_list().filter(char => is_braille(char))
-  patterns.sum(char => (Int(char) - 0x2800).to_radix(2, 1).count("1"))
+  dots_in(@screen())
 }
 
 test "the guide fades with each clean course, and comes back where she goes wrong" {
@@ -714,10 +719,12 @@ fn Trainer.choose(edit self, name: Str) {
   _ = @press(up.repeat(@app.selected) + down.repeat(position))
 }
 
-// What the first screen says has been selected.
-fn Trainer.calling_shown(edit self) -> Text {
-  (@line_with("Calling").cut_text("Calling c").1 else "").replace("│", "").trim()
+// What the first screen says after this name and its key.
+fn Trainer.setting_shown(edit self, name: Str, key: Str) -> Text {
+  (@line_with(name).cut_text("{name} {key}").1 else "").replace("│", "").trim()
 }
+
+fn Trainer.calling_shown(edit self) -> Text { @setting_shown("Calling", "c") }
 
 test "as she types a calling, she sees its length, its calls and how many affect her" {
   var trainer = Trainer.new()
@@ -1010,4 +1017,85 @@ test "a drill stops short of a bob that it won't reach, and never calls it" {
   expect trainer.line_with("Drill").contains("rows 3 to 9")
   _ = trainer.press("d")
   expect trainer.calls_heard(10).is_empty()
+}
+
+// Watches a touch, or the drill, as far as row `last`, and goes back to the first screen. Returns
+// how faded the line into each row was drawn, as a digit. Just a whole line has its circle.
+fn Trainer.drawn_guide(edit self, last: Int, start_key: Str = "\r") -> Text {
+  _ = @press(start_key)
+  ringing = @touch()
+  var fades = ""
+  for row in ringing.passage.first..=last {
+    @wait_until(ringing.rhythm.blow_time(row, 0) - 50)
+    screen = @screen()
+    lines = screen.lines()
+    at = lines.find_where(line => line.contains("▸")) else panic("no current row in {screen}")
+    fade = [4, 2, 1, 0].find(dots_in(lines[at - 1])) else panic("an odd line in {screen}")
+    expect lines[at].contains("○") == (fade == 0)
+    fades.add_int(fade)
+  }
+
+  while @app.screen is not :home { _ = @press(escape) }
+  fades
+}
+
+// Selects the calling, and returns what the first screen says of its guide and its drill.
+fn Trainer.standing_in(edit self, typed: Str) -> Text {
+  _ = @press("c{typed}\r")
+  "{@setting_shown("Guide", "")}, {@setting_shown("Drill", "d")}"
+}
+
+fn after_clean_goes(count: Int) -> Trainer {
+  var trainer = Trainer.new()
+  for _ in 0..count { trainer.have_a_go() }
+  trainer
+}
+
+test "a new touch has the guide that she has earned in the plain course, and no drill" {
+  (goes, percent, drawn) = each((1, 3, "11111111000"), (3, 11, "33333333000"))
+  var trainer = after_clean_goes(goes)
+  expect trainer.standing_in("pbp") == "{percent}% faded, no recent slips"
+  expect trainer.drawn_guide(11) == drawn
+}
+
+test "another bell or another method gets no credit" {
+  var trainer = after_clean_goes(3)
+  _ = trainer.press(right)
+  expect trainer.standing_in("pbp") == "0% faded, no recent slips"
+  _ = trainer.press(left)
+  trainer.choose("Little Bob Minor")
+  expect trainer.standing_in("b") == "0% faded, no recent slips"
+}
+
+test "a slip in the plain course brings back a touch's guide, but isn't drilled or colored there" {
+  var trainer = after_clean_goes(3)
+  trainer.have_a_go(wrong: [5])
+  expect trainer.standing_in("") == "11% faded, rows 1 to 8"
+  expect trainer.standing_in("pbp") == "9% faded, no recent slips"
+  expect trainer.drawn_guide(8) == "33330333"
+  diagram = trainer.frame().runs().flat_map(line => line.filter(run => dots_in(run.text) > 0))
+  expect not diagram.is_empty() and diagram.all(run => run.style == styles.line)
+}
+
+test "once she knows the plain course, a new touch has its guide just at the calls" {
+  var trainer = Trainer.new()
+  for _ in 0..3 { trainer.have_a_go(last: 60) }
+  expect trainer.standing_in("b") == "91% faded, no recent slips"
+  expect trainer.drawn_guide(36) == "333333333330".repeat(3)
+}
+
+test "after a call, she has credit for the place bell that she knows, and not for the row number" {
+  var trainer = Trainer.new()
+  trainer.have_a_go(last: 24)
+
+  // She has rung 2nds and 4ths place bells, and singles give her 2nds, 3rds and 2nds again.
+  _ = trainer.standing_in("s")
+  expect trainer.drawn_guide(32) == "111111111110" + "000000000000" + "11111111"
+}
+
+test "a drill has the plain course's guide in the rows that she hasn't tried" {
+  var trainer = after_clean_goes(2)
+  _ = trainer.standing_in("pbp")
+  trainer.have_a_go(last: 1, wrong: [1])
+  expect trainer.drawn_guide(8, start_key: "d") == "02222222"
 }
