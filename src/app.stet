@@ -42,6 +42,9 @@ pub type App {
   claim @bell < @method.stage
   claim @plain_course.lead == @method.lead and @plain_course.calling.is_empty()
 
+  // What she's ringing stays selected, so the selected guide is its own.
+  claim if @screen is :ringing(rung) { rung.method == @method and rung.bell == @bell }
+
   // A calling is always one for the selected method.
   claim if @screen is :calling(current) and current.reading is :works(preview) {
     preview.made.lead == @method.lead and preview.made.stage == @method.stage
@@ -179,7 +182,7 @@ pub fn App.guide(self) -> Guide { Guide.new(@logbook, @plain_course, @method, @b
 
 // Selects a method's plain course.
 pub fn App.select(edit self, position: Size) {
-  require @screen is not :calling(_)
+  require @screen is not :calling(_) | :ringing(_)
 
   claim @selected == position and @listings == old @listings and @method.calling.is_empty()
 
@@ -191,6 +194,8 @@ pub fn App.select(edit self, position: Size) {
 }
 
 pub fn App.step_bell(edit self, step: Int) {
+  require not @is_ringing()
+
   claim @method == old @method
 
   @bell = (@bell + step).floor_mod(@method.stage)
@@ -386,7 +391,9 @@ pub fn App.stand(edit self) {
   :ringing(ringing) = @screen else return
   rung = ringing.stopped()
   line = Line.of(rung.method, rung.bell)
-  entry = Entry { line, pace: rung.pace, outcomes: rung.outcomes() }
+  (outcomes, shown) = (rung.outcomes(), @guide())
+  credits = Map.of(outcomes.keys(), row => (row, shown.credit(row)))
+  entry = Entry { line, pace: rung.pace, outcomes, credits }
   if not entry.outcomes.is_empty() {
     @logbook.add(entry)
     @entries.push(Frozen.of(entry))

@@ -32,7 +32,7 @@ pub fn Guide.new(
 pub fn Guide.fade(self, row: Int) -> Fade { @own.rows.get(row)?.fade else @credit(row) }
 
 // How far the plain course has faded this row's work.
-fn Guide.credit(self, row: Int) -> Fade {
+pub fn Guide.credit(self, row: Int) -> Fade {
   if @plain.rows.is_empty() { return 0 }
   same_work = plain_row(@plain_course, @method, @bell, row) else return 0
   @plain.fade(same_work)

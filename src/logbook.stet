@@ -5,7 +5,7 @@ import ./change { Bell, Stage }
 import ./meaning { stands_for, stands_in_full_for }
 import ./method { Method }
 import ./notation as place_notation
-import ./progress { History, Outcome, Progress, after_try }
+import ./progress { Fade, History, Outcome, Progress, after_try }
 import ./rhythm { Pace }
 
 // One bell's path through a touch of a method, whose notation is spelled out in full. `calls` has
@@ -34,8 +34,16 @@ pub proof fn lines_are_told_apart(a: Method, a_bell: Bell, b: Method, b_bell: Be
   }
 }
 
-// What one touch adds to the logbook. `outcomes` goes by row number.
-pub data Entry { line: Line, pace: Pace, outcomes: Map<Int, Outcome> }
+// What one touch adds to the logbook. `outcomes` goes by row number. `credits` has how far the
+// plain course had faded those rows as she rang, since it may change before the entry is saved.
+pub data Entry {
+  line: Line,
+  pace: Pace,
+  outcomes: Map<Int, Outcome>,
+  credits: Map<Int, Fade> = Map(),
+}
+
+pub fn Entry.credit(self, row: Int) -> Fade { @credits.get(row) else 0 }
 
 // `last_line` and `pace` are those of her latest touch, so that she can carry on from there.
 pub type Logbook {
@@ -78,7 +86,7 @@ pub spec fn adds_entry(before: Logbook, after: Logbook, entry: Entry) -> Bool {
   after.last_line == entry.line and after.pace == entry.pace and every line: Line {
     every row: Int {
       outcome = if line == entry.line { entry.outcomes.get(row) } else { none }
-      after.history(line, row) == after_try(before.history(line, row), outcome)
+      after.history(line, row) == after_try(before.history(line, row), outcome, entry.credit(row))
     }
   }
 }
@@ -105,9 +113,10 @@ pub fn Logbook.add(edit self, entry: Entry) {
   for row, outcome in entry.outcomes {
     invariant every each: Int {
       done = if _rest.has(each) { none } else { entry.outcomes.get(each) }
-      progress.rows.get(each) == after_try((old self).history(entry.line, each), done)
+      progress.rows.get(each)
+        == after_try((old self).history(entry.line, each), done, entry.credit(each))
     }
 
-    progress.record(row, outcome)
+    progress.record(row, outcome, entry.credit(row))
   }
 }

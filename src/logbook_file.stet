@@ -57,7 +57,11 @@ spec fn after_entries(
 
   last = entries.last() else return before
   earlier = after_entries(before, entries[..entries.size - 1], line, row)
-  if last.line == line { after_try(earlier, last.outcomes.get(row)) } else { earlier }
+  if last.line == line {
+    after_try(earlier, last.outcomes.get(row), last.credit(row))
+  } else {
+    earlier
+  }
 }
 
 // True if `now` has all that `was` has, and each of this run's entries once.

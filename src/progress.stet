@@ -20,9 +20,10 @@ pub fn Progress.new() -> Progress { Progress {} }
 pub fn Progress.fade(self, row: Int) -> Fade { @rows.get(row)?.fade else 0 }
 
 // A row's history after a touch, which has an `outcome` for it if it says anything about that row.
-pub spec fn after_try(before: History?, outcome: Outcome?) -> History? {
+// Her first try goes on from `credit`.
+pub spec fn after_try(before: History?, outcome: Outcome?, credit: Fade) -> History? {
   latest = outcome else return before
-  fade = before?.fade else 0
+  fade = before?.fade else credit
   History {
     latest,
     previous: before?.latest,
@@ -30,21 +31,22 @@ pub spec fn after_try(before: History?, outcome: Outcome?) -> History? {
   }
 }
 
-pub fn Progress.record(edit self, row: Int, outcome: Outcome) {
-  claim @rows.get(row) == after_try((old @rows).get(row), outcome)
+pub fn Progress.record(edit self, row: Int, outcome: Outcome, credit: Fade = 0) {
+  claim @rows.get(row) == after_try((old @rows).get(row), outcome, credit)
   claim @rows.get(row) is some(history)
     and history.latest == outcome
     and history.previous == (old @rows).get(row)?.latest
   claim every other: Int { other == row or @rows.get(other) == (old @rows).get(other) }
 
   // The guide is never taken away for a slip, and it's all there again where she got lost.
-  claim (@fade(row) > (old self).fade(row))
-    == (outcome is :clean and (old self).fade(row) < fully_faded)
-  claim if outcome is :lost { @fade(row) == 0 } else { @fade(row) >= (old self).fade(row) }
+  spec shown = if (old @rows).has(row) { (old self).fade(row) } else { credit }
+  claim (@fade(row) > shown) == (outcome is :clean and shown < fully_faded)
+  claim if outcome is :lost { @fade(row) == 0 } else { @fade(row) >= shown }
 
+  before = @rows.get(row)?.fade else credit
   fade = match outcome {
-    :clean => min(@fade(row) + 1, fully_faded)
-    :mistimed => @fade(row)
+    :clean => min(before + 1, fully_faded)
+    :mistimed => before
     :lost => 0
   }
 

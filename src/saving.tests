@@ -2,8 +2,10 @@
 import json { Json }
 import extra/tui
 import server/scenarios { HostProcess, main_host, read_file, start_command, wait, write_file }
+import ./app { App }
 import ./logbook { Line, Logbook }
 import ./main
+import ./progress { History }
 
 fn start_trainer() -> HostProcess {
   trainer = start_command("", has_terminal: true)
@@ -190,5 +192,89 @@ test "a logbook from before there were calls opens at the plain course" with sce
     for shown in ["plain course", "60 changes", "[2]", " 1% faded", "rows 9 to 16"] {
       expect opening.contains(shown)
     }
+  })
+}
+
+// The keys for rows 1 to 8 of Plain Bob Minor on the 2, with her place in each.
+const first_strikes: List<(Text, Int)> = [
+  ("j", 0),
+  ("k", 0),
+  ("l", 1),
+  ("l", 2),
+  ("l", 3),
+  ("l", 4),
+  ("l", 5),
+  ("k", 5),
+]
+
+// Rings those rows cleanly, but for those given, stops promptly and goes back to the first screen.
+fn have_a_go(trainer: HostProcess, late: Int? = none, wrong: Int? = none) {
+  trainer.type_text("\r")
+  var elapsed = 0
+  for at, (key, place) in first_strikes {
+    beat = 5400 + 400 * (6 * at + at / 2 + place) + if late == at + 1 { 250 } else { 0 }
+    wait(Duration.from_ms(beat - elapsed))
+    elapsed = beat
+    trainer.type_text(if wrong == at + 1 { "j" } else { key })
+  }
+
+  for _ in 0..2 { _ = type_keys(trainer, "\x1b") }
+}
+
+fn saved_logbook() -> Logbook { json.decode<Contents>(read_file(state_path) else "").logbook }
+
+// The guide in rows 1 to 8 of the touch that the next run would start with.
+fn saved_guide() -> List<Int> {
+  guide = App.new(saved_logbook()).guide()
+  List.filled_by(8, at => guide.fade(at + 1))
+}
+
+test "her first tries in a touch are the same when she quits and starts again" with scenarios {
+  scenarios.run(main.main, autostart: false, settings: [state_setting], () => {
+    first = start_trainer()
+    have_a_go(first)
+    _ = type_keys(first, "cpbp\r")
+    have_a_go(first, late: 3, wrong: 5)
+    before = screen(first)
+    first.type_text("q")
+    expect first.wait_for_exit(1s) == 0 and saved_guide() == [2, 2, 1, 2, 0, 2, 2, 2]
+
+    next = start_trainer()
+    expect screen(next) == before and before.contains(" 6% faded")
+    plain = type_keys(next, "c\r")
+    expect plain.contains(" 4% faded") and plain.contains("no recent slips")
+  })
+}
+
+test "another copy's plain course doesn't change a first try that's saved late" with scenarios {
+  scenarios.run(main.main, autostart: false, settings: [state_setting], () => {
+    first = start_trainer()
+    have_a_go(first)
+    _ = type_keys(first, "cpbp\r")
+    main_host().edit_disk((edit disk) => disk.free_bytes = 0)
+    have_a_go(first)
+    expect screen(first).contains("Progress isn't saved")
+
+    main_host().edit_disk((edit disk) => disk.free_bytes = 1_000_000)
+    have_a_go(start_trainer(), wrong: 5)
+    expect saved_guide() == [2, 2, 2, 2, 0, 2, 2, 2]
+    first.type_text("q")
+    expect first.wait_for_exit(1s) == 0 and saved_guide() == [2, 2, 2, 2, 2, 2, 2, 2]
+  })
+}
+
+test "copies that try a row of a touch at the same time get its credit once" with scenarios {
+  scenarios.run(main.main, autostart: false, settings: [state_setting], () => {
+    ring_and_stand([start_trainer()])
+    trainers = [start_trainer(), start_trainer()]
+    for trainer in trainers { _ = type_keys(trainer, "cpbp\r") }
+    for trainer in trainers { trainer.type_text("\r") }
+    wait(5650ms)
+    for trainer in trainers { trainer.type_text("j") }
+    wait(100ms)
+    for trainer in trainers { trainer.type_text("\x1b") }
+    wait(1s)
+    expect App.new(saved_logbook()).progress().rows[1]
+      == History { latest: :mistimed, previous: :mistimed, fade: 1 }
   })
 }

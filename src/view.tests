@@ -1099,3 +1099,65 @@ test "a drill has the plain course's guide in the rows that she hasn't tried" {
   trainer.have_a_go(last: 1, wrong: [1])
   expect trainer.drawn_guide(8, start_key: "d") == "02222222"
 }
+
+fn Trainer.start_again(edit self) {
+  @app = App.new(@app.logbook)
+  _ = @frame()
+}
+
+// After one clean go in the plain course, she rings pbp with a late row 3 and a wrong row 5.
+fn after_first_tries() -> Trainer {
+  var trainer = after_clean_goes(1)
+  _ = trainer.standing_in("pbp")
+  trainer.have_a_go(wrong: [5], late: [3])
+  trainer
+}
+
+test "her first try at a row in a touch goes on from the plain course's guide" {
+  var trainer = after_first_tries()
+  if each(false, true) { trainer.start_again() }
+  expect trainer.standing_in("pbp") == "6% faded, rows 1 to 8"
+  expect trainer.drawn_guide(9) == "221202220"
+  expect trainer.standing_in("") == "4% faded, no recent slips"
+  expect trainer.drawn_guide(9) == "111111110"
+}
+
+test "the plain course no longer changes a row that she has tried in a touch" {
+  var trainer = after_first_tries()
+  _ = trainer.standing_in("")
+  for _ in 0..2 { trainer.have_a_go() }
+  expect trainer.standing_in("") == "13% faded, no recent slips"
+  expect trainer.standing_in("pbp") == "6% faded, rows 1 to 8"
+  expect trainer.drawn_guide(9) == "221202220"
+  expect trainer.standing_in("ps") == "8% faded, no recent slips"
+  expect trainer.drawn_guide(9) == "333333330"
+
+  _ = trainer.standing_in("")
+  trainer.have_a_go(wrong: [1, 2, 3])
+  _ = trainer.standing_in("pbp")
+  expect trainer.drawn_guide(9) == "221202220"
+}
+
+test "a miss that counts is a try, and any other silent row still follows the plain course" {
+  var trainer = after_clean_goes(2)
+  _ = trainer.press("cpbp\r\r")
+  trainer.strike(4)
+  trainer.wait_until(trainer.touch().rhythm.blow_time(9, 0))
+  _ = trainer.press(escape)
+  _ = trainer.press(escape)
+  expect trainer.drawn_guide(8) == "22030222"
+  _ = trainer.standing_in("")
+  trainer.have_a_go()
+  _ = trainer.standing_in("pbp")
+  expect trainer.drawn_guide(8) == "33030333"
+}
+
+test "a first try in a drill goes on from the plain course too, and changes no other lead" {
+  var trainer = after_clean_goes(1)
+  _ = trainer.standing_in("b")
+  trainer.have_a_go(last: 1, wrong: [1])
+  _ = trainer.press("d")
+  trainer.ring_through()
+  _ = trainer.press(escape)
+  expect trainer.drawn_guide(20) == "122222220000" + "11111111"
+}
