@@ -278,3 +278,34 @@ test "copies that try a row of a touch at the same time get its credit once" wit
       == History { latest: :mistimed, previous: :mistimed, fade: 1 }
   })
 }
+
+// This is as the program saved it, after three clean goes in the plain course and one at pbp.
+test "a touch keeps the guide that it had before touches got credit" with scenarios {
+  scenarios.run(main.main, autostart: false, settings: [state_setting], () => {
+    line = `{"stage":6,"notation":"x16x16x16x16x16x12","bell":1`
+    touch = line + `,"calls":["plain","bob","plain","plain","bob","plain"]}`
+    thrice =
+      List.filled_by(8, at => "[{at + 1}," + `{"latest":"clean","previous":"clean","fade":3}]`)
+    once = List.filled_by(4, at => "[{at + 1}," + `{"latest":"clean","fade":1}]`)
+    write_file(
+      state_path,
+      `{"logbook":{"lines":[[`
+        + line
+        + `},{"rows":[`
+        + thrice.join(",")
+        + "]}],"
+        + "["
+        + touch
+        + `,{"rows":[`
+        + once.join(",")
+        + `]}]],"last_line":`
+        + touch
+        + `,"pace":{"gap":400,"tolerance":"fair"}},"entries_by_run":{"1c90f56e2957c53f":4}}`,
+    )
+    trainer = start_trainer()
+    expect screen(trainer).contains(" 7% faded") and saved_guide() == [1, 1, 1, 1, 3, 3, 3, 3]
+    have_a_go(trainer)
+    expect saved_guide() == [2, 2, 2, 2, 3, 3, 3, 3]
+    expect type_keys(trainer, "c\r").contains("13% faded")
+  })
+}
