@@ -4,7 +4,7 @@ import ./calling_draft { CallingDraft }
 import ./change { Bell, Change, Move, Stage }
 import ./draft { Draft }
 import ./drill
-import ./guide { Guide }
+import ./guide { Guide, credit_meant, fade_meant }
 import ./library { Listing }
 import ./logbook { Entry, Line, Logbook, adds_entry }
 import ./meaning { stands_for }
@@ -92,6 +92,7 @@ spec fn logs_touch(before: App, after: App, rung: Touch) -> Bool {
     and entry.line == Line.of(rung.method, rung.bell)
     and entry.pace == rung.pace
     and (every row: Int { entry.outcomes.get(row) == rung.earned(row) })
+    and (every row, _ in entry.outcomes { entry.credit(row) == before.credit(row) })
     and adds_entry(before.logbook, after.logbook, entry)
 }
 
@@ -178,7 +179,19 @@ pub fn App.progress(self) -> Progress {
   @logbook.progress(Line.of(@method, @bell))
 }
 
-pub fn App.guide(self) -> Guide { Guide.new(@logbook, @plain_course, @method, @bell) }
+spec fn App.credit(self, row: Int) -> Int {
+  credit_meant(@logbook, @plain_course, @method, @bell, row)
+}
+
+spec fn App.fade(self, row: Int) -> Int { fade_meant(@logbook, @plain_course, @method, @bell, row) }
+
+pub fn App.guide(self) -> Guide {
+  claim every row: Int {
+    result.credit(row) == @credit(row) and result.fade(row) == @fade(row)
+  }
+
+  Guide.new(@logbook, @plain_course, @method, @bell)
+}
 
 // Selects a method's plain course.
 pub fn App.select(edit self, position: Size) {
@@ -383,6 +396,20 @@ pub fn App.stand(edit self) {
       every last, _ in marks {
         every row in first..last {
           marks.has(row) or is_lost(@logbook.history(Line.of(before.method, before.bell), row))
+        }
+      }
+    }
+  }
+
+  // Each row's guide goes on from what she was shown, whether or not it's her first try there.
+  claim if old @screen is :ringing(before) {
+    every row: Int {
+      if before.stopped().earned(row) is some(outcome) {
+        shown = (old self).fade(row)
+        @fade(row) == match outcome {
+          :clean => min(shown + 1, 3)
+          :mistimed => shown
+          :lost => 0
         }
       }
     }
