@@ -156,8 +156,26 @@ with tempfile.TemporaryDirectory() as folder:
         trainer.wait_for("ring it again")
         trainer.quit()
 
+    # Once she knows all of that plain course, the touch has its guide just at its three bobs, and
+    # in the row that she has tried.
+    with open(path) as file:
+        saved = json.load(file)
+    plain_course = {key: saved["logbook"]["last_line"][key] for key in ("stage", "notation", "bell")}
+    known = [[row, {"latest": "clean", "previous": "clean", "fade": 3}] for row in range(1, 10_001)]
+    saved["logbook"]["lines"].append([plain_course, {"rows": known}])
+    with open(path, "w") as file:
+        json.dump(saved, file)
+
     with Trainer(folder) as trainer:
         trainer.wait_for("6 bells, 6,000 changes")
+        trainer.wait_for("99% faded")
+        trainer.type("\r")
+        trainer.wait_for("Row 3 of 6000")
+        assert "○" not in trainer.screen.text(), trainer.screen.text()
+        trainer.type("\x1b")
+        trainer.wait_for("ring it again")
+        trainer.type("\x1b")
+        trainer.wait_for("99% faded")
 
         # A call comes up in real time, and is marked once it has been rung.
         trainer.type("nx1x1\rcb\r\r")
