@@ -5,7 +5,8 @@
   say, and its cases fit either the same row number or the same work. They differ after the first
   call: in `b`, the 2 rings 2nds place bell in row 13, where the plain course has 4ths. Going by
   number would hide the guide for work that she has never rung, against rule 6, and give no credit
-  past row 60. So it goes by the work, as the rules below say.
+  past row 60. So it goes by the work: the same point of the same place bell, and never a row that
+  a call replaces.
 - **Should a call that doesn't affect her bell have its guide?** It has, until she tries it, since
   the plain course can't show that she knows what to do at a call.
 
@@ -55,15 +56,12 @@
   one of them if she had struck it and its beat had gone by. Ctrl-Z pauses the band too, and so
   does anything else that holds the program up for over a second.
 - The right move at the wrong time leaves the guide as it was.
-- Until she has tried a row in a touch, its guide follows the row of the plain course, on the same
-  bell, that's as far into a lead of the same place bell. It's whole in a row that a call replaces,
-  and for a place bell that her plain course doesn't have.
-- If her plain course has that place bell in several leads, as the treble's does, it's the lead with
-  the same number, or else the next that has it, counting on round the course.
+- If her plain course has a place bell in several leads, as the treble's does, a touch takes its
+  guide from the lead with the same number, or else the next that has it, counting on round the
+  course.
 - Her first try at a row in a touch goes on from the guide that she was shown, even if another copy
   of the program has changed the plain course by the time that it's saved. A miss that counts is a
   try.
-- A touch's drills, and the colors in its diagram, come only from her tries in that touch.
 - A drill stops short of a call that it won't reach: rows 3 to 10 become 3 to 9 if there's a bob in
   row 12.
 - A slip is offered for drilling until its row has been rung cleanly twice running, in a course or a

@@ -77,6 +77,11 @@ Each bell of each touch has its own guide and drills. Callings that ring the sam
 lead, are one touch, which is remembered by its shortest calling. Changing bell keeps your calling,
 and changing method goes back to the plain course.
 
+Until you try a row in a touch, its guide follows your plain course on the same bell, at the same
+point of the same place bell. It's whole where a call replaces the row, and for a place bell that
+you haven't rung in the plain course. Your first try goes on from there, and after that only the
+touch changes that row. A touch's drills and its diagram's colors come only from your tries in it.
+
 ## What's proved
 Each proof is about the calls that return, so none rules out a panic or a hang.
 
@@ -137,6 +142,12 @@ Each proof is about the calls that return, so none rules out a panic or a hang.
   was a wrong move or a missed row, the drill has such a row.
 - A row's guide fades by one step at each clean try, stays at a mistimed one, and is all back after
   a wrong move or a logged miss. So it's all back at every row that you missed between two strikes.
+- Until you try a row in a touch, its guide is that of a row of the plain course, on the same bell,
+  that's as far into its lead and has the same move from the same place. That's the row with the
+  same number, if it's one of them. The guide is whole if there's no such row, if you haven't tried
+  that one, or if a call replaces yours. Your first try goes on from that guide.
+- Ringing a touch changes no guide in the plain course or in another touch. Once you've tried a row
+  in a touch, ringing anything else leaves its guide alone.
 - The logbook that a save works out has all the tries that the file had, and then each of this run's
   touches that the file hasn't counted. There's none if the file can't be read. Only a save can
   change a file.
@@ -145,7 +156,8 @@ Each proof is about the calls that return, so none rules out a panic or a hang.
 
 ## What's checked as it runs
 Going to another screen or starting a touch is refused while one is being rung, since that one
-would never be logged. The saved logbook is checked as it's read.
+would never be logged. So is changing the method or the bell, whose guide it has. The saved
+logbook is checked as it's read.
 
 ## What's only tested
 - That every course does come round, that a refusal's reason is the right one, and that the standard
@@ -154,6 +166,8 @@ would never be logged. The saved logbook is checked as it's read.
   course has that many leads. How many calls affect your bell, the callings that ↑ and ↓ go through,
   and that a drill never ends between a call and its change.
 - The place bell and the call that a slip shows.
+- Which row of the plain course gives its guide, if several have the same work and none has the same
+  number. The percentage faded, except that it's 100 just when all of the guide has gone.
 - Getting a key from the terminal to the ringing screen, and the clock that it's timed by. That the
   band keeps ringing, that Ctrl-Z pauses it, and that a touch ends when it's over or the program
   stops.
