@@ -1,0 +1,58 @@
+# Reviews
+
+## 2027-01-06, at 082be50
+One small bug. Everything here was seen in the built program, through a pseudo-terminal and in real
+time. The method is Plain Bob Minor and the bell is 2, unless it says otherwise.
+
+### Bug: an early press after a slip still counts as a strike if she pauses in that row
+**Input.** At the default pace, ring row 1 cleanly. Press `k` for row 2, 1.9 s late, which shows as
+an early press in row 3. Press Space 0.7 s before row 3's beat, and Space again to carry on. Press
+nothing more, and Esc at row 6's beat.
+
+**The right answer.** Row 1 is her only strike, so row 1 is saved as clean, row 2 as lost, and
+nothing else. NOTES.md says that after a slip an early press "doesn't count as a strike if she
+pauses or stops in that row", and README.md called that proved. It's what is saved if she never
+makes the late press, or presses Esc during the pause.
+
+**What it did.** The results list row 3 as "wrong move, early 1300 ms". Rows 3 and 4 are saved as
+lost too, so they get their whole guide back and count toward drills, though she only watched them.
+
+It can also hide a miss. Ring rows 1 and 2, press `l` 1.8 s late for row 3, pause in row 4 and carry
+on, let row 4 go by, and ring rows 5 and 6. Row 4 should be missed, which brings its guide back
+(rule 6). It's shown as "✓ move, early 1000 ms" and saved as mistimed, which leaves a guide as it
+was. If she presses again in the row that she paused in, all is well.
+
+### For the owner to decide
+These are known gaps or follow the written rules, but each could hurt a ringer.
+- **One slip can cost two rows.** At 150 ms, `k` for row 2 pressed 1.2 s late lands on row 3's beat.
+  Row 2 is missed, and row 3 is saved as a wrong move. SPEC.md's "never spoils" has no such limit.
+- **A held key's first repeat is a press.** At 150 ms, ring row 2 cleanly, hold `k` for 0.8 s (with
+  repeats from 0.66 s) and stop. Row 3 is saved as a wrong move, and a drill is offered.
+- **A slow stop loses a row's credit for good.** With rows 1 to 8 known in the plain course, ring
+  rows 1 to 4 of `pbp` and press Esc two rows later. Row 5 has its whole guide and is drilled, and
+  the plain course can no longer fade it.
+- **Wrong presses off the beat leave no trace** if the right one comes on it. Three stray presses in
+  each of eight rows, and a right one, gave eight clean rows and faded the guide.
+- **Typed Grandsire gets other calls, or none.** Grandsire Minor (`36,16x16x16x`) is given bob 14
+  and single 1234, which aren't Grandsire's. Grandsire Cinques is said to have no calls.
+- **The treble's credit goes by the lead.** With its first lead known, `b` is 30% faded, though the
+  treble does the same work in all three leads.
+- **A second copy doesn't see a slip in the first.** After a wrong move in row 3 of the plain course
+  was saved by one copy, an older one still gave `pbp` no guide there, and a late try kept it so.
+- **A logbook that's deleted during a run** is written again with just that run's touches, and no
+  warning, though the program still had the rest.
+- **A logbook.json that's a link to another folder** stops it from starting, with advice about
+  package.stet. A linked folder works.
+- **A huge logbook makes her late.** With 860,000 saved rows, presses on the beat were marked 27 ms
+  late on average, and five of ten failed strict timing at 150 ms. With 77,000 rows it was 2 ms.
+
+### Tried, and found right
+- About 450 random callings in eight methods, on 5 to 12 bells, against a separate model: length,
+  falseness, refusals and the calls that affect her.
+- In five of those, a whole plain course and then a whole touch: each row's call and circle, the
+  percentage before and after, and the same after a restart.
+- ↑ and ↓ among callings, on reopening and after a refusal. Pastes with line breaks and tabs.
+- Two copies ringing at once, Ctrl-Z and `fg`, an empty or cut logbook, and a state folder that's
+  missing, relative or linked.
+- 36 runs of random keys, clicks, odd text and resizes, ended by Ctrl-C. None panicked, and each
+  logbook opened again.
