@@ -83,15 +83,17 @@ you haven't rung in the plain course. Your first try goes on from there, and aft
 touch changes that row. A touch's drills and its diagram's colors come only from your tries in it.
 
 ## What's proved
-Each proof is about the calls that return, so none rules out a panic or a hang.
+None of these proofs rules out a crash or a hang. Here a touch may be a plain course, unless it says
+"with calls".
 
 **Methods and notation**
-- Every course or touch starts in rounds, has each bell once in each row, and never moves a bell
-  more than one place. Its rows follow its changes in order, up to the first lead end that's rounds.
-  It's called false just when it repeats a row.
+- Every touch starts in rounds, has each bell once in each row, and never moves a bell more than one
+  place. Its rows follow its changes in order, up to the first lead end that's rounds. It's called
+  false just when it repeats a row.
 - A method's changes are those that its notation stands for. Notation that can work is never
-  refused, and any other is refused with a reason. src/meaning.stet says what notation stands for,
-  including which outside places are implied.
+  refused, and any other is refused with a reason. To work, it must have each change's places in
+  order, and no `&` or `+`. src/meaning.stet has the full rules, including which outside places are
+  implied.
 - Notation that works with just the places that it names has none implied. A method's progress is
   saved under a spelling that names them all.
 - Accepting typed notation selects that method, and a touch starts with the selected method and
@@ -101,8 +103,8 @@ Each proof is about the calls that return, so none rules out a panic or a hang.
 - A touch has the method's own changes, except at the end of each lead for which its calling has a
   bob or a single, where it has that call's. Which changes those are, for each method, is only
   tested.
-- A touch with calls uses all of its calling, and has at most 6,000 changes. A calling that gives
-  such a touch is never refused.
+- A touch with calls uses all of its calling, and has at most 6,000 changes. In a method that has
+  calls, a calling that gives such a touch is never refused.
 - Accepting a calling selects the touch that was typed, or the plain course if it has no calls. A
   refused one changes nothing. Changing bell keeps the calling, and selecting a method drops it.
 - The ringing screen is given a call just when it replaces the current row or one of the next two,
@@ -114,8 +116,9 @@ Each proof is about the calls that return, so none rules out a panic or a hang.
   one that you chose.
 - Each steering key that the ringing screen is given reaches the scorecard, as its own move and at
   the band's time, unless it comes in a pause, in a count-in or after the passage, or is a repeat.
-  Nothing else makes a mark. The band's time keeps step with the clock, except in a pause, which a
-  jump of over a second also starts.
+  Nothing else makes a mark.
+- The band keeps step with the clock, except in a pause. It pauses by itself if the clock jumps by
+  over a second.
 - A repeat is a press for the same move as the touch's last steering press, less than 100 ms after
   it, even if that one was a repeat too. It makes no mark and changes none.
 - Whether a move is right depends only on the key, and whether it's early or late only on the time.
@@ -125,9 +128,12 @@ Each proof is about the calls that return, so none rules out a panic or a hang.
   on time. A press changes no row but the one whose beat is nearest.
 - After a slip, an early press for the next row never keeps a later one from being marked.
 - Carrying on from a pause changes no mark and makes no row missed. It gives no second try at a row
-  that you struck and whose beat has gone by. In the row where you pause or stop, an early press
-  that follows a slip doesn't count as a strike, unless you stop after its beat, with the right move
-  both in that row and in the one before.
+  whose beat has gone by, if you struck it. The exception is an early press that follows a slip.
+- In the row where you pause or stop, an early press that follows a slip shouldn't count as a
+  strike. **That's proved only for stopping.** If you pause and carry on, it still counts unless you
+  press again in that row, which is a bug (see REVIEWS.md).
+- Such a press does count if you stop after its beat, with the right move both in that row and in
+  the one before.
 - The slips are just the rows that were missed or weren't clean.
 
 **The logbook, drills and the guide**
@@ -142,17 +148,17 @@ Each proof is about the calls that return, so none rules out a panic or a hang.
   was a wrong move or a missed row, the drill has such a row.
 - A row's guide fades by one step at each clean try, stays at a mistimed one, and is all back after
   a wrong move or a logged miss. So it's all back at every row that you missed between two strikes.
-- Until you try a row in a touch, its guide is that of a row of the plain course, on the same bell,
-  that's as far into its lead and has the same move from the same place. That's the row with the
-  same number, if it's one of them. The guide is whole if there's no such row, if you haven't tried
-  that one, or if a call replaces yours. Your first try goes on from that guide.
-- Ringing a touch changes no guide in the plain course or in another touch. Once you've tried a row
-  in a touch, ringing anything else leaves its guide alone.
-- The logbook that a save works out has all the tries that the file had, and then each of this run's
-  touches that the file hasn't counted. There's none if the file can't be read. Only a save can
-  change a file.
-- Given a logbook, the trainer starts with the method, bell and pace of its last touch, and a
-  calling that makes that touch's calls in each of its leads.
+- Until you try a row in a touch with calls, it has the guide of a matching row in your plain course
+  on the same bell. A row matches if it's as far into its lead, and has the same move from the same
+  place. If the row with the same number matches, that's the one. Your first try goes on from there.
+- That guide is whole if no row matches, if you haven't tried the one that's used, or if a call
+  replaces your row.
+- Ringing a touch with calls changes no guide in the plain course or in another touch. Once you've
+  tried one of its rows, ringing anything else leaves that row's guide alone.
+- A save keeps the progress that's in the file at that moment, and adds each of this run's touches
+  just once. It fails if it can't read the file as a logbook. Writing the result to disk is only
+  tested. Only a save can change a file.
+- Given a logbook, the trainer starts with the method, calls, bell and pace of its last touch.
 
 ## What's checked as it runs
 Going to another screen or starting a touch is refused while one is being rung, since that one
@@ -176,6 +182,5 @@ logbook is checked as it's read.
   bell's line. The count of missed rows.
 - Which slip is drilled first, among wrong moves or among mistimed strikes.
 - That a run starts from the logbook that was saved.
-- That a save is made after each touch, and writes the logbook that it worked out. The file's
-  format, and that older logbooks still open. Saving with a full disk, a kill, a power cut, a closed
-  terminal and several copies at once.
+- That a save is made after each touch. The file's format, and that older logbooks still open.
+  Saving with a full disk, a kill, a power cut, a closed terminal and several copies at once.
