@@ -56,3 +56,66 @@ These are known gaps or follow the written rules, but each could hurt a ringer.
   missing, relative or linked.
 - 36 runs of random keys, clicks, odd text and resizes, ended by Ctrl-C. None panicked, and each
   logbook opened again.
+
+## 2027-01-06, a second look, at 957a982
+Three small bugs, seen in the built program, through a pseudo-terminal of 80 by 24 and in real time.
+The method is Plain Bob Minor and the bell is 2, unless it says otherwise. The code hasn't changed
+since the review above, so its bug is still open.
+
+### Bug 1: rows that she has just rung cleanly are drilled before a fresh, repeated slip
+**Input.** With a new logbook, ring rows 1 to 24 with wrong moves in rows 2, 3, 4, 5 and 20, and
+stop promptly. Ring them again, cleanly but for another wrong move in row 20.
+
+**The right answer.** A drill around row 20. NOTES.md says that "repeated or fresh slips come
+first". Row 20 is both, and rows 2 to 5 are neither.
+
+**What it did.** The results list row 20 as her only slip, and offer "drill rows 1 to 8". It does
+the same if the first go's slips are just rows 2 and 3, and the second's is row 20. With just row 2
+in the first, it offers rows 17 to 24. A test expects a cluster of fresh slips to beat a single one,
+but neither NOTES.md nor README.md says that old ones can outweigh a fresh one.
+
+### Bug 2: Esc doesn't stop the touch if she strikes just after it, and the strike is lost too
+**Input.** At the default pace, ring rows 1 and 2. Press Esc 30 ms before row 3's beat, and `l` on
+that beat, as she might when she stops with one hand and rings with the other.
+
+**The right answer.** "Esc stops" (README.md), and rows 1 and 2 are saved as clean. That's what
+happens if the two keys are 60 ms apart.
+
+**What it did.** With the keys 10, 30 or 45 ms apart, both were ignored and the band rang on. After
+another Esc at row 4's beat, row 3 was saved as lost, so its guide is all back and it counts toward
+drills. ↓ just after Esc keeps the band ringing too.
+
+### Bug 3: Space, pressed while the program is held up, leaves the band ringing
+**Input.** At the default pace, ring rows 1 and 2. Hold the program up for 1.5 s (SIGSTOP and then
+SIGCONT, in place of a busy machine), and press Space 1 s into that. Press Esc 12 s later.
+
+**The right answer.** The band is paused, and just rows 1 and 2 are saved. "Space pauses"
+(README.md), so does a hold-up of over a second (NOTES.md), and the screen hadn't said "Paused" when
+she pressed it. That's what happens without the Space.
+
+**What it did.** The band rang on, and row 3 was saved as lost.
+
+### For the owner to decide
+- **A frozen terminal doesn't pause the band.** With output stopped for 4 s at 150 ms, as on a
+  stalled connection, she saw nothing of rows 4 to 6. She rang on from row 8, and rows 4 to 7 were
+  saved as lost.
+- **The diagram's headings aren't always place bells.** They are in Plain Bob Minor, where each
+  column is a lead. At 80 by 24, Cambridge Surprise Maximus is cut partway through its leads, and is
+  headed 2, 0, 0, 5, 4 with nothing to say so.
+- **Typed methods can have the same name on the screen.** On 8 bells, `x36x14x58x36x14x58x36x78,12`
+  and the same with `,18` are written out in full and cut off before they differ. On the first
+  screen, only the diagram tells them apart.
+- **The hint on a refusal names the fewest bells that work.** README.md's `x1x1x1,2`, typed with 5
+  bells set, says "It would work on 2 bells", where she wants 6.
+
+### Tried, and found right
+- Logbooks written by builds of three earlier versions (6ba5999, c29d4f1 and 8f1aa5f), with a typed
+  method. Each opened with the same method, pace, guide and drill, and took a new touch.
+- SIGTERM, SIGINT, SIGHUP, SIGQUIT and a closed terminal during a touch. Ctrl-Z and then `kill`,
+  `bg`, `exit` or a closed terminal. Each saved the touch. SIGTSTP and SIGSTOP paused it.
+- A new, linked or oddly named home, an empty XDG_STATE_HOME, a state folder that's restored from a
+  copy during a run, and a save that fails and is then made up. Pipes in and out are refused.
+- Eight typed methods on 2 to 5 and 16 bells, some with leads of odd length, rung with random slips
+  and then drilled until none was offered. The logbook matched a separate model after every go.
+- Her bell flashed within 7 ms of its beat, at 150 and 400 ms. A long list of slips scrolls to its
+  end.
