@@ -1,14 +1,7 @@
 # Notes
 
 ## Open questions about the spec
-- **Which row of the plain course does a row of a touch take its guide from?** The ticket doesn't
-  say, and its cases fit either the same row number or the same work. They differ after the first
-  call: in `b`, the 2 rings 2nds place bell in row 13, where the plain course has 4ths. Going by
-  number would hide the guide for work that she has never rung, against rule 6, and give no credit
-  past row 60. So it goes by the work: the same point of the same place bell, and never a row that
-  a call replaces.
-- **Should a call that doesn't affect her bell have its guide?** It has, until she tries it, since
-  the plain course can't show that she knows what to do at a call.
+None.
 
 ## Rules that must always hold
 1. No bell ever moves more than one place between rows, and every bell rings once in each row.
@@ -56,6 +49,9 @@
   one of them if she had struck it and its beat had gone by. Ctrl-Z pauses the band too, and so
   does anything else that holds the program up for over a second.
 - The right move at the wrong time leaves the guide as it was.
+- A row of a touch takes its guide from the plain course by its work, and not by its number: the
+  same point of the same place bell, and never a row that a call replaces.
+- A call has its whole guide until she tries it, even if it doesn't affect her bell.
 - If her plain course has a place bell in several leads, as the treble's does, a touch takes its
   guide from the lead with the same number, or else the next that has it, counting on round the
   course.
