@@ -1010,6 +1010,29 @@ fn Trainer.have_a_go(edit self, last: Int = 8, wrong: [Int] = [], late: [Int] = 
   _ = @press(escape)
 }
 
+fn Trainer.drill_shown(edit self) -> Text { @setting_shown("Drill", "d") }
+
+test "a fresh wrong move is drilled before any number that she has since put right" {
+  var trainer = Trainer.new()
+  trainer.have_a_go(last: 24, wrong: [2, 3, 4, 5, 20])
+  expect trainer.drill_shown() == "rows 1 to 8"
+  trainer.have_a_go(last: 24, wrong: [20])
+  expect trainer.drill_shown() == "rows 17 to 24"
+  _ = trainer.press("d")
+  trainer.ring_through()
+  expect trainer.screen().contains("drill rows 1 to 8")
+}
+
+test "fresh bad timing is drilled before older bad timing, but after an older wrong move" {
+  var mistimed = Trainer.new(), lost = Trainer.new()
+  mistimed.have_a_go(last: 24, late: [2, 3, 4])
+  mistimed.have_a_go(last: 24, late: [20])
+  expect mistimed.drill_shown() == "rows 17 to 24"
+  lost.have_a_go(last: 24, wrong: [3])
+  lost.have_a_go(last: 24, late: [20])
+  expect lost.drill_shown() == "rows 1 to 8"
+}
+
 test "a drill stops short of a bob that it won't reach, and never calls it" {
   var trainer = Trainer.new()
   _ = trainer.press("cb\r")
