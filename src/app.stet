@@ -10,7 +10,7 @@ import ./logbook { Entry, Line, Logbook, adds_entry }
 import ./meaning { stands_for }
 import ./method { Method, call_meant, has_calls }
 import ./notation as place_notation
-import ./progress { History, Progress }
+import ./progress { History, Progress, has_slip }
 import ./rhythm { Gap, Pace, Tolerance }
 import ./touch { Passage, Touch, whole_course }
 
@@ -363,6 +363,10 @@ spec fn App.has_been_lost(self, row: Int) -> Bool {
     and (history.latest is :lost or history.previous is some(:lost))
 }
 
+spec fn App.has_slip_at(self, row: Int, kind: Int) -> Bool {
+  has_slip(@logbook.history(Line.of(@method, @bell), row), kind)
+}
+
 pub fn App.next_drill(self) -> Passage? {
   claim if result is some(passage) {
     passage.last < @method.rows.size
@@ -375,6 +379,17 @@ pub fn App.next_drill(self) -> Passage? {
   claim every lost in 1..@method.rows.size {
     if @has_been_lost(lost) {
       result is some(passage) and any row in passage.first..=passage.last { @has_been_lost(row) }
+    }
+  }
+
+  // It always has her worst kind of slip.
+  claim every slipped in 1..@method.rows.size {
+    every kind in 1..=4 {
+      if @has_slip_at(slipped, kind) {
+        result is some(passage) and any row in passage.first..=passage.last {
+          any worst in 1..=kind { @has_slip_at(row, worst) }
+        }
+      }
     }
   }
 

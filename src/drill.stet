@@ -1,7 +1,7 @@
 // Picks the passage that she most needs to practice.
 import ./calling { rows_of_notice }
 import ./method { Method }
-import ./progress { Outcome, Progress }
+import ./progress { Outcome, Progress, has_slip }
 import ./rhythm { is_handstroke }
 import ./touch { Passage }
 
@@ -102,6 +102,17 @@ pub fn pick(learned: Progress, method: Method) -> Passage? {
   // She's never sent to polish her timing while there's a row where she got lost.
   claim every row in 1..=method.change_count() {
     if was_lost_lately(learned, row) { result is some(passage) and has_lost_row(learned, passage) }
+  }
+
+  // Whatever slip she has, the drill has one that's at least as bad.
+  claim every slipped in 1..=method.change_count() {
+    every kind in 1..=4 {
+      if has_slip(learned.rows.get(slipped), kind) {
+        result is some(passage) and any row in passage.first..=passage.last {
+          any worst in 1..=kind { has_slip(learned.rows.get(row), worst) }
+        }
+      }
+    }
   }
 
   change_count = method.change_count()
