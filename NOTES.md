@@ -10,7 +10,8 @@ None.
 3. A wrong move and a late strike are marked separately: my key decides one, and my timing the other.
 4. One slip never spoils the scoring of later rows. The limit is a press that's over half a row
    late, which can't be told from one for the next row.
-5. A passage that's picked for me to drill is one that I've really been missing.
+5. A passage that's picked for me to drill is one that I've really been missing. It always has my
+   worst kind of slip.
 6. My guide line fades only where I ring well, and comes back where I go wrong. If I ring on after
    getting lost, it comes back at every row that I missed. Until I've tried a row in a touch, it's
    my ringing in the plain course that counts.
@@ -61,8 +62,10 @@ None.
 - A drill stops short of a call that it won't reach: rows 3 to 10 become 3 to 9 if there's a bob in
   row 12.
 - A slip is offered for drilling until its row has been rung cleanly twice running, in a course or a
-  drill. A late or early strike may be drilled, but any wrong move comes before any bad timing, and
-  repeated or fresh slips come first.
+  drill.
+- The kinds of slip, worst first, are a wrong move or a miss at her latest try at a row, one at the
+  try before, bad timing at her latest try, and bad timing at the try before. Among the passages
+  that have her worst kind, those with more slips, repeated ones or fresh ones come first.
 - Progress is kept for each bell of each touch, however its notation and its calling were typed.
   Callings that ring the same calls, lead for lead, are one touch, and one with no calls is the
   plain course.

@@ -144,8 +144,9 @@ None of these proofs rules out a crash or a hang. Here a touch may be a plain co
   share their progress just when they have the same bell, the same changes in a plain lead and the
   same call in every lead.
 - A drill is at most eight rows of the selected touch and bell, and has a row that you slipped at
-  in one of your last two tries. While there's such a row, a drill is picked. If one of those slips
-  was a wrong move or a missed row, the drill has such a row.
+  in one of your last two tries. While there's such a row, a drill is picked.
+- A drill has a row with the first of these that you have: a wrong move or a miss at your latest try
+  at a row, one at the try before, bad timing at your latest try, or bad timing at the try before.
 - A row's guide fades by one step at each clean try, stays at a mistimed one, and is all back after
   a wrong move or a logged miss. So it's all back at every row that you missed between two strikes.
 - Until you try a row in a touch with calls, it has the guide of a matching row in your plain course
@@ -180,7 +181,7 @@ logbook is checked as it's read.
 - All the other keys, including that `d` starts the drill that was picked.
 - Everything that's drawn, including that your bell flashes on its beat and that the guide is your
   bell's line. The count of missed rows.
-- Which slip is drilled first, among wrong moves or among mistimed strikes.
+- Which passage is drilled, among those that have your worst kind of slip.
 - That a run starts from the logbook that was saved.
 - That a save is made after each touch. The file's format, and that older logbooks still open.
   Saving with a full disk, a kill, a power cut, a closed terminal and several copies at once.

@@ -8,6 +8,33 @@ import ./touch { Passage }
 const passage_rows = 8
 const least_run_up = 3
 
+// How soon a row should be drilled, by her last two tries at it. It's 0 if she has no slip there.
+table urgency_of(latest: Outcome, previous: Outcome?) -> Int {
+  :lost     | _               => 4
+  _         | some(:lost)     => 3
+  :mistimed | _               => 2
+  _         | some(:mistimed) => 1
+  _         | _               => 0
+}
+
+fn urgency(learned: Progress, row: Int) -> Int {
+  claim every kind in 1..=4 {
+    (result >= 5 - kind) == any worst in 1..=kind { has_slip(learned.rows.get(row), worst) }
+  }
+
+  history = learned.rows.get(row) else return 0
+  urgency_of(history.latest, history.previous)
+}
+
+fn passage_urgency(learned: Progress, passage: Passage) -> Int {
+  claim every row in passage.first..=passage.last { urgency(learned, row) <= result }
+  claim any row in passage.first..=passage.last { urgency(learned, row) == result }
+
+  var most = urgency(learned, passage.first)
+  for row in passage.first..=passage.last { most = max(most, urgency(learned, row)) }
+  most
+}
+
 // One lost row outweighs a whole passage of bad timing.
 table weight(outcome: Outcome) -> Int {
   :clean    => 0
@@ -86,6 +113,35 @@ spec fn has_lost_row(learned: Progress, passage: Passage) -> Bool {
   any row in passage.first..=passage.last { was_lost_lately(learned, row) }
 }
 
+// Returns the slip to build a drill around. Of the passages that have her worst kind of slip, its
+// own has the most trouble.
+fn worst_row(learned: Progress, method: Method) -> Int? {
+  claim if result is some(found) {
+    1 <= found <= method.change_count() and has_slipped_lately(learned, found)
+  }
+
+  claim every row in 1..=method.change_count() {
+    if has_slipped_lately(learned, row) {
+      result is some(found)
+        and urgency(learned, row) <= passage_urgency(learned, passage_around(found, method))
+    }
+  }
+
+  change_count = method.change_count()
+  rows = List.filled_by(change_count, at => at + 1)
+  troubled = rows.filter(row => trouble(learned, row) > 0)
+  prove every row in 1..=change_count {
+    if has_slipped_lately(learned, row) { troubled.has(row) }
+  } by {
+    prove rows[row - 1] == row
+  }
+
+  troubled.max_by(row => {
+    passage = passage_around(row, method)
+    (passage_urgency(learned, passage), passage_trouble(learned, passage))
+  })
+}
+
 pub fn pick(learned: Progress, method: Method) -> Passage? {
   // She's only ever sent to a row where she slipped in one of her last two tries.
   claim if result is some(passage) {
@@ -115,15 +171,6 @@ pub fn pick(learned: Progress, method: Method) -> Passage? {
     }
   }
 
-  change_count = method.change_count()
-  rows = List.filled_by(change_count, at => at + 1)
-  troubled = rows.filter(row => trouble(learned, row) > 0)
-  prove every row in 1..=change_count {
-    if has_slipped_lately(learned, row) { troubled.has(row) }
-  } by {
-    prove rows[row - 1] == row
-  }
-
-  worst = try troubled.max_by(row => passage_trouble(learned, passage_around(row, method)))
+  worst = try worst_row(learned, method)
   passage_around(worst, method)
 }

@@ -33,6 +33,14 @@ test "repeated, clustered and fresh slips come first" {
   expect picked([(12, :lost), (12, :clean), (40, :lost)]) == (37, 44)
 }
 
+test "of the passages that have her worst kind of slip, the one with the most trouble is drilled" {
+  var tries = List<(Int, Outcome)>()
+  for row in [2, 3, 4, 5, 6, 7, 14, 15, 16] { tries.append([(row, :lost), (row, :clean)]) }
+  expect picked(tries) == (1, 8)
+  tries.append([(40, :lost), (20, :lost)])
+  expect picked(tries) == (13, 20)
+}
+
 type CourseRow = Int where 1 <= it <= 60
 
 test "a wrong move is drilled before any amount of bad timing" (lost: CourseRow) {
