@@ -762,6 +762,29 @@ test "a typed method's calls are shown with their outside places" {
   expect screen.contains("bob 147, single 12347") and screen.contains("56 changes")
 }
 
+test "typed Grandsire Minor is rung with Grandsire's calls" {
+  var trainer = Trainer.new()
+  expect trainer.press("n36,16x16x16x\rcs").contains("Comes round in 72 changes")
+  screen = trainer.press("\x7fb")
+  expect screen.contains("bob 36.16, single 36.1236")
+  expect screen.contains("Comes round in 60 changes.")
+  expect screen.contains("4 of 5 calls affect bell 2.")
+  _ = trainer.press("\r\r")
+  expect [11, 12].map(row => row_text(trainer.app.method.rows[row])) == ["156423", "165243"]
+  expect trainer.calls_heard(13) == shouts("Bob!", [9, 10, 11, 12])
+}
+
+test "typed Grandsire Major and Cinques have them too" {
+  (more_bells, typed, letters, changes) = each(
+    (2, "3,1x1x1x1x", "b", 112),
+    (5, "3,1.E.1.E.1.E.1.E.1.E.1", "b", 110),
+    (5, "3,1.E.1.E.1.E.1.E.1.E.1", "s", 220),
+  )
+  var trainer = Trainer.new()
+  screen = trainer.press("n{up.repeat(more_bells)}{typed}\rc{letters}")
+  expect screen.contains("Comes round in {changes} changes")
+}
+
 test "c says when a method has no calls, until she moves on" {
   var trainer = Trainer.new()
   trainer.choose(each("Stedman Triples", "Plain Hunt on 6"))
