@@ -1,4 +1,4 @@
-import ./change { max_stage }
+import ./change { max_stage, symbol }
 
 // The bob and the single, with their implied places written in.
 fn calls_of(typed: Str, stage: Stage) -> Text {
@@ -41,6 +41,30 @@ test "a listed method has its own calls, or none, however it's typed" {
   expect calls_of("x1".repeat(6), 6) == "none"
 }
 
+test "Grandsire has its own calls on any number of bells, however it's typed" {
+  stage = each(5..=max_stage)
+  last = symbol(stage - 1)
+  (cross, behind) = if stage % 2 == 0 { ("x", last) } else { (last, "") }
+  typed = each(
+    "3{behind}.1{behind}" + ".{cross}.1{behind}".repeat(stage - 1),
+    "3" + " 1 {cross.replace("x", "-")}".repeat(stage - 1) + " 1",
+    "3," + "1.{cross}.".repeat(stage / 2) + if stage % 2 == 0 { "" } else { "1" },
+  )
+  expect calls_of(typed, stage) == "3{behind}.1{behind} 3{behind}.123{behind}"
+}
+
+test "a method that's only like Grandsire goes by its last change" {
+  (typed, stage, calls) = each(
+    ("3,1x1x", 6, "14 1234"),
+    ("3.1x1x1x1x1x1.3.1x1x1x1x1x1", 6, "14 1234"),
+    ("5,1x1x1x", 6, "14 1234"),
+    ("3,1x1x1.3", 6, "14 1234"),
+    ("1x1x1x1x1x1.3", 6, "none"),
+    ("3,1x1x", 4, "none"),
+  )
+  expect calls_of(typed, stage) == calls
+}
+
 test "no other method has calls" {
   (typed, stage) = each(
     ("x14x2", 4),
@@ -50,7 +74,7 @@ test "no other method has calls" {
     ("x1x4", 6),
     ("x1x1256", 6),
     ("7.1.7.1", 7),
-    ("3,1.E.1.E.1.E.1.E.1.E.1", 11),
+    ("3,1.E.1.E.1.E.1.E.1", 11),
   )
   expect calls_of(typed, stage) == "none"
 }
