@@ -77,6 +77,8 @@ None.
 - The calling screen opens empty. A calling of just p's is refused too if it comes round before its
   last letter, but never for its length.
 - Accepting typed notation selects its plain course, even if that method was already selected.
+- Grandsire's lead typed twice over, or started from another change, is a method of its own, whose
+  calls go by its last change.
 - Both of the rows of a Grandsire call count as replaced, though a bob's second change is the same
   as a plain lead's.
 - A call stays on the screen while she's paused in one of its rows.

@@ -61,9 +61,14 @@ A call replaces the last change of a lead, or the last two in Grandsire. Outside
 
 | Method, listed or typed | Bob | Single |
 |-|-|-|
-| The three listed Grandsires | 3.1 | 3.123 |
+| Grandsire, on 5 to 16 bells | 3.1 | 3.123 |
 | Five bells, lead ending in 125 | 145 | 123 |
 | Six or more, lead ending in 12, or in just the first and last places | 14 | 1234 |
+
+Grandsire is known by its lead, which has twice as many changes as bells: 3, and then 1 in turn with
+x, or with the last place on an odd number of bells. If your logbook has touches of it that were
+rung with bob 14 and single 1234, they stay there, but give no guide or drill and aren't offered by
+↑ and ↓. If you last rang one, you start on that method's plain course.
 
 **No other method has calls.** Nor does Plain Hunt as it's listed, or any lead of under four
 changes. A calling is refused if it has any other character, if it comes round before all of its
@@ -159,7 +164,10 @@ None of these proofs rules out a crash or a hang. Here a touch may be a plain co
 - A save keeps the progress that's in the file at that moment, and adds each of this run's touches
   just once. It fails if it can't read the file as a logbook. Writing the result to disk is only
   tested. Only a save can change a file.
-- Given a logbook, the trainer starts with the method, calls, bell and pace of its last touch.
+- Given a logbook, the trainer starts with the method, calls, bell and pace of its last touch, or
+  with the plain course if that touch had the wrong calls.
+- A saved touch that's known to have the wrong calls gives no guide or drill in any touch. Telling
+  which those are is only tested.
 
 ## What's checked as it runs
 Going to another screen or starting a touch is refused while one is being rung, since that one

@@ -110,8 +110,11 @@ pub fn App.new(take logbook: Logbook) -> App {
     }
   }
 
-  // She carries on with its calls too.
-  claim if old logbook.last_line is some(line) and line.calls is some(calls) and has_calls(calls) {
+  // She carries on with its calls too, unless they were the wrong ones.
+  claim if old logbook.last_line is some(line)
+      and line.calls is some(calls)
+      and has_calls(calls)
+      and not line.has_wrong_calls() {
     every at, call in calls { call_meant(result.method.calling, at) == call }
   } else {
     result.method.calling.is_empty()
@@ -134,7 +137,7 @@ pub fn App.new(take logbook: Logbook) -> App {
   if copy app.logbook.last_line is some(line) {
     app.select(app.add_listing(line.notation, line.stage))
     app.bell = line.bell
-    if line.calls is some(calls) {
+    if line.calls is some(calls) and not line.has_wrong_calls() {
       saved = Method.called(
         app.method.lead,
         app.method.stage,

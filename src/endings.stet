@@ -1,6 +1,6 @@
 // The changes that a bob and a single put at the end of a lead, in each method that has calls.
 import ./calling { Call }
-import ./change { Change, Stage }
+import ./change { Change, Stage, symbol }
 import ./library
 import ./notation
 
@@ -34,7 +34,7 @@ pub spec fn fits(changes: [Change], lead: [Change], stage: Int) -> Bool {
 
 fn notation_of_calls(lead: [Change], stage: Stage) -> (Str, Str)? {
   if lead.size < shortest_lead or is_listed_as("Plain Hunt", lead) { return none }
-  if is_listed_as("Grandsire", lead) { return ("3.1", "3.123") }
+  if is_grandsire(lead, stage) { return ("3.1", "3.123") }
   if stage == 5 and ends_in("125", lead, stage) { return ("145", "123") }
 
   // On an even number of bells, 1 stands for the first and last places.
@@ -43,6 +43,19 @@ fn notation_of_calls(lead: [Change], stage: Stage) -> (Str, Str)? {
   }
 
   none
+}
+
+fn is_grandsire(lead: [Change], stage: Stage) -> Bool {
+  if stage < 5 or lead.size != 2 * stage { return false }
+  cross = if stage % 2 == 0 { "x" } else { symbol(stage - 1) }
+  typed = "3.1" + ".{cross}.1".repeat(stage - 1)
+  lead == (notation.parse(typed, stage) catch _ { panic("it works on these bells") })
+}
+
+// True if a logbook may have touches of this method that were rung with bob 14 and single 1234,
+// which aren't its calls.
+pub fn had_wrong_calls(lead: [Change], stage: Stage) -> Bool {
+  stage % 2 == 0 and is_grandsire(lead, stage)
 }
 
 fn is_listed_as(family: Str, lead: [Change]) -> Bool {

@@ -2,6 +2,7 @@
 import json { Json }
 import ./calling { Call }
 import ./change { Bell, Stage }
+import ./endings { had_wrong_calls }
 import ./meaning { stands_for, stands_in_full_for }
 import ./method { Method }
 import ./notation as place_notation
@@ -9,16 +10,39 @@ import ./progress { Fade, History, Outcome, Progress, after_try }
 import ./rhythm { Pace }
 
 // One bell's path through a touch of a method, whose notation is spelled out in full. `calls` has
-// one for every lead, however the calling was typed, and is none for the plain course.
-pub data Line { stage: Stage, notation: Text, bell: Bell, calls: List<Call>? = none }
-  where bell < stage
+// one for every lead, however the calling was typed, and is none for the plain course. In a
+// method that once had the wrong calls, a touch with the right ones names its `bob` too.
+pub data Line {
+  stage: Stage,
+  notation: Text,
+  bell: Bell,
+  calls: List<Call>? = none,
+  bob: Text? = none,
+} where bell < stage
 
 pub fn Line.of(method: Method, bell: Bell) -> Line {
   claim result.stage == method.stage and result.bell == bell and result.calls == method.calls()
   claim stands_for(result.notation, method.stage, method.lead)
   claim stands_in_full_for(result.notation, method.stage, method.lead)
 
-  Line { stage: method.stage, notation: method.notation(), bell, calls: method.calls() }
+  // What she rang with the wrong calls is never taken for her progress in any touch.
+  claim not result.has_wrong_calls()
+
+  bob = if method.calling.is_empty() { none } else { bob_to_name(method) }
+  Line { stage: method.stage, notation: method.notation(), bell, calls: method.calls(), bob }
+}
+
+fn bob_to_name(method: Method) -> Text? {
+  if not had_wrong_calls(method.lead, method.stage) { return none }
+  endings = method.endings else panic("it has calls")
+  place_notation.spell_out(endings.bob)
+}
+
+// True if this touch was rung with calls that aren't its method's. It's kept, but never used.
+pub fn Line.has_wrong_calls(self) -> Bool {
+  if @calls is none or @bob is not none { return false }
+  lead = place_notation.parse(@notation, @stage) catch _ { return false }
+  had_wrong_calls(lead, @stage)
 }
 
 // Two methods, touches or bells never share their progress, and one never has it in two places.
@@ -68,10 +92,13 @@ pub fn Logbook.progress(self, line: Line) -> Progress {
 
 // Returns the callings in which she has struck a row of this method, with the latest last.
 pub fn Logbook.callings(self, method: Method) -> List<Text> {
-  notation = method.notation()
+  (notation, bob) = (method.notation(), bob_to_name(method))
   var callings = List<Text>()
   for line, _ in @lines {
-    if line.stage == method.stage and line.notation == notation and line.calls is some(calls) {
+    if line.stage == method.stage
+        and line.notation == notation
+        and line.bob == bob
+        and line.calls is some(calls) {
       letters = calling.letters(calling.shortest_for(calls))
       callings.retain(each => each != letters)
       callings.push(letters)

@@ -128,7 +128,7 @@ fn decode(contents: [u8]) -> Saved {
       fail Damaged { reason: "a method's notation leaves out places" }
     }
 
-    if not has_whole_touch(line) {
+    if not line.has_wrong_calls() and not has_whole_touch(line) {
       fail Damaged { reason: "a touch's calls don't bring it round" }
     }
   }
@@ -139,9 +139,10 @@ fn decode(contents: [u8]) -> Saved {
 // True if this is a plain course, or its calls are those of a touch from its first lead to its
 // last.
 fn has_whole_touch(line: Line) -> Bool {
-  calls = line.calls else return true
+  calls = line.calls else return line.bob is none
   {
-    Method.called(notation.parse(line.notation, line.stage), line.stage, calls).calls() == calls
+    made = Method.called(notation.parse(line.notation, line.stage), line.stage, calls)
+    made.calls() == calls and Line.of(made, line.bell).bob == line.bob
   } catch _ {
     false
   }

@@ -2,6 +2,7 @@ import sim
 import system { FakeDisk }
 import tasks
 import ./calling
+import ./change
 import ./logbook { Line }
 import ./progress { Outcome }
 import ./rhythm { Pace }
@@ -146,4 +147,40 @@ test "a file is refused and left alone if its calls aren't a whole touch" {
   expect file.load() fails Damaged { .. }
   expect file.save([called("b"), called("s")]) fails Damaged { .. }
   expect io.read_text(file.path()) == damaged
+}
+
+fn grandsire_touch(stage: Int, typed: Str) -> Method {
+  cross = if stage % 2 == 0 { "x" } else { change.symbol(stage - 1) }
+  lead = notation.parse("3.1" + ".{cross}.1".repeat(stage - 1), stage)
+  Method.called(lead, stage, calling.parse(typed))
+}
+
+// It's saved as it used to be, and with the very calls that it has now, lead for lead.
+test "an old touch of Grandsire counts just if it was rung with the right calls" {
+  stage = each(5, 6, 7, 8, 9, 10, 12, 14, 16)
+  made = grandsire_touch(stage, each("b", "s", "pb"))
+  line = Line { stage, notation: made.notation(), bell: 1, calls: made.calls() }
+  file_for("old").save([Frozen.of(Entry { ..touch(1), line })])
+  loaded = file_for("new").load()
+  count = if stage is 5 | 7 | 9 { 1 } else { 0 }
+  expect loaded.progress(Line.of(made, 1)).rows.size == count
+    and loaded.callings(made).size == count
+
+  file_for("new").save([Frozen.of(Entry { ..touch(1), line: Line.of(made, 1) })])
+  again = file_for("new").load()
+  expect again.progress(line).fade(1) == 1 + count and again.callings(made).size == 1
+}
+
+test "a file is refused if a touch names a bob that it shouldn't" {
+  file = file_for("a")
+  grandsire = Frozen.of(Entry { ..touch(1), line: Line.of(grandsire_touch(6, "b"), 1) })
+  file.save([called(""), called("b"), grandsire])
+  good = io.read_text(file.path())
+  damaged = each(
+    good.replace(`"bob":"36.16"`, `"bob":"14"`),
+    good.replace(`"bell":1}`, `"bell":1,"bob":"14"}`),
+    good.replace(`"bob"]}`, `"bob"],"bob":"14"}`),
+  )
+  io.save(file.path(), damaged)
+  expect file.load() fails Damaged { .. }
 }

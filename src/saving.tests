@@ -309,3 +309,44 @@ test "a touch keeps the guide that it had before touches got credit" with scenar
     expect type_keys(trainer, "c\r").contains("13% faded")
   })
 }
+
+// This is as the program saved it, after rows 1 to 14 of b with a wrong move in row 13.
+test "a touch of Grandsire Minor with the wrong calls is kept, but isn't used" with scenarios {
+  scenarios.run(main.main, autostart: false, settings: [state_setting], () => {
+    line =
+      `{"stage":6,"notation":"36.16x16x16x16x16x16","bell":1,"calls":["bob","bob","bob","bob"]}`
+    rows = List.filled_by(14, at => {
+      "[{at + 1},"
+        + if at == 12 { `{"latest":"lost","fade":0}]` } else { `{"latest":"clean","fade":1}]` }
+    })
+
+    old_touch = "[" + line + `,{"rows":[` + rows.join(",") + "]}]"
+    write_file(
+      state_path,
+      `{"logbook":{"lines":[`
+        + old_touch
+        + `],"last_line":`
+        + line
+        + `,"pace":{"gap":400,"tolerance":"fair"}},"entries_by_run":{"1c90f56e2957c53f":1}}`,
+    )
+    first = start_trainer()
+    for shown in ["╭ 6 bells: 36.16x16x16x16x16x16 ─", "plain course", "[2]"] {
+      expect screen(first).contains(shown)
+    }
+
+    expect type_keys(first, "c\x1b[A\r").contains("Calling c    plain course")
+    bobbed = type_keys(first, "cb\r")
+    expect bobbed.contains(" 0% faded") and bobbed.contains("no recent slips")
+    ring_and_stand([first])
+    first.type_text("q")
+    expect first.wait_for_exit(1s) == 0
+
+    next = start_trainer()
+    opening = screen(next)
+    expect opening.contains("Calling c    b ") and opening.contains("60 changes")
+    expect App.new(saved_logbook()).progress().rows.keys() == [1] and saved_guide()[0] == 1
+    expect read_file(state_path) is some(text) and text.contains(old_touch)
+    _ = type_keys(next, "c\r")
+    expect type_keys(next, "c\x1b[A\r") == opening
+  })
+}
