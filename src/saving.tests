@@ -5,7 +5,7 @@ import server/scenarios { HostProcess, main_host, read_file, start_command, wait
 import ./app { App }
 import ./logbook { Line, Logbook }
 import ./main
-import ./progress { History }
+import ./progress { History, Outcome }
 
 fn start_trainer() -> HostProcess {
   trainer = start_command("", has_terminal: true)
@@ -348,5 +348,41 @@ test "a touch of Grandsire Minor with the wrong calls is kept, but isn't used" w
     expect read_file(state_path) is some(text) and text.contains(old_touch)
     _ = type_keys(next, "c\r")
     expect type_keys(next, "c\x1b[A\r") == opening
+  })
+}
+
+// Rings rows 1 and 2 cleanly, and returns on row 2's beat. Row 3's is 3.2 s later.
+fn ring_two_rows() -> HostProcess {
+  trainer = start_trainer()
+  ring_one_clean_row([trainer])
+  wait(2300ms)
+  trainer.type_text("k")
+  trainer
+}
+
+// Her latest try at each row that's been saved.
+fn saved_rows() -> List<(Int, Outcome)> {
+  App.new(saved_logbook()).progress().rows.map((row, history) => (row, history.latest))
+}
+
+test "Esc stops the band, though she strikes just after it" with scenarios {
+  (lead_time, key) = (each(10ms, 30ms), each("l", "\x1b[C", "\x1b[B"))
+  scenarios.run(main.main, autostart: false, settings: [state_setting], () => {
+    trainer = ring_two_rows()
+    wait(3200ms - lead_time)
+    trainer.type_text("\x1b")
+    wait(lead_time)
+    expect type_keys(trainer, key).contains("ring it again")
+    expect saved_rows() == [(1, :clean), (2, :clean)]
+  })
+}
+
+test "an arrow isn't taken for Esc" with scenarios {
+  scenarios.run(main.main, autostart: false, settings: [state_setting], () => {
+    trainer = ring_two_rows()
+    wait(3200ms)
+    expect type_keys(trainer, each("\x1b[C", "\x1bOC")).contains("Row 3 of 60")
+    _ = type_keys(trainer, "\x1b")
+    expect saved_rows() == [(1, :clean), (2, :clean), (3, :clean)]
   })
 }
