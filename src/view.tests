@@ -271,6 +271,34 @@ test "a very late press doesn't count against the next row if she stops before s
   expect [1, 2, 3].map(row => trainer.app.progress().fade(row)) == [2, 0, 1]
 }
 
+// What a terminal sends for the keys that aren't one ASCII byte, and for a click and a paste.
+const longer_keys: List<Text> = [up, down, right, left, "\x1bOC", "\x1b[1;2C", "\x1b[1;5D"]
+  + ["\x1b[H", "\x1b[3~", "\x1b[Z", "\x1bOP", "\x1b[E", "é", "\x1b[<0;3;3M", "\x1b[200~l\x1b[201~"]
+
+test "Esc stops a touch whatever follows it at once, and that makes no mark" {
+  is_paused = each(false, true)
+  var ringing = Trainer.new()
+  _ = ringing.press("\r")
+  for row in 1..=2 { ringing.strike(row) }
+  ringing.wait_until(ringing.touch().card.beats[3].time)
+  if is_paused { _ = ringing.press(" ") }
+  for key in List.filled_by(128, byte => "{Char(u8(byte))}") + longer_keys {
+    var trainer = copy ringing
+    screen = trainer.press(escape + key)
+
+    // A second Esc goes back from the results.
+    expect screen.contains(if key == escape { "Ropesight" } else { "ring it again" })
+    expect trainer.logged() == Map.of_pairs([(1, :clean), (2, :clean)])
+    expect not trainer.session.has_quit()
+  }
+}
+
+test "Alt with a letter doesn't leave the screen where she's typing" {
+  var trainer = Trainer.new()
+  expect trainer.press(each("nx14", "cb") + escape + "q").contains("Comes round in")
+  expect not trainer.session.has_quit()
+}
+
 test "stopping in the count-in goes back to the list" {
   var trainer = Trainer.new()
   _ = trainer.press("\r")
