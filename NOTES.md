@@ -22,6 +22,8 @@ None.
 11. I'm told of every call two rows before it takes effect, and never of one that isn't rung.
 12. Ringing a touch never changes my guide or my drills in the plain course, or in another touch.
 13. Once I've tried a row in a touch, only that touch changes its guide there.
+14. When I stop or pause, the band stops, and no row counts as struck unless the rules say that it
+    does.
 
 ## Other rules
 - Notation in which no bell ever moves is refused.
@@ -49,6 +51,7 @@ None.
 - After a pause, the band goes back two rows, which keep their marks. A row that she paused in is
   one of them if she had struck it and its beat had gone by. Ctrl-Z pauses the band too, and so
   does anything else that holds the program up for over a second.
+- A key that comes within 50 ms of the Esc that stops a touch does nothing, unless it's another Esc.
 - The right move at the wrong time leaves the guide as it was.
 - A row of a touch takes its guide from the plain course by its work, and not by its number: the
   same point of the same place bell, and never a row that a call replaces.

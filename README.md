@@ -11,7 +11,8 @@ It needs a terminal of about 80 by 24 or more, with a font that has Braille patt
 Pick a method with ↑ ↓ and a bell with ← →, and press Enter. The band rings two rows to set the
 beat. Then, **at the moment that your bell should strike** in each row, press the move that took it
 there: ← or `j` for earlier, ↓ or `k` to hold your place, → or `l` for later. Space pauses, and Esc
-stops. Every letter that's a command, on any screen, works as a capital too.
+stops. So does Alt with any key, since a terminal sends that just like Esc and then the key. Every
+letter that's a command, on any screen, works as a capital too.
 
     1 H    2   1   4   3   6   5  ✓ move        ✓ on time
            ⡇
@@ -186,7 +187,8 @@ logbook is checked as it's read.
 - Getting a key from the terminal to the ringing screen, and the clock that it's timed by. That the
   band keeps ringing, that Ctrl-Z pauses it, and that a touch ends when it's over or the program
   stops.
-- All the other keys, including that `d` starts the drill that was picked.
+- All the other keys, including that Esc stops the band whatever follows it, and that `d` starts the
+  drill that was picked.
 - Everything that's drawn, including that your bell flashes on its beat and that the guide is your
   bell's line. The count of missed rows.
 - Which passage is drilled, among those that have your worst kind of slip.

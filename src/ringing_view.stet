@@ -16,6 +16,7 @@ const help = "← or j earlier    ↓ or k hold    → or l later    space pause
 
 pub fn show(edit app: App) {
   pause_before_suspending(edit app)
+  stop_at_alt(edit app)
   handle_events(edit app)
   if app.screen is :ringing(ringing) {
     ui.row(() => {
@@ -40,6 +41,16 @@ fn pause_before_suspending(edit app: App) {
   ui.intercept_keys(event => {
     if event is :key(:char('z'), :ctrl) and app.is_band_ringing() { app.toggle_pause(now) }
     false
+  })
+}
+
+// A terminal sends Alt with a key as Esc and then that key, so an Esc that's quickly followed by a
+// key is read as Alt. That key is dropped, since it wasn't meant for the next screen.
+fn stop_at_alt(edit app: App) {
+  ui.intercept_keys(event => {
+    has_alt = event is :key(_, mods) and mods.has_alt
+    if has_alt { app.stand() }
+    has_alt
   })
 }
 
