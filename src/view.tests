@@ -238,6 +238,36 @@ test "a pause doesn't wipe out the wrong move that she has just made" {
   expect trainer.app.progress().fade(2) == 0 and trainer.app.next_drill() is not none
 }
 
+fn Trainer.pause_and_carry_on(edit self, row: Int, since_beat: Int) {
+  @wait_until(@touch().card.beats[row].time + since_beat)
+  expect @press(" ").contains("Paused")
+  expect not @press(" ").contains("Paused")
+}
+
+test "a very late press isn't a strike in the row where she pauses, though she carries on" {
+  var trainer = Trainer.new()
+  _ = trainer.press("\r")
+  trainer.strike(1)
+  trainer.strike(2, error: 1900, key: "k")
+  trainer.pause_and_carry_on(3, since_beat: -700)
+  trainer.wait_until(trainer.touch().card.beats[6].time)
+  _ = trainer.press(escape)
+  expect trainer.logged() == Map.of_pairs([(1, :clean), (2, :lost)])
+}
+
+test "a very late press doesn't hide a miss in the row where she pauses" {
+  var trainer = Trainer.new()
+  _ = trainer.press("\r")
+  for row in [1, 2] { trainer.strike(row) }
+  trainer.strike(3, error: 1800, key: "l")
+  trainer.pause_and_carry_on(4, since_beat: -700)
+  for row in [5, 6] { trainer.strike(row) }
+  _ = trainer.press(escape)
+  for row in [3, 4] { expect trainer.slip_in(row).contains("– missed") }
+  expect trainer.logged()
+    == Map.of_pairs([(1, :clean), (2, :clean), (3, :lost), (4, :lost), (5, :clean), (6, :clean)])
+}
+
 test "a finished course lists its slips, and can be rung again" {
   var trainer = Trainer.new()
   _ = trainer.press("\r")
