@@ -101,10 +101,19 @@ pub spec fn closes_only_struck_rows(before: Touch, after: Touch) -> Bool {
   }
 }
 
+// She keeps every row that she has struck, and no other press can become a strike later.
+pub spec fn keeps_just_strikes(before: Touch, after: Touch) -> Bool {
+  every row: Int {
+    after.card.marks.get(row)
+      == if before.has_struck(row) { before.card.marks.get(row) } else { none }
+  }
+}
+
 // Goes back a little, so that she can pick up the beat before she's marked again.
 pub fn Touch.resume(edit self, now: Duration) {
   claim identical(self, Touch { ..old self, time: @time, open_row: @open_row, last_tick: now })
   claim closes_only_struck_rows(old self, self)
+  claim keeps_just_strikes(old self, self)
 
   // Going back never gives her a second try at a beat that she has had her try at.
   claim every row in @open_row..=@passage.last {
