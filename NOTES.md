@@ -42,8 +42,9 @@ None.
 - A press belongs to the row whose beat is nearest. The first press that's on time settles that row,
   and until then the nearest press stands. A press that's over half a row late leaves its own row
   missed, and looks like an early one for the next. So after a slip, an early press gives way to any
-  later one, and doesn't count as a strike if she pauses or stops in that row. It does count if she
-  stops after its beat, and made the right move both there and in the row before.
+  later one, and doesn't count as a strike if she pauses or stops in that row, even if she carries
+  on. It does count if she stops after its beat, at once or from a pause, and made the right move
+  both there and in the row before.
 - A row with no press is shown as missed. It counts toward drills and the guide if it's between two
   rows that she struck in that touch, just before her first strike or just after her last. Other
   silent rows don't count, so watching a course changes nothing. If she comes back from a silence

@@ -133,13 +133,12 @@ None of these proofs rules out a crash or a hang. Here a touch may be a plain co
   before, and nothing changes that mark afterward. A row stays open until it's too late to strike it
   on time. A press changes no row but the one whose beat is nearest.
 - After a slip, an early press for the next row never keeps a later one from being marked.
-- Carrying on from a pause changes no mark and makes no row missed. It gives no second try at a row
-  whose beat has gone by, if you struck it. The exception is an early press that follows a slip.
-- In the row where you pause or stop, an early press that follows a slip shouldn't count as a
-  strike. **That's proved only for stopping.** If you pause and carry on, it still counts unless you
-  press again in that row, which is a bug (see REVIEWS.md).
+- In the row where you pause or stop, an early press that follows a slip doesn't count as a strike.
+  Its mark goes as you carry on or stop.
 - Such a press does count if you stop after its beat, with the right move both in that row and in
   the one before.
+- Carrying on from a pause changes no other mark and makes no row missed. It gives no second try at
+  a row whose beat has gone by, if you struck it.
 - The slips are just the rows that were missed or weren't clean.
 
 **The logbook, drills and the guide**

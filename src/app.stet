@@ -334,7 +334,11 @@ pub fn App.toggle_pause(edit self, now: Duration) {
     @screen is :ringing(after)
       and after.is_paused() != before.is_paused()
       and touch.closes_only_struck_rows(before, after)
-      and identical(after.card, before.card)
+      and (if after.is_paused() {
+        identical(after.card, before.card)
+      } else {
+        touch.keeps_just_strikes(before, after)
+      })
       and after.last_press == before.last_press
   }
 

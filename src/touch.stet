@@ -111,7 +111,14 @@ pub spec fn keeps_just_strikes(before: Touch, after: Touch) -> Bool {
 
 // Goes back a little, so that she can pick up the beat before she's marked again.
 pub fn Touch.resume(edit self, now: Duration) {
-  claim identical(self, Touch { ..old self, time: @time, open_row: @open_row, last_tick: now })
+  claim identical(self, Touch {
+    ..old self,
+    card: @card,
+    time: @time,
+    open_row: @open_row,
+    last_tick: now,
+  })
+
   claim closes_only_struck_rows(old self, self)
   claim keeps_just_strikes(old self, self)
 
@@ -124,9 +131,8 @@ pub fn Touch.resume(edit self, now: Duration) {
   claim @rhythm.blow_time(@open_row - 3, @method.stage - 1) < @time
   claim @time < @rhythm.blow_time(@open_row - 2, 0)
 
-  if @card.marks.has(@open_row)
-      and not @card.may_be_left_over(@open_row)
-      and @time > @card.beats[@open_row].time + @card.tolerance {
+  if @card.may_be_left_over(@open_row) { @card.erase(@open_row) }
+  if @card.marks.has(@open_row) and @time > @card.beats[@open_row].time + @card.tolerance {
     @open_row += 1
   }
 

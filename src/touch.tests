@@ -108,6 +108,18 @@ test "after a slip, an early strike counts at a stop only once it's surely for t
   expect touch.stopped().outcomes().get(4) == if counts { Outcome.mistimed } else { none }
 }
 
+test "after a slip, an early press is dropped when she carries on, even once its beat has gone by" {
+  var touch = bob_touch()
+  touch.strike(3, error: 200)
+  touch.strike(4, error: -200)
+  touch.run_until(touch.card.beats[4].time + each(-100, 141))
+  touch.pause()
+  touch.resume(60s)
+  expect touch.card.marks.keys() == [3] and touch.open_row == 4
+  touch.strike(4)
+  expect touch.outcomes().get(4) is some(:clean)
+}
+
 test "an early press ends a long silence, unless it's dropped because she stops in its row" {
   var touch = bob_touch()
   stops_in = each(8, 9)
