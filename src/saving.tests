@@ -386,3 +386,26 @@ test "an arrow isn't taken for Esc" with scenarios {
     expect saved_rows() == [(1, :clean), (2, :clean), (3, :clean)]
   })
 }
+
+test "Space in a hold-up leaves the band paused, until she presses it again" with scenarios {
+  carries_on = each(false, true)
+  scenarios.run(main.main, autostart: false, settings: [state_setting], () => {
+    trainer = ring_two_rows()
+    wait(100ms)
+    trainer.signal(:stop)
+    wait(1s)
+    trainer.type_text(" ")
+    wait(500ms)
+    trainer.signal(:cont)
+    wait(12s)
+    expect screen(trainer).contains("Paused")
+    if carries_on {
+      expect not type_keys(trainer, " ").contains("Paused")
+      wait(6s)
+      expect screen(trainer).contains("Row 3 of 60")
+    } else {
+      _ = type_keys(trainer, "\x1b")
+      expect saved_rows() == [(1, :clean), (2, :clean)]
+    }
+  })
+}

@@ -78,6 +78,12 @@ class Trainer:
             if select.select([self.keyboard], [], [], 0.1)[0]:
                 self.screen.play(os.read(self.keyboard, 65536))
 
+    def watch(self, seconds):
+        deadline = time.monotonic() + seconds
+        while time.monotonic() < deadline:
+            if select.select([self.keyboard], [], [], 0.1)[0]:
+                self.screen.play(os.read(self.keyboard, 65536))
+
     def quit(self):
         self.type("q")
         try:
@@ -124,6 +130,19 @@ with tempfile.TemporaryDirectory() as folder:
     with Trainer(folder) as trainer:
         trainer.type("d")
         trainer.wait_for("Drilling rows 1 to 8")
+
+        # Space doesn't carry on if she presses it while the program is held up, but then it does.
+        for keys in [" ", "  "]:
+            trainer.process.send_signal(signal.SIGSTOP)
+            time.sleep(1)
+            trainer.type(keys)
+            time.sleep(0.5)
+            trainer.process.send_signal(signal.SIGCONT)
+            trainer.watch(1)
+            trainer.wait_for("Paused")
+            trainer.type(" ")
+            trainer.wait_for("Drilling rows 1 to 8")
+
         trainer.type("\x1b")
         trainer.wait_for("Ropesight")
 
