@@ -409,3 +409,14 @@ test "Space in a hold-up leaves the band paused, until she presses it again" wit
     }
   })
 }
+
+test "Space that's typed ahead doesn't carry on after Ctrl-Z" with scenarios {
+  scenarios.run(main.main, autostart: false, settings: [state_setting], () => {
+    trainer = ring_two_rows()
+    _ = type_keys(trainer, each("\x1a", " \x1a", "\x1a "))
+    _ = type_keys(trainer, " ")
+    trainer.signal(:cont)
+    wait(1s)
+    expect screen(trainer).contains("Paused") and not type_keys(trainer, " ").contains("Paused")
+  })
+}

@@ -225,6 +225,58 @@ test "Space pauses the band" {
   expect trainer.line_with("clean").ends_with("2 clean 0 wrong 0 early 0 late 0 missed")
 }
 
+// The program runs for a moment, and is then held up while she presses Space. It may go on to its
+// next frame before it reads her keys.
+type FrameCount = Int where 0 <= it <= 7
+type HoldUpMs = Int where 100 < it <= 3000
+type SpaceCount = Int where 0 <= it <= 3
+data HoldUp { frames_before: FrameCount, ms: HoldUpMs, spaces: SpaceCount, is_frame_first: Bool }
+type HoldUps = List<HoldUp> where it.size <= 4
+
+fn Trainer.run_frames(edit self, count: Int) -> Text {
+  for _ in 0..count {
+    @session.advance(10ms)
+    _ = @frame()
+  }
+
+  @screen()
+}
+
+fn check_hold_ups(hold_ups: [HoldUp]) {
+  var trainer = Trainer.new(), is_paused = false
+  _ = trainer.press("\r")
+  for hold_up in hold_ups {
+    if trainer.run_frames(hold_up.frames_before).contains("Paused") { break }
+    trainer.session.advance(Duration.from_ms(hold_up.ms))
+    if hold_up.is_frame_first { _ = trainer.frame() }
+    _ = trainer.press(" ".repeat(hold_up.spaces))
+    if hold_up.spaces > 0 or hold_up.ms > 1000 { is_paused = true }
+    expect trainer.touch().is_paused() == is_paused
+  }
+
+  // As soon as the screen says that it's paused, Space carries on.
+  for _ in 0..10 {
+    if not trainer.screen().contains("Paused") { _ = trainer.run_frames(1) }
+  }
+
+  expect trainer.screen().contains("Paused") == is_paused
+  _ = trainer.press(" ")
+  expect trainer.touch().is_paused() != is_paused
+}
+
+test "Space never carries on from a hold-up until the screen says Paused" (hold_ups: HoldUps) {
+  check_hold_ups(hold_ups)
+}
+
+test "Space in a hold-up carries on if the screen already said Paused" {
+  var trainer = Trainer.new()
+  expect trainer.press("\r ").contains("Paused")
+  trainer.session.advance(1500ms)
+  _ = trainer.frame()
+  _ = trainer.press(" ")
+  expect trainer.app.is_band_ringing()
+}
+
 test "a pause doesn't wipe out the wrong move that she has just made" {
   var trainer = Trainer.new()
   _ = trainer.press("\r")
