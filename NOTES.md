@@ -52,6 +52,9 @@ None.
 - After a pause, the band goes back two rows, which keep their marks. A row that she paused in is
   one of them if she had struck it and its beat had gone by. Ctrl-Z pauses the band too, and so
   does anything else that holds the program up for over a second.
+- Space carries on only once the screen says "Paused". After Ctrl-Z, or any hold-up of over 100 ms,
+  that waits until the program has run for 50 ms, so that every Space from the hold-up just pauses.
+  If the screen already said "Paused" during a hold-up, Space carries on.
 - A key that comes within 50 ms of the Esc that stops a touch does nothing, unless it's another Esc.
 - The right move at the wrong time leaves the guide as it was.
 - A row of a touch takes its guide from the plain course by its work, and not by its number: the

@@ -29,6 +29,9 @@ gone after three clean tries, and comes back where you go wrong. That includes e
 miss between two strikes, the one just before your first strike and the one just after your last. So
 if you only mean to leave off, pause or stop promptly.
 
+The band pauses by itself if the program is held up for over a second. Space carries on only once
+the screen says "Paused", so however often you press it during a hold-up, it just pauses.
+
 A key that you hold down isn't marked again as it repeats: a press is ignored if it comes less than
 100 ms after your last one, and is for the same move. But a keyboard waits longer before its first
 repeat, so that one can't be told from a press, and counts as one.
@@ -125,6 +128,10 @@ None of these proofs rules out a crash or a hang. Here a touch may be a plain co
   Nothing else makes a mark.
 - The band keeps step with the clock, except in a pause. It pauses by itself if the clock jumps by
   over a second.
+- Space pauses the band or leaves it paused, unless it's ready to carry on. If the program is held
+  up for over 100 ms while the band is ringing, it isn't ready until it has run for 50 ms without
+  another hold-up. That it's ready then, that the screen says "Paused" just when it is, and that the
+  keys from a hold-up are read in that time, are only tested.
 - A repeat is a press for the same move as the touch's last steering press, less than 100 ms after
   it, even if that one was a repeat too. It makes no mark and changes none.
 - Whether a move is right depends only on the key, and whether it's early or late only on the time.

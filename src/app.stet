@@ -161,9 +161,9 @@ fn method_for(listing: Listing) -> Frozen<Method> {
 
 pub fn App.is_ringing(self) -> Bool { @screen is :ringing(_) }
 
-// True during a touch, unless it's paused.
-pub fn App.is_band_ringing(self) -> Bool {
-  @screen is :ringing(ringing) and not ringing.is_paused()
+// True during a touch, unless the screen says that it's paused.
+pub fn App.needs_frames(self) -> Bool {
+  @screen is :ringing(ringing) and not ringing.can_carry_on()
 }
 
 pub fn App.go_home(edit self) {
@@ -326,13 +326,18 @@ pub fn App.press(edit self, steered: Move, now: Duration) {
       and touch.takes_press(before, after, steered, now)
   }
 
+  claim if old @screen is :ringing(before) and @screen is :ringing(after) {
+    touch.waits_for_keys(before, after, now)
+  }
+
   if edit @screen is :ringing(ringing) { ringing.press(steered, now) }
 }
 
 pub fn App.toggle_pause(edit self, now: Duration) {
   claim if old @screen is :ringing(before) {
     @screen is :ringing(after)
-      and after.is_paused() != before.is_paused()
+      and after.is_paused() != before.can_carry_on()
+      and touch.waits_for_keys(before, after, now)
       and touch.closes_only_struck_rows(before, after)
       and (if after.is_paused() {
         identical(after.card, before.card)
@@ -343,7 +348,21 @@ pub fn App.toggle_pause(edit self, now: Duration) {
   }
 
   :ringing(ringing) = edit @screen else return
-  if ringing.is_paused() { ringing.resume(now) } else { ringing.pause() }
+  ringing.notice_hold_up(now)
+  if ringing.can_carry_on() { ringing.resume(now) } else { ringing.pause() }
+}
+
+pub fn App.suspend(edit self, now: Duration) {
+  claim if old @screen is :ringing(before) {
+    @screen is :ringing(after)
+      and after.is_paused()
+      and not after.can_carry_on()
+      and after.open_row == before.open_row
+      and identical(after.card, before.card)
+      and after.last_press == before.last_press
+  }
+
+  if edit @screen is :ringing(ringing) { ringing.suspend(now) }
 }
 
 // Brings the band up to `now`.
@@ -351,12 +370,15 @@ pub fn App.tick(edit self, now: Duration) {
   claim if old @screen is :ringing(before) {
     @screen is :ringing(after)
       and touch.keeps_time(before, after, now)
+      and touch.waits_for_keys(before, after, now)
       and touch.closes_only_past_rows(before, after)
       and identical(after.card, before.card)
       and after.last_press == before.last_press
   }
 
-  if edit @screen is :ringing(ringing) { ringing.tick(now) }
+  :ringing(ringing) = edit @screen else return
+  ringing.tick(now)
+  ringing.catch_up(now)
 }
 
 // True if she slipped at this row of the chosen method and bell in one of her last two tries.

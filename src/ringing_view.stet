@@ -39,7 +39,7 @@ pub fn show(edit app: App) {
 fn pause_before_suspending(edit app: App) {
   now = ui.elapsed()
   ui.intercept_keys(event => {
-    if event is :key(:char('z'), :ctrl) and app.is_band_ringing() { app.toggle_pause(now) }
+    if event is :key(:char('z'), :ctrl) { app.suspend(now) }
     false
   })
 }
@@ -96,7 +96,7 @@ fn handle_events(edit app: App) {
   if ui.is_pressed(:down) or is_letter_pressed('k') { app.press(:hold, now) }
   if ui.is_pressed(:right) or is_letter_pressed('l') { app.press(:later, now) }
   if ui.is_pressed(:char(' ')) { app.toggle_pause(now) }
-  if app.is_band_ringing() and ui.every("frame", frame_time) {
+  if app.needs_frames() and ui.every("frame", frame_time) {
     app.tick(now)
     if app.screen is :ringing(ticked) and ticked.is_over() { app.stand() }
   }
@@ -107,7 +107,7 @@ fn handle_events(edit app: App) {
 // What a conductor would say.
 fn call(ringing: Touch) -> Text {
   row = ringing.current_row()
-  if ringing.is_paused() { return "Paused. Press Space to carry on." }
+  if ringing.can_carry_on() { return "Paused. Press Space to carry on." }
   if row >= ringing.passage.last { return "That's all" }
   if row < ringing.open_row - 1 { return "Look to! Watch two rows for the beat." }
   if row < ringing.passage.first { return "Go next row! Press your move as your bell strikes." }

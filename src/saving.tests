@@ -401,7 +401,7 @@ test "Space in a hold-up leaves the band paused, until she presses it again" wit
     expect screen(trainer).contains("Paused")
     if carries_on {
       expect not type_keys(trainer, " ").contains("Paused")
-      wait(6s)
+      wait(9s)
       expect screen(trainer).contains("Row 3 of 60")
     } else {
       _ = type_keys(trainer, "\x1b")

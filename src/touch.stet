@@ -12,6 +12,13 @@ pub const count_in_rows = 2
 // If the clock jumps by more than this, the program was suspended, and she saw none of those rows.
 const longest_tick = 1s
 
+// If it jumps by more than this, the program was held up for long enough that she could have
+// pressed Space twice, with no answer on the screen.
+const longest_frame = 100ms
+
+// Keys that she pressed in a hold-up may be read after its first frame, but not this long after.
+const time_to_catch_up = 50ms
+
 // A terminal doesn't say that a key is held. It just sends it again, faster than a finger could.
 const shortest_second_press = 100ms
 
@@ -36,6 +43,8 @@ pub type Touch {
   pub readonly open_row: Int,
   // When the band's time was last advanced, or none while she has paused.
   pub readonly last_tick: Duration? = none,
+  // When the latest hold-up ended, for as long as keys that she pressed in it may still be waiting.
+  pub readonly woke_at: Duration? = none,
   // Her latest steering press, even if it was a repeat or marked nothing.
   pub readonly last_press: KeyPress? = none,
 }
@@ -81,6 +90,41 @@ pub fn Touch.pause(edit self) {
   claim identical(self, Touch { ..old self, last_tick: none })
 
   @last_tick = none
+}
+
+// True just when the screen says "Paused", and Space carries on.
+pub fn Touch.can_carry_on(self) -> Bool { @is_paused() and @woke_at is none }
+
+// After a hold-up, she can't carry on until the program has run for 50 ms without another. So a
+// Space that's been waiting can't either.
+pub spec fn waits_for_keys(before: Touch, after: Touch, now: Duration) -> Bool {
+  if (before.last_tick else before.woke_at) is some(last) and now - last > 100ms {
+    return after.woke_at == now
+  }
+
+  woke = before.woke_at else return after.woke_at is none
+  now - woke >= 50ms or after.woke_at == woke
+}
+
+pub fn Touch.notice_hold_up(edit self, now: Duration) {
+  claim identical(self, Touch { ..old self, woke_at: @woke_at })
+
+  if (@last_tick else @woke_at) is some(last) and now - last > longest_frame { @woke_at = now }
+}
+
+// Call this after each frame's tick.
+pub fn Touch.catch_up(edit self, now: Duration) {
+  claim identical(self, Touch { ..old self, woke_at: @woke_at })
+
+  if @woke_at is some(woke) and now - woke >= time_to_catch_up { @woke_at = none }
+}
+
+// Pauses for a hold-up that the clock won't show.
+pub fn Touch.suspend(edit self, now: Duration) {
+  claim identical(self, Touch { ..old self, last_tick: none, woke_at: now })
+
+  @pause()
+  @woke_at = now
 }
 
 pub spec fn Touch.is_past_beat(self, row: Int) -> Bool {
@@ -192,12 +236,14 @@ pub spec fn closes_only_past_rows(before: Touch, after: Touch) -> Bool {
 pub fn Touch.tick(edit self, now: Duration) {
   claim identical(@card, old @card) and @last_press == old @last_press
   claim keeps_time(old self, self, now) and closes_only_past_rows(old self, self)
+  claim waits_for_keys(old self, self, now)
 
   // Every row of the passage is closed once a later beat is nearer.
   claim if is_running(old self, now) {
     @open_row == min(max(old @open_row, @card.nearest_row(@time)), @passage.last + 1)
   }
 
+  @notice_hold_up(now)
   last = @last_tick else return
   if now - last > longest_tick { return @pause() }
   @time += now.ms() - last.ms()
@@ -227,6 +273,7 @@ pub spec fn takes_press(before: Touch, after: Touch, steered: Move, now: Duratio
 
 pub fn Touch.press(edit self, steered: Move, now: Duration) {
   claim takes_press(old self, self, steered, now)
+  claim waits_for_keys(old self, self, now)
 
   // Whatever she did before, the right key as her bell strikes makes a clean row, unless she has
   // already struck that row on time or let it go by, or is just holding the key down.

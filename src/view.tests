@@ -38,10 +38,16 @@ fn Trainer.touch(self) -> Touch {
   ringing
 }
 
+// These tests save time by leaving out frames, which looks like a hold-up. So a wait ends with a
+// short step, in which the program catches up.
+fn next_step(ms_left: Int, longest: Int) -> Int {
+  if ms_left <= 100 { ms_left } else { min(ms_left - 50, longest) }
+}
+
 // Lets the band ring on until that time, or until the touch is over.
 fn Trainer.wait_until(edit self, time: Int) {
   while @app.screen is :ringing(ringing) and ringing.time < time {
-    @session.advance(Duration.from_ms(min(time - ringing.time, 900)))
+    @session.advance(Duration.from_ms(next_step(time - ringing.time, 900)))
     _ = @frame()
   }
 }
@@ -274,7 +280,7 @@ test "Space in a hold-up carries on if the screen already said Paused" {
   trainer.session.advance(1500ms)
   _ = trainer.frame()
   _ = trainer.press(" ")
-  expect trainer.app.is_band_ringing()
+  expect not trainer.touch().is_paused()
 }
 
 test "a pause doesn't wipe out the wrong move that she has just made" {
@@ -514,7 +520,7 @@ fn Ringer.beat(self, row: Int) -> Int { @row_start(row) + @place(row) * @gap }
 
 fn Ringer.wait_until(edit self, time: Int) {
   while @time < time {
-    step = min(time - @time, 1000)
+    step = next_step(time - @time, 1000)
     @trainer.session.advance(Duration.from_ms(step))
     @time += step
     _ = @trainer.frame()
