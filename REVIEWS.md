@@ -1,4 +1,6 @@
 # Reviews
+The four bugs below have since been mended, and so have typed Grandsire's calls. The other points
+for the owner still stand.
 
 ## 2027-01-06, at 082be50
 One small bug. Everything here was seen in the built program, through a pseudo-terminal and in real
