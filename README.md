@@ -30,7 +30,7 @@ miss between two strikes, the one just before your first strike and the one just
 if you only mean to leave off, pause or stop promptly.
 
 The band pauses by itself if the program is held up for over a second. Space carries on only once
-the screen says "Paused", so however often you press it during a hold-up, it just pauses.
+the screen says "Paused". Until then, however often you press it during a hold-up, it just pauses.
 
 A key that you hold down isn't marked again as it repeats: a press is ignored if it comes less than
 100 ms after your last one, and is for the same move. But a keyboard waits longer before its first
