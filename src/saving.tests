@@ -59,6 +59,19 @@ test "each touch is saved as it ends, so a kill loses none of them" with scenari
   })
 }
 
+test "a course that she only watches gives no drill, and writes no logbook" with scenarios {
+  scenarios.run(main.main, autostart: false, settings: [state_setting], () => {
+    trainer = start_trainer()
+    _ = type_keys(trainer, "n\x1b[B\x1b[Bx14\r\r")
+    wait(20s)
+    results = screen(trainer)
+    expect results.contains("8 missed") and results.contains("You didn't strike.")
+    expect not results.contains("drill")
+    trainer.type_text("q")
+    expect trainer.wait_for_exit(1s) == 0 and read_file(state_path) is none
+  })
+}
+
 test "copies that ring at the same time all keep their touches" with scenarios {
   scenarios.run(main.main, autostart: false, settings: [state_setting], () => {
     trainers = [start_trainer(), start_trainer(), start_trainer()]

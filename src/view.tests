@@ -189,6 +189,14 @@ test "the pace and the tolerance can be changed, within their ranges" {
   expect trainer.press("t").contains("strict, within 30 ms")
 }
 
+test "= is faster too, the slowest pace is 1000 ms, and t goes round the tolerances" {
+  var trainer = Trainer.new()
+  expect trainer.press("=").contains("375 ms between bells")
+  expect trainer.press("-".repeat(30)).contains("1000 ms between bells")
+  expect trainer.press("tt").contains("relaxed, within 450 ms")
+  expect trainer.press("t").contains("fair, within 350 ms")
+}
+
 test "each bell flashes in turn, and isn't shown until it strikes" {
   var trainer = Trainer.new()
   expect trainer.press("\r").contains("Look to!")
@@ -196,6 +204,23 @@ test "each bell flashes in turn, and isn't shown until it strikes" {
     trainer.wait_until(2800 + place * 400)
     expect ui.highlighted_text(trainer.frame()).trim() == bell
     expect trainer.line_with("▸").count("·") == 5 - place
+  }
+}
+
+test "the status line follows the band from the count-in to the last row" {
+  var trainer = Trainer.new()
+  _ = trainer.press("n{down}{down}x14\r\r")
+  for (row, status) in [
+    (-1, "Look to! Watch two rows for the beat."),
+    (0, "Go next row! Press your move as your bell strikes."),
+    (1, "Row 1 of 8"),
+    (7, "Row 7 of 8"),
+    (8, "That's all"),
+  ] {
+    for place in [0, 3] {
+      trainer.wait_until(trainer.touch().rhythm.blow_time(row, place))
+      expect trainer.screen().lines()[22].trim() == status
+    }
   }
 }
 
@@ -324,6 +349,21 @@ test "a very late press doesn't hide a miss in the row where she pauses" {
   for row in [3, 4] { expect trainer.slip_in(row).contains("– missed") }
   expect trainer.logged()
     == Map.of_pairs([(1, :clean), (2, :clean), (3, :lost), (4, :lost), (5, :clean), (6, :clean)])
+}
+
+test "an early strike after a late one counts if she pauses after its beat, and then stops" {
+  since_beat = each(400, -100)
+  var trainer = Trainer.new()
+  _ = trainer.press("\r")
+  for row in [1, 2] { trainer.strike(row) }
+  trainer.strike(3, error: 250)
+  trainer.strike(4, error: -250)
+  trainer.wait_until(trainer.touch().card.beats[4].time + since_beat)
+  expect trainer.press(" ").contains("Paused")
+  _ = trainer.press(escape)
+  var expected: Map<Int, Outcome> = Map.of_pairs([(1, :clean), (2, :clean), (3, :mistimed)])
+  if since_beat > 0 { expected[4] = :mistimed }
+  expect trainer.logged() == expected
 }
 
 test "a finished course lists its slips, and can be rung again" {
@@ -640,6 +680,16 @@ test "the number of bells stays as she set it while she types" {
   expect trainer.press("n" + up + up + "x14x36\r").contains("8 bells: x14x36")
 }
 
+test "the number of bells goes from 2 to 16, and Esc leaves her method as it was" {
+  var trainer = Trainer.new()
+  _ = trainer.press("n" + up.repeat(12))
+  expect trainer.line_with("Bells") == "│ Bells 16 │"
+  _ = trainer.press(down.repeat(20))
+  expect trainer.line_with("Bells") == "│ Bells 2 │"
+  expect trainer.press("x").contains("Comes round in 2 changes.")
+  expect trainer.press(escape).contains("╭ Plain Bob Minor ─") and trainer.app.screen is :home
+}
+
 test "the results list an early strike and a missed row, but no clean one" {
   var trainer = Trainer.new()
   _ = trainer.press("\r")
@@ -827,6 +877,17 @@ test "each slip names the place bell of its lead, in a narrow terminal or a wide
   expect trainer.slip_in(12) == "later, place 3 to 4 ✗ wrong move ✓ on time 2nds place bell"
   expect trainer.slip_in(13).ends_with("✓ on time 4ths place bell")
   expect trainer.slip_in(60).ends_with("✓ on time 3rds place bell")
+}
+
+test "on twelve bells, the diagram and the results use ringers' names for bells and places" {
+  var trainer = Trainer.new()
+  trainer.choose("Cambridge Surprise Maximus")
+  expect trainer.line_with("…").ends_with("│ 2 0 0 5 4 … │")
+  expect trainer.press(left.repeat(3)).contains("[E]")
+  _ = trainer.press("\r")
+  trainer.strike(1, key: "j")
+  expect trainer.press(escape).lines()[0].contains("Bell E in Cambridge Surprise Maximus")
+  expect trainer.slip_in(1) == "later, place 11 to 12 ✗ wrong move ✓ on time 11ths place bell"
 }
 
 // Moves through the list to the method with this name.
@@ -1170,6 +1231,20 @@ test "fresh bad timing is drilled before older bad timing, but after an older wr
   lost.have_a_go(last: 24, wrong: [3])
   lost.have_a_go(last: 24, late: [20])
   expect lost.drill_shown() == "rows 1 to 8"
+}
+
+test "of two passages that are as bad as each other, the earlier is drilled" {
+  var trainer = Trainer.new()
+  trainer.have_a_go(last: 24, wrong: [4, 20])
+  expect trainer.drill_shown() == "rows 1 to 8"
+}
+
+test "beside a fresh wrong move, an older one counts for more than seven rows of bad timing" {
+  var trainer = Trainer.new()
+  late = [1, 2, 3, 5, 6, 7, 8]
+  trainer.have_a_go(last: 24, wrong: [21], late: late)
+  trainer.have_a_go(last: 24, wrong: [4, 20], late: late)
+  expect trainer.drill_shown() == "rows 17 to 24"
 }
 
 test "a drill stops short of a bob that it won't reach, and never calls it" {
