@@ -10,8 +10,9 @@ import ./logbook { Entry, Line, Logbook, adds_entry }
 import ./meaning { stands_for }
 import ./method { Method, call_meant, has_calls }
 import ./notation as place_notation
-import ./progress { History, Progress, has_slip }
+import ./progress { History, Progress }
 import ./rhythm { Gap, Pace, Tolerance }
+import ./slip
 import ./touch { Passage, Touch, whole_course }
 
 const first_method = "Plain Bob Minor"
@@ -381,46 +382,12 @@ pub fn App.tick(edit self, now: Duration) {
   ringing.catch_up(now)
 }
 
-// True if she slipped at this row of the chosen method and bell in one of her last two tries.
-spec fn App.has_been_missing(self, row: Int) -> Bool {
-  @logbook.history(Line.of(@method, @bell), row) is some(history)
-    and (history.latest is not :clean or history.previous is some(:mistimed | :lost))
-}
-
-spec fn App.has_been_lost(self, row: Int) -> Bool {
-  @logbook.history(Line.of(@method, @bell), row) is some(history)
-    and (history.latest is :lost or history.previous is some(:lost))
-}
-
-spec fn App.has_slip_at(self, row: Int, kind: Int) -> Bool {
-  has_slip(@logbook.history(Line.of(@method, @bell), row), kind)
-}
-
 pub fn App.next_drill(self) -> Passage? {
   claim if result is some(passage) {
-    passage.last < @method.rows.size
-      and passage.last - passage.first < 8
-      and any row in passage.first..=passage.last { @has_been_missing(row) }
-  } else {
-    every row in 1..@method.rows.size { not @has_been_missing(row) }
+    slip.is_around_slip(passage, @progress(), @method.rows.size - 1)
   }
 
-  claim every lost in 1..@method.rows.size {
-    if @has_been_lost(lost) {
-      result is some(passage) and any row in passage.first..=passage.last { @has_been_lost(row) }
-    }
-  }
-
-  // It always has her worst kind of slip.
-  claim every slipped in 1..@method.rows.size {
-    every kind in 1..=4 {
-      if @has_slip_at(slipped, kind) {
-        result is some(passage) and any row in passage.first..=passage.last {
-          any worst in 1..=kind { @has_slip_at(row, worst) }
-        }
-      }
-    }
-  }
+  claim slip.has_worst_kind(result, @progress(), @method.rows.size - 1)
 
   drill.pick(@progress(), @method)
 }

@@ -1,12 +1,53 @@
 // Picks the passage that she most needs to practice.
 import ./calling { rows_of_notice }
 import ./method { Method }
-import ./progress { Outcome, Progress, has_slip }
+import ./progress { Outcome, Progress }
 import ./rhythm { is_handstroke }
+import ./slip { has_any_slip, has_worst_kind, is_around_slip, slip_count }
 import ./touch { Passage }
 
 const passage_rows = 8
 const least_run_up = 3
+
+// Each row where she has slipped has a passage around it. The one that's drilled is chosen by:
+// 1. its urgency, which is that of the worst slip in it
+// 2. its trouble, which adds up all of its slips
+// 3. coming first in the touch
+pub fn pick(learned: Progress, method: Method) -> Passage? {
+  claim if result is some(passage) { is_around_slip(passage, learned, method.change_count()) }
+  claim has_worst_kind(result, learned, method.change_count())
+
+  worst = try worst_row(learned, method)
+  passage_around(worst, method)
+}
+
+// Returns the row to build the drill around.
+fn worst_row(learned: Progress, method: Method) -> Int? {
+  claim if result is some(found) {
+    1 <= found <= method.change_count() and has_any_slip(learned, found)
+  }
+
+  claim every row in 1..=method.change_count() {
+    if has_any_slip(learned, row) {
+      result is some(found)
+        and urgency(learned, row) <= passage_urgency(learned, passage_around(found, method))
+    }
+  }
+
+  change_count = method.change_count()
+  rows = List.filled_by(change_count, at => at + 1)
+  troubled = rows.filter(row => trouble(learned, row) > 0)
+  prove every row in 1..=change_count {
+    if has_any_slip(learned, row) { troubled.has(row) }
+  } by {
+    prove rows[row - 1] == row
+  }
+
+  troubled.max_by(row => {
+    passage = passage_around(row, method)
+    (passage_urgency(learned, passage), passage_trouble(learned, passage))
+  })
+}
 
 // How soon a row should be drilled, by her last two tries at it. It's 0 if she has no slip there.
 table urgency_of(latest: Outcome, previous: Outcome?) -> Int {
@@ -18,10 +59,6 @@ table urgency_of(latest: Outcome, previous: Outcome?) -> Int {
 }
 
 fn urgency(learned: Progress, row: Int) -> Int {
-  claim every kind in 1..=4 {
-    (result >= 5 - kind) == any worst in 1..=kind { has_slip(learned.rows.get(row), worst) }
-  }
-
   history = learned.rows.get(row) else return 0
   urgency_of(history.latest, history.previous)
 }
@@ -35,7 +72,8 @@ fn passage_urgency(learned: Progress, passage: Passage) -> Int {
   most
 }
 
-// One lost row outweighs a whole passage of bad timing.
+// What one try adds to a passage's trouble. This only decides between passages that are as urgent
+// as each other.
 table weight(outcome: Outcome) -> Int {
   :clean    => 0
   :mistimed => 1
@@ -48,21 +86,19 @@ fn trouble(learned: Progress, row: Int) -> Int {
   2 * weight(history.latest) + if history.previous is some(outcome) { weight(outcome) } else { 0 }
 }
 
+spec fn trouble_meant(learned: Progress, first: Int, end: Int) -> Int {
+  50 * slip_count(learned, first, end, :lost_at_latest)
+    + 25 * slip_count(learned, first, end, :lost_at_previous)
+    + 2 * slip_count(learned, first, end, :mistimed_at_latest)
+    + slip_count(learned, first, end, :mistimed_at_previous)
+}
+
 fn passage_trouble(learned: Progress, passage: Passage) -> Int {
-  // Eight rows of bad timing come to 24 at most, so a lost row always outweighs them.
-  claim if has_lost_row(learned, passage) {
-    result >= 25
-  } else {
-    result <= 3 * (passage.last - passage.first + 1)
-  }
+  claim result == trouble_meant(learned, passage.first, passage.last + 1)
 
   var total = 0
   for row in passage.first..=passage.last {
-    invariant if any done in passage.first..row { was_lost_lately(learned, done) } {
-      total >= 25
-    } else {
-      total <= 3 * (row - passage.first)
-    }
+    invariant total == trouble_meant(learned, passage.first, row)
 
     total += trouble(learned, row)
   }
@@ -97,80 +133,4 @@ fn short_of_call(last: Int, method: Method) -> Int {
   }
 
   last
-}
-
-spec fn has_slipped_lately(learned: Progress, row: Int) -> Bool {
-  learned.rows.get(row) is some(history)
-    and (history.latest is not :clean or history.previous is some(:mistimed | :lost))
-}
-
-spec fn was_lost_lately(learned: Progress, row: Int) -> Bool {
-  learned.rows.get(row) is some(history)
-    and (history.latest is :lost or history.previous is some(:lost))
-}
-
-spec fn has_lost_row(learned: Progress, passage: Passage) -> Bool {
-  any row in passage.first..=passage.last { was_lost_lately(learned, row) }
-}
-
-// Returns the slip to build a drill around. Of the passages that have her worst kind of slip, its
-// own has the most trouble.
-fn worst_row(learned: Progress, method: Method) -> Int? {
-  claim if result is some(found) {
-    1 <= found <= method.change_count() and has_slipped_lately(learned, found)
-  }
-
-  claim every row in 1..=method.change_count() {
-    if has_slipped_lately(learned, row) {
-      result is some(found)
-        and urgency(learned, row) <= passage_urgency(learned, passage_around(found, method))
-    }
-  }
-
-  change_count = method.change_count()
-  rows = List.filled_by(change_count, at => at + 1)
-  troubled = rows.filter(row => trouble(learned, row) > 0)
-  prove every row in 1..=change_count {
-    if has_slipped_lately(learned, row) { troubled.has(row) }
-  } by {
-    prove rows[row - 1] == row
-  }
-
-  troubled.max_by(row => {
-    passage = passage_around(row, method)
-    (passage_urgency(learned, passage), passage_trouble(learned, passage))
-  })
-}
-
-pub fn pick(learned: Progress, method: Method) -> Passage? {
-  // She's only ever sent to a row where she slipped in one of her last two tries.
-  claim if result is some(passage) {
-    passage.last <= method.change_count()
-      and passage.last - passage.first < 8
-      and any row in passage.first..=passage.last { has_slipped_lately(learned, row) }
-  }
-
-  // While there's such a row, there's something to drill.
-  claim if result is none {
-    every row in 1..=method.change_count() { not has_slipped_lately(learned, row) }
-  }
-
-  // She's never sent to polish her timing while there's a row where she got lost.
-  claim every row in 1..=method.change_count() {
-    if was_lost_lately(learned, row) { result is some(passage) and has_lost_row(learned, passage) }
-  }
-
-  // Whatever slip she has, the drill has one that's at least as bad.
-  claim every slipped in 1..=method.change_count() {
-    every kind in 1..=4 {
-      if has_slip(learned.rows.get(slipped), kind) {
-        result is some(passage) and any row in passage.first..=passage.last {
-          any worst in 1..=kind { has_slip(learned.rows.get(row), worst) }
-        }
-      }
-    }
-  }
-
-  worst = try worst_row(learned, method)
-  passage_around(worst, method)
 }

@@ -11,18 +11,6 @@ pub type Fade = Int where 0 <= it <= fully_faded
 // Her last two tries at a row.
 pub data History { latest: Outcome, previous: Outcome? = none, fade: Fade }
 
-// True if the row has a slip of this kind. Kind 1 is the worst.
-pub spec fn has_slip(history: History?, kind: Int) -> Bool {
-  tries = history else return false
-  match kind {
-    1 => tries.latest is :lost
-    2 => tries.previous is some(:lost)
-    3 => tries.latest is :mistimed
-    4 => tries.previous is some(:mistimed)
-    else => false
-  }
-}
-
 pub type Progress { pub readonly rows: Map<Int, History> = Map() }
 
 pub Progress is Json
