@@ -1,4 +1,5 @@
 // What the ringer has chosen, and what she can do. This module knows nothing about the terminal.
+import ./band
 import ./calling
 import ./calling_draft { CallingDraft }
 import ./change { Bell, Change, Move, Stage }
@@ -164,7 +165,7 @@ pub fn App.is_ringing(self) -> Bool { @screen is :ringing(_) }
 
 // True during a touch, unless the screen says that it's paused.
 pub fn App.needs_frames(self) -> Bool {
-  @screen is :ringing(ringing) and not ringing.can_carry_on()
+  @screen is :ringing(ringing) and not ringing.band.is_ready()
 }
 
 pub fn App.go_home(edit self) {
@@ -306,7 +307,7 @@ pub fn App.ring(edit self, passage: Passage, now: Duration) {
   claim @screen is :ringing(started)
     and (started.method == old @method and started.bell == old @bell and started.pace == old @pace)
     and (started.passage == passage and started.open_row == passage.first)
-    and (started.card.marks.is_empty() and started.last_tick == now)
+    and (started.card.marks.is_empty() and band.has_just_started(started.band, now))
     and started.last_press is none
 
   @screen = :ringing(Touch.new(@method, @bell, passage, @pace, now))
@@ -327,37 +328,21 @@ pub fn App.press(edit self, steered: Move, now: Duration) {
       and touch.takes_press(before, after, steered, now)
   }
 
-  claim if old @screen is :ringing(before) and @screen is :ringing(after) {
-    touch.waits_for_keys(before, after, now)
-  }
-
   if edit @screen is :ringing(ringing) { ringing.press(steered, now) }
 }
 
 pub fn App.toggle_pause(edit self, now: Duration) {
   claim if old @screen is :ringing(before) {
-    @screen is :ringing(after)
-      and after.is_paused() != before.can_carry_on()
-      and touch.waits_for_keys(before, after, now)
-      and touch.closes_only_struck_rows(before, after)
-      and (if after.is_paused() {
-        identical(after.card, before.card)
-      } else {
-        touch.keeps_just_strikes(before, after)
-      })
-      and after.last_press == before.last_press
+    @screen is :ringing(after) and touch.toggles_pause(before, after, now)
   }
 
-  :ringing(ringing) = edit @screen else return
-  ringing.notice_hold_up(now)
-  if ringing.can_carry_on() { ringing.resume(now) } else { ringing.pause() }
+  if edit @screen is :ringing(ringing) { ringing.toggle_pause(now) }
 }
 
 pub fn App.suspend(edit self, now: Duration) {
   claim if old @screen is :ringing(before) {
     @screen is :ringing(after)
-      and after.is_paused()
-      and not after.can_carry_on()
+      and after.band.state is :catching_up(_)
       and after.open_row == before.open_row
       and identical(after.card, before.card)
       and after.last_press == before.last_press
@@ -370,16 +355,12 @@ pub fn App.suspend(edit self, now: Duration) {
 pub fn App.tick(edit self, now: Duration) {
   claim if old @screen is :ringing(before) {
     @screen is :ringing(after)
-      and touch.keeps_time(before, after, now)
-      and touch.waits_for_keys(before, after, now)
-      and touch.closes_only_past_rows(before, after)
+      and touch.rings_on(before, after, now)
       and identical(after.card, before.card)
       and after.last_press == before.last_press
   }
 
-  :ringing(ringing) = edit @screen else return
-  ringing.tick(now)
-  ringing.catch_up(now)
+  if edit @screen is :ringing(ringing) { ringing.tick(now) }
 }
 
 pub fn App.next_drill(self) -> Passage? {

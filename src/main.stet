@@ -17,7 +17,7 @@ import ./view
 // Nothing else can write or remove her logbook, or make or erase a mark for her.
 claim never uses files except [files.read, LogbookFile.save]
 claim never uses scorecard.Scorecard.press except [ringing_view.handle_events]
-claim never uses scorecard.Scorecard.erase except [App.stand, touch.Touch.resume]
+claim never uses scorecard.Scorecard.erase except [App.stand, touch.Touch.carry_on]
 
 // Practice ringing one bell through a method, on the beat.
 data Options is cli.Cli {}

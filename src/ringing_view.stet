@@ -107,7 +107,7 @@ fn handle_events(edit app: App) {
 // What a conductor would say.
 fn call(ringing: Touch) -> Text {
   row = ringing.current_row()
-  if ringing.can_carry_on() { return "Paused. Press Space to carry on." }
+  if ringing.band.is_ready() { return "Paused. Press Space to carry on." }
   if row >= ringing.passage.last { return "That's all" }
   if row < ringing.open_row - 1 { return "Look to! Watch two rows for the beat." }
   if row < ringing.passage.first { return "Go next row! Press your move as your bell strikes." }

@@ -99,7 +99,7 @@ fn plot_move(edit path: Plot, grid: Grid, ringing: Touch, row: Int, fade: Fade) 
 // Rings the place where her bell has yet to strike. This is the first part of the guide to fade.
 fn draw_target(edit frame: Frame, grid: Grid, ringing: Touch, row: Int, fade: Fade) {
   place = ringing.method.place_of(ringing.bell, row)
-  if fade == 0 and ringing.time < ringing.rhythm.blow_time(row, place) {
+  if fade == 0 and ringing.band.time < ringing.rhythm.blow_time(row, place) {
     frame.put(grid.column(place), grid.line(row), "○", styles.her_bell)
   }
 }
@@ -126,7 +126,7 @@ fn draw_blow(edit frame: Frame, grid: Grid, ringing: Touch, row: Int, place: Int
   (column, line) = (grid.column(place), grid.line(row))
   bell = ringing.method.row(row)[place]
   is_hers = bell == ringing.bell
-  since_blow = ringing.time - ringing.rhythm.blow_time(row, place)
+  since_blow = ringing.band.time - ringing.rhythm.blow_time(row, place)
   if since_blow < 0 { return frame.put(column, line, "·", styles.muted) }
 
   style = if is_hers { styles.her_bell } else { styles.plain }

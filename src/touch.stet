@@ -1,4 +1,5 @@
 // One go at ringing a course or a passage: the band's clock, and her marks so far.
+import ./band { Band, has_just_started, is_running, waits_for_keys }
 import ./calling { Call, rows_of_notice }
 import ./change { Bell, Move }
 import ./method { Method }
@@ -8,16 +9,6 @@ import ./scorecard { Mark, Scorecard, are_beats_of, follows_slip, is_settled, ma
 
 // The band rings this many rows to set the beat, before any that's marked.
 pub const count_in_rows = 2
-
-// If the clock jumps by more than this, the program was suspended, and she saw none of those rows.
-const longest_tick = 1s
-
-// If it jumps by more than this, the program was held up for long enough that she could have
-// pressed Space twice, with no answer on the screen.
-const longest_frame = 100ms
-
-// Keys that she pressed in a hold-up may be read after its first frame, but not this long after.
-const time_to_catch_up = 50ms
 
 // A terminal doesn't say that a key is held. It just sends it again, faster than a finger could.
 const shortest_second_press = 100ms
@@ -37,14 +28,9 @@ pub type Touch {
   pub readonly rhythm: Rhythm,
   pub readonly passage: Passage,
   pub readonly card: Scorecard,
-  // The band's time, as `rhythm` counts it.
-  pub readonly time: Int = 0,
+  pub readonly band: Band,
   // The first row whose mark can still change.
   pub readonly open_row: Int,
-  // When the band's time was last advanced, or none while she has paused.
-  pub readonly last_tick: Duration? = none,
-  // When the latest hold-up ended, for as long as keys that she pressed in it may still be waiting.
-  pub readonly woke_at: Duration? = none,
   // Her latest steering press, even if it was a repeat or marked nothing.
   pub readonly last_press: KeyPress? = none,
 }
@@ -73,62 +59,63 @@ pub fn Touch.new(
 
   claim result.method == method and result.bell == bell and result.pace == pace
   claim result.passage == passage and result.open_row == passage.first
-  claim result.card.marks.is_empty() and result.last_tick == now and result.last_press is none
+  claim result.card.marks.is_empty() and result.last_press is none
+  claim has_just_started(result.band, now) and gives_count_in(result)
 
   card = Scorecard.new(method, bell, pace, passage.first)
   rhythm = Rhythm { stage: method.stage, gap: pace.gap }
-  var touch = Touch { method, bell, pace, rhythm, passage, card, open_row: passage.first }
-  touch.resume(now)
-  touch
+  band = Band.new(count_in_time(rhythm, passage.first), now)
+  Touch { method, bell, pace, rhythm, passage, card, band, open_row: passage.first }
+}
+
+// When the band starts, so that she can pick up the beat before she's marked in `row`.
+fn count_in_time(rhythm: Rhythm, row: Int) -> Int {
+  rhythm.blow_time(row - count_in_rows, 0) - rhythm.gap / 2
+}
+
+// She sees two whole rows before the first that can be marked.
+spec fn gives_count_in(touch: Touch) -> Bool {
+  touch.rhythm.blow_time(touch.open_row - 3, touch.method.stage - 1) < touch.band.time
+    and touch.band.time < touch.rhythm.blow_time(touch.open_row - 2, 0)
 }
 
 pub fn Touch.is_drill(self) -> Bool { @passage != whole_course(@method) }
 
-pub fn Touch.is_paused(self) -> Bool { @last_tick is none }
+// Does what Space does.
+pub fn Touch.toggle_pause(edit self, now: Duration) {
+  claim toggles_pause(old self, self, now)
 
-pub fn Touch.pause(edit self) {
-  claim identical(self, Touch { ..old self, last_tick: none })
-
-  @last_tick = none
+  if @band.is_ready() { @carry_on(now) } else { @band.pause(now) }
 }
 
-// True just when the screen says "Paused", and Space carries on.
-pub fn Touch.can_carry_on(self) -> Bool { @is_paused() and @woke_at is none }
-
-// After a hold-up, she can't carry on until the program has run for 50 ms without another. So a
-// Space that's been waiting can't either.
-pub spec fn waits_for_keys(before: Touch, after: Touch, now: Duration) -> Bool {
-  if (before.last_tick else before.woke_at) is some(last) and now - last > 100ms {
-    return after.woke_at == now
-  }
-
-  woke = before.woke_at else return after.woke_at is none
-  now - woke >= 50ms or after.woke_at == woke
-}
-
-pub fn Touch.notice_hold_up(edit self, now: Duration) {
-  claim identical(self, Touch { ..old self, woke_at: @woke_at })
-
-  if (@last_tick else @woke_at) is some(last) and now - last > longest_frame { @woke_at = now }
-}
-
-// Call this after each frame's tick.
-pub fn Touch.catch_up(edit self, now: Duration) {
-  claim identical(self, Touch { ..old self, woke_at: @woke_at })
-
-  if @woke_at is some(woke) and now - woke >= time_to_catch_up { @woke_at = none }
+// The band carries on if it was ready to, and is otherwise paused, with her marks as they were.
+pub spec fn toggles_pause(before: Touch, after: Touch, now: Duration) -> Bool {
+  waits_for_keys(before.band, after.band, now)
+    and after.last_press == before.last_press
+    and closes_only_struck_rows(before, after)
+    and if before.band.state is :ready {
+      has_just_started(after.band, now) and keeps_just_strikes(before, after)
+    } else {
+      after.band.state is not :running(_, _)
+        and identical(after, Touch { ..before, band: after.band })
+    }
 }
 
 // Pauses for a hold-up that the clock won't show.
 pub fn Touch.suspend(edit self, now: Duration) {
-  claim identical(self, Touch { ..old self, last_tick: none, woke_at: now })
+  claim identical(self, Touch { ..old self, band: @band })
+  claim @band.time == old @band.time and @band.state == :catching_up(woke_at: now)
 
-  @pause()
-  @woke_at = now
+  @band.suspend(now)
+}
+
+// True if it's too late to strike this row on time.
+fn Touch.has_beat_gone_by(self, row: Int) -> Bool {
+  @band.time > @card.beats[row].time + @card.tolerance
 }
 
 pub spec fn Touch.is_past_beat(self, row: Int) -> Bool {
-  @time > @card.beats[row].time + @card.tolerance
+  @band.time > @card.beats[row].time + @card.tolerance
 }
 
 // True if this row's mark is surely for her try at it. Until the row is closed, an early press may
@@ -154,15 +141,9 @@ pub spec fn keeps_just_strikes(before: Touch, after: Touch) -> Bool {
 }
 
 // Goes back a little, so that she can pick up the beat before she's marked again.
-pub fn Touch.resume(edit self, now: Duration) {
-  claim identical(self, Touch {
-    ..old self,
-    card: @card,
-    time: @time,
-    open_row: @open_row,
-    last_tick: now,
-  })
-
+pub fn Touch.carry_on(edit self, now: Duration) {
+  claim identical(self, Touch { ..old self, card: @card, band: @band, open_row: @open_row })
+  claim has_just_started(@band, now) and gives_count_in(self)
   claim closes_only_struck_rows(old self, self)
   claim keeps_just_strikes(old self, self)
 
@@ -171,17 +152,9 @@ pub fn Touch.resume(edit self, now: Duration) {
     not ((old self).has_struck(row) and (old self).is_past_beat(row))
   }
 
-  // She sees two whole rows before the first that can be marked.
-  claim @rhythm.blow_time(@open_row - 3, @method.stage - 1) < @time
-  claim @time < @rhythm.blow_time(@open_row - 2, 0)
-
   if @card.may_be_left_over(@open_row) { @card.erase(@open_row) }
-  if @card.marks.has(@open_row) and @time > @card.beats[@open_row].time + @card.tolerance {
-    @open_row += 1
-  }
-
-  @time = @rhythm.blow_time(@open_row - count_in_rows, 0) - @rhythm.gap / 2
-  @last_tick = now
+  if @card.marks.has(@open_row) and @has_beat_gone_by(@open_row) { @open_row += 1 }
+  @band = Band.new(count_in_time(@rhythm, @open_row), now)
 }
 
 // True if she has made the right move in this row and in the one before, and its beat has gone by.
@@ -205,50 +178,40 @@ pub fn Touch.stopped(self) -> Touch {
   var rung = self
   if @card.may_be_left_over(@open_row) {
     is_on_line = [@open_row - 1, @open_row].all(row => @mark(row)?.is_right_move else false)
-    is_too_late = @time > @card.beats[@open_row].time + @card.tolerance
-    if not (is_on_line and is_too_late) { rung.card.erase(@open_row) }
+    if not (is_on_line and @has_beat_gone_by(@open_row)) { rung.card.erase(@open_row) }
   }
 
   rung
 }
 
-// True if the band is still ringing at `now`: she hasn't paused it, or suspended the program.
-pub spec fn is_running(touch: Touch, now: Duration) -> Bool {
-  touch.last_tick is some(last) and now - last <= 1s
+// The band keeps time. A row is closed only while it's running, once it's too late to strike that
+// row on time, and is never opened again.
+pub spec fn rings_on(before: Touch, after: Touch, now: Duration) -> Bool {
+  band.keeps_time(before.band, after.band, now)
+    and waits_for_keys(before.band, after.band, now)
+    and before.open_row <= after.open_row
+    and every row in before.open_row..after.open_row {
+      is_running(before.band, now) and after.is_past_beat(row)
+    }
 }
 
-// The band's time keeps step with the clock while it's running, and otherwise stands still.
-pub spec fn keeps_time(before: Touch, after: Touch, now: Duration) -> Bool {
-  if before.last_tick is some(last) and is_running(before, now) {
-    after.time - before.time == now.ms() - last.ms() and after.last_tick == now
-  } else {
-    after.time == before.time and after.open_row == before.open_row and after.last_tick is none
-  }
-}
-
-// A row is closed only once it's too late to strike it on time, and is never opened again.
-pub spec fn closes_only_past_rows(before: Touch, after: Touch) -> Bool {
-  before.open_row <= after.open_row and every row in before.open_row..after.open_row {
-    after.time > after.card.beats[row].time + after.card.tolerance
-  }
-}
-
+// Brings the band up to a frame at `now`.
 pub fn Touch.tick(edit self, now: Duration) {
   claim identical(@card, old @card) and @last_press == old @last_press
-  claim keeps_time(old self, self, now) and closes_only_past_rows(old self, self)
-  claim waits_for_keys(old self, self, now)
+  claim rings_on(old self, self, now)
 
   // Every row of the passage is closed once a later beat is nearer.
-  claim if is_running(old self, now) {
-    @open_row == min(max(old @open_row, @card.nearest_row(@time)), @passage.last + 1)
+  claim if is_running(old @band, now) {
+    @open_row == min(max(old @open_row, @card.nearest_row(@band.time)), @passage.last + 1)
   }
 
-  @notice_hold_up(now)
-  last = @last_tick else return
-  if now - last > longest_tick { return @pause() }
-  @time += now.ms() - last.ms()
-  @last_tick = now
-  @open_row = min(max(@open_row, @card.nearest_row(@time)), @passage.last + 1)
+  @band.tick(now)
+  @close_past_rows()
+}
+
+fn Touch.close_past_rows(edit self) {
+  if @band.is_paused() { return }
+  @open_row = min(max(@open_row, @card.nearest_row(@band.time)), @passage.last + 1)
 }
 
 // True if a press is the keyboard repeating the one before it.
@@ -259,13 +222,12 @@ pub spec fn is_repeat(before: Touch, steered: Move, now: Duration) -> Bool {
 // A press reaches the scorecard at the band's time. It doesn't count during a pause or a count-in,
 // after the passage, or if it's a repeat.
 pub spec fn takes_press(before: Touch, after: Touch, steered: Move, now: Duration) -> Bool {
-  row = after.card.nearest_row(after.time)
-  is_open = is_running(before, now) and before.open_row <= row <= before.passage.last
-  keeps_time(before, after, now)
-    and closes_only_past_rows(before, after)
+  row = after.card.nearest_row(after.band.time)
+  is_open = is_running(before.band, now) and before.open_row <= row <= before.passage.last
+  rings_on(before, after, now)
     and after.last_press == KeyPress { steered, when: now }
     and if is_open and not is_repeat(before, steered, now) {
-      marks_press(before.card.marks, after.card, after.time, steered)
+      marks_press(before.card.marks, after.card, after.band.time, steered)
     } else {
       identical(after.card.marks, before.card.marks)
     }
@@ -273,15 +235,14 @@ pub spec fn takes_press(before: Touch, after: Touch, steered: Move, now: Duratio
 
 pub fn Touch.press(edit self, steered: Move, now: Duration) {
   claim takes_press(old self, self, steered, now)
-  claim waits_for_keys(old self, self, now)
 
   // Whatever she did before, the right key as her bell strikes makes a clean row, unless she has
   // already struck that row on time or let it go by, or is just holding the key down.
   claim every row in old @open_row..=@passage.last {
     place = @method.place_of(@bell, row)
-    if is_running(old self, now)
+    if is_running(old @band, now)
         and not is_repeat(old self, steered, now)
-        and (@time - @rhythm.blow_time(row, place)).abs() <= @pace.tolerance_ms()
+        and (@band.time - @rhythm.blow_time(row, place)).abs() <= @pace.tolerance_ms()
         and not is_settled(old @card.marks, row) {
       @card.marks.get(row) is some(mark)
         and mark.timing is :on_time
@@ -298,13 +259,16 @@ pub fn Touch.press(edit self, steered: Move, now: Duration) {
     and last.steered == steered
     and now - last.when < shortest_second_press
   @last_press = KeyPress { steered, when: now }
-  @tick(now)
-  if not is_held and not @is_paused() and @open_row <= @card.nearest_row(@time) <= @passage.last {
-    @card.press(@time, steered)
+  @band.advance(now)
+  @close_past_rows()
+  if not is_held
+      and not @band.is_paused()
+      and @open_row <= @card.nearest_row(@band.time) <= @passage.last {
+    @card.press(@band.time, steered)
   }
 }
 
-pub fn Touch.current_row(self) -> Int { @rhythm.row_at(@time) }
+pub fn Touch.current_row(self) -> Int { @rhythm.row_at(@band.time) }
 
 // Returns the bob or the single that the conductor is calling in the current row.
 pub fn Touch.call_heard(self) -> Call? {
@@ -329,7 +293,9 @@ pub fn Touch.is_over(self) -> Bool {
   claim if result { @open_row > @passage.last }
 
   // After that, it ends by the time that the band starts the next row.
-  claim if @open_row > @passage.last and @time >= @rhythm.blow_time(@passage.last + 1, 0) { result }
+  claim if @open_row > @passage.last and @band.time >= @rhythm.blow_time(@passage.last + 1, 0) {
+    result
+  }
 
   @open_row > @passage.last and @current_row() > @passage.last
 }
@@ -368,8 +334,8 @@ pub fn Touch.slips(self) -> List<Int> {
 // True if this row is between two that she struck, or next to one.
 spec fn Touch.was_ringing_at(self, row: Int) -> Bool {
   has_begun = any struck, _ in @card.marks { struck < row }
-  rings_on = any struck, _ in @card.marks { struck > row }
-  (has_begun and rings_on) or @card.marks.has(row - 1) or @card.marks.has(row + 1)
+  has_rung_on = any struck, _ in @card.marks { struck > row }
+  (has_begun and has_rung_on) or @card.marks.has(row - 1) or @card.marks.has(row + 1)
 }
 
 // Returns what a row says about her ringing. A silent row says something only if she was ringing

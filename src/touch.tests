@@ -4,10 +4,15 @@ fn bob_touch(bell: Bell = 1, pace: Pace = Pace {}) -> Touch {
   Touch.new(Frozen.of(bob), bell, whole_course(bob), pace, 0s)
 }
 
-fn Touch.now(self) -> Duration { @last_tick else panic("it's paused") }
+fn Touch.now(self) -> Duration {
+  :running(last_tick, _) = @band.state else panic("it's paused")
+  last_tick
+}
 
 fn Touch.run_until(edit self, time: Int) {
-  while @time < time { @tick(@now() + Duration.from_ms(min(time - @time, 500))) }
+  while @band.time < time {
+    @tick(@now() + Duration.from_ms(min(time - @band.time, 500)))
+  }
 }
 
 fn Touch.strike(edit self, row: Int, error: Int = 0, steered: Move? = none) {
@@ -47,9 +52,9 @@ test "after a pause, two rows are rung again without being marked again" {
   var touch = bob_touch()
   for row in 1..=4 { touch.strike(row) }
   touch.run_until(touch.card.beats[6].time - 500)
-  touch.pause()
+  touch.toggle_pause(touch.now())
   touch.press(:hold, 30s)
-  touch.resume(60s)
+  touch.carry_on(60s)
   expect touch.current_row() == 4
   for row in 4..=6 { touch.strike(row) }
   expect touch.is_missed(5) and touch.tally() == Tally { clean: 5, missed: 1 }
@@ -59,7 +64,7 @@ test "rows aren't missed while the program is suspended" {
   var touch = bob_touch()
   touch.strike(1)
   touch.tick(10m)
-  expect touch.is_paused() and touch.tally() == Tally { clean: 1 }
+  expect touch.band.is_paused() and touch.tally() == Tally { clean: 1 }
 }
 
 test "all of a long silence counts against her, if she finds the line again" {
@@ -113,8 +118,8 @@ test "after a slip, an early press is dropped when she carries on, even once its
   touch.strike(3, error: 200)
   touch.strike(4, error: -200)
   touch.run_until(touch.card.beats[4].time + each(-100, 141))
-  touch.pause()
-  touch.resume(60s)
+  touch.toggle_pause(touch.now())
+  touch.carry_on(60s)
   expect touch.card.marks.keys() == [3] and touch.open_row == 4
   touch.strike(4)
   expect touch.outcomes().get(4) is some(:clean)
@@ -155,9 +160,12 @@ test "however long she holds her keys, just her own presses are marked" (
   touch.run_until(touch.card.beats[0].time + pace.gap * 2)
   for hold in holds {
     // A finger takes 100 ms to press the same key again, but another key can follow at once.
-    touch.run_until(touch.time + hold.wait + if hold.steered == previous { 100 } else { 0 })
+    touch.run_until(touch.band.time + hold.wait + if hold.steered == previous { 100 } else { 0 })
     touch.press(hold.steered, touch.now())
-    if 1 <= expected.nearest_row(touch.time) <= 60 { expected.press(touch.time, hold.steered) }
+    if 1 <= expected.nearest_row(touch.band.time) <= 60 {
+      expected.press(touch.band.time, hold.steered)
+    }
+
     for wait in hold.repeats {
       touch.press(hold.steered, touch.now() + Duration.from_ms(wait))
     }

@@ -46,8 +46,8 @@ fn next_step(ms_left: Int, longest: Int) -> Int {
 
 // Lets the band ring on until that time, or until the touch is over.
 fn Trainer.wait_until(edit self, time: Int) {
-  while @app.screen is :ringing(ringing) and ringing.time < time {
-    @session.advance(Duration.from_ms(next_step(time - ringing.time, 900)))
+  while @app.screen is :ringing(ringing) and ringing.band.time < time {
+    @session.advance(Duration.from_ms(next_step(time - ringing.band.time, 900)))
     _ = @frame()
   }
 }
@@ -282,7 +282,7 @@ fn check_hold_ups(hold_ups: [HoldUp]) {
     if hold_up.is_frame_first { _ = trainer.frame() }
     _ = trainer.press(" ".repeat(hold_up.spaces))
     if hold_up.spaces > 0 or hold_up.ms > 1000 { is_paused = true }
-    expect trainer.touch().is_paused() == is_paused
+    expect trainer.touch().band.is_paused() == is_paused
   }
 
   // As soon as the screen says that it's paused, Space carries on.
@@ -292,7 +292,7 @@ fn check_hold_ups(hold_ups: [HoldUp]) {
 
   expect trainer.screen().contains("Paused") == is_paused
   _ = trainer.press(" ")
-  expect trainer.touch().is_paused() != is_paused
+  expect trainer.touch().band.is_paused() != is_paused
 }
 
 test "Space never carries on from a hold-up until the screen says Paused" (hold_ups: HoldUps) {
@@ -305,7 +305,7 @@ test "Space in a hold-up carries on if the screen already said Paused" {
   trainer.session.advance(1500ms)
   _ = trainer.frame()
   _ = trainer.press(" ")
-  expect not trainer.touch().is_paused()
+  expect not trainer.touch().band.is_paused()
 }
 
 test "a pause doesn't wipe out the wrong move that she has just made" {
@@ -494,8 +494,8 @@ test "no keys panic, at any size of terminal" (columns: u8, rows: u8, steps: Lis
   var trainer = Trainer.new((columns, rows % 64))
   for (key, wait_ms) in steps.first_items(30) {
     _ = trainer.press(keys[key % keys.size])
-    if trainer.app.screen is :ringing(ringing) and not ringing.is_paused() {
-      trainer.wait_until(ringing.time + wait_ms % 8000)
+    if trainer.app.screen is :ringing(ringing) and not ringing.band.is_paused() {
+      trainer.wait_until(ringing.band.time + wait_ms % 8000)
     }
   }
 }
