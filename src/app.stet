@@ -5,6 +5,7 @@ import ./calling_draft { CallingDraft }
 import ./change { Bell, Change, Move, Stage }
 import ./draft { Draft }
 import ./drill
+import ./earnings { earned }
 import ./guide { Guide, credit_meant, fade_meant }
 import ./library { Listing }
 import ./logbook { Entry, Line, Logbook, adds_entry }
@@ -93,7 +94,7 @@ spec fn logs_touch(before: App, after: App, rung: Touch) -> Bool {
   identical(after.entries, before.entries + [entry])
     and entry.line == Line.of(rung.method, rung.bell)
     and entry.pace == rung.pace
-    and (every row: Int { entry.outcomes.get(row) == rung.earned(row) })
+    and (every row: Int { entry.outcomes.get(row) == earned(rung, row) })
     and (every row, _ in entry.outcomes { entry.credit(row) == before.credit(row) })
     and adds_entry(before.logbook, after.logbook, entry)
 }
@@ -396,7 +397,7 @@ pub fn App.stand(edit self) {
   // Each row's guide goes on from what she was shown, whether or not it's her first try there.
   claim if old @screen is :ringing(before) {
     every row: Int {
-      if before.stopped().earned(row) is some(outcome) {
+      if earned(before.stopped(), row) is some(outcome) {
         shown = (old self).fade(row)
         @fade(row) == match outcome {
           :clean => min(shown + 1, 3)
@@ -410,7 +411,7 @@ pub fn App.stand(edit self) {
   :ringing(ringing) = @screen else return
   rung = ringing.stopped()
   line = Line.of(rung.method, rung.bell)
-  (outcomes, shown) = (rung.outcomes(), @guide())
+  (outcomes, shown) = (earnings.outcomes(rung), @guide())
   credits = Map.of(outcomes.keys(), row => (row, shown.credit(row)))
   entry = Entry { line, pace: rung.pace, outcomes, credits }
   if not entry.outcomes.is_empty() {

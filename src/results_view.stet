@@ -5,6 +5,7 @@ import ./app { App }
 import ./diagram
 import ./keys { is_letter_pressed }
 import ./styles
+import ./tally { Tally, slipped_rows }
 import ./touch { Touch }
 import ./wording
 
@@ -16,7 +17,7 @@ const whereabouts_width = 25
 pub fn show(edit app: App, rung: Touch) {
   title = wording.heading(rung.bell, app.listing().name)
   ui.panel(title, height: :fill, padding: (1, 0), () => {
-    ui.styled_text(wording.tally(rung.tally()), wraps: false)
+    ui.styled_text(wording.tally(Tally.of(rung)), wraps: false)
     ui.label(striking(rung))
     ui.label("")
     ui.canvas(height: :percent(45), (edit frame) => {
@@ -53,7 +54,7 @@ fn row_style(rung: Touch, row: Int) -> Style {
 }
 
 fn slip_list(rung: Touch) {
-  slips = rung.slips()
+  slips = slipped_rows(rung)
   if slips.is_empty() { return ui.label("No slips. Well rung!", style: styles.right) }
   ui.with_size((columns, _) => ui.scroll_list("slips", slips.size, at => {
     (what, whereabouts) = (slip(rung, slips[at]), whereabouts_of(rung, slips[at]))

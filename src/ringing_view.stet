@@ -6,6 +6,7 @@ import ./change { Move }
 import ./keys { is_letter_pressed }
 import ./rows_view
 import ./styles
+import ./tally { Tally }
 import ./touch { Touch }
 import ./wording
 
@@ -25,7 +26,7 @@ pub fn show(edit app: App) {
         style: styles.strong,
         width: :fill,
       )
-      ui.styled_text(wording.tally(ringing.tally()), wraps: false)
+      ui.styled_text(wording.tally(Tally.of(ringing)), wraps: false)
     })
 
     ui.canvas((edit frame) => rows_view.draw(edit frame, ringing, app.guide()))

@@ -1,20 +1,14 @@
-// One go at ringing a course or a passage: the band's clock, and her marks so far.
+// One go at ringing a course or a passage: how far the band has got, and her marks so far.
 import ./band { Band, has_just_started, is_running, waits_for_keys }
 import ./calling { Call, rows_of_notice }
 import ./change { Bell, Move }
+import ./key_press { KeyPress, is_repeat }
 import ./method { Method }
-import ./progress { Outcome }
 import ./rhythm { Pace, Rhythm }
 import ./scorecard { Mark, Scorecard, are_beats_of, follows_slip, is_settled, marks_press }
 
 // The band rings this many rows to set the beat, before any that's marked.
 pub const count_in_rows = 2
-
-// A terminal doesn't say that a key is held. It just sends it again, faster than a finger could.
-const shortest_second_press = 100ms
-
-// A steering key, and when it arrived.
-pub data KeyPress { steered: Move, when: Duration }
 
 // The rows that are marked, including both ends.
 pub data Passage { first: Int, last: Int } where 1 <= first <= last
@@ -214,11 +208,6 @@ fn Touch.close_past_rows(edit self) {
   @open_row = min(max(@open_row, @card.nearest_row(@band.time)), @passage.last + 1)
 }
 
-// True if a press is the keyboard repeating the one before it.
-pub spec fn is_repeat(before: Touch, steered: Move, now: Duration) -> Bool {
-  before.last_press is some(last) and last.steered == steered and now - last.when < 100ms
-}
-
 // A press reaches the scorecard at the band's time. It doesn't count during a pause or a count-in,
 // after the passage, or if it's a repeat.
 pub spec fn takes_press(before: Touch, after: Touch, steered: Move, now: Duration) -> Bool {
@@ -226,7 +215,7 @@ pub spec fn takes_press(before: Touch, after: Touch, steered: Move, now: Duratio
   is_open = is_running(before.band, now) and before.open_row <= row <= before.passage.last
   rings_on(before, after, now)
     and after.last_press == KeyPress { steered, when: now }
-    and if is_open and not is_repeat(before, steered, now) {
+    and if is_open and not is_repeat(before.last_press, steered, now) {
       marks_press(before.card.marks, after.card, after.band.time, steered)
     } else {
       identical(after.card.marks, before.card.marks)
@@ -241,7 +230,7 @@ pub fn Touch.press(edit self, steered: Move, now: Duration) {
   claim every row in old @open_row..=@passage.last {
     place = @method.place_of(@bell, row)
     if is_running(old @band, now)
-        and not is_repeat(old self, steered, now)
+        and not is_repeat(old @last_press, steered, now)
         and (@band.time - @rhythm.blow_time(row, place)).abs() <= @pace.tolerance_ms()
         and not is_settled(old @card.marks, row) {
       @card.marks.get(row) is some(mark)
@@ -255,10 +244,9 @@ pub fn Touch.press(edit self, steered: Move, now: Duration) {
     @card.marks.get(row) == (old @card.marks).get(row)
   }
 
-  is_held = @last_press is some(last)
-    and last.steered == steered
-    and now - last.when < shortest_second_press
-  @last_press = KeyPress { steered, when: now }
+  press = KeyPress { steered, when: now }
+  is_held = press.repeats(@last_press)
+  @last_press = press
   @band.advance(now)
   @close_past_rows()
   if not is_held
@@ -310,109 +298,4 @@ pub fn Touch.is_missed(self, row: Int) -> Bool {
 // The end of the rows that have been marked or missed, which start at the passage's first.
 pub fn Touch.rung_end(self) -> Int {
   if @mark(@open_row) is none { @open_row } else { @open_row + 1 }
-}
-
-// Returns the rows that were rung, but not cleanly.
-pub fn Touch.slips(self) -> List<Int> {
-  claim every row: Int {
-    result.has(row)
-      == if @card.marks.get(row) is some(mark) {
-        not mark.is_right_move or mark.timing is not :on_time
-      } else {
-        @passage.first <= row < @open_row
-      }
-  }
-
-  var rows = List<Int>()
-  for row in @passage.first..@rung_end() {
-    if not (@mark(row) is some(mark) and mark.is_clean()) { rows.push(row) }
-  }
-
-  rows
-}
-
-// True if this row is between two that she struck, or next to one.
-spec fn Touch.was_ringing_at(self, row: Int) -> Bool {
-  has_begun = any struck, _ in @card.marks { struck < row }
-  has_rung_on = any struck, _ in @card.marks { struck > row }
-  (has_begun and has_rung_on) or @card.marks.has(row - 1) or @card.marks.has(row + 1)
-}
-
-// Returns what a row says about her ringing. A silent row says something only if she was ringing
-// then, and not just watching, or away from the keyboard.
-fn Touch.outcome(self, row: Int, was_ringing: Bool) -> Outcome? {
-  proved require @card.marks.has(row) or was_ringing == @was_ringing_at(row)
-
-  claim if @passage.first <= row <= @passage.last { result == @earned(row) }
-  claim if @mark(row) is some(mark) {
-    result is some(outcome)
-      and (outcome is :lost) == not mark.is_right_move
-      and (outcome is :clean) == (mark.is_right_move and mark.timing is :on_time)
-  } else {
-    result is none or (result is some(:lost) and row < @open_row and not @card.marks.is_empty())
-  }
-
-  if @mark(row) is some(mark) {
-    return if not mark.is_right_move { :lost } else if mark.is_clean() { :clean } else { :mistimed }
-  }
-
-  if @is_missed(row) and was_ringing { :lost } else { none }
-}
-
-// What the logbook should be told about a row, going by what she pressed and when.
-pub spec fn Touch.earned(self, row: Int) -> Outcome? {
-  if not (@passage.first <= row <= @passage.last) { return none }
-  mark = @card.marks.get(row) else {
-    return if row < @open_row and @was_ringing_at(row) { :lost } else { none }
-  }
-
-  if mark.steered != @card.beats[row].move { return :lost }
-  if mark.error.abs() > @card.tolerance { :mistimed } else { :clean }
-}
-
-pub fn Touch.outcomes(self) -> Map<Int, Outcome> {
-  claim every row: Int { result.get(row) == @earned(row) }
-
-  // No row that she struck is left out, and a touch that she only watched says nothing.
-  claim every row, _ in @card.marks { result.has(row) }
-  claim result.is_empty() == @card.marks.is_empty()
-
-  var outcomes = Map<Int, Outcome>()
-  struck = @card.marks.keys()
-  (some(first), some(last)) = (struck.min(), struck.max()) else return outcomes
-  for row in @passage.first..@rung_end() {
-    invariant every done: Int {
-      outcomes.get(done) == if done < row { @earned(done) } else { none }
-    }
-
-    was_ringing = first - 1 <= row <= last + 1
-    if @outcome(row, was_ringing) is some(outcome) { outcomes[row] = outcome }
-  }
-
-  outcomes
-}
-
-// A row can count as both a wrong move and a mistimed strike.
-pub data Tally { clean: Int = 0, wrong: Int = 0, early: Int = 0, late: Int = 0, missed: Int = 0 }
-
-pub fn Touch.tally(self) -> Tally {
-  // Her keys alone decide the count of wrong moves, and her timing alone the early and the late.
-  spec marks = @card.marks.values()
-  claim result.wrong == marks.count(mark => not mark.is_right_move)
-  claim result.early == marks.count(mark => mark.error < -@card.tolerance)
-  claim result.late == marks.count(mark => mark.error > @card.tolerance)
-  claim result.clean
-    == marks.count(mark => mark.is_right_move and mark.error.abs() <= @card.tolerance)
-
-  var tally = Tally { missed: @rung_end() - @passage.first - @card.marks.size }
-  for _, mark in @card.marks {
-    if not mark.is_right_move { tally.wrong += 1 }
-    match mark.timing {
-      :early => tally.early += 1
-      :late => tally.late += 1
-      :on_time => if mark.is_right_move { tally.clean += 1 }
-    }
-  }
-
-  tally
 }

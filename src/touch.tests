@@ -1,3 +1,7 @@
+import ./earnings { outcomes }
+import ./progress { Outcome }
+import ./tally { Tally }
+
 // The band's clock in these tests starts with the program's.
 fn bob_touch(bell: Bell = 1, pace: Pace = Pace {}) -> Touch {
   bob = Method.new("x16x16x16,12", 6)
@@ -29,7 +33,7 @@ test "a course that's rung perfectly is clean, for any bell and pace" (pace: Pac
   }
 
   touch.run_until(touch.rhythm.blow_time(62, 0))
-  expect touch.is_over() and touch.tally() == Tally { clean: 60 }
+  expect touch.is_over() and Tally.of(touch) == Tally { clean: 60 }
 }
 
 test "each kind of slip costs just its own row" {
@@ -38,14 +42,14 @@ test "each kind of slip costs just its own row" {
   touch.strike(2, error: 300)
   touch.strike(3, error: -300, steered: :hold)
   for row in 5..=60 { touch.strike(row) }
-  expect touch.tally() == Tally { clean: 56, wrong: 2, early: 1, late: 1, missed: 1 }
+  expect Tally.of(touch) == Tally { clean: 56, wrong: 2, early: 1, late: 1, missed: 1 }
 }
 
 test "presses in the rounds at each end aren't marked" {
   var touch = bob_touch()
   touch.strike(0)
   touch.strike(61)
-  expect touch.tally() == Tally { missed: 60 }
+  expect Tally.of(touch) == Tally { missed: 60 }
 }
 
 test "after a pause, two rows are rung again without being marked again" {
@@ -57,14 +61,14 @@ test "after a pause, two rows are rung again without being marked again" {
   touch.carry_on(60s)
   expect touch.current_row() == 4
   for row in 4..=6 { touch.strike(row) }
-  expect touch.is_missed(5) and touch.tally() == Tally { clean: 5, missed: 1 }
+  expect touch.is_missed(5) and Tally.of(touch) == Tally { clean: 5, missed: 1 }
 }
 
 test "rows aren't missed while the program is suspended" {
   var touch = bob_touch()
   touch.strike(1)
   touch.tick(10m)
-  expect touch.band.is_paused() and touch.tally() == Tally { clean: 1 }
+  expect touch.band.is_paused() and Tally.of(touch) == Tally { clean: 1 }
 }
 
 test "all of a long silence counts against her, if she finds the line again" {
@@ -73,7 +77,7 @@ test "all of a long silence counts against her, if she finds the line again" {
   touch.strike(9, error: 200)
   var expected: Map<Int, Outcome> = Map.of_pairs([(1, :clean), (9, :mistimed)])
   for row in 2..=8 { expected[row] = :lost }
-  expect touch.outcomes() == expected
+  expect outcomes(touch) == expected
 }
 
 test "whichever rows of a drill she strikes, it's logged from just before them to just after" {
@@ -88,7 +92,7 @@ test "whichever rows of a drill she strikes, it's logged from just before them t
     expected[row] = if struck.has(row) { :clean } else { :lost }
   }
 
-  expect touch.outcomes() == expected
+  expect outcomes(touch) == expected
 }
 
 test "an early strike that follows no slip counts, however soon she stops" {
@@ -97,7 +101,7 @@ test "an early strike that follows no slip counts, however soon she stops" {
   for clean in 9..row { touch.strike(clean) }
   touch.strike(row, error: -200)
   touch.run_until(touch.card.beats[row].time + each(-200, 140, 141))
-  expect touch.stopped().outcomes().get(row) is some(:mistimed)
+  expect outcomes(touch.stopped()).get(row) is some(:mistimed)
 }
 
 test "after a slip, an early strike counts at a stop only once it's surely for that row" {
@@ -110,7 +114,7 @@ test "after a slip, an early strike counts at a stop only once it's surely for t
   touch.strike(4, error: -200, steered: steered)
   touch.run_until(touch.card.beats[4].time + since_beat)
   counts = before == :later and steered == :later and since_beat == 141
-  expect touch.stopped().outcomes().get(4) == if counts { Outcome.mistimed } else { none }
+  expect outcomes(touch.stopped()).get(4) == if counts { Outcome.mistimed } else { none }
 }
 
 test "after a slip, an early press is dropped when she carries on, even once its beat has gone by" {
@@ -122,7 +126,7 @@ test "after a slip, an early press is dropped when she carries on, even once its
   touch.carry_on(60s)
   expect touch.card.marks.keys() == [3] and touch.open_row == 4
   touch.strike(4)
-  expect touch.outcomes().get(4) is some(:clean)
+  expect outcomes(touch).get(4) is some(:clean)
 }
 
 test "an early press ends a long silence, unless it's dropped because she stops in its row" {
@@ -131,8 +135,7 @@ test "an early press ends a long silence, unless it's dropped because she stops 
   touch.strike(2)
   touch.strike(8, error: -200)
   touch.run_until(touch.card.beats[stops_in].time + 200)
-  lost = touch.stopped()
-    .outcomes()
+  lost = outcomes(touch.stopped())
     .filter_map((row, outcome) => if outcome is :lost { row } else { none })
   expect lost == if stops_in == 8 { [1, 3] } else { [1, 3, 4, 5, 6, 7] }
 }
@@ -140,7 +143,7 @@ test "an early press ends a long silence, unless it's dropped because she stops 
 test "watching a course says nothing about her ringing" {
   var touch = bob_touch()
   touch.run_until(touch.rhythm.blow_time(62, 0))
-  expect touch.is_over() and touch.outcomes().is_empty()
+  expect touch.is_over() and outcomes(touch).is_empty()
 }
 
 // She waits, and presses a key. While she holds it, the keyboard repeats it after each of
