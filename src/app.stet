@@ -15,14 +15,14 @@ import ./notation as place_notation
 import ./progress { History, Progress }
 import ./rhythm { Gap, Pace, Tolerance }
 import ./slip
-import ./touch { Passage, Touch, whole_course }
+import ./go { Passage, Go, whole_course }
 
 const first_method = "Plain Bob Minor"
 
 // The treble only hunts in most methods, so the 2 is the more useful bell to start with.
 const first_bell = 1
 
-pub type Screen = home | typing(Draft) | calling(CallingDraft) | ringing(Touch) | results(Touch)
+pub type Screen = home | typing(Draft) | calling(CallingDraft) | ringing(Go) | results(Go)
 
 pub type App {
   pub readonly screen: Screen = :home,
@@ -53,10 +53,10 @@ pub type App {
     preview.made.lead == @method.lead and preview.made.stage == @method.stage
   }
 
-  // However a touch ends, it's logged. Nothing else changes the logbook.
+  // However a go ends, it's logged. Nothing else changes the logbook.
   claim every method {
     if old @screen is :ringing(rung) and not @is_ringing() {
-      logs_touch(old self, self, rung.stopped())
+      logs_go(old self, self, rung.stopped())
     } else {
       logs_nothing(old self, self)
     }
@@ -71,10 +71,10 @@ pub type App {
     }
   }
 
-  // Until it ends, a touch is never swapped for another.
+  // Until it ends, a go is never swapped for another.
   claim every method {
     if old @screen is :ringing(before) and @screen is :ringing(after) {
-      touch.is_same_touch(before, after)
+      go.is_same_go(before, after)
     }
   }
 
@@ -86,9 +86,9 @@ spec fn logs_nothing(before: App, after: App) -> Bool {
   identical(after.logbook, before.logbook) and identical(after.entries, before.entries)
 }
 
-// If she struck a row, there's one new entry, which has what each row earned, under the touch's
+// If she struck a row, there's one new entry, which has what each row earned, under the go's
 // method and bell. It's added both to the logbook and to the entries that are to be saved.
-spec fn logs_touch(before: App, after: App, rung: Touch) -> Bool {
+spec fn logs_go(before: App, after: App, rung: Go) -> Bool {
   if rung.card.marks.is_empty() { return logs_nothing(before, after) }
   entry = after.entries.last() else return false
   identical(after.entries, before.entries + [entry])
@@ -103,7 +103,7 @@ spec fn logs_touch(before: App, after: App, rung: Touch) -> Bool {
 pub fn App.new(take logbook: Logbook) -> App {
   claim identical(result.logbook, old logbook) and result.entries.is_empty()
 
-  // She carries on with the method, the bell and the pace of her last touch.
+  // She carries on with the method, the bell and the pace of her last go.
   claim result.pace == old logbook.pace
   claim if old logbook.last_line is some(line) {
     result.bell == line.bell and every lead: List<Change> {
@@ -164,7 +164,7 @@ fn method_for(listing: Listing) -> Frozen<Method> {
 
 pub fn App.is_ringing(self) -> Bool { @screen is :ringing(_) }
 
-// True during a touch, unless the screen says that it's paused.
+// True during a go, unless the screen says that it's paused.
 pub fn App.needs_frames(self) -> Bool {
   @screen is :ringing(ringing) and not ringing.band.is_ready()
 }
@@ -311,7 +311,7 @@ pub fn App.ring(edit self, passage: Passage, now: Duration) {
     and (started.card.marks.is_empty() and band.has_just_started(started.band, now))
     and started.last_press is none
 
-  @screen = :ringing(Touch.new(@method, @bell, passage, @pace, now))
+  @screen = :ringing(Go.new(@method, @bell, passage, @pace, now))
 }
 
 pub fn App.ring_course(edit self, now: Duration) {
@@ -325,8 +325,8 @@ pub fn App.ring_course(edit self, now: Duration) {
 pub fn App.press(edit self, steered: Move, now: Duration) {
   claim if old @screen is :ringing(before) {
     @screen is :ringing(after)
-      and touch.is_same_touch(before, after)
-      and touch.takes_press(before, after, steered, now)
+      and go.is_same_go(before, after)
+      and go.takes_press(before, after, steered, now)
   }
 
   if edit @screen is :ringing(ringing) { ringing.press(steered, now) }
@@ -334,7 +334,7 @@ pub fn App.press(edit self, steered: Move, now: Duration) {
 
 pub fn App.toggle_pause(edit self, now: Duration) {
   claim if old @screen is :ringing(before) {
-    @screen is :ringing(after) and touch.toggles_pause(before, after, now)
+    @screen is :ringing(after) and go.toggles_pause(before, after, now)
   }
 
   if edit @screen is :ringing(ringing) { ringing.toggle_pause(now) }
@@ -356,7 +356,7 @@ pub fn App.suspend(edit self, now: Duration) {
 pub fn App.tick(edit self, now: Duration) {
   claim if old @screen is :ringing(before) {
     @screen is :ringing(after)
-      and touch.rings_on(before, after, now)
+      and go.rings_on(before, after, now)
       and identical(after.card, before.card)
       and after.last_press == before.last_press
   }
@@ -378,7 +378,7 @@ spec fn is_lost(history: History?) -> Bool {
   history is some(tries) and tries.latest is :lost and tries.fade == 0
 }
 
-// Ends the touch, if there is one.
+// Ends the go, if there is one.
 pub fn App.stand(edit self) {
   claim not @is_ringing()
 

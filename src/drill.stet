@@ -4,7 +4,7 @@ import ./method { Method }
 import ./progress { Outcome, Progress }
 import ./rhythm { is_handstroke }
 import ./slip { has_any_slip, has_worst_kind, is_around_slip, slip_count }
-import ./touch { Passage }
+import ./go { Passage }
 
 const passage_rows = 8
 const least_run_up = 3

@@ -1,5 +1,5 @@
 import ./notation
-import ./touch { Touch }
+import ./go { Go }
 import ./rhythm { Pace }
 
 fn after(tries: [(Int, Outcome)]) -> Progress {
@@ -62,7 +62,7 @@ test "a drill doesn't end between a call and its change" {
 
 // Returns what the conductor is calling when the band is in this row of the passage.
 fn call_in_row(made: Method, passage: Passage, row: Int) -> calling.Call? {
-  var ringing = Touch.new(Frozen.of(made), 1, passage, Pace { gap: 150 }, 0s), now = 0s
+  var ringing = Go.new(Frozen.of(made), 1, passage, Pace { gap: 150 }, 0s), now = 0s
   while ringing.current_row() < row {
     now += 500ms
     ringing.tick(now)
@@ -78,7 +78,7 @@ test "wherever she slipped, each row of her drill has the call that it has in th
     called("x1x1", 6, "bs"),
     called("3.1.5.1.2", 5, "s"),
   )
-  whole = List.filled_by(made.rows.size, row => call_in_row(made, touch.whole_course(made), row))
+  whole = List.filled_by(made.rows.size, row => call_in_row(made, go.whole_course(made), row))
   for slip in 1..=made.change_count() {
     passage = pick(after([(slip, :lost)]), made) else panic("she has slipped")
     expect passage.first <= slip <= passage.last

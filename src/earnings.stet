@@ -1,11 +1,11 @@
-// What each row of a touch earned, for the logbook.
+// What each row of a go earned, for the logbook.
 import ./progress { Outcome }
-import ./touch { Touch }
+import ./go { Go }
 
-pub fn outcomes(rung: Touch) -> Map<Int, Outcome> {
+pub fn outcomes(rung: Go) -> Map<Int, Outcome> {
   claim every row: Int { result.get(row) == earned(rung, row) }
 
-  // No row that she struck is left out, and a touch that she only watched says nothing.
+  // No row that she struck is left out, and a go that she only watched says nothing.
   claim every row, _ in rung.card.marks { result.has(row) }
   claim result.is_empty() == rung.card.marks.is_empty()
 
@@ -26,7 +26,7 @@ pub fn outcomes(rung: Touch) -> Map<Int, Outcome> {
 
 // Returns what a row says about her ringing. A silent row says something only if she was ringing
 // then, and not just watching, or away from the keyboard.
-fn outcome_of(rung: Touch, row: Int, was_ringing: Bool) -> Outcome? {
+fn outcome_of(rung: Go, row: Int, was_ringing: Bool) -> Outcome? {
   proved require rung.card.marks.has(row) or was_ringing == was_ringing_at(rung, row)
 
   claim if rung.passage.first <= row <= rung.passage.last { result == earned(rung, row) }
@@ -47,7 +47,7 @@ fn outcome_of(rung: Touch, row: Int, was_ringing: Bool) -> Outcome? {
 }
 
 // What the logbook should be told about a row, going by what she pressed and when.
-pub spec fn earned(rung: Touch, row: Int) -> Outcome? {
+pub spec fn earned(rung: Go, row: Int) -> Outcome? {
   if not (rung.passage.first <= row <= rung.passage.last) { return none }
   mark = rung.card.marks.get(row) else {
     return if row < rung.open_row and was_ringing_at(rung, row) { :lost } else { none }
@@ -58,7 +58,7 @@ pub spec fn earned(rung: Touch, row: Int) -> Outcome? {
 }
 
 // True if this row is between two that she struck, or next to one.
-spec fn was_ringing_at(rung: Touch, row: Int) -> Bool {
+spec fn was_ringing_at(rung: Go, row: Int) -> Bool {
   has_begun = any struck, _ in rung.card.marks { struck < row }
   has_rung_on = any struck, _ in rung.card.marks { struck > row }
   (has_begun and has_rung_on) or rung.card.marks.has(row - 1) or rung.card.marks.has(row + 1)

@@ -58,7 +58,7 @@ pub proof fn lines_are_told_apart(a: Method, a_bell: Bell, b: Method, b_bell: Be
   }
 }
 
-// What one touch adds to the logbook. `outcomes` goes by row number. `credits` has how far the
+// What one go adds to the logbook. `outcomes` goes by row number. `credits` has how far the
 // plain course had faded those rows as she rang, since it may change before the entry is saved.
 pub data Entry {
   line: Line,
@@ -69,7 +69,7 @@ pub data Entry {
 
 pub fn Entry.credit(self, row: Int) -> Fade { @credits.get(row) else 0 }
 
-// `last_line` and `pace` are those of her latest touch, so that she can carry on from there.
+// `last_line` and `pace` are those of her latest go, so that she can carry on from there.
 pub type Logbook {
   pub readonly lines: Map<Line, Progress> = Map(),
   pub readonly last_line: Line? = none,

@@ -8,7 +8,7 @@ import ./notation
 import ./progress { History, after_try }
 
 // A save can report a failure after it has taken effect. `entries_by_run` says how many of each
-// run's entries the logbook has, so that trying again never counts a touch twice.
+// run's entries the logbook has, so that trying again never counts a go twice.
 data Saved { logbook: Logbook, entries_by_run: Map<Text, Size> }
 
 Saved is Json { is_saved = true }

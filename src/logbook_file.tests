@@ -13,7 +13,7 @@ fn file_for(run: Str) -> LogbookFile { LogbookFile { folder: "state", run } }
 
 fn hunting() -> Line { Line { stage: 4, notation: "x14", bell: 1 } }
 
-fn touch(row: Int, outcome: Outcome = :clean) -> Frozen<Entry> {
+fn entry(row: Int, outcome: Outcome = :clean) -> Frozen<Entry> {
   Frozen.of(Entry {
     line: hunting(),
     pace: Pace { gap: 300 },
@@ -24,40 +24,40 @@ fn touch(row: Int, outcome: Outcome = :clean) -> Frozen<Entry> {
 fn saved_fade(row: Int) -> Int { file_for("reader").load().progress(hunting()).fade(row) }
 
 test "what's saved is read back" {
-  entries = [touch(1), touch(2, :lost), touch(2, :mistimed)]
+  entries = [entry(1), entry(2, :lost), entry(2, :mistimed)]
   var expected = Logbook.new()
-  for entry in entries { expected.add(entry) }
+  for added in entries { expected.add(added) }
   file_for("a").save(entries)
   expect file_for("b").load() == expected
 }
 
-test "copies that save at the same time all keep their touches" {
-  _ = tasks.map(["a", "b", "c"], run => file_for(run).save([touch(1)]))
+test "copies that save at the same time all keep their goes" {
+  _ = tasks.map(["a", "b", "c"], run => file_for(run).save([entry(1)]))
   expect saved_fade(1) == 3
 }
 
-test "wherever a save fails, trying again counts each touch once" {
+test "wherever a save fails, trying again counts each go once" {
   file = file_for("a")
   Fs.failing_changes = [each(0..12)]
-  file.save([touch(1)]) catch _ {}
+  file.save([entry(1)]) catch _ {}
   Fs.failing_changes = []
-  file.save([touch(1), touch(1)])
+  file.save([entry(1), entry(1)])
   expect saved_fade(1) == 2
 }
 
 test "a power cut in a save keeps what was saved before" {
   file = file_for("a")
-  file.save([touch(1)])
+  file.save([entry(1)])
   Disk.power_loss_after = each(0..10)
-  file.save([touch(1), touch(2)]) catch _ {}
+  file.save([entry(1), entry(2)]) catch _ {}
   Disk.restart(each(0..10))
   expect saved_fade(1) == 1
 }
 
-test "whatever fails, a save that succeeded is kept, and no touch counts twice" {
-  file_for("earlier").save([touch(1)])
+test "whatever fails, a save that succeeded is kept, and no go counts twice" {
+  file_for("earlier").save([entry(1)])
   is_saved = simulate(() => sim.with_crashes(() => {
-    file_for("a").save([touch(1), touch(2)]) catch _ { return false }
+    file_for("a").save([entry(1), entry(2)]) catch _ { return false }
     true
   }))
 
@@ -85,7 +85,7 @@ test "a logbook from the first version is still read" {
 
 test "a damaged file is refused and left alone" {
   file = file_for("a")
-  file.save([touch(1)])
+  file.save([entry(1)])
   good = io.read_text(file.path())
   damaged = each(
     Text(""),
@@ -97,16 +97,16 @@ test "a damaged file is refused and left alone" {
   )
   io.save(file.path(), damaged)
   expect file.load() fails Damaged { .. }
-  expect file.save([touch(1), touch(2)]) fails Damaged { .. }
+  expect file.save([entry(1), entry(2)]) fails Damaged { .. }
   expect io.read_text(file.path()) == damaged
 }
 
 test "a logbook that she may not read isn't taken for an empty one" {
   file = file_for("a")
-  file.save([touch(1)])
+  file.save([entry(1)])
   Fs.denied = ["state/logbook.json"]
   expect file.load() fails io.Error { reason: :denied, .. }
-  expect file.save([touch(1), touch(2)]) fails io.Error { reason: :denied, .. }
+  expect file.save([entry(1), entry(2)]) fails io.Error { reason: :denied, .. }
   Fs.denied = []
   expect saved_fade(1) == 1 and saved_fade(2) == 0
 }
@@ -114,7 +114,7 @@ test "a logbook that she may not read isn't taken for an empty one" {
 // A clean first row on the 2, in a touch of Plain Bob Minor.
 fn called(typed: Str) -> Frozen<Entry> {
   made = Method.called(notation.parse("x16x16x16,12", 6), 6, calling.parse(typed))
-  Frozen.of(Entry { ..touch(1), line: Line.of(made, 1) })
+  Frozen.of(Entry { ..entry(1), line: Line.of(made, 1) })
 }
 
 test "callings that ring the same calls share their progress, and no others do" {
@@ -160,20 +160,20 @@ test "an old touch of Grandsire counts just if it was rung with the right calls"
   stage = each(5, 6, 7, 8, 9, 10, 12, 14, 16)
   made = grandsire_touch(stage, each("b", "s", "pb"))
   line = Line { stage, notation: made.notation(), bell: 1, calls: made.calls() }
-  file_for("old").save([Frozen.of(Entry { ..touch(1), line })])
+  file_for("old").save([Frozen.of(Entry { ..entry(1), line })])
   loaded = file_for("new").load()
   count = if stage is 5 | 7 | 9 { 1 } else { 0 }
   expect loaded.progress(Line.of(made, 1)).rows.size == count
     and loaded.callings(made).size == count
 
-  file_for("new").save([Frozen.of(Entry { ..touch(1), line: Line.of(made, 1) })])
+  file_for("new").save([Frozen.of(Entry { ..entry(1), line: Line.of(made, 1) })])
   again = file_for("new").load()
   expect again.progress(line).fade(1) == 1 + count and again.callings(made).size == 1
 }
 
 test "a file is refused if a touch names a bob that it shouldn't" {
   file = file_for("a")
-  grandsire = Frozen.of(Entry { ..touch(1), line: Line.of(grandsire_touch(6, "b"), 1) })
+  grandsire = Frozen.of(Entry { ..entry(1), line: Line.of(grandsire_touch(6, "b"), 1) })
   file.save([called(""), called("b"), grandsire])
   good = io.read_text(file.path())
   damaged = each(

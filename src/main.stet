@@ -11,13 +11,13 @@ import ./logbook_file { LogbookFile }
 import ./ringing_view
 import ./scorecard
 import ./styles
-import ./touch
+import ./go
 import ./view
 
 // Nothing else can write or remove her logbook, or make or erase a mark for her.
 claim never uses files except [files.read, LogbookFile.save]
 claim never uses scorecard.Scorecard.press except [ringing_view.handle_events]
-claim never uses scorecard.Scorecard.erase except [App.stand, touch.Touch.carry_on]
+claim never uses scorecard.Scorecard.erase except [App.stand, go.Go.carry_on]
 
 // Practice ringing one bell through a method, on the beat.
 data Options is cli.Cli {}
@@ -29,7 +29,7 @@ const time_to_stop = 5s
 // failed, if it did.
 type State { app: App, tried_count: Size = 0, save_problem: Text? = none }
 
-// Saves once after each touch, so that the disk never holds up the beat. After a failure she can
+// Saves once after each go, so that the disk never holds up the beat. After a failure she can
 // ring on, and the next save makes up for it.
 fn autosave(file: LogbookFile, edit state: State) {
   if state.app.entries.size > state.tried_count and ui.after("save", 0s) {
@@ -71,7 +71,7 @@ fn main() -> u8 {
     none
   }
 
-  // However it ended, a touch that was cut short is saved too.
+  // However it ended, a go that was cut short is saved too.
   state.app.stand()
   if state.app.entries.size > state.tried_count or state.save_problem is not none {
     file.save(state.app.entries) catch e {

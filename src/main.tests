@@ -39,7 +39,7 @@ test "it says so if there's no terminal" {
 
 const saved_path = "home/.local/state/ropesight/logbook.json"
 
-// Starts a touch after 1 s, and holds her place at 7 s, which is wrong for any bell in row 1 here.
+// Starts a go after 1 s, and holds her place at 7 s, which is wrong for any bell in row 1 here.
 fn ring_one_wrong_row(choices: Str = "") {
   run_as_written()
   Stdin.after(1s, "{choices}\r")
@@ -57,7 +57,7 @@ test "the next run has her method, bell, pace and slips" {
   expect next.next_drill()?.first == 1
 }
 
-test "a touch that's cut short by a signal is saved" {
+test "a go that's cut short by a signal is saved" {
   ring_one_wrong_row()
   Signals.after(7100ms, each(:term, :hup))
   _ = main()

@@ -19,7 +19,7 @@ pub fn Progress.new() -> Progress { Progress {} }
 
 pub fn Progress.fade(self, row: Int) -> Fade { @rows.get(row)?.fade else 0 }
 
-// A row's history after a touch, which has an `outcome` for it if it says anything about that row.
+// A row's history after a go, which has an `outcome` for it if it says anything about that row.
 // Her first try goes on from `credit`.
 pub spec fn after_try(before: History?, outcome: Outcome?, credit: Fade) -> History? {
   latest = outcome else return before

@@ -1,4 +1,4 @@
-// The screen after a touch: how it went, and where the slips were.
+// The screen after a go: how it went, and where the slips were.
 import extra/term_ui as ui
 import extra/tui { Run, Style }
 import ./app { App }
@@ -6,7 +6,7 @@ import ./diagram
 import ./keys { is_letter_pressed }
 import ./styles
 import ./tally { Tally, slipped_rows }
-import ./touch { Touch }
+import ./go { Go }
 import ./wording
 
 // The columns of a slip. Its whereabouts go below it if there's no room for them beside it.
@@ -14,7 +14,7 @@ const row_number_width = 9
 const slip_width = 67
 const whereabouts_width = 25
 
-pub fn show(edit app: App, rung: Touch) {
+pub fn show(edit app: App, rung: Go) {
   title = wording.heading(rung.bell, app.listing().name)
   ui.panel(title, height: :fill, padding: (1, 0), () => {
     ui.styled_text(wording.tally(Tally.of(rung)), wraps: false)
@@ -39,7 +39,7 @@ pub fn show(edit app: App, rung: Touch) {
   ui.key_help()
 }
 
-fn striking(rung: Touch) -> Text {
+fn striking(rung: Go) -> Text {
   errors = rung.card.marks.values().map(mark => mark.error)
   if errors.is_empty() { return "You didn't strike." }
   average = errors.sum() / errors.size
@@ -47,13 +47,13 @@ fn striking(rung: Touch) -> Text {
   "On average, you struck {average.abs()} ms {if average < 0 { "before" } else { "after" }} the beat."
 }
 
-fn row_style(rung: Touch, row: Int) -> Style {
+fn row_style(rung: Go, row: Int) -> Style {
   mark = rung.mark(row) else return if rung.is_missed(row) { styles.wrong } else { styles.muted }
   if not mark.is_right_move { return styles.wrong }
   if mark.is_clean() { styles.right } else { styles.mistimed }
 }
 
-fn slip_list(rung: Touch) {
+fn slip_list(rung: Go) {
   slips = slipped_rows(rung)
   if slips.is_empty() { return ui.label("No slips. Well rung!", style: styles.right) }
   ui.with_size((columns, _) => ui.scroll_list("slips", slips.size, at => {
@@ -71,13 +71,13 @@ fn slip_list(rung: Touch) {
 }
 
 // Where a row comes in the method, as ringers would say it.
-fn whereabouts_of(rung: Touch, row: Int) -> Text {
+fn whereabouts_of(rung: Go, row: Int) -> Text {
   place_bell = wording.place_bell(rung.method.place_bell(rung.bell, row))
   call = rung.method.call_replacing(row) else return place_bell
   "{place_bell}, {call.name}"
 }
 
-fn slip(rung: Touch, row: Int) -> List<Run> {
+fn slip(rung: Go, row: Int) -> List<Run> {
   (from, to) = (rung.method.place_of(rung.bell, row - 1), rung.method.place_of(rung.bell, row))
   move = rung.card.beats[row].move
   places = if move is :hold { "{to + 1}" } else { "{from + 1} to {to + 1}" }

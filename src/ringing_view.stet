@@ -7,7 +7,7 @@ import ./keys { is_letter_pressed }
 import ./rows_view
 import ./styles
 import ./tally { Tally }
-import ./touch { Touch }
+import ./go { Go }
 import ./wording
 
 // A flash is drawn up to this long after its beat. Keys are timed as they arrive.
@@ -35,7 +35,7 @@ pub fn show(edit app: App) {
   }
 }
 
-// The screen's clock stands still under Ctrl-Z, so the touch can't tell that she was away. The key
+// The screen's clock stands still under Ctrl-Z, so the go can't tell that she was away. The key
 // is passed on, and still suspends the program.
 fn pause_before_suspending(edit app: App) {
   now = ui.elapsed()
@@ -106,7 +106,7 @@ fn handle_events(edit app: App) {
 }
 
 // What a conductor would say.
-fn call(ringing: Touch) -> Text {
+fn call(ringing: Go) -> Text {
   row = ringing.current_row()
   if ringing.band.is_ready() { return "Paused. Press Space to carry on." }
   if row >= ringing.passage.last { return "That's all" }

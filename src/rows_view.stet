@@ -1,4 +1,4 @@
-// Draws the rows of a touch as they climb the screen, with her line through them and her marks.
+// Draws the rows of a go as they climb the screen, with her line through them and her marks.
 import extra/tui { Frame, Run, Style }
 import ./change { symbol }
 import ./guide { Guide }
@@ -6,7 +6,7 @@ import ./plot { Plot, dots_across, dots_down }
 import ./progress { Fade }
 import ./rhythm { is_handstroke }
 import ./styles
-import ./touch { Touch, count_in_rows }
+import ./go { Go, count_in_rows }
 import ./wording
 
 // Every other line is left clear for her line to cross.
@@ -20,7 +20,7 @@ const marks_width = 34
 // `left` is the column of the first place, and `pitch` is the columns from one place to the next.
 data Grid { left: Int, pitch: Int, current_row: Int, current_line: Int }
 
-fn Grid.new(frame: Frame, ringing: Touch) -> Grid {
+fn Grid.new(frame: Frame, ringing: Go) -> Grid {
   stage = ringing.method.stage
   margin = label_width + if ringing.method.calling.is_empty() { 0 } else { call_width }
   pitch = ((frame.columns - margin - marks_width) / stage).clamp(2, 4)
@@ -51,7 +51,7 @@ table guide_pen(fade: Fade) -> Pen? {
   else => none
 }
 
-pub fn draw(edit frame: Frame, ringing: Touch, guide: Guide) {
+pub fn draw(edit frame: Frame, ringing: Go, guide: Guide) {
   grid = Grid.new(frame, ringing)
   reach = frame.rows / lines_per_row + 1
   first = max(grid.current_row - reach, ringing.passage.first - count_in_rows)
@@ -81,12 +81,12 @@ pub fn draw(edit frame: Frame, ringing: Touch, guide: Guide) {
 }
 
 // Ringers rule a line above the row that starts a new lead.
-fn draw_lead_end(edit frame: Frame, grid: Grid, ringing: Touch, row: Int) {
+fn draw_lead_end(edit frame: Frame, grid: Grid, ringing: Go, row: Int) {
   width = (ringing.method.stage - 1) * grid.pitch + 3
   frame.put(grid.left - 1, grid.line(row) - 1, "─".repeat(width), styles.muted)
 }
 
-fn plot_move(edit path: Plot, grid: Grid, ringing: Touch, row: Int, fade: Fade) {
+fn plot_move(edit path: Plot, grid: Grid, ringing: Go, row: Int, fade: Fade) {
   from = grid.dot(row - 1, ringing.method.place_of(ringing.bell, row - 1))
   to = grid.dot(row, ringing.method.place_of(ringing.bell, row))
   if ringing.mark(row) is some(mark) and not mark.is_right_move {
@@ -97,14 +97,14 @@ fn plot_move(edit path: Plot, grid: Grid, ringing: Touch, row: Int, fade: Fade) 
 }
 
 // Rings the place where her bell has yet to strike. This is the first part of the guide to fade.
-fn draw_target(edit frame: Frame, grid: Grid, ringing: Touch, row: Int, fade: Fade) {
+fn draw_target(edit frame: Frame, grid: Grid, ringing: Go, row: Int, fade: Fade) {
   place = ringing.method.place_of(ringing.bell, row)
   if fade == 0 and ringing.band.time < ringing.rhythm.blow_time(row, place) {
     frame.put(grid.column(place), grid.line(row), "○", styles.her_bell)
   }
 }
 
-fn draw_label(edit frame: Frame, grid: Grid, ringing: Touch, row: Int) {
+fn draw_label(edit frame: Frame, grid: Grid, ringing: Go, row: Int) {
   number = if row > 0 { "{row}" } else { "" }
   label = "{number} {if is_handstroke(row) { "H" } else { "B" }}"
   is_current = row == grid.current_row
@@ -122,7 +122,7 @@ fn draw_label(edit frame: Frame, grid: Grid, ringing: Touch, row: Int) {
 }
 
 // A bell isn't shown until it strikes, or the row would give her move away.
-fn draw_blow(edit frame: Frame, grid: Grid, ringing: Touch, row: Int, place: Int) {
+fn draw_blow(edit frame: Frame, grid: Grid, ringing: Go, row: Int, place: Int) {
   (column, line) = (grid.column(place), grid.line(row))
   bell = ringing.method.row(row)[place]
   is_hers = bell == ringing.bell
@@ -139,7 +139,7 @@ fn draw_blow(edit frame: Frame, grid: Grid, ringing: Touch, row: Int, place: Int
   }
 }
 
-fn marks(ringing: Touch, row: Int) -> List<Run> {
+fn marks(ringing: Go, row: Int) -> List<Run> {
   if ringing.mark(row) is some(mark) { return wording.mark(mark) }
   if ringing.is_missed(row) { [wording.missed()] } else { [] }
 }

@@ -19,7 +19,7 @@ fn screen(trainer: HostProcess) -> Text {
   pane.frame(0).text()
 }
 
-// Starts a touch in each trainer, and rings row 1 of Plain Bob Minor cleanly on the 2.
+// Starts a go in each trainer, and rings row 1 of Plain Bob Minor cleanly on the 2.
 fn ring_one_clean_row(trainers: [HostProcess]) {
   for trainer in trainers { trainer.type_text("\r") }
   wait(5400ms)
@@ -38,14 +38,14 @@ const state_path = "state/ropesight/logbook.json"
 
 data Contents is Json { logbook: Logbook }
 
-// Each clean try fades the row by one, so this counts the touches that were saved.
+// Each clean try fades the row by one, so this counts the goes that were saved.
 fn saved_tries() -> Int {
   text = read_file(state_path) else return 0
   line = Line { stage: 6, notation: "x16x16x16x16x16x12", bell: 1 }
   json.decode<Contents>(text).logbook.progress(line).fade(1)
 }
 
-test "each touch is saved as it ends, so a kill loses none of them" with scenarios {
+test "each go is saved as it ends, so a kill loses none of them" with scenarios {
   scenarios.run(main.main, autostart: false, settings: [state_setting], () => {
     trainer = start_trainer()
     for count in 1..=2 {
@@ -72,7 +72,7 @@ test "a course that she only watches gives no drill, and writes no logbook" with
   })
 }
 
-test "copies that ring at the same time all keep their touches" with scenarios {
+test "copies that ring at the same time all keep their goes" with scenarios {
   scenarios.run(main.main, autostart: false, settings: [state_setting], () => {
     trainers = [start_trainer(), start_trainer(), start_trainer()]
     ring_and_stand(trainers)
@@ -82,7 +82,7 @@ test "copies that ring at the same time all keep their touches" with scenarios {
   })
 }
 
-test "a touch is saved if she presses Ctrl-C in it" with scenarios {
+test "a go is saved if she presses Ctrl-C in it" with scenarios {
   scenarios.run(main.main, autostart: false, settings: [state_setting], () => {
     trainer = start_trainer()
     ring_one_clean_row([trainer])
@@ -116,7 +116,7 @@ test "however it's suspended, the band pauses, and no miss is saved" with scenar
   })
 }
 
-test "a save that failed is made up after the next touch, or at the end" with scenarios {
+test "a save that failed is made up after the next go, or at the end" with scenarios {
   rings_again = each(true, false)
   scenarios.run(main.main, autostart: false, settings: [state_setting], () => {
     trainer = start_trainer()
@@ -151,7 +151,7 @@ fn type_keys(trainer: HostProcess, keys: Str) -> Text {
   screen(trainer)
 }
 
-// Starts a touch of Plain Bob Minor on the 2, makes a wrong move in row 1, and stops.
+// Starts a go of Plain Bob Minor on the 2, makes a wrong move in row 1, and stops.
 fn slip_in_row_1(trainer: HostProcess) {
   trainer.type_text("\r")
   wait(5400ms)

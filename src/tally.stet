@@ -1,10 +1,10 @@
-// How a touch has gone, for the screen: her counts and her slips.
-import ./touch { Touch }
+// How a go has gone, for the screen: her counts and her slips.
+import ./go { Go }
 
 // A row can count as both a wrong move and a mistimed strike.
 pub data Tally { clean: Int = 0, wrong: Int = 0, early: Int = 0, late: Int = 0, missed: Int = 0 }
 
-pub fn Tally.of(rung: Touch) -> Tally {
+pub fn Tally.of(rung: Go) -> Tally {
   // Her keys alone decide the count of wrong moves, and her timing alone the early and the late.
   spec marks = rung.card.marks.values()
   claim result.wrong == marks.count(mark => not mark.is_right_move)
@@ -27,7 +27,7 @@ pub fn Tally.of(rung: Touch) -> Tally {
 }
 
 // Returns the rows that were rung, but not cleanly.
-pub fn slipped_rows(rung: Touch) -> List<Int> {
+pub fn slipped_rows(rung: Go) -> List<Int> {
   claim every row: Int {
     result.has(row)
       == if rung.card.marks.get(row) is some(mark) {

@@ -5,7 +5,7 @@ import ./change { Move, row_text, symbol }
 import ./logbook { Logbook }
 import ./progress { Outcome }
 import ./styles
-import ./touch { Touch }
+import ./go { Go }
 
 const up = "\x1b[A"
 const down = "\x1b[B"
@@ -33,7 +33,7 @@ fn Trainer.press(edit self, keys: Str) -> Text {
   @screen()
 }
 
-fn Trainer.touch(self) -> Touch {
+fn Trainer.go(self) -> Go {
   :ringing(ringing) = @app.screen else panic("she isn't ringing")
   ringing
 }
@@ -44,7 +44,7 @@ fn next_step(ms_left: Int, longest: Int) -> Int {
   if ms_left <= 100 { ms_left } else { min(ms_left - 50, longest) }
 }
 
-// Lets the band ring on until that time, or until the touch is over.
+// Lets the band ring on until that time, or until the go is over.
 fn Trainer.wait_until(edit self, time: Int) {
   while @app.screen is :ringing(ringing) and ringing.band.time < time {
     @session.advance(Duration.from_ms(next_step(time - ringing.band.time, 900)))
@@ -60,14 +60,14 @@ table key_for(move: Move) -> Str {
 
 // Rings one row, `error` ms after her beat, with the right key unless another is given.
 fn Trainer.strike(edit self, row: Int, error: Int = 0, key: Str? = none) {
-  beat = @touch().card.beats[row]
+  beat = @go().card.beats[row]
   @wait_until(beat.time + error)
   _ = @press(key else key_for(beat.move))
 }
 
-// Rings the touch to its end, making a wrong move in each of the rows in `wrong`.
+// Rings the go to its end, making a wrong move in each of the rows in `wrong`.
 fn Trainer.ring_through(edit self, wrong: [Int] = []) {
-  ringing = @touch()
+  ringing = @go()
   for row in ringing.passage.first..=ringing.passage.last {
     wrong_key = key_for(if ringing.card.beats[row].move is :hold { :later } else { :hold })
     @strike(row, key: if wrong.has(row) { wrong_key } else { none })
@@ -168,7 +168,7 @@ test "her bell is named while she rings a method with a long name" {
   expect trainer.press("nx36x14x12x36x14x56,16\r\r").lower_ascii().contains("bell 2")
 }
 
-test "the headings of any touch and its results name her bell" (length: u8, steps: u8) {
+test "the headings of any go and its results name her bell" (length: u8, steps: u8) {
   var trainer = Trainer.new()
   _ = trainer.press("n" + "x16".repeat(length % 40) + "x12\r" + right.repeat(steps % 6) + "\r")
   her_bell = "bell {(Int(steps) + 1) % 6 + 1}"
@@ -218,7 +218,7 @@ test "the status line follows the band from the count-in to the last row" {
     (8, "That's all"),
   ] {
     for place in [0, 3] {
-      trainer.wait_until(trainer.touch().rhythm.blow_time(row, place))
+      trainer.wait_until(trainer.go().rhythm.blow_time(row, place))
       expect trainer.screen().lines()[22].trim() == status
     }
   }
@@ -282,7 +282,7 @@ fn check_hold_ups(hold_ups: [HoldUp]) {
     if hold_up.is_frame_first { _ = trainer.frame() }
     _ = trainer.press(" ".repeat(hold_up.spaces))
     if hold_up.spaces > 0 or hold_up.ms > 1000 { is_paused = true }
-    expect trainer.touch().band.is_paused() == is_paused
+    expect trainer.go().band.is_paused() == is_paused
   }
 
   // As soon as the screen says that it's paused, Space carries on.
@@ -292,7 +292,7 @@ fn check_hold_ups(hold_ups: [HoldUp]) {
 
   expect trainer.screen().contains("Paused") == is_paused
   _ = trainer.press(" ")
-  expect trainer.touch().band.is_paused() != is_paused
+  expect trainer.go().band.is_paused() != is_paused
 }
 
 test "Space never carries on from a hold-up until the screen says Paused" (hold_ups: HoldUps) {
@@ -305,7 +305,7 @@ test "Space in a hold-up carries on if the screen already said Paused" {
   trainer.session.advance(1500ms)
   _ = trainer.frame()
   _ = trainer.press(" ")
-  expect not trainer.touch().band.is_paused()
+  expect not trainer.go().band.is_paused()
 }
 
 test "a pause doesn't wipe out the wrong move that she has just made" {
@@ -313,7 +313,7 @@ test "a pause doesn't wipe out the wrong move that she has just made" {
   _ = trainer.press("\r")
   trainer.strike(1)
   trainer.strike(2, error: each(-200, 0, 200), key: "l")
-  trainer.wait_until(trainer.touch().card.beats[2].time + 700)
+  trainer.wait_until(trainer.go().card.beats[2].time + 700)
   _ = trainer.press("  ")
   trainer.strike(2)
   _ = trainer.press(escape)
@@ -322,7 +322,7 @@ test "a pause doesn't wipe out the wrong move that she has just made" {
 }
 
 fn Trainer.pause_and_carry_on(edit self, row: Int, since_beat: Int) {
-  @wait_until(@touch().card.beats[row].time + since_beat)
+  @wait_until(@go().card.beats[row].time + since_beat)
   expect @press(" ").contains("Paused")
   expect not @press(" ").contains("Paused")
 }
@@ -333,7 +333,7 @@ test "a very late press isn't a strike in the row where she pauses, though she c
   trainer.strike(1)
   trainer.strike(2, error: 1900, key: "k")
   trainer.pause_and_carry_on(3, since_beat: -700)
-  trainer.wait_until(trainer.touch().card.beats[6].time)
+  trainer.wait_until(trainer.go().card.beats[6].time)
   _ = trainer.press(escape)
   expect trainer.logged() == Map.of_pairs([(1, :clean), (2, :lost)])
 }
@@ -358,7 +358,7 @@ test "an early strike after a late one counts if she pauses after its beat, and 
   for row in [1, 2] { trainer.strike(row) }
   trainer.strike(3, error: 250)
   trainer.strike(4, error: -250)
-  trainer.wait_until(trainer.touch().card.beats[4].time + since_beat)
+  trainer.wait_until(trainer.go().card.beats[4].time + since_beat)
   expect trainer.press(" ").contains("Paused")
   _ = trainer.press(escape)
   var expected: Map<Int, Outcome> = Map.of_pairs([(1, :clean), (2, :clean), (3, :mistimed)])
@@ -393,7 +393,7 @@ test "a very late press doesn't count against the next row if she stops before s
   _ = trainer.press("\r")
   trainer.strike(1)
   trainer.strike(2, error: 1700)
-  trainer.wait_until(trainer.touch().card.beats[3].time + each(-1000, 500))
+  trainer.wait_until(trainer.go().card.beats[3].time + each(-1000, 500))
   expect not trainer.press(escape).contains("Row 3 ")
   expect trainer.line_with("clean").contains("1 clean 0 wrong 0 early 0 late 1 missed")
   expect [1, 2, 3].map(row => trainer.app.progress().fade(row)) == [2, 0, 1]
@@ -403,12 +403,12 @@ test "a very late press doesn't count against the next row if she stops before s
 const longer_keys: List<Text> = [up, down, right, left, "\x1bOC", "\x1b[1;2C", "\x1b[1;5D"]
   + ["\x1b[H", "\x1b[3~", "\x1b[Z", "\x1bOP", "\x1b[E", "é", "\x1b[<0;3;3M", "\x1b[200~l\x1b[201~"]
 
-test "Esc stops a touch whatever follows it at once, and that makes no mark" {
+test "Esc stops a go whatever follows it at once, and that makes no mark" {
   is_paused = each(false, true)
   var ringing = Trainer.new()
   _ = ringing.press("\r")
   for row in 1..=2 { ringing.strike(row) }
-  ringing.wait_until(ringing.touch().card.beats[3].time)
+  ringing.wait_until(ringing.go().card.beats[3].time)
   if is_paused { _ = ringing.press(" ") }
   for key in List.filled_by(128, byte => "{Char(u8(byte))}") + longer_keys {
     var trainer = copy ringing
@@ -440,7 +440,7 @@ fn dots_in(text: Str) -> Int {
 
 // Counts the Braille dots on the screen, once the band has reached that row.
 fn Trainer.guide_dots_at(edit self, row: Int) -> Int {
-  @wait_until(@touch().rhythm.blow_time(row, 0))
+  @wait_until(@go().rhythm.blow_time(row, 0))
   dots_in(@screen())
 }
 
@@ -479,7 +479,7 @@ test "she drills the passage that she missed until it's clean twice" {
 
   // The count-in is the two rows that come before the passage.
   _ = trainer.press("d")
-  trainer.wait_until(trainer.touch().rhythm.blow_time(21, 0))
+  trainer.wait_until(trainer.go().rhythm.blow_time(21, 0))
   expect trainer.screen().contains("19 H") and trainer.screen().contains("Drilling")
   trainer.ring_through()
   expect trainer.screen().contains("8 clean") and trainer.screen().contains("drill rows 21 to 28")
@@ -651,7 +651,7 @@ test "a drill from the results is of the worst slip, and Enter rings that drill 
   trainer.ring_through(wrong: [30])
   for key in ["d", "\r"] {
     _ = trainer.press(key)
-    expect (trainer.touch().passage.first, trainer.touch().passage.last) == (27, 34)
+    expect (trainer.go().passage.first, trainer.go().passage.last) == (27, 34)
     trainer.ring_through(wrong: [30])
   }
 
@@ -721,11 +721,11 @@ test "the whole course is shown, and the guide follows whichever bell is hers" {
     next_place = method.rows[row + 1].find(bell) else panic("her bell rings in every row")
 
     // Places are four columns apart, so halfway to the next row the line is two columns across.
-    trainer.wait_until(trainer.touch().rhythm.blow_time(row, 0) - 50)
+    trainer.wait_until(trainer.go().rhythm.blow_time(row, 0) - 50)
     (cells, below) = trainer.current_cells()
     expect cells.find('○') == 4 * place and is_braille(below[2 * (place + next_place)])
 
-    trainer.wait_until(trainer.touch().rhythm.blow_time(row, 5) + 50)
+    trainer.wait_until(trainer.go().rhythm.blow_time(row, 5) + 50)
     (rung, _) = trainer.current_cells()
     expect List.filled_by(6, at => "{rung[4 * at]}").join("") == row_text(method.rows[row])
   }
@@ -842,7 +842,7 @@ fn after_key(screen: CommandScreen, key: Str) -> (Text, Bool) {
     :results => {}
     :ringing => {
       _ = trainer.press("\r")
-      trainer.wait_until(trainer.touch().card.beats[1].time)
+      trainer.wait_until(trainer.go().card.beats[1].time)
     }
   }
 
@@ -1076,7 +1076,7 @@ test "the trainer starts with the touch that she last rang, whatever its calling
 // in "10 Bob!". It has to be there for the whole of each.
 fn Trainer.calls_heard(edit self, last: Int) -> List<Text> {
   var heard = List<Text>()
-  ringing = @touch()
+  ringing = @go()
   for row in ringing.current_row()..=last {
     shown = [0, ringing.method.stage - 1].map(place => {
       @wait_until(ringing.rhythm.blow_time(row, place) - 50)
@@ -1116,7 +1116,7 @@ test "calls in the shortest leads don't run together" {
 test "a call stands out, and is heard again in the count-in after a pause" {
   var trainer = Trainer.new()
   _ = trainer.press("cb\r\r")
-  trainer.wait_until(trainer.touch().rhythm.blow_time(13, 0))
+  trainer.wait_until(trainer.go().rhythm.blow_time(13, 0))
   expect not trainer.press(" ").contains("Bob!")
   _ = trainer.press(" ")
   expect ui.highlighted_text(trainer.frame()).trim() == "Bob!"
@@ -1132,7 +1132,7 @@ test "a call that has been rung stays marked beside its lead's last row" {
     trainer.strike(row)
     expect trainer.line_with("bob").starts_with("bob 12 B") and trainer.screen().count("bob") == 1
     if row == 12 {
-      trainer.wait_until(trainer.touch().rhythm.blow_time(13, 0))
+      trainer.wait_until(trainer.go().rhythm.blow_time(13, 0))
       expect trainer.press("  ").contains("bob 12 B")
     }
   }
@@ -1165,7 +1165,7 @@ test "a slip names the call that replaced its row, and its drill has that call" 
   expect trainer.slip_in(12).ends_with("✓ on time 2nds place bell, bob")
   expect trainer.slip_in(14).ends_with("✓ on time 2nds place bell")
   _ = trainer.press("d")
-  passage = trainer.touch().passage
+  passage = trainer.go().passage
   expect passage.first <= 12 <= passage.last
   expect trainer.calls_heard(passage.last) == shouts("Bob!", [10, 11, 12])
 }
@@ -1201,7 +1201,7 @@ test "a drill is offered just for the touch and the bell that she slipped in" {
 fn Trainer.have_a_go(edit self, last: Int = 8, wrong: [Int] = [], late: [Int] = []) {
   _ = @press("\r")
   for row in 1..=last {
-    wrong_key = key_for(if @touch().card.beats[row].move is :hold { :later } else { :hold })
+    wrong_key = key_for(if @go().card.beats[row].move is :hold { :later } else { :hold })
     error = if late.has(row) { 250 } else { 0 }
     @strike(row, error, key: if wrong.has(row) { wrong_key } else { none })
   }
@@ -1260,7 +1260,7 @@ test "a drill stops short of a bob that it won't reach, and never calls it" {
 // how faded the line into each row was drawn, as a digit. Just a whole line has its circle.
 fn Trainer.drawn_guide(edit self, last: Int, start_key: Str = "\r") -> Text {
   _ = @press(start_key)
-  ringing = @touch()
+  ringing = @go()
   var fades = ""
   for row in ringing.passage.first..=last {
     @wait_until(ringing.rhythm.blow_time(row, 0) - 50)
@@ -1379,7 +1379,7 @@ test "a miss that counts is a try, and any other silent row still follows the pl
   var trainer = after_clean_goes(2)
   _ = trainer.press("cpbp\r\r")
   trainer.strike(4)
-  trainer.wait_until(trainer.touch().rhythm.blow_time(9, 0))
+  trainer.wait_until(trainer.go().rhythm.blow_time(9, 0))
   _ = trainer.press(escape)
   _ = trainer.press(escape)
   expect trainer.drawn_guide(8) == "22030222"

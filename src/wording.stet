@@ -5,7 +5,7 @@ import ./change { Bell, Place, symbol }
 import ./scorecard { Mark }
 import ./styles
 import ./tally { Tally }
-import ./touch { Passage }
+import ./go { Passage }
 
 // Her bell comes first, since a typed method's name can be too long to fit.
 pub fn heading(bell: Bell, method_name: Str) -> Text { "Bell {symbol(bell)} in {method_name}" }

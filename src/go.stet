@@ -1,4 +1,4 @@
-// One go at ringing a course or a passage: how far the band has got, and her marks so far.
+// One go at ringing a touch, or a passage of it: how far the band has got, and her marks so far.
 import ./band { Band, has_just_started, is_running, waits_for_keys }
 import ./calling { Call, rows_of_notice }
 import ./change { Bell, Move }
@@ -15,7 +15,7 @@ pub data Passage { first: Int, last: Int } where 1 <= first <= last
 
 pub fn whole_course(method: Method) -> Passage { Passage { first: 1, last: method.change_count() } }
 
-pub type Touch {
+pub type Go {
   pub readonly method: Frozen<Method>,
   pub readonly bell: Bell,
   pub readonly pace: Pace,
@@ -36,19 +36,19 @@ pub type Touch {
   // Only rows of the passage are marked, and none that the band has yet to reach.
   claim @passage.first <= @open_row <= @passage.last + 1 <= @method.rows.size
   claim every row, _ in @card.marks { @passage.first <= row <= min(@open_row, @passage.last) }
-  claim every method { is_same_touch(old self, self) }
+  claim every method { is_same_go(old self, self) }
 
-pub spec fn is_same_touch(a: Touch, b: Touch) -> Bool {
+pub spec fn is_same_go(a: Go, b: Go) -> Bool {
   a.method == b.method and a.bell == b.bell and a.pace == b.pace and a.passage == b.passage
 }
 
-pub fn Touch.new(
+pub fn Go.new(
   take method: Frozen<Method>,
   bell: Bell,
   passage: Passage,
   pace: Pace,
   now: Duration,
-) -> Touch {
+) -> Go {
   require bell < method.stage and passage.last <= method.change_count()
 
   claim result.method == method and result.bell == bell and result.pace == pace
@@ -59,7 +59,7 @@ pub fn Touch.new(
   card = Scorecard.new(method, bell, pace, passage.first)
   rhythm = Rhythm { stage: method.stage, gap: pace.gap }
   band = Band.new(count_in_time(rhythm, passage.first), now)
-  Touch { method, bell, pace, rhythm, passage, card, band, open_row: passage.first }
+  Go { method, bell, pace, rhythm, passage, card, band, open_row: passage.first }
 }
 
 // When the band starts, so that she can pick up the beat before she's marked in `row`.
@@ -68,66 +68,65 @@ fn count_in_time(rhythm: Rhythm, row: Int) -> Int {
 }
 
 // She sees two whole rows before the first that can be marked.
-spec fn gives_count_in(touch: Touch) -> Bool {
-  touch.rhythm.blow_time(touch.open_row - 3, touch.method.stage - 1) < touch.band.time
-    and touch.band.time < touch.rhythm.blow_time(touch.open_row - 2, 0)
+spec fn gives_count_in(go: Go) -> Bool {
+  go.rhythm.blow_time(go.open_row - 3, go.method.stage - 1) < go.band.time
+    and go.band.time < go.rhythm.blow_time(go.open_row - 2, 0)
 }
 
-pub fn Touch.is_drill(self) -> Bool { @passage != whole_course(@method) }
+pub fn Go.is_drill(self) -> Bool { @passage != whole_course(@method) }
 
 // Does what Space does.
-pub fn Touch.toggle_pause(edit self, now: Duration) {
+pub fn Go.toggle_pause(edit self, now: Duration) {
   claim toggles_pause(old self, self, now)
 
   if @band.is_ready() { @carry_on(now) } else { @band.pause(now) }
 }
 
 // The band carries on if it was ready to, and is otherwise paused, with her marks as they were.
-pub spec fn toggles_pause(before: Touch, after: Touch, now: Duration) -> Bool {
+pub spec fn toggles_pause(before: Go, after: Go, now: Duration) -> Bool {
   waits_for_keys(before.band, after.band, now)
     and after.last_press == before.last_press
     and closes_only_struck_rows(before, after)
     and if before.band.state is :ready {
       has_just_started(after.band, now) and keeps_just_strikes(before, after)
     } else {
-      after.band.state is not :running(_, _)
-        and identical(after, Touch { ..before, band: after.band })
+      after.band.state is not :running(_, _) and identical(after, Go { ..before, band: after.band })
     }
 }
 
 // Pauses for a hold-up that the clock won't show.
-pub fn Touch.suspend(edit self, now: Duration) {
-  claim identical(self, Touch { ..old self, band: @band })
+pub fn Go.suspend(edit self, now: Duration) {
+  claim identical(self, Go { ..old self, band: @band })
   claim @band.time == old @band.time and @band.state == :catching_up(woke_at: now)
 
   @band.suspend(now)
 }
 
 // True if it's too late to strike this row on time.
-fn Touch.has_beat_gone_by(self, row: Int) -> Bool {
+fn Go.has_beat_gone_by(self, row: Int) -> Bool {
   @band.time > @card.beats[row].time + @card.tolerance
 }
 
-pub spec fn Touch.is_past_beat(self, row: Int) -> Bool {
+pub spec fn Go.is_past_beat(self, row: Int) -> Bool {
   @band.time > @card.beats[row].time + @card.tolerance
 }
 
 // True if this row's mark is surely for her try at it. Until the row is closed, an early press may
 // be left over from a slip in the row before.
-pub spec fn Touch.has_struck(self, row: Int) -> Bool {
+pub spec fn Go.has_struck(self, row: Int) -> Bool {
   mark = @card.marks.get(row) else return false
   row < @open_row or mark.timing is not :early or not follows_slip(@card.marks, @passage.first, row)
 }
 
 // A pause never costs her a row that she has yet to strike, or could still strike on time.
-pub spec fn closes_only_struck_rows(before: Touch, after: Touch) -> Bool {
+pub spec fn closes_only_struck_rows(before: Go, after: Go) -> Bool {
   before.open_row <= after.open_row and every row in before.open_row..after.open_row {
     before.has_struck(row) and before.is_past_beat(row)
   }
 }
 
 // She keeps every row that she has struck, and no other press can become a strike later.
-pub spec fn keeps_just_strikes(before: Touch, after: Touch) -> Bool {
+pub spec fn keeps_just_strikes(before: Go, after: Go) -> Bool {
   every row: Int {
     after.card.marks.get(row)
       == if before.has_struck(row) { before.card.marks.get(row) } else { none }
@@ -135,8 +134,8 @@ pub spec fn keeps_just_strikes(before: Touch, after: Touch) -> Bool {
 }
 
 // Goes back a little, so that she can pick up the beat before she's marked again.
-pub fn Touch.carry_on(edit self, now: Duration) {
-  claim identical(self, Touch { ..old self, card: @card, band: @band, open_row: @open_row })
+pub fn Go.carry_on(edit self, now: Duration) {
+  claim identical(self, Go { ..old self, card: @card, band: @band, open_row: @open_row })
   claim has_just_started(@band, now) and gives_count_in(self)
   claim closes_only_struck_rows(old self, self)
   claim keeps_just_strikes(old self, self)
@@ -153,15 +152,15 @@ pub fn Touch.carry_on(edit self, now: Duration) {
 
 // True if she has made the right move in this row and in the one before, and its beat has gone by.
 // She then owes the row before no press, and can no longer strike this one on time.
-pub spec fn Touch.has_kept_to_line(self, row: Int) -> Bool {
+pub spec fn Go.has_kept_to_line(self, row: Int) -> Bool {
   (@card.marks.get(row - 1) is some(previous) and previous.is_right_move)
     and (@card.marks.get(row) is some(mark) and mark.is_right_move)
     and @is_past_beat(row)
 }
 
-// Returns the touch as it counts if it ends now.
-pub fn Touch.stopped(self) -> Touch {
-  claim is_same_touch(self, result) and result.open_row == @open_row
+// Returns the go as it counts if it ends now.
+pub fn Go.stopped(self) -> Go {
+  claim is_same_go(self, result) and result.open_row == @open_row
 
   // Bad timing alone never loses her a row that she has rung.
   claim every row: Int {
@@ -180,7 +179,7 @@ pub fn Touch.stopped(self) -> Touch {
 
 // The band keeps time. A row is closed only while it's running, once it's too late to strike that
 // row on time, and is never opened again.
-pub spec fn rings_on(before: Touch, after: Touch, now: Duration) -> Bool {
+pub spec fn rings_on(before: Go, after: Go, now: Duration) -> Bool {
   band.keeps_time(before.band, after.band, now)
     and waits_for_keys(before.band, after.band, now)
     and before.open_row <= after.open_row
@@ -190,7 +189,7 @@ pub spec fn rings_on(before: Touch, after: Touch, now: Duration) -> Bool {
 }
 
 // Brings the band up to a frame at `now`.
-pub fn Touch.tick(edit self, now: Duration) {
+pub fn Go.tick(edit self, now: Duration) {
   claim identical(@card, old @card) and @last_press == old @last_press
   claim rings_on(old self, self, now)
 
@@ -203,14 +202,14 @@ pub fn Touch.tick(edit self, now: Duration) {
   @close_past_rows()
 }
 
-fn Touch.close_past_rows(edit self) {
+fn Go.close_past_rows(edit self) {
   if @band.is_paused() { return }
   @open_row = min(max(@open_row, @card.nearest_row(@band.time)), @passage.last + 1)
 }
 
 // A press reaches the scorecard at the band's time. It doesn't count during a pause or a count-in,
 // after the passage, or if it's a repeat.
-pub spec fn takes_press(before: Touch, after: Touch, steered: Move, now: Duration) -> Bool {
+pub spec fn takes_press(before: Go, after: Go, steered: Move, now: Duration) -> Bool {
   row = after.card.nearest_row(after.band.time)
   is_open = is_running(before.band, now) and before.open_row <= row <= before.passage.last
   rings_on(before, after, now)
@@ -222,7 +221,7 @@ pub spec fn takes_press(before: Touch, after: Touch, steered: Move, now: Duratio
     }
 }
 
-pub fn Touch.press(edit self, steered: Move, now: Duration) {
+pub fn Go.press(edit self, steered: Move, now: Duration) {
   claim takes_press(old self, self, steered, now)
 
   // Whatever she did before, the right key as her bell strikes makes a clean row, unless she has
@@ -256,10 +255,10 @@ pub fn Touch.press(edit self, steered: Move, now: Duration) {
   }
 }
 
-pub fn Touch.current_row(self) -> Int { @rhythm.row_at(@band.time) }
+pub fn Go.current_row(self) -> Int { @rhythm.row_at(@band.time) }
 
 // Returns the bob or the single that the conductor is calling in the current row.
-pub fn Touch.call_heard(self) -> Call? {
+pub fn Go.call_heard(self) -> Call? {
   // She's told of each call from two rows before it takes effect until its last change, and never
   // of one that isn't about to be rung.
   spec now = @current_row()
@@ -276,8 +275,8 @@ pub fn Touch.call_heard(self) -> Call? {
   none
 }
 
-pub fn Touch.is_over(self) -> Bool {
-  // A touch doesn't end by itself while she can still strike a row of it.
+pub fn Go.is_over(self) -> Bool {
+  // A go doesn't end by itself while she can still strike a row of it.
   claim if result { @open_row > @passage.last }
 
   // After that, it ends by the time that the band starts the next row.
@@ -288,14 +287,14 @@ pub fn Touch.is_over(self) -> Bool {
   @open_row > @passage.last and @current_row() > @passage.last
 }
 
-pub fn Touch.mark(self, row: Int) -> Mark? { @card.marks.get(row) }
+pub fn Go.mark(self, row: Int) -> Mark? { @card.marks.get(row) }
 
 // True if her beat in this row has gone by with no press.
-pub fn Touch.is_missed(self, row: Int) -> Bool {
+pub fn Go.is_missed(self, row: Int) -> Bool {
   @passage.first <= row < @open_row and @mark(row) is none
 }
 
 // The end of the rows that have been marked or missed, which start at the passage's first.
-pub fn Touch.rung_end(self) -> Int {
+pub fn Go.rung_end(self) -> Int {
   if @mark(@open_row) is none { @open_row } else { @open_row + 1 }
 }
