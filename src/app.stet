@@ -10,7 +10,7 @@ import ./guide { Guide, credit_meant, fade_meant }
 import ./library { Listing }
 import ./logbook { Entry, Line, Logbook, adds_entry }
 import ./meaning { stands_for }
-import ./method { Method, call_meant, has_calls }
+import ./touch { Touch, call_meant, has_calls }
 import ./notation as place_notation
 import ./progress { History, Progress }
 import ./rhythm { Gap, Pace, Tolerance }
@@ -29,9 +29,9 @@ pub type App {
   pub readonly listings: List<Listing>,
   pub readonly selected: Size,
   // The state is copied for every event, and a course can be long.
-  pub readonly method: Frozen<Method>,
-  // That method with no calls, whose guide a touch starts with.
-  pub readonly plain_course: Frozen<Method>,
+  pub readonly touch: Frozen<Touch>,
+  // Its method with no calls, whose guide a touch with calls starts with.
+  pub readonly plain_course: Frozen<Touch>,
   // True once she has asked for a calling in this method, and it has no calls.
   pub readonly is_refused_calls: Bool = false,
   pub readonly bell: Bell,
@@ -40,17 +40,17 @@ pub type App {
   // What this run has added to the logbook.
   pub readonly entries: List<Frozen<Entry>> = [],
 }
-  // The method is the one that's selected in the list, and her bell is one of its bells.
-  claim @selected < @listings.size and lists(@listings[@selected], @method.lead, @method.stage)
-  claim @bell < @method.stage
-  claim @plain_course.lead == @method.lead and @plain_course.calling.is_empty()
+  // The touch's method is the one that's selected in the list, and her bell is one of its bells.
+  claim @selected < @listings.size and lists(@listings[@selected], @touch.lead, @touch.stage)
+  claim @bell < @touch.stage
+  claim @plain_course.lead == @touch.lead and @plain_course.calling.is_empty()
 
   // What she's ringing stays selected, so the selected guide is its own.
-  claim if @screen is :ringing(rung) { rung.method == @method and rung.bell == @bell }
+  claim if @screen is :ringing(rung) { rung.touch == @touch and rung.bell == @bell }
 
   // A calling is always one for the selected method.
   claim if @screen is :calling(current) and current.reading is :works(preview) {
-    preview.made.lead == @method.lead and preview.made.stage == @method.stage
+    preview.made.lead == @touch.lead and preview.made.stage == @touch.stage
   }
 
   // However a go ends, it's logged. Nothing else changes the logbook.
@@ -87,12 +87,12 @@ spec fn logs_nothing(before: App, after: App) -> Bool {
 }
 
 // If she struck a row, there's one new entry, which has what each row earned, under the go's
-// method and bell. It's added both to the logbook and to the entries that are to be saved.
+// touch and bell. It's added both to the logbook and to the entries that are to be saved.
 spec fn logs_go(before: App, after: App, rung: Go) -> Bool {
   if rung.card.marks.is_empty() { return logs_nothing(before, after) }
   entry = after.entries.last() else return false
   identical(after.entries, before.entries + [entry])
-    and entry.line == Line.of(rung.method, rung.bell)
+    and entry.line == Line.of(rung.touch, rung.bell)
     and entry.pace == rung.pace
     and (every row: Int { entry.outcomes.get(row) == earned(rung, row) })
     and (every row, _ in entry.outcomes { entry.credit(row) == before.credit(row) })
@@ -118,19 +118,19 @@ pub fn App.new(take logbook: Logbook) -> App {
       and line.calls is some(calls)
       and has_calls(calls)
       and not line.has_wrong_calls() {
-    every at, call in calls { call_meant(result.method.calling, at) == call }
+    every at, call in calls { call_meant(result.touch.calling, at) == call }
   } else {
-    result.method.calling.is_empty()
+    result.touch.calling.is_empty()
   }
 
   listings = library.standard
   selected = listings.find_where(each => each.name == first_method) else panic("it's listed")
-  method = method_for(listings[selected])
+  touch = plain_course_of(listings[selected])
   var app = App {
     listings,
     selected,
-    method,
-    plain_course: method,
+    touch,
+    plain_course: touch,
     bell: first_bell,
     pace: logbook.pace,
     logbook,
@@ -141,25 +141,23 @@ pub fn App.new(take logbook: Logbook) -> App {
     app.select(app.add_listing(line.notation, line.stage))
     app.bell = line.bell
     if line.calls is some(calls) and not line.has_wrong_calls() {
-      saved = Method.called(
-        app.method.lead,
-        app.method.stage,
-        calling.shortest_for(calls),
-      ) catch _ {
+      saved = Touch.called(app.touch.lead, app.touch.stage, calling.shortest_for(calls)) catch _ {
         panic("a logbook's touches are checked as it's read")
       }
 
-      app.method = Frozen.of(saved)
+      app.touch = Frozen.of(saved)
     }
   }
 
   app
 }
 
-fn method_for(listing: Listing) -> Frozen<Method> {
+fn plain_course_of(listing: Listing) -> Frozen<Touch> {
   claim lists(listing, result.lead, result.stage) and result.calling.is_empty()
 
-  Frozen.of(Method.new(listing.notation, listing.stage) catch _ { panic("listed notation works") })
+  Frozen.of(Touch.plain_course(listing.notation, listing.stage) catch _ {
+    panic("listed notation works")
+  })
 }
 
 pub fn App.is_ringing(self) -> Bool { @screen is :ringing(_) }
@@ -179,45 +177,45 @@ pub fn App.listing(self) -> read Listing { @listings[@selected] }
 
 pub fn App.progress(self) -> Progress {
   claim every row: Int {
-    result.rows.get(row) == @logbook.history(Line.of(@method, @bell), row)
+    result.rows.get(row) == @logbook.history(Line.of(@touch, @bell), row)
   }
 
-  @logbook.progress(Line.of(@method, @bell))
+  @logbook.progress(Line.of(@touch, @bell))
 }
 
 spec fn App.credit(self, row: Int) -> Int {
-  credit_meant(@logbook, @plain_course, @method, @bell, row)
+  credit_meant(@logbook, @plain_course, @touch, @bell, row)
 }
 
-spec fn App.fade(self, row: Int) -> Int { fade_meant(@logbook, @plain_course, @method, @bell, row) }
+spec fn App.fade(self, row: Int) -> Int { fade_meant(@logbook, @plain_course, @touch, @bell, row) }
 
 pub fn App.guide(self) -> Guide {
   claim every row: Int {
     result.credit(row) == @credit(row) and result.fade(row) == @fade(row)
   }
 
-  Guide.new(@logbook, @plain_course, @method, @bell)
+  Guide.new(@logbook, @plain_course, @touch, @bell)
 }
 
 // Selects a method's plain course.
 pub fn App.select(edit self, position: Size) {
   require @screen is not :calling(_) | :ringing(_)
 
-  claim @selected == position and @listings == old @listings and @method.calling.is_empty()
+  claim @selected == position and @listings == old @listings and @touch.calling.is_empty()
 
   @selected = position
   @is_refused_calls = false
-  @plain_course = method_for(@listings[position])
-  @method = @plain_course
-  @bell = min(@bell, @method.stage - 1)
+  @plain_course = plain_course_of(@listings[position])
+  @touch = @plain_course
+  @bell = min(@bell, @touch.stage - 1)
 }
 
 pub fn App.step_bell(edit self, step: Int) {
   require not @is_ringing()
 
-  claim @method == old @method
+  claim @touch == old @touch
 
-  @bell = (@bell + step).floor_mod(@method.stage)
+  @bell = (@bell + step).floor_mod(@touch.stage)
 }
 
 // The pace stays as it is at either end of its range.
@@ -238,7 +236,7 @@ pub fn App.revise(edit self, typed: Str, stage: Stage) {
 // Selects the method that she typed, unless it can't work.
 pub fn App.accept(edit self, typed: Draft) {
   claim if typed.reading is :works(_, _, _) {
-    @method.stage == typed.stage and stands_for(typed.typed, typed.stage, @method.lead)
+    @touch.stage == typed.stage and stands_for(typed.typed, typed.stage, @touch.lead)
   } else {
     identical(self, old self)
   }
@@ -248,7 +246,7 @@ pub fn App.accept(edit self, typed: Draft) {
   proof place_notation.is_unambiguous(
     @listings[@selected].notation,
     made.stage,
-    @method.lead,
+    @touch.lead,
     made.lead,
   )
   @go_home()
@@ -258,24 +256,24 @@ pub fn App.accept(edit self, typed: Draft) {
 pub fn App.start_calling(edit self) {
   require not @is_ringing()
 
-  claim @method == old @method
+  claim @touch == old @touch
 
-  if @method.endings is none { @is_refused_calls = true } else { @revise_calling("") }
+  if @touch.endings is none { @is_refused_calls = true } else { @revise_calling("") }
 }
 
 pub fn App.revise_calling(edit self, typed: Str) {
   require not @is_ringing()
 
-  claim @method == old @method and @screen is :calling(current) and current.typed == typed
+  claim @touch == old @touch and @screen is :calling(current) and current.typed == typed
 
-  @screen = :calling(CallingDraft.new(@method, @bell, typed))
+  @screen = :calling(CallingDraft.new(@touch, @bell, typed))
 }
 
 // Selects the touch that she typed, unless it was refused.
 pub fn App.accept_calling(edit self) {
   claim if old @screen is :calling(current) and current.reading is :works(_) {
-    calling_draft.rings(@method, current.typed)
-      and @method.lead == old @method.lead
+    calling_draft.rings(@touch, current.typed)
+      and @touch.lead == old @touch.lead
       and @bell == old @bell
   } else {
     identical(self, old self)
@@ -283,7 +281,7 @@ pub fn App.accept_calling(edit self) {
 
   :calling(current) = @screen else return
   :works(preview) = current.reading else return
-  @method = preview.made
+  @touch = preview.made
   @go_home()
 }
 
@@ -304,22 +302,22 @@ fn App.add_listing(edit self, notation: Str, stage: Stage) -> Size {
 pub fn App.ring(edit self, passage: Passage, now: Duration) {
   require not @is_ringing()
 
-  // She rings the method and the bell that she chose, at her pace, and starts with no marks.
+  // She rings the touch and the bell that she chose, at her pace, and starts with no marks.
   claim @screen is :ringing(started)
-    and (started.method == old @method and started.bell == old @bell and started.pace == old @pace)
+    and (started.touch == old @touch and started.bell == old @bell and started.pace == old @pace)
     and (started.passage == passage and started.open_row == passage.first)
     and (started.card.marks.is_empty() and band.has_just_started(started.band, now))
     and started.last_press is none
 
-  @screen = :ringing(Go.new(@method, @bell, passage, @pace, now))
+  @screen = :ringing(Go.new(@touch, @bell, passage, @pace, now))
 }
 
 pub fn App.ring_course(edit self, now: Duration) {
   claim @screen is :ringing(started)
     and started.passage.first == 1
-    and started.passage.last == started.method.rows.size - 1
+    and started.passage.last == started.touch.rows.size - 1
 
-  @ring(whole_course(@method), now)
+  @ring(whole_course(@touch), now)
 }
 
 pub fn App.press(edit self, steered: Move, now: Duration) {
@@ -366,12 +364,12 @@ pub fn App.tick(edit self, now: Duration) {
 
 pub fn App.next_drill(self) -> Passage? {
   claim if result is some(passage) {
-    slip.is_around_slip(passage, @progress(), @method.rows.size - 1)
+    slip.is_around_slip(passage, @progress(), @touch.rows.size - 1)
   }
 
-  claim slip.has_worst_kind(result, @progress(), @method.rows.size - 1)
+  claim slip.has_worst_kind(result, @progress(), @touch.rows.size - 1)
 
-  drill.pick(@progress(), @method)
+  drill.pick(@progress(), @touch)
 }
 
 spec fn is_lost(history: History?) -> Bool {
@@ -388,7 +386,7 @@ pub fn App.stand(edit self) {
     every first, _ in marks {
       every last, _ in marks {
         every row in first..last {
-          marks.has(row) or is_lost(@logbook.history(Line.of(before.method, before.bell), row))
+          marks.has(row) or is_lost(@logbook.history(Line.of(before.touch, before.bell), row))
         }
       }
     }
@@ -410,7 +408,7 @@ pub fn App.stand(edit self) {
 
   :ringing(ringing) = @screen else return
   rung = ringing.stopped()
-  line = Line.of(rung.method, rung.bell)
+  line = Line.of(rung.touch, rung.bell)
   (outcomes, shown) = (earnings.outcomes(rung), @guide())
   credits = Map.of(outcomes.keys(), row => (row, shown.credit(row)))
   entry = Entry { line, pace: rung.pace, outcomes, credits }

@@ -1,9 +1,9 @@
 // A calling that's being typed, and the touch that it gives so far.
 import ./calling { Call, spells }
 import ./change { Bell }
-import ./method { Method, has_calls }
+import ./touch { Touch, has_calls }
 
-pub data Preview { made: Frozen<Method>, is_true: Bool, call_count: Int, affecting_count: Int }
+pub data Preview { made: Frozen<Touch>, is_true: Bool, call_count: Int, affecting_count: Int }
 
 pub type Reading = works(Preview) | refused(Text)
 
@@ -16,27 +16,27 @@ pub type CallingDraft { pub readonly typed: Text, pub readonly reading: Reading 
   }
 
 // True if this is the touch that she typed, which is the plain course if she typed no calls.
-pub spec fn rings(made: Method, typed: [u8]) -> Bool {
+pub spec fn rings(made: Touch, typed: [u8]) -> Bool {
   any asked: List<Call> {
     spells(typed, asked)
       and if has_calls(asked) { made.calling == asked } else { made.calling.is_empty() }
   }
 }
 
-pub fn CallingDraft.new(method: Method, bell: Bell, typed: Str) -> CallingDraft {
+pub fn CallingDraft.new(touch: Touch, bell: Bell, typed: Str) -> CallingDraft {
   claim result.typed == typed
   claim if result.reading is :works(preview) {
-    preview.made.lead == method.lead and preview.made.stage == method.stage
+    preview.made.lead == touch.lead and preview.made.stage == touch.stage
   }
 
   // It's refused only if no touch of this method has that calling.
-  claim every other: Method {
-    if other.lead == method.lead and other.stage == method.stage and spells(typed, other.calling) {
+  claim every other: Touch {
+    if other.lead == touch.lead and other.stage == touch.stage and spells(typed, other.calling) {
       result.reading is :works(_)
     }
   }
 
-  made = Method.called(method.lead, method.stage, calling.parse(typed)) catch refusal {
+  made = Touch.called(touch.lead, touch.stage, calling.parse(typed)) catch refusal {
     return CallingDraft { typed, reading: :refused(refusal.reason()) }
   }
 

@@ -14,7 +14,7 @@ const legend = "Type a letter for each lead: p for plain, b for bob and s for si
 
 pub fn show(edit app: App, current: CallingDraft) {
   var typed = copy current.typed
-  rung_before = app.logbook.callings(app.method)
+  rung_before = app.logbook.callings(app.touch)
   title = wording.heading(app.bell, app.listing().name)
   ui.panel(title, height: :fill, gap: 1, padding: (1, 0), () => {
     ui.text(legend, style: styles.muted)
@@ -25,7 +25,7 @@ pub fn show(edit app: App, current: CallingDraft) {
       }
     })
 
-    if app.method.endings is some(endings) {
+    if app.touch.endings is some(endings) {
       (bob, single) = (notation.spell_out(endings.bob), notation.spell_out(endings.single))
       ui.label("Calls     bob {bob}, single {single}")
     }

@@ -1,11 +1,11 @@
 // Notation that's being typed, and what it means so far.
 import ./change { Change, Stage, max_stage, min_stage }
 import ./meaning { stands_for }
-import ./method { Method }
+import ./touch { Touch }
 import ./notation
 
 // `in_full` is the notation with its implied places written in, if it has any.
-pub type Reading = works(Frozen<Method>, is_true: Bool, in_full: Text?) | refused(Text)
+pub type Reading = works(Frozen<Touch>, is_true: Bool, in_full: Text?) | refused(Text)
 
 // `reading` is kept because a long course is too slow to work out for every frame.
 pub type Draft {
@@ -35,7 +35,7 @@ pub fn Draft.new(typed: Str, stage: Stage) -> Draft {
 fn read_notation(typed: Str, stage: Stage) -> Reading {
   claim is_reading_of(result, typed, stage)
 
-  made = Method.new(typed, stage) catch refusal {
+  made = Touch.plain_course(typed, stage) catch refusal {
     hint = if stage_that_works(typed) is some(other) {
       " It would work on {other} bells."
     } else {

@@ -1,6 +1,6 @@
 // Picks the passage that she most needs to practice.
 import ./calling { rows_of_notice }
-import ./method { Method }
+import ./touch { Touch }
 import ./progress { Outcome, Progress }
 import ./rhythm { is_handstroke }
 import ./slip { has_any_slip, has_worst_kind, is_around_slip, slip_count }
@@ -13,28 +13,28 @@ const least_run_up = 3
 // 1. its urgency, which is that of the worst slip in it
 // 2. its trouble, which adds up all of its slips
 // 3. coming first in the touch
-pub fn pick(learned: Progress, method: Method) -> Passage? {
-  claim if result is some(passage) { is_around_slip(passage, learned, method.change_count()) }
-  claim has_worst_kind(result, learned, method.change_count())
+pub fn pick(learned: Progress, touch: Touch) -> Passage? {
+  claim if result is some(passage) { is_around_slip(passage, learned, touch.change_count()) }
+  claim has_worst_kind(result, learned, touch.change_count())
 
-  worst = try worst_row(learned, method)
-  passage_around(worst, method)
+  worst = try worst_row(learned, touch)
+  passage_around(worst, touch)
 }
 
 // Returns the row to build the drill around.
-fn worst_row(learned: Progress, method: Method) -> Int? {
+fn worst_row(learned: Progress, touch: Touch) -> Int? {
   claim if result is some(found) {
-    1 <= found <= method.change_count() and has_any_slip(learned, found)
+    1 <= found <= touch.change_count() and has_any_slip(learned, found)
   }
 
-  claim every row in 1..=method.change_count() {
+  claim every row in 1..=touch.change_count() {
     if has_any_slip(learned, row) {
       result is some(found)
-        and urgency(learned, row) <= passage_urgency(learned, passage_around(found, method))
+        and urgency(learned, row) <= passage_urgency(learned, passage_around(found, touch))
     }
   }
 
-  change_count = method.change_count()
+  change_count = touch.change_count()
   rows = List.filled_by(change_count, at => at + 1)
   troubled = rows.filter(row => trouble(learned, row) > 0)
   prove every row in 1..=change_count {
@@ -44,7 +44,7 @@ fn worst_row(learned: Progress, method: Method) -> Int? {
   }
 
   troubled.max_by(row => {
-    passage = passage_around(row, method)
+    passage = passage_around(row, touch)
     (passage_urgency(learned, passage), passage_trouble(learned, passage))
   })
 }
@@ -107,29 +107,26 @@ fn passage_trouble(learned: Progress, passage: Passage) -> Int {
 }
 
 // The passage starts at handstroke, as ringing always does.
-fn passage_around(row: Int, method: Method) -> Passage {
-  require 1 <= row <= method.change_count()
+fn passage_around(row: Int, touch: Touch) -> Passage {
+  require 1 <= row <= touch.change_count()
 
-  claim result.first <= row <= result.last <= method.change_count()
+  claim result.first <= row <= result.last <= touch.change_count()
     and result.last - result.first < 8
 
   start = max(row - least_run_up, 1)
   first = if is_handstroke(start) { start } else { start - 1 }
-  Passage {
-    first,
-    last: short_of_call(min(first + passage_rows - 1, method.change_count()), method),
-  }
+  Passage { first, last: short_of_call(min(first + passage_rows - 1, touch.change_count()), touch) }
 }
 
 // If a drill that ended at `last` would stop between a call and its first change, returns the row
 // before that call is made. Otherwise she'd be told of a call that she doesn't get to ring.
-fn short_of_call(last: Int, method: Method) -> Int {
-  claim last - 2 <= result <= last and (last < method.change_count() or result == last)
-  claim if method.calling.is_empty() { result == last }
+fn short_of_call(last: Int, touch: Touch) -> Int {
+  claim last - 2 <= result <= last and (last < touch.change_count() or result == last)
+  claim if touch.calling.is_empty() { result == last }
 
-  if method.call_replacing(last) is not none { return last }
+  if touch.call_replacing(last) is not none { return last }
   for row in last + 1..=last + rows_of_notice {
-    if method.call_replacing(row) is not none { return row - rows_of_notice - 1 }
+    if touch.call_replacing(row) is not none { return row - rows_of_notice - 1 }
   }
 
   last

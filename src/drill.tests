@@ -9,7 +9,8 @@ fn after(tries: [(Int, Outcome)]) -> Progress {
 }
 
 fn picked(tries: [(Int, Outcome)]) -> (Int, Int)? {
-  pick(after(tries), Method.new("x16x16x16,12", 6)).map(passage => (passage.first, passage.last))
+  pick(after(tries), Touch.plain_course("x16x16x16,12", 6))
+    .map(passage => (passage.first, passage.last))
 }
 
 test "there's nothing to drill until she slips" {
@@ -50,8 +51,8 @@ test "a wrong move is drilled before any amount of bad timing" (lost: CourseRow)
   expect picked(tries) is some((first, last)) and first <= lost <= last
 }
 
-fn called(typed: Str, stage: Int, letters: Str) -> Method {
-  Method.called(notation.parse(typed, stage), stage, calling.parse(letters))
+fn called(typed: Str, stage: Int, letters: Str) -> Touch {
+  Touch.called(notation.parse(typed, stage), stage, calling.parse(letters))
 }
 
 test "a drill doesn't end between a call and its change" {
@@ -61,7 +62,7 @@ test "a drill doesn't end between a call and its change" {
 }
 
 // Returns what the conductor is calling when the band is in this row of the passage.
-fn call_in_row(made: Method, passage: Passage, row: Int) -> calling.Call? {
+fn call_in_row(made: Touch, passage: Passage, row: Int) -> calling.Call? {
   var ringing = Go.new(Frozen.of(made), 1, passage, Pace { gap: 150 }, 0s), now = 0s
   while ringing.current_row() < row {
     now += 500ms

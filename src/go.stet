@@ -3,7 +3,7 @@ import ./band { Band, has_just_started, is_running, waits_for_keys }
 import ./calling { Call, rows_of_notice }
 import ./change { Bell, Move }
 import ./key_press { KeyPress, is_repeat }
-import ./method { Method }
+import ./touch { Touch }
 import ./rhythm { Pace, Rhythm }
 import ./scorecard { Mark, Scorecard, are_beats_of, follows_slip, is_settled, marks_press }
 
@@ -13,10 +13,10 @@ pub const count_in_rows = 2
 // The rows that are marked, including both ends.
 pub data Passage { first: Int, last: Int } where 1 <= first <= last
 
-pub fn whole_course(method: Method) -> Passage { Passage { first: 1, last: method.change_count() } }
+pub fn whole_course(touch: Touch) -> Passage { Passage { first: 1, last: touch.change_count() } }
 
 pub type Go {
-  pub readonly method: Frozen<Method>,
+  pub readonly touch: Frozen<Touch>,
   pub readonly bell: Bell,
   pub readonly pace: Pace,
   pub readonly rhythm: Rhythm,
@@ -29,37 +29,37 @@ pub type Go {
   pub readonly last_press: KeyPress? = none,
 }
   // She's marked against her own bell's blows, as the band rings them at her pace.
-  claim @rhythm == Rhythm { stage: @method.stage, gap: @pace.gap }
-  claim are_beats_of(@card.beats, @method, @bell, @pace.gap)
+  claim @rhythm == Rhythm { stage: @touch.stage, gap: @pace.gap }
+  claim are_beats_of(@card.beats, @touch, @bell, @pace.gap)
   claim @card.tolerance == @pace.tolerance_ms() and @card.first_row == @passage.first
 
   // Only rows of the passage are marked, and none that the band has yet to reach.
-  claim @passage.first <= @open_row <= @passage.last + 1 <= @method.rows.size
+  claim @passage.first <= @open_row <= @passage.last + 1 <= @touch.rows.size
   claim every row, _ in @card.marks { @passage.first <= row <= min(@open_row, @passage.last) }
   claim every method { is_same_go(old self, self) }
 
 pub spec fn is_same_go(a: Go, b: Go) -> Bool {
-  a.method == b.method and a.bell == b.bell and a.pace == b.pace and a.passage == b.passage
+  a.touch == b.touch and a.bell == b.bell and a.pace == b.pace and a.passage == b.passage
 }
 
 pub fn Go.new(
-  take method: Frozen<Method>,
+  take touch: Frozen<Touch>,
   bell: Bell,
   passage: Passage,
   pace: Pace,
   now: Duration,
 ) -> Go {
-  require bell < method.stage and passage.last <= method.change_count()
+  require bell < touch.stage and passage.last <= touch.change_count()
 
-  claim result.method == method and result.bell == bell and result.pace == pace
+  claim result.touch == touch and result.bell == bell and result.pace == pace
   claim result.passage == passage and result.open_row == passage.first
   claim result.card.marks.is_empty() and result.last_press is none
   claim has_just_started(result.band, now) and gives_count_in(result)
 
-  card = Scorecard.new(method, bell, pace, passage.first)
-  rhythm = Rhythm { stage: method.stage, gap: pace.gap }
+  card = Scorecard.new(touch, bell, pace, passage.first)
+  rhythm = Rhythm { stage: touch.stage, gap: pace.gap }
   band = Band.new(count_in_time(rhythm, passage.first), now)
-  Go { method, bell, pace, rhythm, passage, card, band, open_row: passage.first }
+  Go { touch, bell, pace, rhythm, passage, card, band, open_row: passage.first }
 }
 
 // When the band starts, so that she can pick up the beat before she's marked in `row`.
@@ -69,11 +69,11 @@ fn count_in_time(rhythm: Rhythm, row: Int) -> Int {
 
 // She sees two whole rows before the first that can be marked.
 spec fn gives_count_in(go: Go) -> Bool {
-  go.rhythm.blow_time(go.open_row - 3, go.method.stage - 1) < go.band.time
+  go.rhythm.blow_time(go.open_row - 3, go.touch.stage - 1) < go.band.time
     and go.band.time < go.rhythm.blow_time(go.open_row - 2, 0)
 }
 
-pub fn Go.is_drill(self) -> Bool { @passage != whole_course(@method) }
+pub fn Go.is_drill(self) -> Bool { @passage != whole_course(@touch) }
 
 // Does what Space does.
 pub fn Go.toggle_pause(edit self, now: Duration) {
@@ -227,14 +227,14 @@ pub fn Go.press(edit self, steered: Move, now: Duration) {
   // Whatever she did before, the right key as her bell strikes makes a clean row, unless she has
   // already struck that row on time or let it go by, or is just holding the key down.
   claim every row in old @open_row..=@passage.last {
-    place = @method.place_of(@bell, row)
+    place = @touch.place_of(@bell, row)
     if is_running(old @band, now)
         and not is_repeat(old @last_press, steered, now)
         and (@band.time - @rhythm.blow_time(row, place)).abs() <= @pace.tolerance_ms()
         and not is_settled(old @card.marks, row) {
       @card.marks.get(row) is some(mark)
         and mark.timing is :on_time
-        and mark.is_right_move == (steered == @method.move_into(@bell, row))
+        and mark.is_right_move == (steered == @touch.move_into(@bell, row))
     }
   }
 
@@ -264,12 +264,12 @@ pub fn Go.call_heard(self) -> Call? {
   spec now = @current_row()
   claim every call: Call {
     (result == call)
-      == any row in now..=now + 2 { row <= @passage.last and @method.is_replaced_by(call, row) }
+      == any row in now..=now + 2 { row <= @passage.last and @touch.is_replaced_by(call, row) }
   }
 
   current = @current_row()
   for row in current..=min(current + rows_of_notice, @passage.last) {
-    if @method.call_replacing(row) is some(call) { return call }
+    if @touch.call_replacing(row) is some(call) { return call }
   }
 
   none

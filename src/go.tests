@@ -4,7 +4,7 @@ import ./tally { Tally }
 
 // The band's clock in these tests starts with the program's.
 fn bob_go(bell: Bell = 1, pace: Pace = Pace {}) -> Go {
-  bob = Method.new("x16x16x16,12", 6)
+  bob = Touch.plain_course("x16x16x16,12", 6)
   Go.new(Frozen.of(bob), bell, whole_course(bob), pace, 0s)
 }
 
@@ -81,7 +81,7 @@ test "all of a long silence counts against her, if she finds the line again" {
 }
 
 test "whichever rows of a drill she strikes, it's logged from just before them to just after" {
-  var go = Go.new(bob_go().method, 1, Passage { first: 9, last: 16 }, Pace {}, 0s)
+  var go = Go.new(bob_go().touch, 1, Passage { first: 9, last: 16 }, Pace {}, 0s)
   bits = each(1..256)
   struck = List.filled_by(8, at => at + 9).filter(row => ((bits >> (row - 9)) & 1) == 1)
   for row in struck { go.strike(row) }
@@ -96,7 +96,7 @@ test "whichever rows of a drill she strikes, it's logged from just before them t
 }
 
 test "an early strike that follows no slip counts, however soon she stops" {
-  var go = Go.new(bob_go().method, 1, Passage { first: 9, last: 16 }, Pace {}, 0s)
+  var go = Go.new(bob_go().touch, 1, Passage { first: 9, last: 16 }, Pace {}, 0s)
   row = each(9, 10)
   for clean in 9..row { go.strike(clean) }
   go.strike(row, error: -200)

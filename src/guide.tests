@@ -5,8 +5,8 @@ const grandsire = "3,1.5.1.5.1"
 
 // Bells count from 1 here, as they do on the screen.
 fn plain_rows(typed: Str, stage: Int, letters: Str, bell: Int, rows: [Int]) -> List<Int?> {
-  plain_course = Method.new(typed, stage)
-  touch = Method.called(plain_course.lead, stage, calling.parse(letters))
+  plain_course = Touch.plain_course(typed, stage)
+  touch = Touch.called(plain_course.lead, stage, calling.parse(letters))
   rows.map(row => plain_row(plain_course, touch, bell - 1, row))
 }
 
@@ -35,7 +35,7 @@ test "a place bell that it has several times goes by the lead's number, or else 
 }
 
 // Lists the plain course's row for each row of a touch, a lead at a time, as a ringer would.
-fn matched_by_place_bell(plain_course: Method, touch: Method, bell: Bell) -> List<Int?> {
+fn matched_by_place_bell(plain_course: Touch, touch: Touch, bell: Bell) -> List<Int?> {
   size = touch.lead.size
   starts = List.filled_by(plain_course.change_count() / size, at => at * size)
   var rows = List<Int?>()
@@ -57,8 +57,8 @@ type Calling = List<Call> where it.size <= 4
 
 test "any touch's rows are matched by place bell" (asked: Calling, any_bell: u8) {
   (typed, stage) = each((plain_bob, 6), (grandsire, 5), ("x34.16.12", 6), ("3.1.5.1.2", 5))
-  plain_course = Method.new(typed, stage)
-  touch = Method.called(plain_course.lead, stage, copy asked + [Call.bob]) catch _ { return }
+  plain_course = Touch.plain_course(typed, stage)
+  touch = Touch.called(plain_course.lead, stage, copy asked + [Call.bob]) catch _ { return }
   bell = Int(any_bell) % stage
   expect List.filled_by(touch.change_count(), at => plain_row(plain_course, touch, bell, at + 1))
     == matched_by_place_bell(plain_course, touch, bell)

@@ -29,7 +29,7 @@ pub fn show(edit app: App) {
   }
 
   if is_letter_pressed('c', help: "calling") { app.start_calling() }
-  if is_letter_pressed('n', help: "type notation") { app.revise("", app.method.stage) }
+  if is_letter_pressed('n', help: "type notation") { app.revise("", app.touch.stage) }
   if is_letter_pressed('q', help: "quit") { ui.quit() }
   ui.key_help()
 }
@@ -44,8 +44,8 @@ fn method_list(edit app: App) {
 
 fn details(app: App) {
   ui.label(app.listing().notation)
-  length = app.method.change_count().with_noun("change", "changes")
-  ui.label("{app.method.stage} bells, {length}", style: styles.muted)
+  length = app.touch.change_count().with_noun("change", "changes")
+  ui.label("{app.touch.stage} bells, {length}", style: styles.muted)
   ui.label("")
   setting("Calling", "c  ", [calling_shown(app)])
   setting("Bell", "← →", bell_choices(app))
@@ -58,7 +58,7 @@ fn details(app: App) {
   ui.label("")
   learned = app.progress()
   ui.canvas(
-    (edit frame) => diagram.draw(edit frame, app.method, app.bell, row => row_style(learned, row))
+    (edit frame) => diagram.draw(edit frame, app.touch, app.bell, row => row_style(learned, row))
   )
 }
 
@@ -67,8 +67,8 @@ fn calling_shown(app: App) -> Run {
     return Run { text: calling.Refusal.no_calls.reason(), style: styles.wrong }
   }
 
-  if app.method.calling.is_empty() { return Run { text: "plain course" } }
-  Run { text: calling.letters(app.method.calling) }
+  if app.touch.calling.is_empty() { return Run { text: "plain course" } }
+  Run { text: calling.letters(app.touch.calling) }
 }
 
 fn drill_offer(app: App) -> Run {
@@ -91,8 +91,8 @@ fn setting(name: Str, keys: Str, value: [Run]) {
 }
 
 fn bell_choices(app: App) -> List<Run> {
-  gap = if app.method.stage <= 10 { " " } else { "" }
-  rounds(app.method.stage).map(bell => {
+  gap = if app.touch.stage <= 10 { " " } else { "" }
+  rounds(app.touch.stage).map(bell => {
     if bell == app.bell {
       Run { text: "[{symbol(bell)}]", style: styles.her_bell }
     } else {

@@ -1,5 +1,5 @@
 import ./change { row_text }
-import ./method { Method }
+import ./touch { Touch }
 
 test "each standard method is true, with its published length and first lead head" {
   published = [
@@ -24,7 +24,7 @@ test "each standard method is true, with its published length and first lead hea
   ]
   expect standard.size == published.size
   for at, each in standard {
-    made = Method.new(each.notation, each.stage)
+    made = Touch.plain_course(each.notation, each.stage)
     expect made.is_true()
     expect (made.change_count(), row_text(made.rows[made.lead.size]))
       == (published[at].0, Text(published[at].1))

@@ -4,7 +4,7 @@ import ./calling { Call }
 import ./change { Bell, Stage }
 import ./endings { had_wrong_calls }
 import ./meaning { stands_for, stands_in_full_for }
-import ./method { Method }
+import ./touch { Touch }
 import ./notation as place_notation
 import ./progress { Fade, History, Outcome, Progress, after_try }
 import ./rhythm { Pace }
@@ -20,21 +20,21 @@ pub data Line {
   bob: Text? = none,
 } where bell < stage
 
-pub fn Line.of(method: Method, bell: Bell) -> Line {
-  claim result.stage == method.stage and result.bell == bell and result.calls == method.calls()
-  claim stands_for(result.notation, method.stage, method.lead)
-  claim stands_in_full_for(result.notation, method.stage, method.lead)
+pub fn Line.of(touch: Touch, bell: Bell) -> Line {
+  claim result.stage == touch.stage and result.bell == bell and result.calls == touch.calls()
+  claim stands_for(result.notation, touch.stage, touch.lead)
+  claim stands_in_full_for(result.notation, touch.stage, touch.lead)
 
   // What she rang with the wrong calls is never taken for her progress in any touch.
   claim not result.has_wrong_calls()
 
-  bob = if method.calling.is_empty() { none } else { bob_to_name(method) }
-  Line { stage: method.stage, notation: method.notation(), bell, calls: method.calls(), bob }
+  bob = if touch.calling.is_empty() { none } else { bob_to_name(touch) }
+  Line { stage: touch.stage, notation: touch.notation(), bell, calls: touch.calls(), bob }
 }
 
-fn bob_to_name(method: Method) -> Text? {
-  if not had_wrong_calls(method.lead, method.stage) { return none }
-  endings = method.endings else panic("it has calls")
+fn bob_to_name(touch: Touch) -> Text? {
+  if not had_wrong_calls(touch.lead, touch.stage) { return none }
+  endings = touch.endings else panic("it has calls")
   place_notation.spell_out(endings.bob)
 }
 
@@ -46,7 +46,7 @@ pub fn Line.has_wrong_calls(self) -> Bool {
 }
 
 // Two methods, touches or bells never share their progress, and one never has it in two places.
-pub proof fn lines_are_told_apart(a: Method, a_bell: Bell, b: Method, b_bell: Bell) {
+pub proof fn lines_are_told_apart(a: Touch, a_bell: Bell, b: Touch, b_bell: Bell) {
   require a_bell < a.stage, b_bell < b.stage
 
   claim if Line.of(a, a_bell) returns first and Line.of(b, b_bell) returns second {
@@ -91,11 +91,11 @@ pub fn Logbook.progress(self, line: Line) -> Progress {
 }
 
 // Returns the callings in which she has struck a row of this method, with the latest last.
-pub fn Logbook.callings(self, method: Method) -> List<Text> {
-  (notation, bob) = (method.notation(), bob_to_name(method))
+pub fn Logbook.callings(self, touch: Touch) -> List<Text> {
+  (notation, bob) = (touch.notation(), bob_to_name(touch))
   var callings = List<Text>()
   for line, _ in @lines {
-    if line.stage == method.stage
+    if line.stage == touch.stage
         and line.notation == notation
         and line.bob == bob
         and line.calls is some(calls) {

@@ -3,7 +3,7 @@ import io
 import json { Json }
 import settings
 import ./logbook { Entry, Line, Logbook }
-import ./method { Method }
+import ./touch { Touch }
 import ./notation
 import ./progress { History, after_try }
 
@@ -141,7 +141,7 @@ fn decode(contents: [u8]) -> Saved {
 fn has_whole_touch(line: Line) -> Bool {
   calls = line.calls else return line.bob is none
   {
-    made = Method.called(notation.parse(line.notation, line.stage), line.stage, calls)
+    made = Touch.called(notation.parse(line.notation, line.stage), line.stage, calls)
     made.calls() == calls and Line.of(made, line.bell).bob == line.bob
   } catch _ {
     false

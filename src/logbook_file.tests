@@ -113,7 +113,7 @@ test "a logbook that she may not read isn't taken for an empty one" {
 
 // A clean first row on the 2, in a touch of Plain Bob Minor.
 fn called(typed: Str) -> Frozen<Entry> {
-  made = Method.called(notation.parse("x16x16x16,12", 6), 6, calling.parse(typed))
+  made = Touch.called(notation.parse("x16x16x16,12", 6), 6, calling.parse(typed))
   Frozen.of(Entry { ..entry(1), line: Line.of(made, 1) })
 }
 
@@ -149,10 +149,10 @@ test "a file is refused and left alone if its calls aren't a whole touch" {
   expect io.read_text(file.path()) == damaged
 }
 
-fn grandsire_touch(stage: Int, typed: Str) -> Method {
+fn grandsire_touch(stage: Int, typed: Str) -> Touch {
   cross = if stage % 2 == 0 { "x" } else { change.symbol(stage - 1) }
   lead = notation.parse("3.1" + ".{cross}.1".repeat(stage - 1), stage)
-  Method.called(lead, stage, calling.parse(typed))
+  Touch.called(lead, stage, calling.parse(typed))
 }
 
 // It's saved as it used to be, and with the very calls that it has now, lead for lead.

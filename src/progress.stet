@@ -1,4 +1,4 @@
-// How well she has lately rung each row of one bell's line through one method.
+// How well she has lately rung each row of one bell's line through one touch.
 import json { Json }
 
 // A row is `lost` if she made the wrong move or none, and `mistimed` if only her timing was off.

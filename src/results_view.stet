@@ -21,7 +21,7 @@ pub fn show(edit app: App, rung: Go) {
     ui.label(striking(rung))
     ui.label("")
     ui.canvas(height: :percent(45), (edit frame) => {
-      diagram.draw(edit frame, rung.method, rung.bell, row => row_style(rung, row))
+      diagram.draw(edit frame, rung.touch, rung.bell, row => row_style(rung, row))
     })
 
     ui.separator()
@@ -72,13 +72,13 @@ fn slip_list(rung: Go) {
 
 // Where a row comes in the method, as ringers would say it.
 fn whereabouts_of(rung: Go, row: Int) -> Text {
-  place_bell = wording.place_bell(rung.method.place_bell(rung.bell, row))
-  call = rung.method.call_replacing(row) else return place_bell
+  place_bell = wording.place_bell(rung.touch.place_bell(rung.bell, row))
+  call = rung.touch.call_replacing(row) else return place_bell
   "{place_bell}, {call.name}"
 }
 
 fn slip(rung: Go, row: Int) -> List<Run> {
-  (from, to) = (rung.method.place_of(rung.bell, row - 1), rung.method.place_of(rung.bell, row))
+  (from, to) = (rung.touch.place_of(rung.bell, row - 1), rung.touch.place_of(rung.bell, row))
   move = rung.card.beats[row].move
   places = if move is :hold { "{to + 1}" } else { "{from + 1} to {to + 1}" }
   needed: List<Run> = [

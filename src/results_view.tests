@@ -1,9 +1,9 @@
-import ./method { Method }
+import ./touch { Touch }
 import ./rhythm { Pace }
 import ./go { whole_course }
 
 test "the line is colored by how each row went" {
-  bob = Method.new("x16x16x16,12", 6)
+  bob = Touch.plain_course("x16x16x16,12", 6)
   var rung = Go.new(Frozen.of(bob), 1, whole_course(bob), Pace {}, 0s)
 
   // The 2's beats come 5.4, 7.8, 11 and 13.8 seconds after the start.

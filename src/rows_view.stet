@@ -21,8 +21,8 @@ const marks_width = 34
 data Grid { left: Int, pitch: Int, current_row: Int, current_line: Int }
 
 fn Grid.new(frame: Frame, ringing: Go) -> Grid {
-  stage = ringing.method.stage
-  margin = label_width + if ringing.method.calling.is_empty() { 0 } else { call_width }
+  stage = ringing.touch.stage
+  margin = label_width + if ringing.touch.calling.is_empty() { 0 } else { call_width }
   pitch = ((frame.columns - margin - marks_width) / stage).clamp(2, 4)
   width = (stage - 1) * pitch + 1
   Grid {
@@ -58,7 +58,7 @@ pub fn draw(edit frame: Frame, ringing: Go, guide: Guide) {
   last = min(grid.current_row + reach, ringing.passage.last)
   var path = Plot.new()
   for row in first + 1..=last {
-    if row > 0 and row % ringing.method.lead.size == 0 {
+    if row > 0 and row % ringing.touch.lead.size == 0 {
       draw_lead_end(edit frame, grid, ringing, row)
     }
 
@@ -68,9 +68,9 @@ pub fn draw(edit frame: Frame, ringing: Go, guide: Guide) {
   path.paint(edit frame)
   for row in first..=last {
     draw_label(edit frame, grid, ringing, row)
-    for place in 0..ringing.method.stage { draw_blow(edit frame, grid, ringing, row, place) }
+    for place in 0..ringing.touch.stage { draw_blow(edit frame, grid, ringing, row, place) }
     draw_target(edit frame, grid, ringing, row, guide.fade(row))
-    frame.put_row(grid.column(ringing.method.stage - 1) + 3, grid.line(row), marks(ringing, row))
+    frame.put_row(grid.column(ringing.touch.stage - 1) + 3, grid.line(row), marks(ringing, row))
   }
 
   // This is on the clear line above the current row, where she's already looking.
@@ -82,13 +82,13 @@ pub fn draw(edit frame: Frame, ringing: Go, guide: Guide) {
 
 // Ringers rule a line above the row that starts a new lead.
 fn draw_lead_end(edit frame: Frame, grid: Grid, ringing: Go, row: Int) {
-  width = (ringing.method.stage - 1) * grid.pitch + 3
+  width = (ringing.touch.stage - 1) * grid.pitch + 3
   frame.put(grid.left - 1, grid.line(row) - 1, "─".repeat(width), styles.muted)
 }
 
 fn plot_move(edit path: Plot, grid: Grid, ringing: Go, row: Int, fade: Fade) {
-  from = grid.dot(row - 1, ringing.method.place_of(ringing.bell, row - 1))
-  to = grid.dot(row, ringing.method.place_of(ringing.bell, row))
+  from = grid.dot(row - 1, ringing.touch.place_of(ringing.bell, row - 1))
+  to = grid.dot(row, ringing.touch.place_of(ringing.bell, row))
   if ringing.mark(row) is some(mark) and not mark.is_right_move {
     path.line(from, to, styles.wrong)
   } else if guide_pen(fade) is some(pen) {
@@ -98,7 +98,7 @@ fn plot_move(edit path: Plot, grid: Grid, ringing: Go, row: Int, fade: Fade) {
 
 // Rings the place where her bell has yet to strike. This is the first part of the guide to fade.
 fn draw_target(edit frame: Frame, grid: Grid, ringing: Go, row: Int, fade: Fade) {
-  place = ringing.method.place_of(ringing.bell, row)
+  place = ringing.touch.place_of(ringing.bell, row)
   if fade == 0 and ringing.band.time < ringing.rhythm.blow_time(row, place) {
     frame.put(grid.column(place), grid.line(row), "○", styles.her_bell)
   }
@@ -115,8 +115,8 @@ fn draw_label(edit frame: Frame, grid: Grid, ringing: Go, row: Int) {
   // After a pause, the band goes back over rows that have been rung.
   is_rung = row <= grid.current_row or ringing.passage.first <= row < ringing.open_row
   if is_rung
-      and row % ringing.method.lead.size == 0
-      and ringing.method.call_replacing(row) is some(call) {
+      and row % ringing.touch.lead.size == 0
+      and ringing.touch.call_replacing(row) is some(call) {
     frame.put(grid.left - 5 - label.size - call.name.size, grid.line(row), call.name, styles.call)
   }
 }
@@ -124,7 +124,7 @@ fn draw_label(edit frame: Frame, grid: Grid, ringing: Go, row: Int) {
 // A bell isn't shown until it strikes, or the row would give her move away.
 fn draw_blow(edit frame: Frame, grid: Grid, ringing: Go, row: Int, place: Int) {
   (column, line) = (grid.column(place), grid.line(row))
-  bell = ringing.method.row(row)[place]
+  bell = ringing.touch.row(row)[place]
   is_hers = bell == ringing.bell
   since_blow = ringing.band.time - ringing.rhythm.blow_time(row, place)
   if since_blow < 0 { return frame.put(column, line, "·", styles.muted) }

@@ -3,7 +3,7 @@
 // A press belongs to the row whose beat is nearest in time. Presses are never counted off in order,
 // and her bell never leaves its true path, so a slip has no way to reach another row's mark.
 import ./change { Bell, Move }
-import ./method { Method }
+import ./touch { Touch }
 import ./rhythm { Gap, Pace, Rhythm }
 
 // When her bell should strike in a row, and the move that takes it there.
@@ -40,28 +40,28 @@ pub type Scorecard {
   }
 
 // Each row's beat is the blow at which `bell` strikes in it, and has the move that took it there.
-pub spec fn are_beats_of(beats: [Beat], method: Method, bell: Bell, gap: Gap) -> Bool {
-  bell < method.stage and beats.size == method.rows.size + 1 and every row in 0..beats.size {
-    place = method.place_of(bell, row)
-    beats[row].time == Rhythm { stage: method.stage, gap }.blow_time(row, place)
-      and beats[row].move.offset == place - method.place_of(bell, row - 1)
+pub spec fn are_beats_of(beats: [Beat], touch: Touch, bell: Bell, gap: Gap) -> Bool {
+  bell < touch.stage and beats.size == touch.rows.size + 1 and every row in 0..beats.size {
+    place = touch.place_of(bell, row)
+    beats[row].time == Rhythm { stage: touch.stage, gap }.blow_time(row, place)
+      and beats[row].move.offset == place - touch.place_of(bell, row - 1)
   }
 }
 
-pub fn Scorecard.new(method: Method, bell: Bell, pace: Pace, first_row: Int = 1) -> Scorecard {
-  require bell < method.stage
+pub fn Scorecard.new(touch: Touch, bell: Bell, pace: Pace, first_row: Int = 1) -> Scorecard {
+  require bell < touch.stage
 
   claim result.marks.is_empty() and result.tolerance == pace.tolerance_ms()
-  claim are_beats_of(result.beats, method, bell, pace.gap) and result.first_row == first_row
+  claim are_beats_of(result.beats, touch, bell, pace.gap) and result.first_row == first_row
 
-  rhythm = Rhythm { stage: method.stage, gap: pace.gap }
+  rhythm = Rhythm { stage: touch.stage, gap: pace.gap }
   var beats = List<Beat>()
-  for row in 0..method.rows.size + 1 {
+  for row in 0..touch.rows.size + 1 {
     // Beats are at least a gap apart, which is more than twice the tolerance.
     invariant every beat in beats { beat.time + pace.gap <= rhythm.blow_time(row, 0) }
 
-    time = rhythm.blow_time(row, method.place_of(bell, row))
-    beats.push(Beat { time, move: method.move_into(bell, row) })
+    time = rhythm.blow_time(row, touch.place_of(bell, row))
+    beats.push(Beat { time, move: touch.move_into(bell, row) })
   }
 
   Scorecard { beats: Frozen.of(beats), tolerance: pace.tolerance_ms(), first_row, marks: Map() }

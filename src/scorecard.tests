@@ -1,5 +1,7 @@
 // The 2 in Plain Bob Minor leads at 2.8 s and 5.2 s, and strikes in seconds place at 8.4 s.
-fn bob_card() -> Scorecard { Scorecard.new(Method.new("x16x16x16,12", 6), 1, Pace {}) }
+fn bob_card() -> Scorecard {
+  Scorecard.new(Touch.plain_course("x16x16x16,12", 6), 1, Pace {})
+}
 
 fn Scorecard.verdict(self, row: Int) -> (Bool, Timing)? {
   @marks.get(row).map(mark => (mark.is_right_move, mark.timing))
@@ -53,7 +55,7 @@ test "after a clean row, an early wrong move isn't taken back by a press that's 
 }
 
 test "after any muddle, good ringing scores in full" (pace: Pace, muddle: List<(u16, Move)>) {
-  var card = Scorecard.new(Method.new("x16x16x16,12", 6), 3, pace)
+  var card = Scorecard.new(Touch.plain_course("x16x16x16,12", 6), 3, pace)
   recovery = card.beats[10].time - card.tolerance
   for (time, steered) in muddle { card.press(recovery - 1 - time, steered) }
   for row in 10..=60 { card.press(card.beats[row].time, card.beats[row].move) }
@@ -71,7 +73,7 @@ test "the row after a slip is marked as if she hadn't slipped" (
   slip: Press,
   next: Press,
 ) {
-  var slipped = Scorecard.new(Method.new("x14x14,12", 4), 1, pace)
+  var slipped = Scorecard.new(Touch.plain_course("x14x14,12", 4), 1, pace)
   var clean = copy slipped
   row = each(1..=8)
   (beat, next_beat) = (clean.beats[row].time, clean.beats[row + 1].time)

@@ -541,7 +541,7 @@ fn Ringer.new(choices: Choices) -> Ringer {
 }
 
 fn Ringer.row_start(self, row: Int) -> Int {
-  stage = @trainer.app.method.stage
+  stage = @trainer.app.touch.stage
   var blows = -stage
   for earlier in -1..row {
     blows += if earlier % 2 == 0 { stage + 1 } else { stage }
@@ -553,7 +553,7 @@ fn Ringer.row_start(self, row: Int) -> Int {
 fn Ringer.hear_count_in(edit self, row: Int) { @time = @row_start(row - 2) - @gap / 2 }
 
 fn Ringer.place(self, row: Int) -> Int {
-  @trainer.app.method.rows[row].find(@trainer.app.bell) else panic("her bell rings in every row")
+  @trainer.app.touch.rows[row].find(@trainer.app.bell) else panic("her bell rings in every row")
 }
 
 fn Ringer.beat(self, row: Int) -> Int { @row_start(row) + @place(row) * @gap }
@@ -715,10 +715,10 @@ fn Trainer.current_cells(edit self) -> (List<Char>, List<Char>) {
 test "the whole course is shown, and the guide follows whichever bell is hers" {
   var trainer = Trainer.new()
   _ = trainer.press(right.repeat(each(0..6)) + "\r")
-  (method, bell) = (trainer.app.method, trainer.app.bell)
+  (touch, bell) = (trainer.app.touch, trainer.app.bell)
   for row in 1..60 {
-    place = method.rows[row].find(bell) else panic("her bell rings in every row")
-    next_place = method.rows[row + 1].find(bell) else panic("her bell rings in every row")
+    place = touch.rows[row].find(bell) else panic("her bell rings in every row")
+    next_place = touch.rows[row + 1].find(bell) else panic("her bell rings in every row")
 
     // Places are four columns apart, so halfway to the next row the line is two columns across.
     trainer.wait_until(trainer.go().rhythm.blow_time(row, 0) - 50)
@@ -727,7 +727,7 @@ test "the whole course is shown, and the guide follows whichever bell is hers" {
 
     trainer.wait_until(trainer.go().rhythm.blow_time(row, 5) + 50)
     (rung, _) = trainer.current_cells()
-    expect List.filled_by(6, at => "{rung[4 * at]}").join("") == row_text(method.rows[row])
+    expect List.filled_by(6, at => "{rung[4 * at]}").join("") == row_text(touch.rows[row])
   }
 }
 
@@ -947,7 +947,7 @@ test "typed Grandsire Minor is rung with Grandsire's calls" {
   expect screen.contains("Comes round in 60 changes.")
   expect screen.contains("4 of 5 calls affect bell 2.")
   _ = trainer.press("\r\r")
-  expect [11, 12].map(row => row_text(trainer.app.method.rows[row])) == ["156423", "165243"]
+  expect [11, 12].map(row => row_text(trainer.app.touch.rows[row])) == ["156423", "165243"]
   expect trainer.calls_heard(13) == shouts("Bob!", [9, 10, 11, 12])
 }
 
@@ -1069,7 +1069,7 @@ test "the trainer starts with the touch that she last rang, whatever its calling
   if trainer.app.screen is :calling(_) { return }
   trainer.try_calling(calling.letters(asked))
   next = App.new(trainer.app.logbook)
-  expect next.method.rows == trainer.app.method.rows and next.progress().fade(1) == 1
+  expect next.touch.rows == trainer.app.touch.rows and next.progress().fade(1) == 1
 }
 
 // Lets the band ring on through row `last`, and lists the rows in which a call is on the screen, as
@@ -1078,7 +1078,7 @@ fn Trainer.calls_heard(edit self, last: Int) -> List<Text> {
   var heard = List<Text>()
   ringing = @go()
   for row in ringing.current_row()..=last {
-    shown = [0, ringing.method.stage - 1].map(place => {
+    shown = [0, ringing.touch.stage - 1].map(place => {
       @wait_until(ringing.rhythm.blow_time(row, place) - 50)
       screen = @screen()
       ["Bob!", "Single!"].filter(shout => screen.contains(shout)).join(" ")

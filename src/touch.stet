@@ -1,5 +1,5 @@
-// A method and one touch of it: the lead, repeated with any calls until the bells are back in
-// rounds.
+// A touch is a method with a calling: its lead, repeated with any calls until the bells are back in
+// rounds. The plain course is the touch that has no calls.
 import ./calling as callings { Call, Refusal }
 import ./change { Bell, Change, Move, Place, Row, Stage, rounds }
 import ./endings { Endings }
@@ -8,7 +8,7 @@ import ./notation
 
 // `rows` begins with the rounds that's rung before the first change, which is row 0. `calling` is
 // empty for the plain course.
-pub type Method {
+pub type Touch {
   pub readonly stage: Stage,
   pub readonly lead: List<Change>,
   pub readonly endings: Endings?,
@@ -23,7 +23,7 @@ pub type Method {
   // No bell moves more than one place between rows.
   claim every number in 1..@rows.size { has_no_jump(@rows[number - 1], @rows[number]) }
 
-  // A touch has calls, which are this method's own. It uses all of its calling, and isn't too long.
+  // Any calls are the method's own. A touch with calls uses all of its calling, and isn't too long.
   claim @endings == Endings.of(@lead, @stage)
   claim @calling.is_empty() or (has_calls(@calling) and @endings is not none)
   claim @calling.is_empty() or @calling.size <= (@rows.size - 1) / @lead.size
@@ -91,8 +91,8 @@ spec fn has_no_jump(before: [Bell], after: [Bell]) -> Bool {
   }
 }
 
-// Returns the plain course. Fails with a `notation.Refusal` if the notation can't work.
-pub fn Method.new(typed: Str, stage: Stage) -> Method {
+// Fails with a `notation.Refusal` if the notation can't work.
+pub fn Touch.plain_course(typed: Str, stage: Stage) -> Touch {
   claim if succeeds {
     result.stage == stage and stands_for(typed, stage, result.lead) and result.calling.is_empty()
   }
@@ -102,11 +102,11 @@ pub fn Method.new(typed: Str, stage: Stage) -> Method {
   }
 
   lead = notation.parse(typed, stage)
-  Method.called(lead, stage, []) catch _ { panic("nothing was called") }
+  Touch.called(lead, stage, []) catch _ { panic("nothing was called") }
 }
 
 // Returns the touch that this calling gives. Fails with a `calling.Refusal` if it can't be rung.
-pub fn Method.called(lead: [Change], stage: Stage, asked: [Call]) -> Method {
+pub fn Touch.called(lead: [Change], stage: Stage, asked: [Call]) -> Touch {
   proved require has_movement(lead) and every step in lead { step.moves.size == stage }
 
   claim if succeeds {
@@ -116,7 +116,7 @@ pub fn Method.called(lead: [Change], stage: Stage, asked: [Call]) -> Method {
   }
 
   // A calling is never refused if some touch has it.
-  claim every other: Method {
+  claim every other: Touch {
     if other.stage == stage and other.lead == lead and other.calling == asked {
       succeeds and result == other
     }
@@ -132,7 +132,7 @@ pub fn Method.called(lead: [Change], stage: Stage, asked: [Call]) -> Method {
   loop {
     // `next_row` needs this of each row, and passes it on to the next.
     invariant every row in rows { has_every_bell_once(row, stage) }
-    invariant every other: Method {
+    invariant every other: Touch {
       if other.stage == stage and other.lead == lead and other.calling == asked {
         rows.size < other.rows.size and every at, row in rows { row == other.rows[at] }
       }
@@ -146,7 +146,7 @@ pub fn Method.called(lead: [Change], stage: Stage, asked: [Call]) -> Method {
 
   lead_count = (rows.size - 1) / lead.size
   if lead_count < asked.size { fail Refusal.comes_round_early(lead: lead_count) }
-  Method { stage, lead, endings, calling, rows }
+  Touch { stage, lead, endings, calling, rows }
 }
 
 // Leads count from 0.
@@ -177,16 +177,16 @@ fn next_row(row: [Bell], step: Change) -> Row {
   step.apply(row)
 }
 
-pub fn Method.notation(self) -> Text {
+pub fn Touch.notation(self) -> Text {
   claim stands_for(result, @stage, @lead) and stands_in_full_for(result, @stage, @lead)
 
   notation.spell_out(@lead)
 }
 
-pub fn Method.change_count(self) -> Size { @rows.size - 1 }
+pub fn Touch.change_count(self) -> Size { @rows.size - 1 }
 
 // Returns what's called in each lead, or none for the plain course.
-pub fn Method.calls(self) -> List<Call>? {
+pub fn Touch.calls(self) -> List<Call>? {
   claim (result is none) == @calling.is_empty()
   claim if result is some(calls) {
     calls.size == @change_count() / @lead.size
@@ -198,14 +198,14 @@ pub fn Method.calls(self) -> List<Call>? {
 }
 
 // True if the change into row `number` is one of this call's, in place of the method's own.
-pub spec fn Method.is_replaced_by(self, call: Call, number: Int) -> Bool {
+pub spec fn Touch.is_replaced_by(self, call: Call, number: Int) -> Bool {
   1 <= number < @rows.size
     and call == call_meant(@calling, (number - 1) / @lead.size)
     and (number - 1) % @lead.size >= @lead.size - ending_meant(@endings, call).size
 }
 
 // Returns the bob or the single that replaces the change into row `number`, if one does.
-pub fn Method.call_replacing(self, number: Int) -> Call? {
+pub fn Touch.call_replacing(self, number: Int) -> Call? {
   claim every call: Call { (result == call) == @is_replaced_by(call, number) }
 
   if not (1 <= number < @rows.size) { return none }
@@ -214,14 +214,14 @@ pub fn Method.call_replacing(self, number: Int) -> Call? {
   if changes_left <= (try @endings).for_call(call).size { call } else { none }
 }
 
-pub spec fn Method.repeats_no_row(self) -> Bool {
+pub spec fn Touch.repeats_no_row(self) -> Bool {
   every later in 1..@rows.size {
     every earlier in 1..later { @rows[earlier] != @rows[later] }
   }
 }
 
-// A method is true if no row is rung twice.
-pub fn Method.is_true(self) -> Bool {
+// A touch is true if no row is rung twice.
+pub fn Touch.is_true(self) -> Bool {
   claim result == @repeats_no_row()
 
   var seen = Set<Row>()
@@ -238,11 +238,11 @@ pub fn Method.is_true(self) -> Bool {
 }
 
 // The band rings rounds before the course and after it, so any number has a row.
-pub fn Method.row(self, number: Int) -> [Bell] {
+pub fn Touch.row(self, number: Int) -> [Bell] {
   @rows[if 0 <= number < @rows.size { number } else { 0 }]
 }
 
-pub fn Method.place_of(self, bell: Bell, number: Int) -> Place {
+pub fn Touch.place_of(self, bell: Bell, number: Int) -> Place {
   require bell < @stage
 
   claim never panics
@@ -252,7 +252,7 @@ pub fn Method.place_of(self, bell: Bell, number: Int) -> Place {
 }
 
 // Returns the move that takes `bell` into row `number`.
-pub fn Method.move_into(self, bell: Bell, number: Int) -> Move {
+pub fn Touch.move_into(self, bell: Bell, number: Int) -> Move {
   require bell < @stage
 
   claim @place_of(bell, number) == @place_of(bell, number - 1) + result.offset
@@ -263,7 +263,7 @@ pub fn Method.move_into(self, bell: Bell, number: Int) -> Move {
 }
 
 // Returns the place from which `bell` started the lead that row `number` is in.
-pub fn Method.place_bell(self, bell: Bell, number: Int) -> Place {
+pub fn Touch.place_bell(self, bell: Bell, number: Int) -> Place {
   require bell < @stage, number >= 1
 
   claim every start in 0..number {
@@ -274,7 +274,7 @@ pub fn Method.place_bell(self, bell: Bell, number: Int) -> Place {
 }
 
 // Counts the calls that leave `bell` in another place than a plain lead would have.
-pub fn Method.affecting_call_count(self, bell: Bell) -> Int {
+pub fn Touch.affecting_call_count(self, bell: Bell) -> Int {
   require bell < @stage
 
   var count = 0

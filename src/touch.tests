@@ -2,7 +2,7 @@ import ./change { row_text }
 import ./library
 
 test "Plain Bob Minor comes round after five leads" {
-  bob = Method.new("x16x16x16x16x16x12", 6)
+  bob = Touch.plain_course("x16x16x16x16x16x12", 6)
   expect bob.rows[..13].map(row => row_text(row)).join(" ")
     == "123456 214365 241635 426153 462513 645231 654321 563412 536142 351624 315264 132546 135264"
   expect [24, 36, 48, 60].map(number => row_text(bob.rows[number])).join(" ")
@@ -11,37 +11,37 @@ test "Plain Bob Minor comes round after five leads" {
 }
 
 test "the 2 leads, hunts up, lies behind and hunts down to dodge" {
-  bob = Method.new("x16x16x16,12", 6)
+  bob = Touch.plain_course("x16x16x16,12", 6)
   expect List.filled_by(13, at => bob.move_into(1, at + 1).offset)
     == [-1, 0, 1, 1, 1, 1, 1, 0, -1, -1, -1, 1, -1]
 }
 
 test "the band holds its places in rounds before and after the course" {
-  expect Method.new("x16x16x16,12", 6).move_into(3, each(-1, 0, 61)) is :hold
+  expect Touch.plain_course("x16x16x16,12", 6).move_into(3, each(-1, 0, 61)) is :hold
 }
 
 test "rounds in the middle of a lead makes a method false, and doesn't end it" {
-  false_method = Method.new("xx12", 4)
+  false_method = Touch.plain_course("xx12", 4)
   expect false_method.change_count() == 6 and not false_method.is_true()
 }
 
 test "the longest course on 16 bells has 140 leads" {
   // These two changes hunt groups of 4, 5 and 7 bells among themselves.
-  expect Method.new("9D.1450", 16).change_count() == 280
+  expect Touch.plain_course("9D.1450", 16).change_count() == 280
 }
 
-// The proofs are about the calls of `Method.new` that return, and this checks that they do.
+// The proofs are about the calls of `Touch.plain_course` that return, and this checks that they do.
 test "any lead comes round within 140 leads" (stage: Stage, swaps: List<u16>) {
   lead = notation.lead_from(swaps.first_items(20) + [1], stage)
-  expect Method.new(notation.spell_out(lead), stage).change_count() <= 140 * lead.size
+  expect Touch.plain_course(notation.spell_out(lead), stage).change_count() <= 140 * lead.size
 }
 
-fn touch_of(name: Str, typed: Str) -> Method {
+fn touch_of(name: Str, typed: Str) -> Touch {
   listing = library.standard.first_where(each => each.name == name) else panic("it's listed")
-  Method.called(listing.lead(), listing.stage, callings.parse(typed))
+  Touch.called(listing.lead(), listing.stage, callings.parse(typed))
 }
 
-fn Method.lead_ends(self) -> List<Text> {
+fn Touch.lead_ends(self) -> List<Text> {
   List.filled_by(@change_count() / @lead.size, at => row_text(@rows[(at + 1) * @lead.size]))
 }
 
@@ -63,7 +63,7 @@ test "the extents of Doubles are true" {
 test "bobs work in Bristol, and in a typed method on an odd number of bells" {
   bristol = touch_of("Bristol Surprise Major", "b")
   expect bristol.change_count() == 96 and bristol.lead_ends()[0] == "14235678"
-  expect Method.called(notation.parse("7.1.7.1.7.1.7,2", 7), 7, [:bob]).change_count() == 56
+  expect Touch.called(notation.parse("7.1.7.1.7.1.7,2", 7), 7, [:bob]).change_count() == 56
 }
 
 test "a touch can end partway through its calling, and can be false" {
@@ -72,7 +72,8 @@ test "a touch can end partway through its calling, and can be false" {
 }
 
 test "a calling with no calls is the plain course" {
-  expect touch_of("Plain Bob Minor", each("", "pp", "ppppp")) == Method.new("x16x16x16,12", 6)
+  expect touch_of("Plain Bob Minor", each("", "pp", "ppppp"))
+    == Touch.plain_course("x16x16x16,12", 6)
 }
 
 test "a calling that can't be rung is refused" {
@@ -87,10 +88,10 @@ test "a calling that can't be rung is refused" {
 test "a touch may have 6,000 changes and no more, but a plain course has no limit" {
   // Pairs of x's lengthen the lead of Plain Bob Minor, and leave its lead ends as they were.
   bob = "x16x16x16x16x16x12"
-  expect Method.called(notation.parse("xx".repeat(994) + bob, 6), 6, [:bob]).change_count() == 6000
+  expect Touch.called(notation.parse("xx".repeat(994) + bob, 6), 6, [:bob]).change_count() == 6000
   longer = notation.parse("xx".repeat(995) + bob, 6)
-  expect Method.called(longer, 6, [:bob]) fails Refusal.too_long
-  expect Method.called(longer, 6, [:plain]).change_count() == 10_010
+  expect Touch.called(longer, 6, [:bob]) fails Refusal.too_long
+  expect Touch.called(longer, 6, [:plain]).change_count() == 10_010
 }
 
 // Rings a calling as a ringer would prick it out on paper, a lead at a time, and stops once it's
@@ -130,10 +131,10 @@ test "any calling gives the rows that are pricked out for it, or the right refus
   rows = pricked(lead, stage, bob, single, asked)
   lead_count = (rows.size - 1) / lead.size
   if rows.size > 6001 {
-    expect Method.called(lead, stage, asked) fails Refusal.too_long
+    expect Touch.called(lead, stage, asked) fails Refusal.too_long
   } else if lead_count < asked.size {
-    expect Method.called(lead, stage, asked) fails Refusal.comes_round_early(lead: lead_count)
+    expect Touch.called(lead, stage, asked) fails Refusal.comes_round_early(lead: lead_count)
   } else {
-    expect Method.called(lead, stage, asked).rows == rows
+    expect Touch.called(lead, stage, asked).rows == rows
   }
 }
