@@ -3,26 +3,26 @@ import ./band
 import ./calling
 import ./calling_draft { CallingDraft }
 import ./change { Bell, Change, Move, Stage }
-import ./draft { Draft }
 import ./drill
 import ./earnings { earned }
+import ./go { Go, Passage, whole_course }
 import ./guide { Guide, credit_meant, fade_meant }
 import ./library { Listing }
 import ./logbook { Entry, Line, Logbook, adds_entry }
 import ./meaning { stands_for }
-import ./touch { Touch, call_meant, has_calls }
 import ./notation as place_notation
+import ./notation_draft { NotationDraft }
 import ./progress { History, Progress }
 import ./rhythm { Gap, Pace, Tolerance }
 import ./slip
-import ./go { Passage, Go, whole_course }
+import ./touch { Touch, call_meant, has_calls }
 
 const first_method = "Plain Bob Minor"
 
 // The treble only hunts in most methods, so the 2 is the more useful bell to start with.
 const first_bell = 1
 
-pub type Screen = home | typing(Draft) | calling(CallingDraft) | ringing(Go) | results(Go)
+pub type Screen = home | notation(NotationDraft) | calling(CallingDraft) | ringing(Go) | results(Go)
 
 pub type App {
   pub readonly screen: Screen = :home,
@@ -227,14 +227,14 @@ pub fn App.next_tolerance(edit self) {
   @pace.tolerance = Tolerance.all[(Int(@pace.tolerance) + 1) % Tolerance.all.size]
 }
 
-pub fn App.revise(edit self, typed: Str, stage: Stage) {
+pub fn App.revise_notation(edit self, typed: Str, stage: Stage) {
   require not @is_ringing()
 
-  @screen = :typing(Draft.new(typed, stage))
+  @screen = :notation(NotationDraft.new(typed, stage))
 }
 
 // Selects the method that she typed, unless it can't work.
-pub fn App.accept(edit self, typed: Draft) {
+pub fn App.accept_notation(edit self, typed: NotationDraft) {
   claim if typed.reading is :works(_, _, _) {
     @touch.stage == typed.stage and stands_for(typed.typed, typed.stage, @touch.lead)
   } else {

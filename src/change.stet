@@ -86,5 +86,3 @@ pub fn symbol(bell: Bell) -> Str {
 
   symbols[bell..bell + 1]
 }
-
-pub fn row_text(row: [Bell]) -> Text { row.map(bell => symbol(bell)).join("") }

@@ -1,3 +1,5 @@
+pub fn row_text(row: [Bell]) -> Text { row.map(bell => symbol(bell)).join("") }
+
 fn from_rounds(stage: Stage, made: [Place]) -> Text {
   row_text(Change.new(stage, made).apply(rounds(stage)))
 }

@@ -1,8 +1,8 @@
 // The "blue line" of ringers' books: one bell's path through the course, a lead to a column.
 import extra/tui { Frame, Style }
 import ./change { Bell, symbol }
-import ./touch { Touch }
 import ./plot { Plot, dots_across, dots_down }
+import ./touch { Touch }
 
 // `scale` is the dots from one row or place to the next, and `column_width` is in cells.
 data Layout { scale: Int, rows_per_column: Int, column_width: Int, column_count: Int }

@@ -1,10 +1,10 @@
 // Picks the passage that she most needs to practice.
 import ./calling { rows_of_notice }
-import ./touch { Touch }
+import ./go { Passage }
 import ./progress { Outcome, Progress }
 import ./rhythm { is_handstroke }
 import ./slip { has_any_slip, has_worst_kind, is_around_slip, slip_count }
-import ./go { Passage }
+import ./touch { Touch }
 
 const passage_rows = 8
 const least_run_up = 3

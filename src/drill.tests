@@ -1,5 +1,5 @@
-import ./notation
 import ./go { Go }
+import ./notation
 import ./rhythm { Pace }
 
 fn after(tries: [(Int, Outcome)]) -> Progress {

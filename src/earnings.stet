@@ -1,6 +1,6 @@
 // What each row of a go earned, for the logbook.
-import ./progress { Outcome }
 import ./go { Go }
+import ./progress { Outcome }
 
 pub fn outcomes(rung: Go) -> Map<Int, Outcome> {
   claim every row: Int { result.get(row) == earned(rung, row) }

@@ -3,9 +3,9 @@ import ./band { Band, has_just_started, is_running, waits_for_keys }
 import ./calling { Call, rows_of_notice }
 import ./change { Bell, Move }
 import ./key_press { KeyPress, is_repeat }
-import ./touch { Touch }
 import ./rhythm { Pace, Rhythm }
 import ./scorecard { Mark, Scorecard, are_beats_of, follows_slip, is_settled, marks_press }
+import ./touch { Touch }
 
 // The band rings this many rows to set the beat, before any that's marked.
 pub const count_in_rows = 2

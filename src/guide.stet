@@ -2,8 +2,8 @@
 import ./calling { Call }
 import ./change { Bell }
 import ./logbook { Entry, Line, Logbook, adds_entry }
-import ./touch as touch { Touch }
 import ./progress { Fade, Progress, fully_faded }
+import ./touch as touch { Touch }
 
 // `own` has her tries in `touch`, and `plain` has those in its plain course, if it has calls.
 pub type Guide {

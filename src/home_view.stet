@@ -29,7 +29,7 @@ pub fn show(edit app: App) {
   }
 
   if is_letter_pressed('c', help: "calling") { app.start_calling() }
-  if is_letter_pressed('n', help: "type notation") { app.revise("", app.touch.stage) }
+  if is_letter_pressed('n', help: "type notation") { app.revise_notation("", app.touch.stage) }
   if is_letter_pressed('q', help: "quit") { ui.quit() }
   ui.key_help()
 }

@@ -4,10 +4,10 @@ import ./calling { Call }
 import ./change { Bell, Stage }
 import ./endings { had_wrong_calls }
 import ./meaning { stands_for, stands_in_full_for }
-import ./touch { Touch }
 import ./notation as place_notation
 import ./progress { Fade, History, Outcome, Progress, after_try }
 import ./rhythm { Pace }
+import ./touch { Touch }
 
 // One bell's path through a touch of a method, whose notation is spelled out in full. `calls` has
 // one for every lead, however the calling was typed, and is none for the plain course. In a

@@ -3,9 +3,9 @@ import io
 import json { Json }
 import settings
 import ./logbook { Entry, Line, Logbook }
-import ./touch { Touch }
 import ./notation
 import ./progress { History, after_try }
+import ./touch { Touch }
 
 // A save can report a failure after it has taken effect. `entries_by_run` says how many of each
 // run's entries the logbook has, so that trying again never counts a go twice.

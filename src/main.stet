@@ -7,11 +7,11 @@ import screen_io { ScreenIo }
 import terminal
 import extra/term_ui as ui
 import ./app { App }
+import ./go
 import ./logbook_file { LogbookFile }
 import ./ringing_view
 import ./scorecard
 import ./styles
-import ./go
 import ./view
 
 // Nothing else can write or remove her logbook, or make or erase a mark for her.

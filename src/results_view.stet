@@ -3,10 +3,10 @@ import extra/term_ui as ui
 import extra/tui { Run, Style }
 import ./app { App }
 import ./diagram
+import ./go { Go }
 import ./keys { is_letter_pressed }
 import ./styles
 import ./tally { Tally, slipped_rows }
-import ./go { Go }
 import ./wording
 
 // The columns of a slip. Its whereabouts go below it if there's no room for them beside it.

@@ -1,6 +1,6 @@
-import ./touch { Touch }
-import ./rhythm { Pace }
 import ./go { whole_course }
+import ./rhythm { Pace }
+import ./touch { Touch }
 
 test "the line is colored by how each row went" {
   bob = Touch.plain_course("x16x16x16,12", 6)

@@ -3,11 +3,11 @@ import extra/term_ui as ui
 import extra/tui { Key }
 import ./app { App }
 import ./change { Move }
+import ./go { Go }
 import ./keys { is_letter_pressed }
 import ./rows_view
 import ./styles
 import ./tally { Tally }
-import ./go { Go }
 import ./wording
 
 // A flash is drawn up to this long after its beat. Keys are timed as they arrive.
@@ -30,7 +30,7 @@ pub fn show(edit app: App) {
     })
 
     ui.canvas((edit frame) => rows_view.draw(edit frame, ringing, app.guide()))
-    ui.label(call(ringing), style: styles.strong, align: :center)
+    ui.label(status_line(ringing), style: styles.strong, align: :center)
     ui.label(help, style: styles.muted, align: :center)
   }
 }
@@ -105,8 +105,8 @@ fn handle_events(edit app: App) {
   if ui.is_pressed(:escape) { app.stand() }
 }
 
-// What a conductor would say.
-fn call(ringing: Go) -> Text {
+// Says where the band has got to, in a conductor's words.
+fn status_line(ringing: Go) -> Text {
   row = ringing.current_row()
   if ringing.band.is_ready() { return "Paused. Press Space to carry on." }
   if row >= ringing.passage.last { return "That's all" }

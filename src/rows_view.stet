@@ -1,12 +1,12 @@
 // Draws the rows of a go as they climb the screen, with her line through them and her marks.
 import extra/tui { Frame, Run, Style }
 import ./change { symbol }
+import ./go { Go, count_in_rows }
 import ./guide { Guide }
 import ./plot { Plot, dots_across, dots_down }
 import ./progress { Fade }
 import ./rhythm { is_handstroke }
 import ./styles
-import ./go { Go, count_in_rows }
 import ./wording
 
 // Every other line is left clear for her line to cross.

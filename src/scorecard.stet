@@ -3,8 +3,8 @@
 // A press belongs to the row whose beat is nearest in time. Presses are never counted off in order,
 // and her bell never leaves its true path, so a slip has no way to reach another row's mark.
 import ./change { Bell, Move }
-import ./touch { Touch }
 import ./rhythm { Gap, Pace, Rhythm }
+import ./touch { Touch }
 
 // When her bell should strike in a row, and the move that takes it there.
 pub data Beat { time: Int, move: Move }

@@ -1,7 +1,7 @@
 // What the claims mean by a slip, and by a drill that's worth her time. Keep this apart from
 // drill.stet, which it checks.
-import ./progress { Progress }
 import ./go { Passage }
+import ./progress { Progress }
 
 // The kinds of slip, worst first. A row can have two, one from each of her last two tries at it.
 pub type Slip = lost_at_latest | lost_at_previous | mistimed_at_latest | mistimed_at_previous

@@ -3,15 +3,15 @@
 import extra/term_ui as ui
 import ./app { App }
 import ./calling_view
-import ./draft_view
 import ./home_view
+import ./notation_view
 import ./results_view
 import ./ringing_view
 
 pub fn show(edit app: App) {
   match app.screen {
     :home => home_view.show(edit app)
-    :typing(current) => draft_view.show(edit app, current)
+    :notation(current) => notation_view.show(edit app, current)
     :calling(current) => calling_view.show(edit app, current)
     :ringing(_) => ringing_view.show(edit app)
     :results(rung) => results_view.show(edit app, rung)

@@ -2,10 +2,10 @@
 import extra/tui { Frame }
 import ./calling { Call }
 import ./change { Move, row_text, symbol }
+import ./go { Go }
 import ./logbook { Logbook }
 import ./progress { Outcome }
 import ./styles
-import ./go { Go }
 
 const up = "\x1b[A"
 const down = "\x1b[B"

@@ -2,10 +2,10 @@
 import extra/tui { Run }
 import ./calling { Call }
 import ./change { Bell, Place, symbol }
+import ./go { Passage }
 import ./scorecard { Mark }
 import ./styles
 import ./tally { Tally }
-import ./go { Passage }
 
 // Her bell comes first, since a typed method's name can be too long to fit.
 pub fn heading(bell: Bell, method_name: Str) -> Text { "Bell {symbol(bell)} in {method_name}" }

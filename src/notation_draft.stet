@@ -1,14 +1,14 @@
 // Notation that's being typed, and what it means so far.
 import ./change { Change, Stage, max_stage, min_stage }
 import ./meaning { stands_for }
-import ./touch { Touch }
 import ./notation
+import ./touch { Touch }
 
 // `in_full` is the notation with its implied places written in, if it has any.
 pub type Reading = works(Frozen<Touch>, is_true: Bool, in_full: Text?) | refused(Text)
 
 // `reading` is kept because a long course is too slow to work out for every frame.
-pub type Draft {
+pub type NotationDraft {
   pub readonly typed: Text,
   pub readonly stage: Stage,
   pub readonly reading: Reading,
@@ -26,10 +26,10 @@ spec fn is_reading_of(reading: Reading, typed: [u8], stage: Int) -> Bool {
   }
 }
 
-pub fn Draft.new(typed: Str, stage: Stage) -> Draft {
+pub fn NotationDraft.new(typed: Str, stage: Stage) -> NotationDraft {
   claim result.typed == typed and result.stage == stage
 
-  Draft { typed, stage, reading: read_notation(typed, stage) }
+  NotationDraft { typed, stage, reading: read_notation(typed, stage) }
 }
 
 fn read_notation(typed: Str, stage: Stage) -> Reading {
