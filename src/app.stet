@@ -8,7 +8,8 @@ import ./earnings { earned }
 import ./go { Go, Passage, whole_course }
 import ./guide { Guide, credit_meant, fade_meant }
 import ./library { Listing }
-import ./logbook { Entry, Line, Logbook, adds_entry }
+import ./line { Line }
+import ./logbook { Entry, Logbook, adds_entry }
 import ./meaning { stands_for }
 import ./notation as place_notation
 import ./notation_draft { NotationDraft }
@@ -113,11 +114,10 @@ pub fn App.new(take logbook: Logbook) -> App {
     }
   }
 
-  // She carries on with its calls too, unless they were the wrong ones.
+  // She carries on with its calls too.
   claim if old logbook.last_line is some(line)
-      and line.calls is some(calls)
-      and has_calls(calls)
-      and not line.has_wrong_calls() {
+      and line.calls_to_ring() is some(calls)
+      and has_calls(calls) {
     every at, call in calls { call_meant(result.touch.calling, at) == call }
   } else {
     result.touch.calling.is_empty()
@@ -140,7 +140,7 @@ pub fn App.new(take logbook: Logbook) -> App {
   if copy app.logbook.last_line is some(line) {
     app.select(app.add_listing(line.notation, line.stage))
     app.bell = line.bell
-    if line.calls is some(calls) and not line.has_wrong_calls() {
+    if line.calls_to_ring() is some(calls) {
       saved = Touch.called(app.touch.lead, app.touch.stage, calling.shortest_for(calls)) catch _ {
         panic("a logbook's touches are checked as it's read")
       }

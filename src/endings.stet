@@ -45,17 +45,11 @@ fn notation_of_calls(lead: [Change], stage: Stage) -> (Str, Str)? {
   none
 }
 
-fn is_grandsire(lead: [Change], stage: Stage) -> Bool {
+pub fn is_grandsire(lead: [Change], stage: Stage) -> Bool {
   if stage < 5 or lead.size != 2 * stage { return false }
   cross = if stage % 2 == 0 { "x" } else { symbol(stage - 1) }
   typed = "3.1" + ".{cross}.1".repeat(stage - 1)
   lead == (notation.parse(typed, stage) catch _ { panic("it works on these bells") })
-}
-
-// True if a logbook may have touches of this method that were rung with bob 14 and single 1234,
-// which aren't its calls.
-pub fn had_wrong_calls(lead: [Change], stage: Stage) -> Bool {
-  stage % 2 == 0 and is_grandsire(lead, stage)
 }
 
 fn is_listed_as(family: Str, lead: [Change]) -> Bool {

@@ -1,7 +1,8 @@
 // How faded her guide is in each row. A touch follows the plain course until she tries a row in it.
 import ./calling { Call }
 import ./change { Bell }
-import ./logbook { Entry, Line, Logbook, adds_entry }
+import ./line { Line }
+import ./logbook { Entry, Logbook, adds_entry }
 import ./progress { Fade, Progress, fully_faded }
 import ./touch as touch { Touch }
 

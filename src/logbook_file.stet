@@ -2,10 +2,10 @@
 import io
 import json { Json }
 import settings
-import ./logbook { Entry, Line, Logbook }
+import ./line { Line }
+import ./logbook { Entry, Logbook }
 import ./notation
 import ./progress { History, after_try }
-import ./touch { Touch }
 
 // A save can report a failure after it has taken effect. `entries_by_run` says how many of each
 // run's entries the logbook has, so that trying again never counts a go twice.
@@ -128,22 +128,10 @@ fn decode(contents: [u8]) -> Saved {
       fail Damaged { reason: "a method's notation leaves out places" }
     }
 
-    if not line.has_wrong_calls() and not has_whole_touch(line) {
+    if not line.could_have_been_saved() {
       fail Damaged { reason: "a touch's calls don't bring it round" }
     }
   }
 
   saved
-}
-
-// True if this is a plain course, or its calls are those of a touch from its first lead to its
-// last.
-fn has_whole_touch(line: Line) -> Bool {
-  calls = line.calls else return line.bob is none
-  {
-    made = Touch.called(notation.parse(line.notation, line.stage), line.stage, calls)
-    made.calls() == calls and Line.of(made, line.bell).bob == line.bob
-  } catch _ {
-    false
-  }
 }

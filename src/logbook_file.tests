@@ -3,9 +3,9 @@ import system { FakeDisk }
 import tasks
 import ./calling
 import ./change
-import ./logbook { Line }
 import ./progress { Outcome }
 import ./rhythm { Pace }
+import ./touch { Touch }
 
 with Fs, Disk, FileInfo, FileControl = FakeDisk.new()
 

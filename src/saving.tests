@@ -3,7 +3,8 @@ import json { Json }
 import extra/tui
 import server/scenarios { HostProcess, main_host, read_file, start_command, wait, write_file }
 import ./app { App }
-import ./logbook { Line, Logbook }
+import ./line { Line }
+import ./logbook { Logbook }
 import ./main
 import ./progress { History, Outcome }
 
