@@ -1,87 +1,10 @@
 // These tests use the whole interface, with no terminal.
-import extra/tui { Frame }
 import ./calling { Call }
-import ./change { Move, row_text, symbol }
-import ./go { Go }
-import ./logbook { Logbook }
+import ./change { row_text }
 import ./progress { Outcome }
 import ./styles
-
-const up = "\x1b[A"
-const down = "\x1b[B"
-const right = "\x1b[C"
-const left = "\x1b[D"
-const escape = "\x1b"
-
-type Trainer { app: App, session: ui.Session }
-
-fn Trainer.new(size: (Int, Int) = (80, 24)) -> Trainer {
-  var trainer = Trainer { app: App.new(Logbook.new()), session: ui.Session.new(size) }
-  _ = trainer.frame()
-  trainer
-}
-
-fn Trainer.frame(edit self) -> Frame {
-  @session.render((edit provider) => with ui.View = edit provider { show(edit @app) })
-}
-
-fn Trainer.screen(edit self) -> Text { @frame().text() }
-
-// Types the keys, and returns the text on the screen.
-fn Trainer.press(edit self, keys: Str) -> Text {
-  @session.send_keys(keys)
-  @screen()
-}
-
-fn Trainer.go(self) -> Go {
-  :ringing(ringing) = @app.screen else panic("she isn't ringing")
-  ringing
-}
-
-// These tests save time by leaving out frames, which looks like a hold-up. So a wait ends with a
-// short step, in which the program catches up.
-fn next_step(ms_left: Int, longest: Int) -> Int {
-  if ms_left <= 100 { ms_left } else { min(ms_left - 50, longest) }
-}
-
-// Lets the band ring on until that time, or until the go is over.
-fn Trainer.wait_until(edit self, time: Int) {
-  while @app.screen is :ringing(ringing) and ringing.band.time < time {
-    @session.advance(Duration.from_ms(next_step(time - ringing.band.time, 900)))
-    _ = @frame()
-  }
-}
-
-table key_for(move: Move) -> Str {
-  :earlier => left
-  :hold    => down
-  :later   => right
-}
-
-// Rings one row, `error` ms after her beat, with the right key unless another is given.
-fn Trainer.strike(edit self, row: Int, error: Int = 0, key: Str? = none) {
-  beat = @go().card.beats[row]
-  @wait_until(beat.time + error)
-  _ = @press(key else key_for(beat.move))
-}
-
-// Rings the go to its end, making a wrong move in each of the rows in `wrong`.
-fn Trainer.ring_through(edit self, wrong: [Int] = []) {
-  ringing = @go()
-  for row in ringing.passage.first..=ringing.passage.last {
-    wrong_key = key_for(if ringing.card.beats[row].move is :hold { :later } else { :hold })
-    @strike(row, key: if wrong.has(row) { wrong_key } else { none })
-  }
-
-  @wait_until(Int.max_value() / 2)
-}
-
-// Returns the line of the screen that has this text, with single spaces between its words.
-fn Trainer.line_with(edit self, text: Str) -> Text {
-  screen = @screen()
-  line = screen.lines().first_where(each => each.contains(text)) else panic("no {text} in {screen}")
-  line.words().list().join(" ")
-}
+import ./tests/ringer { Choices, Ringer, Try, brisk_bob, right_key }
+import ./tests/trainer { Trainer, dots_in, down, escape, is_braille, left, right, shouts, up }
 
 test "it opens at Plain Bob Minor, with the place bells of the 2" {
   var trainer = Trainer.new()
@@ -264,15 +187,6 @@ type SpaceCount = Int where 0 <= it <= 3
 data HoldUp { frames_before: FrameCount, ms: HoldUpMs, spaces: SpaceCount, is_frame_first: Bool }
 type HoldUps = List<HoldUp> where it.size <= 4
 
-fn Trainer.run_frames(edit self, count: Int) -> Text {
-  for _ in 0..count {
-    @session.advance(10ms)
-    _ = @frame()
-  }
-
-  @screen()
-}
-
 fn check_hold_ups(hold_ups: [HoldUp]) {
   var trainer = Trainer.new(), is_paused = false
   _ = trainer.press("\r")
@@ -319,12 +233,6 @@ test "a pause doesn't wipe out the wrong move that she has just made" {
   _ = trainer.press(escape)
   expect trainer.line_with("clean").contains("1 clean 1 wrong")
   expect trainer.app.progress().fade(2) == 0 and trainer.app.next_drill() is not none
-}
-
-fn Trainer.pause_and_carry_on(edit self, row: Int, since_beat: Int) {
-  @wait_until(@go().card.beats[row].time + since_beat)
-  expect @press(" ").contains("Paused")
-  expect not @press(" ").contains("Paused")
 }
 
 test "a very late press isn't a strike in the row where she pauses, though she carries on" {
@@ -433,17 +341,6 @@ test "stopping in the count-in goes back to the list" {
   expect trainer.press(escape).contains("Stedman Doubles")
 }
 
-fn dots_in(text: Str) -> Int {
-  patterns = text.char_list().filter(char => is_braille(char))
-  patterns.sum(char => (Int(char) - 0x2800).to_radix(2, 1).count("1"))
-}
-
-// Counts the Braille dots on the screen, once the band has reached that row.
-fn Trainer.guide_dots_at(edit self, row: Int) -> Int {
-  @wait_until(@go().rhythm.blow_time(row, 0))
-  dots_in(@screen())
-}
-
 test "the guide fades with each clean course, and comes back where she goes wrong" {
   var trainer = Trainer.new(), dots = List<Int>()
   _ = trainer.press(up)
@@ -512,106 +409,7 @@ test "Up changes the bells even when the notation is wider than the screen" {
   expect trainer.press("n" + "x18".repeat(40) + up + up).contains("Comes round in")
 }
 
-// What she does in one row. Each press is at the very edge of the tolerance, or just past it.
-type Strike = soonest | latest | too_soon | too_late
-type Try = silent | press(Move, Strike, uses_letters: Bool) | pause_then_press(Move)
 type Tries = List<Try> where it.size <= 8
-data Choices { method: u8, bell: u8, pace: u8, tolerance: u8 }
-
-table letter_for(move: Move) -> Str {
-  :earlier => "j"
-  :hold    => "k"
-  :later   => "l"
-}
-
-// A ringer who counts the blows for herself, and never looks at the program's clock or its beats.
-// `time` is hers, in milliseconds from the first blow of row 0.
-type Ringer { trainer: Trainer, gap: Int, tolerance: Int, time: Int = 0 }
-
-fn Ringer.new(choices: Choices) -> Ringer {
-  var trainer = Trainer.new()
-  (slowed, stricter) = (Int(choices.pace) % 35, Int(choices.tolerance) % 3)
-  _ = trainer.press(up.repeat(5) + down.repeat(choices.method % 18))
-  _ = trainer.press(right.repeat(choices.bell % 12))
-  _ = trainer.press("+".repeat(10) + "-".repeat(slowed) + "t".repeat(stricter) + "\r")
-  gap = 150 + 25 * slowed
-  var ringer = Ringer { trainer, gap, tolerance: gap * [35, 20, 45][stricter] / 100 }
-  ringer.hear_count_in(1)
-  ringer
-}
-
-fn Ringer.row_start(self, row: Int) -> Int {
-  stage = @trainer.app.touch.stage
-  var blows = -stage
-  for earlier in -1..row {
-    blows += if earlier % 2 == 0 { stage + 1 } else { stage }
-  }
-
-  blows * @gap
-}
-
-fn Ringer.hear_count_in(edit self, row: Int) { @time = @row_start(row - 2) - @gap / 2 }
-
-fn Ringer.place(self, row: Int) -> Int {
-  @trainer.app.touch.rows[row].find(@trainer.app.bell) else panic("her bell rings in every row")
-}
-
-fn Ringer.beat(self, row: Int) -> Int { @row_start(row) + @place(row) * @gap }
-
-fn Ringer.wait_until(edit self, time: Int) {
-  while @time < time {
-    step = next_step(time - @time, 1000)
-    @trainer.session.advance(Duration.from_ms(step))
-    @time += step
-    _ = @trainer.frame()
-  }
-}
-
-// Makes the try, checks the mark beside the row, and returns what it should count as.
-fn Ringer.ring(edit self, row: Int, attempt: Try) -> Outcome? {
-  (steered, error, key) = match attempt {
-    :silent => {
-      // Her bell flashes within a frame of the beat, and never before it.
-      @wait_until(@beat(row) - 1)
-      expect ui.highlighted_text(@trainer.frame()).is_blank()
-      @wait_until(@beat(row) + 10)
-      expect ui.highlighted_text(@trainer.frame()).trim() == symbol(@trainer.app.bell)
-      return none
-    }
-    :press(move, strike, uses_letters) => {
-      off = @tolerance + if strike is :too_soon | :too_late { 1 } else { 0 }
-      (
-        move,
-        if strike is :soonest | :too_soon { -off } else { off },
-        if uses_letters { letter_for(move) } else { key_for(move) },
-      )
-    }
-    :pause_then_press(move) => {
-      @wait_until(@beat(row) - @tolerance - 1)
-      _ = @trainer.press(" jkl")
-      @trainer.session.advance(1m)
-      _ = @trainer.press(" jkl")
-      @hear_count_in(row)
-      (move, 0, key_for(move))
-    }
-  }
-
-  @wait_until(@beat(row) + error)
-  _ = @trainer.press(key)
-  is_right = [Move.earlier, :hold, :later][@place(row) - @place(row - 1) + 1] == steered
-  timing = if error.abs() <= @tolerance {
-    "✓ on time"
-  } else if error < 0 {
-    "« early {-error} ms"
-  } else {
-    "» late {error} ms"
-  }
-
-  expect @trainer.line_with("▸").starts_with("{row} ")
-  expect @trainer.line_with("▸")
-    .ends_with("{if is_right { "✓ move" } else { "✗ wrong move" }} {timing}")
-  if not is_right { :lost } else if error.abs() <= @tolerance { :clean } else { :mistimed }
-}
 
 fn check_ringing(choices: Choices, tries: [Try]) {
   var ringer = Ringer.new(choices), struck = Map<Int, Outcome>()
@@ -701,17 +499,6 @@ test "the results list an early strike and a missed row, but no clean one" {
   expect not screen.contains("Row 3 ") and screen.contains("100 ms before the beat")
 }
 
-fn is_braille(char: Char) -> Bool { char is '\u{2800}'..='⣿' }
-
-// The cells of the current row's line and of the line below it, from the column of first place.
-fn Trainer.current_cells(edit self) -> (List<Char>, List<Char>) {
-  screen = @screen()
-  lines = screen.lines().map(line => (line + " ".repeat(80)).char_list())
-  at = lines.find_where(line => line.has('▸')) else panic("no current row in {screen}")
-  start = (lines[at].find('▸') else panic("it's there")) + 3
-  (lines[at][start..], lines[at + 1][start..])
-}
-
 test "the whole course is shown, and the guide follows whichever bell is hers" {
   var trainer = Trainer.new()
   _ = trainer.press(right.repeat(each(0..6)) + "\r")
@@ -731,32 +518,10 @@ test "the whole course is shown, and the guide follows whichever bell is hers" {
   }
 }
 
-// Plain Bob Minor on the 2, with 200 ms between bells and fair timing.
-const brisk_bob = Choices { method: 5, bell: 0, pace: 2, tolerance: 0 }
-
-// The right key for that, in rows 1 to 8.
-fn right_key(row: Int) -> Str { "jklllllk"[row - 1..row] }
-
-fn Ringer.press_at(edit self, time: Int, key: Str) {
-  @wait_until(time)
-  _ = @trainer.press(key)
-}
-
-// Stops soon after her beat in row 8, and returns the counts that the results show.
-fn Ringer.stop_in_row_8(edit self) -> Text {
-  @press_at(@beat(8) + 350, escape)
-  @trainer.line_with("clean").replace("│", "").trim()
-}
-
 test "eight early strikes are all counted, though she stops in the last one's row" {
   var ringer = Ringer.new(brisk_bob)
   for row in 1..=8 { ringer.press_at(ringer.beat(row) - 264, right_key(row)) }
   expect ringer.stop_in_row_8() == "0 clean 0 wrong 8 early 0 late 0 missed"
-}
-
-// The keyboard sends the key at `from`, and then every 33 ms up to `to`.
-fn Ringer.repeat_key(edit self, key: Str, from: Int, to: Int) {
-  for time in from..=to by 33 { @press_at(time, key) }
 }
 
 test "a key that's held until her move changes doesn't spoil the next row" {
@@ -788,11 +553,6 @@ test "a key that's held across the beat is as early as its first press" {
   }
 
   expect ringer.stop_in_row_8() == "0 clean 0 wrong 8 early 0 late 0 missed"
-}
-
-// Each row that's in the logbook, with her latest try at it.
-fn Trainer.logged(self) -> Map<Int, Outcome> {
-  Map.of(@app.progress().rows.entry_list(), each => (each.key, each.value.latest))
 }
 
 test "her guide comes back at every row of a long silence, if she rings on" {
@@ -863,13 +623,6 @@ test "letters are typed into notation as they are" {
   expect trainer.line_with("Notation").contains(" Xx1tTdDnNqQ ") and not trainer.session.has_quit()
 }
 
-// Returns all that the results say about the slip in this row, on one line or on two.
-fn Trainer.slip_in(edit self, row: Int) -> Text {
-  screen = @screen()
-  (_, some(rest)) = screen.cut_text("Row {row} ") else panic("no slip in row {row} in {screen}")
-  rest.cut_text("Row ").0.cut_text("╰").0.replace("│", " ").words().list().join(" ")
-}
-
 test "each slip names the place bell of its lead, in a narrow terminal or a wide one" {
   var trainer = Trainer.new((each(80, 95, 96, 120), 24))
   _ = trainer.press("\r")
@@ -889,19 +642,6 @@ test "on twelve bells, the diagram and the results use ringers' names for bells 
   expect trainer.press(escape).lines()[0].contains("Bell E in Cambridge Surprise Maximus")
   expect trainer.slip_in(1) == "later, place 11 to 12 ✗ wrong move ✓ on time 11ths place bell"
 }
-
-// Moves through the list to the method with this name.
-fn Trainer.choose(edit self, name: Str) {
-  position = @app.listings.find_where(each => each.name == name) else panic("it's listed")
-  _ = @press(up.repeat(@app.selected) + down.repeat(position))
-}
-
-// What the first screen says after this name and its key.
-fn Trainer.setting_shown(edit self, name: Str, key: Str) -> Text {
-  (@line_with(name).cut_text("{name} {key}").1 else "").replace("│", "").trim()
-}
-
-fn Trainer.calling_shown(edit self) -> Text { @setting_shown("Calling", "c") }
 
 test "as she types a calling, she sees its length, its calls and how many affect her" {
   var trainer = Trainer.new()
@@ -1017,24 +757,6 @@ test "she's marked against the touch that she called" {
   expect trainer.line_with("clean").contains("4 clean 0 wrong")
 }
 
-// Selects the calling, strikes its first row, and goes back to the first screen.
-fn Trainer.try_calling(edit self, typed: Str) {
-  _ = @press("c{typed}\r\r")
-  @strike(1)
-  _ = @press(escape)
-  _ = @press(escape)
-}
-
-// Presses each key on the calling screen, and returns what's typed there after each.
-fn Trainer.recalled(edit self, keys: [Str]) -> List<Text> {
-  _ = @press("c")
-  keys.map(key => {
-    _ = @press(key)
-    :calling(current) = @app.screen else panic("she isn't typing a calling")
-    current.typed
-  })
-}
-
 test "the arrows go through this method's callings, from the one that she last struck a row of" {
   var trainer = Trainer.new()
   for typed in ["bbb", "s", "", "bs"] { trainer.try_calling(typed) }
@@ -1071,27 +793,6 @@ test "the trainer starts with the touch that she last rang, whatever its calling
   next = App.new(trainer.app.logbook)
   expect next.touch.rows == trainer.app.touch.rows and next.progress().fade(1) == 1
 }
-
-// Lets the band ring on through row `last`, and lists the rows in which a call is on the screen, as
-// in "10 Bob!". It has to be there for the whole of each.
-fn Trainer.calls_heard(edit self, last: Int) -> List<Text> {
-  var heard = List<Text>()
-  ringing = @go()
-  for row in ringing.current_row()..=last {
-    shown = [0, ringing.touch.stage - 1].map(place => {
-      @wait_until(ringing.rhythm.blow_time(row, place) - 50)
-      screen = @screen()
-      ["Bob!", "Single!"].filter(shout => screen.contains(shout)).join(" ")
-    })
-
-    expect shown[0] == shown[1]
-    if not shown[0].is_empty() { heard.push("{row} {shown[0]}") }
-  }
-
-  heard
-}
-
-fn shouts(shout: Str, rows: [Int]) -> List<Text> { rows.map(row => "{row} {shout}") }
 
 test "a bob is called two rows ahead, until its lead ends" {
   var trainer = Trainer.new()
@@ -1196,22 +897,6 @@ test "a drill is offered just for the touch and the bell that she slipped in" {
   expect trainer.press(right).contains("no recent slips")
 }
 
-// Rings rows 1 to `last` cleanly, but for those given, stops promptly and goes back to the first
-// screen.
-fn Trainer.have_a_go(edit self, last: Int = 8, wrong: [Int] = [], late: [Int] = []) {
-  _ = @press("\r")
-  for row in 1..=last {
-    wrong_key = key_for(if @go().card.beats[row].move is :hold { :later } else { :hold })
-    error = if late.has(row) { 250 } else { 0 }
-    @strike(row, error, key: if wrong.has(row) { wrong_key } else { none })
-  }
-
-  _ = @press(escape)
-  _ = @press(escape)
-}
-
-fn Trainer.drill_shown(edit self) -> Text { @setting_shown("Drill", "d") }
-
 test "a fresh wrong move is drilled before any number that she has since put right" {
   var trainer = Trainer.new()
   trainer.have_a_go(last: 24, wrong: [2, 3, 4, 5, 20])
@@ -1254,32 +939,6 @@ test "a drill stops short of a bob that it won't reach, and never calls it" {
   expect trainer.line_with("Drill").contains("rows 3 to 9")
   _ = trainer.press("d")
   expect trainer.calls_heard(10).is_empty()
-}
-
-// Watches a touch, or the drill, as far as row `last`, and goes back to the first screen. Returns
-// how faded the line into each row was drawn, as a digit. Just a whole line has its circle.
-fn Trainer.drawn_guide(edit self, last: Int, start_key: Str = "\r") -> Text {
-  _ = @press(start_key)
-  ringing = @go()
-  var fades = ""
-  for row in ringing.passage.first..=last {
-    @wait_until(ringing.rhythm.blow_time(row, 0) - 50)
-    screen = @screen()
-    lines = screen.lines()
-    at = lines.find_where(line => line.contains("▸")) else panic("no current row in {screen}")
-    fade = [4, 2, 1, 0].find(dots_in(lines[at - 1])) else panic("an odd line in {screen}")
-    expect lines[at].contains("○") == (fade == 0)
-    fades.add_int(fade)
-  }
-
-  while @app.screen is not :home { _ = @press(escape) }
-  fades
-}
-
-// Selects the calling, and returns what the first screen says of its guide and its drill.
-fn Trainer.standing_in(edit self, typed: Str) -> Text {
-  _ = @press("c{typed}\r")
-  "{@setting_shown("Guide", "")}, {@setting_shown("Drill", "d")}"
 }
 
 fn after_clean_goes(count: Int) -> Trainer {
@@ -1335,11 +994,6 @@ test "a drill has the plain course's guide in the rows that she hasn't tried" {
   _ = trainer.standing_in("pbp")
   trainer.have_a_go(last: 1, wrong: [1])
   expect trainer.drawn_guide(8, start_key: "d") == "02222222"
-}
-
-fn Trainer.start_again(edit self) {
-  @app = App.new(@app.logbook)
-  _ = @frame()
 }
 
 // After one clean go in the plain course, she rings pbp with a late row 3 and a wrong row 5.
