@@ -1,53 +1,14 @@
 // These tests run whole copies of the program on one simulated machine, and look at what they save.
-import json { Json }
-import extra/tui
-import server/scenarios { HostProcess, main_host, read_file, start_command, wait, write_file }
+import server/scenarios { main_host, read_file, wait, write_file }
 import ./app { App }
-import ./line { Line }
-import ./logbook { Logbook }
-import ./main
-import ./progress { History, Outcome }
-
-fn start_trainer() -> HostProcess {
-  trainer = start_command("", has_terminal: true)
-  wait(100ms)
-  trainer
-}
-
-fn screen(trainer: HostProcess) -> Text {
-  var pane = tui.Pane.new(80, 24, 0)
-  _ = pane.push(trainer.terminal_output().bytes)
-  pane.frame(0).text()
-}
-
-// Starts a go in each trainer, and rings row 1 of Plain Bob Minor cleanly on the 2.
-fn ring_one_clean_row(trainers: [HostProcess]) {
-  for trainer in trainers { trainer.type_text("\r") }
-  wait(5400ms)
-  for trainer in trainers { trainer.type_text("j") }
-  wait(100ms)
-}
-
-fn ring_and_stand(trainers: [HostProcess]) {
-  ring_one_clean_row(trainers)
-  for trainer in trainers { trainer.type_text("\x1b") }
-  wait(1s)
-}
-
-const state_setting = "XDG_STATE_HOME=state"
-const state_path = "state/ropesight/logbook.json"
-
-data Contents is Json { logbook: Logbook }
-
-// Each clean try fades the row by one, so this counts the goes that were saved.
-fn saved_tries() -> Int {
-  text = read_file(state_path) else return 0
-  line = Line { stage: 6, notation: "x16x16x16x16x16x12", bell: 1 }
-  json.decode<Contents>(text).logbook.progress(line).fade(1)
+import ./progress { History }
+import ./tests/program {
+  beat, have_a_go, on_machine, ring, ring_and_stand, saved_guide, saved_logbook, saved_rows,
+  saved_tries, screen, start_trainer, state_path, type_keys,
 }
 
 test "each go is saved as it ends, so a kill loses none of them" with scenarios {
-  scenarios.run(main.main, autostart: false, settings: [state_setting], () => {
+  on_machine(() => {
     trainer = start_trainer()
     for count in 1..=2 {
       ring_and_stand([trainer])
@@ -61,7 +22,7 @@ test "each go is saved as it ends, so a kill loses none of them" with scenarios 
 }
 
 test "a course that she only watches gives no drill, and writes no logbook" with scenarios {
-  scenarios.run(main.main, autostart: false, settings: [state_setting], () => {
+  on_machine(() => {
     trainer = start_trainer()
     _ = type_keys(trainer, "n\x1b[B\x1b[Bx14\r\r")
     wait(20s)
@@ -74,7 +35,7 @@ test "a course that she only watches gives no drill, and writes no logbook" with
 }
 
 test "copies that ring at the same time all keep their goes" with scenarios {
-  scenarios.run(main.main, autostart: false, settings: [state_setting], () => {
+  on_machine(() => {
     trainers = [start_trainer(), start_trainer(), start_trainer()]
     ring_and_stand(trainers)
     for trainer in trainers { trainer.type_text("q") }
@@ -84,9 +45,10 @@ test "copies that ring at the same time all keep their goes" with scenarios {
 }
 
 test "a go is saved if she presses Ctrl-C in it" with scenarios {
-  scenarios.run(main.main, autostart: false, settings: [state_setting], () => {
+  on_machine(() => {
     trainer = start_trainer()
-    ring_one_clean_row([trainer])
+    ring([trainer])
+    wait(100ms)
     trainer.type_text("\x03")
     expect trainer.wait_for_exit(1s) == 130 and saved_tries() == 1
   })
@@ -96,10 +58,10 @@ type Suspension = ctrl_z | space_then_ctrl_z | stop_signal
 
 test "however it's suspended, the band pauses, and no miss is saved" with scenarios {
   (suspension, ringing_on) = (each(Suspension.all), each(0s, 1s, 2s))
-  scenarios.run(main.main, autostart: false, settings: [state_setting], () => {
+  on_machine(() => {
     trainer = start_trainer()
-    ring_one_clean_row([trainer])
-    wait(ringing_on)
+    ring([trainer])
+    wait(100ms + ringing_on)
     match suspension {
       :ctrl_z => trainer.type_text("\x1a")
       :space_then_ctrl_z => trainer.type_text(" \x1a")
@@ -119,7 +81,7 @@ test "however it's suspended, the band pauses, and no miss is saved" with scenar
 
 test "a save that failed is made up after the next go, or at the end" with scenarios {
   rings_again = each(true, false)
-  scenarios.run(main.main, autostart: false, settings: [state_setting], () => {
+  on_machine(() => {
     trainer = start_trainer()
     main_host().edit_disk((edit disk) => disk.free_bytes = 0)
     ring_and_stand([trainer])
@@ -137,7 +99,7 @@ test "a save that failed is made up after the next go, or at the end" with scena
 }
 
 test "a logbook that's damaged while she rings isn't overwritten" with scenarios {
-  scenarios.run(main.main, autostart: false, settings: [state_setting], () => {
+  on_machine(() => {
     trainer = start_trainer()
     write_file(state_path, "shopping list")
     ring_and_stand([trainer])
@@ -146,25 +108,11 @@ test "a logbook that's damaged while she rings isn't overwritten" with scenarios
   })
 }
 
-fn type_keys(trainer: HostProcess, keys: Str) -> Text {
-  trainer.type_text(keys)
-  wait(200ms)
-  screen(trainer)
-}
-
-// Starts a go of Plain Bob Minor on the 2, makes a wrong move in row 1, and stops.
-fn slip_in_row_1(trainer: HostProcess) {
-  trainer.type_text("\r")
-  wait(5400ms)
-  _ = type_keys(trainer, "l")
-  _ = type_keys(trainer, "\x1b")
-}
-
 test "the next run has her touch and its drill, and the arrows bring it back" with scenarios {
-  scenarios.run(main.main, autostart: false, settings: [state_setting], () => {
+  on_machine(() => {
     first = start_trainer()
     _ = type_keys(first, "cbbb\r")
-    slip_in_row_1(first)
+    ring_and_stand([first], wrong: 1)
     first.type_text("q")
     expect first.wait_for_exit(1s) == 0
 
@@ -181,17 +129,17 @@ test "the next run has her touch and its drill, and the arrows bring it back" wi
 }
 
 test "copies that ring different touches at the same time keep them apart" with scenarios {
-  scenarios.run(main.main, autostart: false, settings: [state_setting], () => {
+  on_machine(() => {
     trainers = [start_trainer(), start_trainer(), start_trainer()]
     for at, typed in ["b", "s", ""] { _ = type_keys(trainers[at], "c{typed}\r") }
     ring_and_stand(trainers)
-    lines = json.decode<Contents>(read_file(state_path) else "").logbook.lines
+    lines = saved_logbook().lines
     expect saved_tries() == 1 and lines.values().map(each => each.fade(1)) == [1, 1, 1]
   })
 }
 
 test "a logbook from before there were calls opens at the plain course" with scenarios {
-  scenarios.run(main.main, autostart: false, settings: [state_setting], () => {
+  on_machine(() => {
     line = `{"stage":6,"notation":"x16x16x16x16x16x12","bell":1}`
     write_file(
       state_path,
@@ -209,46 +157,12 @@ test "a logbook from before there were calls opens at the plain course" with sce
   })
 }
 
-// The keys for rows 1 to 8 of Plain Bob Minor on the 2, with her place in each.
-const first_strikes: List<(Text, Int)> = [
-  ("j", 0),
-  ("k", 0),
-  ("l", 1),
-  ("l", 2),
-  ("l", 3),
-  ("l", 4),
-  ("l", 5),
-  ("k", 5),
-]
-
-// Rings those rows cleanly, but for those given, stops promptly and goes back to the first screen.
-fn have_a_go(trainer: HostProcess, late: Int? = none, wrong: Int? = none) {
-  trainer.type_text("\r")
-  var elapsed = 0
-  for at, (key, place) in first_strikes {
-    beat = 5400 + 400 * (6 * at + at / 2 + place) + if late == at + 1 { 250 } else { 0 }
-    wait(Duration.from_ms(beat - elapsed))
-    elapsed = beat
-    trainer.type_text(if wrong == at + 1 { "j" } else { key })
-  }
-
-  for _ in 0..2 { _ = type_keys(trainer, "\x1b") }
-}
-
-fn saved_logbook() -> Logbook { json.decode<Contents>(read_file(state_path) else "").logbook }
-
-// The guide in rows 1 to 8 of the touch that the next run would start with.
-fn saved_guide() -> List<Int> {
-  guide = App.new(saved_logbook()).guide()
-  List.filled_by(8, at => guide.fade(at + 1))
-}
-
 test "her first tries in a touch are the same when she quits and starts again" with scenarios {
-  scenarios.run(main.main, autostart: false, settings: [state_setting], () => {
+  on_machine(() => {
     first = start_trainer()
     have_a_go(first)
     _ = type_keys(first, "cpbp\r")
-    have_a_go(first, late: 3, wrong: 5)
+    have_a_go(first, wrong: 5, late: 3)
     before = screen(first)
     first.type_text("q")
     expect first.wait_for_exit(1s) == 0 and saved_guide() == [2, 2, 1, 2, 0, 2, 2, 2]
@@ -261,7 +175,7 @@ test "her first tries in a touch are the same when she quits and starts again" w
 }
 
 test "another copy's plain course doesn't change a first try that's saved late" with scenarios {
-  scenarios.run(main.main, autostart: false, settings: [state_setting], () => {
+  on_machine(() => {
     first = start_trainer()
     have_a_go(first)
     _ = type_keys(first, "cpbp\r")
@@ -278,16 +192,11 @@ test "another copy's plain course doesn't change a first try that's saved late" 
 }
 
 test "copies that try a row of a touch at the same time get its credit once" with scenarios {
-  scenarios.run(main.main, autostart: false, settings: [state_setting], () => {
+  on_machine(() => {
     ring_and_stand([start_trainer()])
     trainers = [start_trainer(), start_trainer()]
     for trainer in trainers { _ = type_keys(trainer, "cpbp\r") }
-    for trainer in trainers { trainer.type_text("\r") }
-    wait(5650ms)
-    for trainer in trainers { trainer.type_text("j") }
-    wait(100ms)
-    for trainer in trainers { trainer.type_text("\x1b") }
-    wait(1s)
+    ring_and_stand(trainers, late: 1)
     expect App.new(saved_logbook()).progress().rows[1]
       == History { latest: :mistimed, previous: :mistimed, fade: 1 }
   })
@@ -295,7 +204,7 @@ test "copies that try a row of a touch at the same time get its credit once" wit
 
 // This is as the program saved it, after three clean goes in the plain course and one at pbp.
 test "a touch keeps the guide that it had before touches got credit" with scenarios {
-  scenarios.run(main.main, autostart: false, settings: [state_setting], () => {
+  on_machine(() => {
     line = `{"stage":6,"notation":"x16x16x16x16x16x12","bell":1`
     touch = line + `,"calls":["plain","bob","plain","plain","bob","plain"]}`
     thrice =
@@ -326,7 +235,7 @@ test "a touch keeps the guide that it had before touches got credit" with scenar
 
 // This is as the program saved it, after rows 1 to 14 of b with a wrong move in row 13.
 test "a touch of Grandsire Minor with the wrong calls is kept, but isn't used" with scenarios {
-  scenarios.run(main.main, autostart: false, settings: [state_setting], () => {
+  on_machine(() => {
     line =
       `{"stage":6,"notation":"36.16x16x16x16x16x16","bell":1,"calls":["bob","bob","bob","bob"]}`
     rows = List.filled_by(14, at => {
@@ -365,25 +274,12 @@ test "a touch of Grandsire Minor with the wrong calls is kept, but isn't used" w
   })
 }
 
-// Rings rows 1 and 2 cleanly, and returns on row 2's beat. Row 3's is 3.2 s later.
-fn ring_two_rows() -> HostProcess {
-  trainer = start_trainer()
-  ring_one_clean_row([trainer])
-  wait(2300ms)
-  trainer.type_text("k")
-  trainer
-}
-
-// Her latest try at each row that's been saved.
-fn saved_rows() -> List<(Int, Outcome)> {
-  App.new(saved_logbook()).progress().rows.map((row, history) => (row, history.latest))
-}
-
 test "Esc stops the band, though she strikes just after it" with scenarios {
   (lead_time, key) = (each(10ms, 30ms), each("l", "\x1b[C", "\x1b[B"))
-  scenarios.run(main.main, autostart: false, settings: [state_setting], () => {
-    trainer = ring_two_rows()
-    wait(3200ms - lead_time)
+  on_machine(() => {
+    trainer = start_trainer()
+    ring([trainer], last: 2)
+    wait(beat(3) - beat(2) - lead_time)
     trainer.type_text("\x1b")
     wait(lead_time)
     expect type_keys(trainer, key).contains("ring it again")
@@ -392,9 +288,10 @@ test "Esc stops the band, though she strikes just after it" with scenarios {
 }
 
 test "an arrow isn't taken for Esc" with scenarios {
-  scenarios.run(main.main, autostart: false, settings: [state_setting], () => {
-    trainer = ring_two_rows()
-    wait(3200ms)
+  on_machine(() => {
+    trainer = start_trainer()
+    ring([trainer], last: 2)
+    wait(beat(3) - beat(2))
     expect type_keys(trainer, each("\x1b[C", "\x1bOC")).contains("Row 3 of 60")
     _ = type_keys(trainer, "\x1b")
     expect saved_rows() == [(1, :clean), (2, :clean), (3, :clean)]
@@ -403,8 +300,9 @@ test "an arrow isn't taken for Esc" with scenarios {
 
 test "Space in a hold-up leaves the band paused, until she presses it again" with scenarios {
   carries_on = each(false, true)
-  scenarios.run(main.main, autostart: false, settings: [state_setting], () => {
-    trainer = ring_two_rows()
+  on_machine(() => {
+    trainer = start_trainer()
+    ring([trainer], last: 2)
     wait(100ms)
     trainer.signal(:stop)
     wait(1s)
@@ -425,8 +323,9 @@ test "Space in a hold-up leaves the band paused, until she presses it again" wit
 }
 
 test "Space that's typed ahead doesn't carry on after Ctrl-Z" with scenarios {
-  scenarios.run(main.main, autostart: false, settings: [state_setting], () => {
-    trainer = ring_two_rows()
+  on_machine(() => {
+    trainer = start_trainer()
+    ring([trainer], last: 2)
     _ = type_keys(trainer, each("\x1a", " \x1a", "\x1a "))
     _ = type_keys(trainer, " ")
     trainer.signal(:cont)
