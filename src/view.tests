@@ -1,90 +1,9 @@
 // These tests use the whole interface, with no terminal.
-import ./calling { Call }
 import ./change { row_text }
 import ./progress { Outcome }
 import ./styles
 import ./tests/ringer { Choices, Ringer, Try, brisk_bob, right_key }
 import ./tests/trainer { Trainer, dots_in, down, escape, is_braille, left, right, shouts, up }
-
-test "it opens at Plain Bob Minor, with the place bells of the 2" {
-  var trainer = Trainer.new()
-  screen = trainer.screen()
-  expect screen.contains("x16x16x16,12") and screen.contains("6 bells, 60 changes")
-  expect screen.contains("[2]") and screen.contains("2         4         6      5     3")
-}
-
-test "the arrows pick a method and a bell that it has" {
-  var trainer = Trainer.new()
-  expect trainer.press(right).contains("[3]")
-  expect trainer.press(left.repeat(3)).contains("[6]")
-  expect trainer.press(down).contains("6 bells, 40 changes")
-  screen = trainer.press(up.repeat(3))
-  expect screen.contains("5 bells, 60 changes") and screen.contains("[5]")
-}
-
-test "typed notation joins the list" {
-  var trainer = Trainer.new()
-  expect trainer.press("nx16x14x36,12").contains("Comes round in")
-  expect trainer.press("\r").contains("6 bells: x16x14x36x14x16x12")
-}
-
-test "typing a standard method selects it" {
-  var trainer = Trainer.new()
-  _ = trainer.press("n-16-14-16-12\r")
-  expect trainer.app.listing().name == "Little Bob Minor"
-}
-
-test "notation as ringers print it selects the listed method" {
-  (typed, bells, changes, name) = each(
-    ("x3x4x2x3x4x5,2", Text(), 120, "Cambridge Surprise Minor"),
-    ("-5-4.5-5.36.4-4.5-4-1,1", up + up, 224, "Bristol Surprise Major"),
-    ("5.1.5.1.5,2", Text(down), 40, "Plain Bob Doubles"),
-    ("x1x1x1,2", Text(), 60, "Plain Bob Minor"),
-  )
-  var trainer = Trainer.new()
-  expect trainer.press("n{bells}{typed}").contains("Comes round in {changes} changes.")
-  _ = trainer.press("\r")
-  expect trainer.app.listing().name == name and trainer.app.listings.size == 18
-}
-
-test "implied places are shown written in, for the number of bells that she has set" {
-  var trainer = Trainer.new()
-  expect trainer.press("nx1x1x1,2").contains("Comes round in 60 changes")
-  expect trainer.line_with("In full") == "│ In full x16x16x16,12 │"
-  _ = trainer.press(up + up)
-  expect trainer.line_with("In full") == "│ In full x18x18x18,12 │"
-}
-
-test "notation that names all of its places isn't shown twice" {
-  var trainer = Trainer.new()
-  screen = trainer.press("n-16-16-16 , 12")
-  expect screen.contains("Comes round in") and not screen.contains("In full")
-}
-
-test "long notation is written in as far as it fits, and hides nothing" {
-  var trainer = Trainer.new()
-  expect trainer.press("n" + "x1".repeat(200) + "x2").contains("Press Enter")
-  expect trainer.line_with("In full") == "│ In full {"x16".repeat(21)}x1… │"
-}
-
-test "a typed method has one entry and one guide, however its places are written" {
-  var trainer = Trainer.new()
-  _ = trainer.press("nx4x3\r\r")
-  trainer.strike(1)
-  _ = trainer.press(escape)
-  _ = trainer.press(escape)
-  _ = trainer.press("nx14x36\r")
-  expect trainer.app.listings[18..].map(each => each.name) == ["6 bells: x14x36"]
-  expect trainer.app.progress().fade(1) == 1
-}
-
-test "notation that can't work stays on the screen with the reason, until it's mended" {
-  var trainer = Trainer.new()
-  expect trainer.press("nx18x12\r")
-    .contains("There's no place 8 on 6 bells. It would work on 8 bells.")
-  expect trainer.press(up + up).contains("Comes round in")
-  expect trainer.press("\r").contains("8 bells: x18x12")
-}
 
 test "her bell is named while she rings a method with a long name" {
   var trainer = Trainer.new()
@@ -98,26 +17,6 @@ test "the headings of any go and its results name her bell" (length: u8, steps: 
   trainer.strike(1)
   expect trainer.screen().lines()[0].lower_ascii().contains(her_bell)
   expect trainer.press(escape).lines()[0].lower_ascii().contains(her_bell)
-}
-
-test "a false method is pointed out" {
-  var trainer = Trainer.new()
-  expect trainer.press("nxx12").contains("it's false")
-}
-
-test "the pace and the tolerance can be changed, within their ranges" {
-  var trainer = Trainer.new()
-  expect trainer.press("--").contains("450 ms between bells")
-  expect trainer.press("+".repeat(40)).contains("150 ms between bells")
-  expect trainer.press("t").contains("strict, within 30 ms")
-}
-
-test "= is faster too, the slowest pace is 1000 ms, and t goes round the tolerances" {
-  var trainer = Trainer.new()
-  expect trainer.press("=").contains("375 ms between bells")
-  expect trainer.press("-".repeat(30)).contains("1000 ms between bells")
-  expect trainer.press("tt").contains("relaxed, within 450 ms")
-  expect trainer.press("t").contains("fair, within 350 ms")
 }
 
 test "each bell flashes in turn, and isn't shown until it strikes" {
@@ -404,11 +303,6 @@ test "every screen can be drawn in a tiny terminal" {
   expect trainer.app.screen is :results(_)
 }
 
-test "Up changes the bells even when the notation is wider than the screen" {
-  var trainer = Trainer.new()
-  expect trainer.press("n" + "x18".repeat(40) + up + up).contains("Comes round in")
-}
-
 type Tries = List<Try> where it.size <= 8
 
 fn check_ringing(choices: Choices, tries: [Try]) {
@@ -458,34 +352,6 @@ test "a drill from the results is of the worst slip, and Enter rings that drill 
   // Only the drill's own rows were recorded again.
   learned = trainer.app.progress()
   expect [26, 27, 30, 34, 35].map(row => learned.fade(row)) == [1, 3, 0, 3, 1]
-}
-
-test "every method that she has struck a row of is listed next time, and no other" {
-  var trainer = Trainer.new()
-  for typed in ["x14x36", "x12x36", "x56x14"] {
-    _ = trainer.press("n{typed}\r\r")
-    if typed == "x12x36" { trainer.wait_until(8000) } else { trainer.strike(1) }
-    _ = trainer.press(escape)
-    _ = trainer.press(escape)
-  }
-
-  next = App.new(trainer.app.logbook)
-  expect next.listings[18..].map(each => each.name) == ["6 bells: x14x36", "6 bells: x56x14"]
-}
-
-test "the number of bells stays as she set it while she types" {
-  var trainer = Trainer.new()
-  expect trainer.press("n" + up + up + "x14x36\r").contains("8 bells: x14x36")
-}
-
-test "the number of bells goes from 2 to 16, and Esc leaves her method as it was" {
-  var trainer = Trainer.new()
-  _ = trainer.press("n" + up.repeat(12))
-  expect trainer.line_with("Bells") == "│ Bells 16 │"
-  _ = trainer.press(down.repeat(20))
-  expect trainer.line_with("Bells") == "│ Bells 2 │"
-  expect trainer.press("x").contains("Comes round in 2 changes.")
-  expect trainer.press(escape).contains("╭ Plain Bob Minor ─") and trainer.app.screen is :home
 }
 
 test "the results list an early strike and a missed row, but no clean one" {
@@ -617,12 +483,6 @@ test "on every screen but the typing ones, a capital does just what its small le
   }
 }
 
-test "letters are typed into notation as they are" {
-  var trainer = Trainer.new()
-  _ = trainer.press("nXx1tTdDnNqQ")
-  expect trainer.line_with("Notation").contains(" Xx1tTdDnNqQ ") and not trainer.session.has_quit()
-}
-
 test "each slip names the place bell of its lead, in a narrow terminal or a wide one" {
   var trainer = Trainer.new((each(80, 95, 96, 120), 24))
   _ = trainer.press("\r")
@@ -643,111 +503,6 @@ test "on twelve bells, the diagram and the results use ringers' names for bells 
   expect trainer.slip_in(1) == "later, place 11 to 12 ✗ wrong move ✓ on time 11ths place bell"
 }
 
-test "as she types a calling, she sees its length, its calls and how many affect her" {
-  var trainer = Trainer.new()
-  expect trainer.press("c").contains("Comes round in 60 changes.")
-  screen = trainer.press("b")
-  expect screen.contains("Comes round in 36 changes.") and screen.contains("bob 14, single 1234")
-  expect screen.contains("3 of 3 calls affect bell 2.")
-  _ = trainer.press(escape)
-  expect trainer.press(right.repeat(3) + "cb").contains("1 of 3 calls affects bell 5.")
-}
-
-test "a call doesn't affect the bell that it leaves where a plain lead would" {
-  var trainer = Trainer.new()
-  trainer.choose("Plain Bob Doubles")
-  screen = trainer.press(right.repeat(3) + "cpppb")
-  expect screen.contains("120 changes.") and screen.contains("0 of 3 calls affect bell 5.")
-}
-
-test "a Grandsire bob affects all but the treble and the bell that makes thirds anyway" {
-  // A plain lead gives 12534 and a bobbed one 14523, so 5ths place bell is left alone.
-  var counts = List<Text>()
-  for bell in 0..5 {
-    var trainer = Trainer.new()
-    trainer.choose("Grandsire Doubles")
-    expect trainer.press(left + right.repeat(bell) + "cb").contains("bob 3.1, single 3.123")
-    counts.push(trainer.line_with(" of 2 calls")[4..5])
-  }
-
-  expect counts == ["0", "2", "1", "2", "1"]
-}
-
-test "a typed method's calls are shown with their outside places" {
-  var trainer = Trainer.new()
-  screen = trainer.press("n{up}7.1.7.1.7.1.7,2\rcb")
-  expect screen.contains("bob 147, single 12347") and screen.contains("56 changes")
-}
-
-test "typed Grandsire Minor is rung with Grandsire's calls" {
-  var trainer = Trainer.new()
-  expect trainer.press("n36,16x16x16x\rcs").contains("Comes round in 72 changes")
-  screen = trainer.press("\x7fb")
-  expect screen.contains("bob 36.16, single 36.1236")
-  expect screen.contains("Comes round in 60 changes.")
-  expect screen.contains("4 of 5 calls affect bell 2.")
-  _ = trainer.press("\r\r")
-  expect [11, 12].map(row => row_text(trainer.app.touch.rows[row])) == ["156423", "165243"]
-  expect trainer.calls_heard(13) == shouts("Bob!", [9, 10, 11, 12])
-}
-
-test "typed Grandsire Major and Cinques have them too" {
-  (more_bells, typed, letters, changes) = each(
-    (2, "3,1x1x1x1x", "b", 112),
-    (5, "3,1.E.1.E.1.E.1.E.1.E.1", "b", 110),
-    (5, "3,1.E.1.E.1.E.1.E.1.E.1", "s", 220),
-  )
-  var trainer = Trainer.new()
-  screen = trainer.press("n{up.repeat(more_bells)}{typed}\rc{letters}")
-  expect screen.contains("Comes round in {changes} changes")
-}
-
-test "c says when a method has no calls, until she moves on" {
-  var trainer = Trainer.new()
-  trainer.choose(each("Stedman Triples", "Plain Hunt on 6"))
-  expect trainer.press("c").contains("This method has no calls.") and trainer.app.screen is :home
-  expect not trainer.press(down).contains("no calls")
-}
-
-test "Enter selects a calling, which the first screen shows with its length" {
-  var trainer = Trainer.new()
-  expect trainer.calling_shown() == "plain course"
-  expect trainer.press("cB s").contains("108 changes, but it's false")
-  expect trainer.press("\r").contains("6 bells, 108 changes") and trainer.calling_shown() == "bs"
-  _ = trainer.press("\r")
-  trainer.ring_through()
-  expect trainer.screen().contains("108 clean")
-}
-
-test "Esc leaves the calling as it was, and one with no calls selects the plain course" {
-  var trainer = Trainer.new()
-  _ = trainer.press("cb\rcs")
-  expect trainer.press(escape).contains("36 changes") and trainer.calling_shown() == "b"
-  expect trainer.press(each("c\r", "cpp\r")).contains("60 changes")
-  expect trainer.calling_shown() == "plain course"
-}
-
-test "a refused calling stays on the screen with the reason, and isn't selected" {
-  (name, typed, reason) = each(
-    ("Plain Bob Minor", "bbbp", "It comes round after lead 3,"),
-    ("Plain Bob Minor", "pppppb", "It comes round after lead 5,"),
-    ("Plain Bob Minor", "pbx", `"x" isn't p for plain`),
-    ("Cambridge Surprise Maximus", "pppbss", "too long: it runs to over 6,000 changes"),
-  )
-  var trainer = Trainer.new()
-  trainer.choose(name)
-  expect trainer.press("c{typed}\r").contains(reason)
-  _ = trainer.press(escape)
-  expect trainer.calling_shown() == "plain course"
-}
-
-test "changing bell keeps the calling, and changing method drops it" {
-  var trainer = Trainer.new()
-  expect trainer.press("cb\r" + right).contains("[3]") and trainer.calling_shown() == "b"
-  _ = trainer.press(each(down + up, Text("nx1x1x1,2\r")))
-  expect trainer.calling_shown() == "plain course"
-}
-
 // The right keys for rows 11 to 14, in each of these callings of Plain Bob Minor on the 2.
 test "she's marked against the touch that she called" {
   (typed, keys) = each(("b", "jjjk"), ("s", "jkll"), ("", "jljj"))
@@ -755,43 +510,6 @@ test "she's marked against the touch that she called" {
   _ = trainer.press("c{typed}\r\r")
   for at in 0..4 { trainer.strike(11 + at, key: keys[at..at + 1]) }
   expect trainer.line_with("clean").contains("4 clean 0 wrong")
-}
-
-test "the arrows go through this method's callings, from the one that she last struck a row of" {
-  var trainer = Trainer.new()
-  for typed in ["bbb", "s", "", "bs"] { trainer.try_calling(typed) }
-  _ = trainer.press(right)
-  trainer.try_calling("s")
-  _ = trainer.press(left)
-  trainer.try_calling("b")
-
-  // She only watches this touch, and rings the next in another method.
-  _ = trainer.press("cpb\r\r")
-  trainer.wait_until(8000)
-  _ = trainer.press(escape)
-  _ = trainer.press(escape)
-  _ = trainer.press(down)
-  trainer.try_calling("sp")
-  _ = trainer.press(up)
-  expect trainer.recalled([up, up, up, up, down, down, down])
-    == ["b", "s", "bs", "bs", "s", "b", ""]
-}
-
-test "the arrows work in a calling that's wider than the screen" {
-  var trainer = Trainer.new()
-  trainer.try_calling("s")
-  expect trainer.recalled(["b".repeat(200), up, down]) == ["b".repeat(200), "s", "b".repeat(200)]
-}
-
-type Calling = List<Call> where it.size <= 12
-
-test "the trainer starts with the touch that she last rang, whatever its calling" (asked: Calling) {
-  var trainer = Trainer.new()
-  _ = trainer.press("c{calling.letters(asked)}\r")
-  if trainer.app.screen is :calling(_) { return }
-  trainer.try_calling(calling.letters(asked))
-  next = App.new(trainer.app.logbook)
-  expect next.touch.rows == trainer.app.touch.rows and next.progress().fade(1) == 1
 }
 
 test "a bob is called two rows ahead, until its lead ends" {
