@@ -1,6 +1,5 @@
 // Chooses the screen to show. A view runs again after every key or timer, so it changes the state
 // only inside a handler.
-import extra/term_ui as ui
 import ./app { App }
 import ./calling_view
 import ./home_view

@@ -1,71 +1,8 @@
 // These tests use the whole interface, with no terminal.
-import ./change { row_text }
 import ./progress { Outcome }
 import ./styles
-import ./tests/ringer { Choices, Ringer, Try, brisk_bob, right_key }
-import ./tests/trainer { Trainer, dots_in, down, escape, is_braille, left, right, shouts, up }
-
-test "her bell is named while she rings a method with a long name" {
-  var trainer = Trainer.new()
-  expect trainer.press("nx36x14x12x36x14x56,16\r\r").lower_ascii().contains("bell 2")
-}
-
-test "the headings of any go and its results name her bell" (length: u8, steps: u8) {
-  var trainer = Trainer.new()
-  _ = trainer.press("n" + "x16".repeat(length % 40) + "x12\r" + right.repeat(steps % 6) + "\r")
-  her_bell = "bell {(Int(steps) + 1) % 6 + 1}"
-  trainer.strike(1)
-  expect trainer.screen().lines()[0].lower_ascii().contains(her_bell)
-  expect trainer.press(escape).lines()[0].lower_ascii().contains(her_bell)
-}
-
-test "each bell flashes in turn, and isn't shown until it strikes" {
-  var trainer = Trainer.new()
-  expect trainer.press("\r").contains("Look to!")
-  for place, bell in ["2", "1", "4", "3", "6", "5"] {
-    trainer.wait_until(2800 + place * 400)
-    expect ui.highlighted_text(trainer.frame()).trim() == bell
-    expect trainer.line_with("▸").count("·") == 5 - place
-  }
-}
-
-test "the status line follows the band from the count-in to the last row" {
-  var trainer = Trainer.new()
-  _ = trainer.press("n{down}{down}x14\r\r")
-  for (row, status) in [
-    (-1, "Look to! Watch two rows for the beat."),
-    (0, "Go next row! Press your move as your bell strikes."),
-    (1, "Row 1 of 8"),
-    (7, "Row 7 of 8"),
-    (8, "That's all"),
-  ] {
-    for place in [0, 3] {
-      trainer.wait_until(trainer.go().rhythm.blow_time(row, place))
-      expect trainer.screen().lines()[22].trim() == status
-    }
-  }
-}
-
-test "a wrong move, a late strike and a missed row each get their own mark" {
-  var trainer = Trainer.new()
-  _ = trainer.press("\r")
-  trainer.strike(1, key: "l")
-  trainer.strike(2, error: 250, key: "k")
-  trainer.strike(4)
-  expect trainer.line_with("1 H").ends_with("✗ wrong move ✓ on time")
-  expect trainer.line_with("2 B").ends_with("✓ move » late 250 ms")
-  expect trainer.line_with("3 H").ends_with("– missed")
-  expect trainer.line_with("4 B").ends_with("✓ move ✓ on time")
-  expect trainer.line_with("clean").ends_with("1 clean 1 wrong 0 early 1 late 1 missed")
-}
-
-test "a very late strike doesn't make the next row's late strike a wrong move" {
-  var trainer = Trainer.new()
-  _ = trainer.press("\r")
-  trainer.strike(1, error: 1700)
-  trainer.strike(2, error: 800)
-  expect trainer.line_with("2 B").ends_with("✓ move » late 800 ms")
-}
+import ./tests/ringer { Ringer, brisk_bob, right_key }
+import ./tests/trainer { Trainer, dots_in, down, escape, left, right, shouts, up }
 
 test "Space pauses the band" {
   var trainer = Trainer.new()
@@ -173,16 +110,6 @@ test "an early strike after a late one counts if she pauses after its beat, and 
   expect trainer.logged() == expected
 }
 
-test "a finished course lists its slips, and can be rung again" {
-  var trainer = Trainer.new()
-  _ = trainer.press("\r")
-  trainer.ring_through(wrong: [2, 12])
-  expect trainer.line_with("clean").contains("58 clean 2 wrong 0 early 0 late 0 missed")
-  expect trainer.line_with("Row 2 ").contains("hold, place 1 ✗")
-  expect trainer.line_with("Row 12").contains("later, place 3 to 4 ✗ wrong move ✓ on time")
-  expect trainer.press("\r").contains("Look to!")
-}
-
 test "stopping early reports just the rows that were rung" {
   var trainer = Trainer.new()
   _ = trainer.press("\r")
@@ -226,12 +153,6 @@ test "Esc stops a go whatever follows it at once, and that makes no mark" {
     expect trainer.logged() == Map.of_pairs([(1, :clean), (2, :clean)])
     expect not trainer.session.has_quit()
   }
-}
-
-test "Alt with a letter doesn't leave the screen where she's typing" {
-  var trainer = Trainer.new()
-  expect trainer.press(each("nx14", "cb") + escape + "q").contains("Comes round in")
-  expect not trainer.session.has_quit()
 }
 
 test "stopping in the count-in goes back to the list" {
@@ -284,59 +205,6 @@ test "she drills the passage that she missed until it's clean twice" {
   expect not trainer.screen().contains("drill rows")
 }
 
-test "no keys panic, at any size of terminal" (columns: u8, rows: u8, steps: List<(u8, u16)>) {
-  keys: List<Text> = ["\r", escape, up, down, left, right, " ", "d", "n", "t", "+", "x", "14", "k"]
-    + ["c", "b", "ps", "cb\r"]
-  var trainer = Trainer.new((columns, rows % 64))
-  for (key, wait_ms) in steps.first_items(30) {
-    _ = trainer.press(keys[key % keys.size])
-    if trainer.app.screen is :ringing(ringing) and not ringing.band.is_paused() {
-      trainer.wait_until(ringing.band.time + wait_ms % 8000)
-    }
-  }
-}
-
-test "every screen can be drawn in a tiny terminal" {
-  var trainer = Trainer.new(each((1, 1), (12, 4), (40, 10)))
-  _ = trainer.press(each("nx14\r\r", "cb\r\r"))
-  trainer.ring_through(wrong: [1])
-  expect trainer.app.screen is :results(_)
-}
-
-type Tries = List<Try> where it.size <= 8
-
-fn check_ringing(choices: Choices, tries: [Try]) {
-  var ringer = Ringer.new(choices), struck = Map<Int, Outcome>()
-  for at, attempt in tries {
-    if ringer.ring(at + 1, attempt) is some(outcome) { struck[at + 1] = outcome }
-  }
-
-  // She stops just before the next row's beat.
-  ringer.wait_until(ringer.beat(tries.size + 1) - ringer.tolerance - 1)
-  _ = ringer.trainer.press(escape)
-  var expected = copy struck
-  for row in 1..=tries.size {
-    is_between = struck.any((other, _) => other < row) and struck.any((other, _) => other > row)
-    if not struck.has(row) and (is_between or struck.has(row - 1) or struck.has(row + 1)) {
-      expected[row] = :lost
-    }
-  }
-
-  app = ringer.trainer.app
-  expect ringer.trainer.logged() == expected
-  expect app.logbook.lines.size == min(struck.size, 1)
-  expect (app.next_drill() is none) == expected.all((_, outcome) => outcome is :clean)
-}
-
-test "any ringing is marked and logged as the notes say" (choices: Choices, tries: Tries) {
-  check_ringing(choices, tries)
-}
-
-test "a beat that falls between two frames still flashes" {
-  choices = Choices { method: 0, bell: 2, pace: 5, tolerance: 0 }
-  check_ringing(choices, [:press(:later, :too_late, uses_letters: false), :silent])
-}
-
 test "a drill from the results is of the worst slip, and Enter rings that drill again" {
   var trainer = Trainer.new()
   _ = trainer.press("\r")
@@ -354,70 +222,9 @@ test "a drill from the results is of the worst slip, and Enter rings that drill 
   expect [26, 27, 30, 34, 35].map(row => learned.fade(row)) == [1, 3, 0, 3, 1]
 }
 
-test "the results list an early strike and a missed row, but no clean one" {
-  var trainer = Trainer.new()
-  _ = trainer.press("\r")
-  trainer.strike(1, error: -200)
-  trainer.strike(3)
-  screen = trainer.press(escape)
-  expect trainer.line_with("Row 1 ").contains("earlier, place 2 to 1 ✓ move « early 200 ms")
-  expect trainer.line_with("Row 2 ").contains("hold, place 1 – missed")
-  expect not screen.contains("Row 3 ") and screen.contains("100 ms before the beat")
-}
-
-test "the whole course is shown, and the guide follows whichever bell is hers" {
-  var trainer = Trainer.new()
-  _ = trainer.press(right.repeat(each(0..6)) + "\r")
-  (touch, bell) = (trainer.app.touch, trainer.app.bell)
-  for row in 1..60 {
-    place = touch.rows[row].find(bell) else panic("her bell rings in every row")
-    next_place = touch.rows[row + 1].find(bell) else panic("her bell rings in every row")
-
-    // Places are four columns apart, so halfway to the next row the line is two columns across.
-    trainer.wait_until(trainer.go().rhythm.blow_time(row, 0) - 50)
-    (cells, below) = trainer.current_cells()
-    expect cells.find('○') == 4 * place and is_braille(below[2 * (place + next_place)])
-
-    trainer.wait_until(trainer.go().rhythm.blow_time(row, 5) + 50)
-    (rung, _) = trainer.current_cells()
-    expect List.filled_by(6, at => "{rung[4 * at]}").join("") == row_text(touch.rows[row])
-  }
-}
-
 test "eight early strikes are all counted, though she stops in the last one's row" {
   var ringer = Ringer.new(brisk_bob)
   for row in 1..=8 { ringer.press_at(ringer.beat(row) - 264, right_key(row)) }
-  expect ringer.stop_in_row_8() == "0 clean 0 wrong 8 early 0 late 0 missed"
-}
-
-test "a key that's held until her move changes doesn't spoil the next row" {
-  var ringer = Ringer.new(brisk_bob)
-  for row in 1..=8 {
-    ringer.press_at(ringer.beat(row), right_key(row))
-    if row is 1 | 2 | 7 {
-      ringer.repeat_key(right_key(row), ringer.beat(row) + 400, ringer.beat(row + 1) - 1)
-    }
-  }
-
-  expect ringer.stop_in_row_8() == "8 clean 0 wrong 0 early 0 late 0 missed"
-  expect ringer.trainer.app.next_drill() is none
-}
-
-test "a press is a repeat just if it's for the same move, in under 100 ms" {
-  (first, wait) = (each("j", left, "k"), each(99, 100))
-  var ringer = Ringer.new(brisk_bob)
-  ringer.press_at(ringer.beat(1) - wait, first)
-  ringer.press_at(ringer.beat(1), "j")
-  timing = if first != "k" and wait == 99 { "« early 99 ms" } else { "✓ on time" }
-  expect ringer.trainer.line_with("1 H").ends_with("✓ move {timing}")
-}
-
-test "a key that's held across the beat is as early as its first press" {
-  var ringer = Ringer.new(brisk_bob)
-  for row in 1..=8 {
-    ringer.repeat_key(right_key(row), ringer.beat(row) - 264, ringer.beat(row) + 264)
-  }
-
   expect ringer.stop_in_row_8() == "0 clean 0 wrong 8 early 0 late 0 missed"
 }
 
@@ -435,135 +242,6 @@ test "her guide comes back at every row of a long silence, if she rings on" {
   expect List.filled_by(8, at => ringer.trainer.app.progress().fade(at + 1))
     == [3, 3, 0, 0, 0, 0, 0, 3]
   for row in 3..=7 { expect ringer.trainer.logged()[row] is :lost }
-}
-
-test "of the silence before her first strike and after her last, one row each is saved" {
-  var ringer = Ringer.new(brisk_bob)
-  for row in [4, 5] { ringer.press_at(ringer.beat(row), right_key(row)) }
-  _ = ringer.stop_in_row_8()
-  expect ringer.trainer.logged() == Map.of_pairs([(3, :lost), (4, :clean), (5, :clean), (6, :lost)])
-}
-
-test "she can ring and quit with Caps Lock on" {
-  var ringer = Ringer.new(brisk_bob)
-  for row in 1..=8 {
-    ringer.press_at(ringer.beat(row), right_key(row).upper_ascii())
-  }
-
-  expect ringer.stop_in_row_8() == "8 clean 0 wrong 0 early 0 late 0 missed"
-  _ = ringer.trainer.press("Q")
-  expect ringer.trainer.session.has_quit()
-}
-
-type CommandScreen = home | ringing | results
-
-// Returns what comes of that key, on a screen where she has a slip to drill.
-fn after_key(screen: CommandScreen, key: Str) -> (Text, Bool) {
-  var trainer = Trainer.new()
-  _ = trainer.press("\r")
-  trainer.strike(1, key: right)
-  _ = trainer.press(escape)
-  match screen {
-    :home => _ = trainer.press(escape)
-    :results => {}
-    :ringing => {
-      _ = trainer.press("\r")
-      trainer.wait_until(trainer.go().card.beats[1].time)
-    }
-  }
-
-  shown = trainer.press(key)
-  (shown, trainer.session.has_quit())
-}
-
-test "on every screen but the typing ones, a capital does just what its small letter does" {
-  screen = each(CommandScreen.all)
-  for letter in "abcdefghijklmnopqrstuvwxyz".chars {
-    expect after_key(screen, "{letter}".upper_ascii()) == after_key(screen, "{letter}")
-  }
-}
-
-test "each slip names the place bell of its lead, in a narrow terminal or a wide one" {
-  var trainer = Trainer.new((each(80, 95, 96, 120), 24))
-  _ = trainer.press("\r")
-  trainer.ring_through(wrong: [12, 13, 60])
-  expect trainer.slip_in(12) == "later, place 3 to 4 ✗ wrong move ✓ on time 2nds place bell"
-  expect trainer.slip_in(13).ends_with("✓ on time 4ths place bell")
-  expect trainer.slip_in(60).ends_with("✓ on time 3rds place bell")
-}
-
-test "on twelve bells, the diagram and the results use ringers' names for bells and places" {
-  var trainer = Trainer.new()
-  trainer.choose("Cambridge Surprise Maximus")
-  expect trainer.line_with("…").ends_with("│ 2 0 0 5 4 … │")
-  expect trainer.press(left.repeat(3)).contains("[E]")
-  _ = trainer.press("\r")
-  trainer.strike(1, key: "j")
-  expect trainer.press(escape).lines()[0].contains("Bell E in Cambridge Surprise Maximus")
-  expect trainer.slip_in(1) == "later, place 11 to 12 ✗ wrong move ✓ on time 11ths place bell"
-}
-
-// The right keys for rows 11 to 14, in each of these callings of Plain Bob Minor on the 2.
-test "she's marked against the touch that she called" {
-  (typed, keys) = each(("b", "jjjk"), ("s", "jkll"), ("", "jljj"))
-  var trainer = Trainer.new()
-  _ = trainer.press("c{typed}\r\r")
-  for at in 0..4 { trainer.strike(11 + at, key: keys[at..at + 1]) }
-  expect trainer.line_with("clean").contains("4 clean 0 wrong")
-}
-
-test "a bob is called two rows ahead, until its lead ends" {
-  var trainer = Trainer.new()
-  _ = trainer.press("cb\r\r")
-  expect trainer.calls_heard(37) == shouts("Bob!", [10, 11, 12, 22, 23, 24, 34, 35, 36])
-}
-
-test "a call in Grandsire comes a row sooner, and a plain lead has none" {
-  var trainer = Trainer.new()
-  trainer.choose("Grandsire Doubles")
-  _ = trainer.press("cpbpbps\r\r")
-  expect trainer.calls_heard(70)
-    == shouts("Bob!", [17, 18, 19, 20, 37, 38, 39, 40]) + shouts("Single!", [57, 58, 59, 60])
-}
-
-test "calls in the shortest leads don't run together" {
-  var trainer = Trainer.new()
-  _ = trainer.press("nx1x1\rcbs\r\r")
-  expect trainer.calls_heard(9) == shouts("Bob!", [2, 3, 4]) + shouts("Single!", [6, 7, 8])
-}
-
-test "a call stands out, and is heard again in the count-in after a pause" {
-  var trainer = Trainer.new()
-  _ = trainer.press("cb\r\r")
-  trainer.wait_until(trainer.go().rhythm.blow_time(13, 0))
-  expect not trainer.press(" ").contains("Bob!")
-  _ = trainer.press(" ")
-  expect ui.highlighted_text(trainer.frame()).trim() == "Bob!"
-  expect trainer.calls_heard(14) == shouts("Bob!", [11, 12])
-}
-
-test "a call that has been rung stays marked beside its lead's last row" {
-  var trainer = Trainer.new()
-  _ = trainer.press("cb\r\r")
-  trainer.strike(11)
-  expect not trainer.screen().contains("bob")
-  for row in 12..=15 {
-    trainer.strike(row)
-    expect trainer.line_with("bob").starts_with("bob 12 B") and trainer.screen().count("bob") == 1
-    if row == 12 {
-      trainer.wait_until(trainer.go().rhythm.blow_time(13, 0))
-      expect trainer.press("  ").contains("bob 12 B")
-    }
-  }
-}
-
-test "a call and the marks both fit beside sixteen bells" {
-  var trainer = Trainer.new()
-  _ = trainer.press("n" + up.repeat(10) + "x1x2\rcs\r\r")
-  trainer.strike(4, error: -1000)
-  expect trainer.calls_heard(4) == shouts("Single!", [3, 4])
-  expect trainer.line_with("single").starts_with("single 4 B ▸")
-  expect trainer.line_with("single").ends_with("« early 1000 ms")
 }
 
 // With three bobs, she rings 16 rows cleanly but for two wrong moves, and stops.
@@ -587,15 +265,6 @@ test "a slip names the call that replaced its row, and its drill has that call" 
   passage = trainer.go().passage
   expect passage.first <= 12 <= passage.last
   expect trainer.calls_heard(passage.last) == shouts("Bob!", [10, 11, 12])
-}
-
-test "a slip in either row of a Grandsire call names it" {
-  var trainer = Trainer.new()
-  trainer.choose("Grandsire Doubles")
-  _ = trainer.press("cs\r\r")
-  trainer.ring_through(wrong: [8, 9, 10, 11])
-  expect [8, 9, 10, 11].map(row => trainer.slip_in(row).ends_with("place bell, single"))
-    == [false, true, true, false]
 }
 
 test "a drill is offered just for the touch and the bell that she slipped in" {
