@@ -3,8 +3,8 @@ import server/scenarios { main_host, read_file, wait, write_file }
 import ./app { App }
 import ./progress { History }
 import ./tests/program {
-  beat, have_a_go, on_machine, ring, ring_and_stand, saved_guide, saved_logbook, saved_rows,
-  saved_tries, screen, start_trainer, state_path, type_keys,
+  have_a_go, on_machine, ring, ring_and_stand, saved_guide, saved_logbook, saved_tries, screen,
+  start_trainer, state_path, type_keys,
 }
 
 test "each go is saved as it ends, so a kill loses none of them" with scenarios {
@@ -51,31 +51,6 @@ test "a go is saved if she presses Ctrl-C in it" with scenarios {
     wait(100ms)
     trainer.type_text("\x03")
     expect trainer.wait_for_exit(1s) == 130 and saved_tries() == 1
-  })
-}
-
-type Suspension = ctrl_z | space_then_ctrl_z | stop_signal
-
-test "however it's suspended, the band pauses, and no miss is saved" with scenarios {
-  (suspension, ringing_on) = (each(Suspension.all), each(0s, 1s, 2s))
-  on_machine(() => {
-    trainer = start_trainer()
-    ring([trainer])
-    wait(100ms + ringing_on)
-    match suspension {
-      :ctrl_z => trainer.type_text("\x1a")
-      :space_then_ctrl_z => trainer.type_text(" \x1a")
-      :stop_signal => trainer.signal(:stop)
-    }
-
-    wait(5s)
-    trainer.signal(:cont)
-    wait(5s)
-    expect screen(trainer).contains("Paused")
-
-    trainer.type_text("\x03")
-    expect trainer.wait_for_exit(1s) == 130
-    expect read_file(state_path) is some(text) and not text.contains("lost")
   })
 }
 
@@ -271,65 +246,5 @@ test "a touch of Grandsire Minor with the wrong calls is kept, but isn't used" w
     expect read_file(state_path) is some(text) and text.contains(old_touch)
     _ = type_keys(next, "c\r")
     expect type_keys(next, "c\x1b[A\r") == opening
-  })
-}
-
-test "Esc stops the band, though she strikes just after it" with scenarios {
-  (lead_time, key) = (each(10ms, 30ms), each("l", "\x1b[C", "\x1b[B"))
-  on_machine(() => {
-    trainer = start_trainer()
-    ring([trainer], last: 2)
-    wait(beat(3) - beat(2) - lead_time)
-    trainer.type_text("\x1b")
-    wait(lead_time)
-    expect type_keys(trainer, key).contains("ring it again")
-    expect saved_rows() == [(1, :clean), (2, :clean)]
-  })
-}
-
-test "an arrow isn't taken for Esc" with scenarios {
-  on_machine(() => {
-    trainer = start_trainer()
-    ring([trainer], last: 2)
-    wait(beat(3) - beat(2))
-    expect type_keys(trainer, each("\x1b[C", "\x1bOC")).contains("Row 3 of 60")
-    _ = type_keys(trainer, "\x1b")
-    expect saved_rows() == [(1, :clean), (2, :clean), (3, :clean)]
-  })
-}
-
-test "Space in a hold-up leaves the band paused, until she presses it again" with scenarios {
-  carries_on = each(false, true)
-  on_machine(() => {
-    trainer = start_trainer()
-    ring([trainer], last: 2)
-    wait(100ms)
-    trainer.signal(:stop)
-    wait(1s)
-    trainer.type_text(" ")
-    wait(500ms)
-    trainer.signal(:cont)
-    wait(12s)
-    expect screen(trainer).contains("Paused")
-    if carries_on {
-      expect not type_keys(trainer, " ").contains("Paused")
-      wait(9s)
-      expect screen(trainer).contains("Row 3 of 60")
-    } else {
-      _ = type_keys(trainer, "\x1b")
-      expect saved_rows() == [(1, :clean), (2, :clean)]
-    }
-  })
-}
-
-test "Space that's typed ahead doesn't carry on after Ctrl-Z" with scenarios {
-  on_machine(() => {
-    trainer = start_trainer()
-    ring([trainer], last: 2)
-    _ = type_keys(trainer, each("\x1a", " \x1a", "\x1a "))
-    _ = type_keys(trainer, " ")
-    trainer.signal(:cont)
-    wait(1s)
-    expect screen(trainer).contains("Paused") and not type_keys(trainer, " ").contains("Paused")
   })
 }

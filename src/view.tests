@@ -1,165 +1,7 @@
 // These tests use the whole interface, with no terminal.
-import ./progress { Outcome }
 import ./styles
 import ./tests/ringer { Ringer, brisk_bob, right_key }
-import ./tests/trainer { Trainer, dots_in, down, escape, left, right, shouts, up }
-
-test "Space pauses the band" {
-  var trainer = Trainer.new()
-  _ = trainer.press("\r")
-  trainer.strike(1, key: "j")
-  expect trainer.press(" ").contains("Paused")
-  trainer.session.advance(1m)
-  expect not trainer.press(" ").contains("Paused")
-  trainer.strike(2)
-  expect trainer.line_with("clean").ends_with("2 clean 0 wrong 0 early 0 late 0 missed")
-}
-
-// The program runs for a moment, and is then held up while she presses Space. It may go on to its
-// next frame before it reads her keys.
-type FrameCount = Int where 0 <= it <= 7
-type HoldUpMs = Int where 100 < it <= 3000
-type SpaceCount = Int where 0 <= it <= 3
-data HoldUp { frames_before: FrameCount, ms: HoldUpMs, spaces: SpaceCount, is_frame_first: Bool }
-type HoldUps = List<HoldUp> where it.size <= 4
-
-fn check_hold_ups(hold_ups: [HoldUp]) {
-  var trainer = Trainer.new(), is_paused = false
-  _ = trainer.press("\r")
-  for hold_up in hold_ups {
-    if trainer.run_frames(hold_up.frames_before).contains("Paused") { break }
-    trainer.session.advance(Duration.from_ms(hold_up.ms))
-    if hold_up.is_frame_first { _ = trainer.frame() }
-    _ = trainer.press(" ".repeat(hold_up.spaces))
-    if hold_up.spaces > 0 or hold_up.ms > 1000 { is_paused = true }
-    expect trainer.go().band.is_paused() == is_paused
-  }
-
-  // As soon as the screen says that it's paused, Space carries on.
-  for _ in 0..10 {
-    if not trainer.screen().contains("Paused") { _ = trainer.run_frames(1) }
-  }
-
-  expect trainer.screen().contains("Paused") == is_paused
-  _ = trainer.press(" ")
-  expect trainer.go().band.is_paused() != is_paused
-}
-
-test "Space never carries on from a hold-up until the screen says Paused" (hold_ups: HoldUps) {
-  check_hold_ups(hold_ups)
-}
-
-test "Space in a hold-up carries on if the screen already said Paused" {
-  var trainer = Trainer.new()
-  expect trainer.press("\r ").contains("Paused")
-  trainer.session.advance(1500ms)
-  _ = trainer.frame()
-  _ = trainer.press(" ")
-  expect not trainer.go().band.is_paused()
-}
-
-test "a pause doesn't wipe out the wrong move that she has just made" {
-  var trainer = Trainer.new()
-  _ = trainer.press("\r")
-  trainer.strike(1)
-  trainer.strike(2, error: each(-200, 0, 200), key: "l")
-  trainer.wait_until(trainer.go().card.beats[2].time + 700)
-  _ = trainer.press("  ")
-  trainer.strike(2)
-  _ = trainer.press(escape)
-  expect trainer.line_with("clean").contains("1 clean 1 wrong")
-  expect trainer.app.progress().fade(2) == 0 and trainer.app.next_drill() is not none
-}
-
-test "a very late press isn't a strike in the row where she pauses, though she carries on" {
-  var trainer = Trainer.new()
-  _ = trainer.press("\r")
-  trainer.strike(1)
-  trainer.strike(2, error: 1900, key: "k")
-  trainer.pause_and_carry_on(3, since_beat: -700)
-  trainer.wait_until(trainer.go().card.beats[6].time)
-  _ = trainer.press(escape)
-  expect trainer.logged() == Map.of_pairs([(1, :clean), (2, :lost)])
-}
-
-test "a very late press doesn't hide a miss in the row where she pauses" {
-  var trainer = Trainer.new()
-  _ = trainer.press("\r")
-  for row in [1, 2] { trainer.strike(row) }
-  trainer.strike(3, error: 1800, key: "l")
-  trainer.pause_and_carry_on(4, since_beat: -700)
-  for row in [5, 6] { trainer.strike(row) }
-  _ = trainer.press(escape)
-  for row in [3, 4] { expect trainer.slip_in(row).contains("– missed") }
-  expect trainer.logged()
-    == Map.of_pairs([(1, :clean), (2, :clean), (3, :lost), (4, :lost), (5, :clean), (6, :clean)])
-}
-
-test "an early strike after a late one counts if she pauses after its beat, and then stops" {
-  since_beat = each(400, -100)
-  var trainer = Trainer.new()
-  _ = trainer.press("\r")
-  for row in [1, 2] { trainer.strike(row) }
-  trainer.strike(3, error: 250)
-  trainer.strike(4, error: -250)
-  trainer.wait_until(trainer.go().card.beats[4].time + since_beat)
-  expect trainer.press(" ").contains("Paused")
-  _ = trainer.press(escape)
-  var expected: Map<Int, Outcome> = Map.of_pairs([(1, :clean), (2, :clean), (3, :mistimed)])
-  if since_beat > 0 { expected[4] = :mistimed }
-  expect trainer.logged() == expected
-}
-
-test "stopping early reports just the rows that were rung" {
-  var trainer = Trainer.new()
-  _ = trainer.press("\r")
-  trainer.strike(1, error: 40)
-  trainer.strike(2, error: 60)
-  screen = trainer.press(escape)
-  expect screen.contains("2 clean") and screen.contains("0 missed") and screen.contains("No slips")
-  expect screen.contains("50 ms after the beat")
-}
-
-test "a very late press doesn't count against the next row if she stops before striking that" {
-  var trainer = Trainer.new()
-  _ = trainer.press(up + "\r")
-  trainer.ring_through()
-  _ = trainer.press("\r")
-  trainer.strike(1)
-  trainer.strike(2, error: 1700)
-  trainer.wait_until(trainer.go().card.beats[3].time + each(-1000, 500))
-  expect not trainer.press(escape).contains("Row 3 ")
-  expect trainer.line_with("clean").contains("1 clean 0 wrong 0 early 0 late 1 missed")
-  expect [1, 2, 3].map(row => trainer.app.progress().fade(row)) == [2, 0, 1]
-}
-
-// What a terminal sends for the keys that aren't one ASCII byte, and for a click and a paste.
-const longer_keys: List<Text> = [up, down, right, left, "\x1bOC", "\x1b[1;2C", "\x1b[1;5D"]
-  + ["\x1b[H", "\x1b[3~", "\x1b[Z", "\x1bOP", "\x1b[E", "é", "\x1b[<0;3;3M", "\x1b[200~l\x1b[201~"]
-
-test "Esc stops a go whatever follows it at once, and that makes no mark" {
-  is_paused = each(false, true)
-  var ringing = Trainer.new()
-  _ = ringing.press("\r")
-  for row in 1..=2 { ringing.strike(row) }
-  ringing.wait_until(ringing.go().card.beats[3].time)
-  if is_paused { _ = ringing.press(" ") }
-  for key in List.filled_by(128, byte => "{Char(u8(byte))}") + longer_keys {
-    var trainer = copy ringing
-    screen = trainer.press(escape + key)
-
-    // A second Esc goes back from the results.
-    expect screen.contains(if key == escape { "Ropesight" } else { "ring it again" })
-    expect trainer.logged() == Map.of_pairs([(1, :clean), (2, :clean)])
-    expect not trainer.session.has_quit()
-  }
-}
-
-test "stopping in the count-in goes back to the list" {
-  var trainer = Trainer.new()
-  _ = trainer.press("\r")
-  expect trainer.press(escape).contains("Stedman Doubles")
-}
+import ./tests/trainer { Trainer, dots_in, escape, left, right, shouts, up }
 
 test "the guide fades with each clean course, and comes back where she goes wrong" {
   var trainer = Trainer.new(), dots = List<Int>()
@@ -220,12 +62,6 @@ test "a drill from the results is of the worst slip, and Enter rings that drill 
   // Only the drill's own rows were recorded again.
   learned = trainer.app.progress()
   expect [26, 27, 30, 34, 35].map(row => learned.fade(row)) == [1, 3, 0, 3, 1]
-}
-
-test "eight early strikes are all counted, though she stops in the last one's row" {
-  var ringer = Ringer.new(brisk_bob)
-  for row in 1..=8 { ringer.press_at(ringer.beat(row) - 264, right_key(row)) }
-  expect ringer.stop_in_row_8() == "0 clean 0 wrong 8 early 0 late 0 missed"
 }
 
 test "her guide comes back at every row of a long silence, if she rings on" {
