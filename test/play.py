@@ -15,6 +15,7 @@ import termios
 import time
 
 ROWS, COLUMNS = 30, 100
+UP, DOWN = "\x1b[A", "\x1b[B"
 PIECE = re.compile(r"\x1b\[([0-?]*)[ -/]*([@-~])|[^\x1b]|\x1b[^\[]")
 
 
@@ -84,6 +85,15 @@ class Trainer:
             if select.select([self.keyboard], [], [], 0.1)[0]:
                 self.screen.play(os.read(self.keyboard, 65536))
 
+    def strike_row_1_and_stop(self, change_count):
+        """Starts a go in which her first move is earlier, and ends at its results."""
+        self.type("\r")
+        self.wait_for(f"Row 1 of {change_count}")
+        self.type("j")
+        self.wait_for("✓ move")
+        self.type("\x1b")
+        self.wait_for("ring it again")
+
     def quit(self):
         self.type("q")
         try:
@@ -94,8 +104,20 @@ class Trainer:
         assert self.process.wait() == 0
 
 
-with tempfile.TemporaryDirectory() as folder:
-    # A wrong move is saved when the touch ends, even if the program is then killed.
+def pasted(text):
+    return f"\x1b[200~{text}\x1b[201~"
+
+
+def logbook_path(folder):
+    return f"{folder}/ropesight/logbook.json"
+
+
+def read_saved(folder):
+    with open(logbook_path(folder)) as file:
+        return json.load(file)
+
+
+def a_wrong_move_is_saved_before_a_kill(folder):
     with Trainer(folder) as trainer:
         trainer.type("\r")
         trainer.wait_for("Row 1 of 60")
@@ -103,17 +125,17 @@ with tempfile.TemporaryDirectory() as folder:
         trainer.wait_for("wrong move")
         trainer.type("\x1b")
         trainer.wait_for("drill rows 1 to 8")
-        path, deadline = f"{folder}/ropesight/logbook.json", time.monotonic() + 30
-        while not os.path.exists(path):
+        deadline = time.monotonic() + 30
+        while not os.path.exists(logbook_path(folder)):
             assert time.monotonic() < deadline, "nothing was saved"
             time.sleep(0.05)
 
-    with open(path) as file:
-        [(line, progress)] = json.load(file)["logbook"]["lines"]
+    [(line, progress)] = read_saved(folder)["logbook"]["lines"]
     assert line == {"stage": 6, "notation": "x16x16x16x16x16x12", "bell": 1}, line
     assert progress["rows"][0] == [1, {"latest": "lost", "fade": 0}], progress
 
-    # A touch is saved as far as it went if her terminal's window is closed.
+
+def a_drill_is_saved_when_her_terminal_is_closed(folder):
     with Trainer(folder) as trainer:
         trainer.type("d")
         trainer.wait_for("Drilling rows 1 to 8")
@@ -123,15 +145,14 @@ with tempfile.TemporaryDirectory() as folder:
         trainer.process.send_signal(signal.SIGHUP)
         trainer.process.wait(30)
 
-    with open(path) as file:
-        [(line, progress)] = json.load(file)["logbook"]["lines"]
+    [(_, progress)] = read_saved(folder)["logbook"]["lines"]
     assert progress["rows"][0] == [1, {"latest": "lost", "previous": "lost", "fade": 0}], progress
 
+
+def space_carries_on_only_after_a_hold_up(folder):
     with Trainer(folder) as trainer:
         trainer.type("d")
         trainer.wait_for("Drilling rows 1 to 8")
-
-        # Space doesn't carry on if she presses it while the program is held up, but then it does.
         for keys in [" ", "  "]:
             trainer.process.send_signal(signal.SIGSTOP)
             time.sleep(1)
@@ -146,43 +167,39 @@ with tempfile.TemporaryDirectory() as folder:
         trainer.type("\x1b")
         trainer.wait_for("Ropesight")
 
-        # This course has the most leads that 16 bells allow, and is far longer than any peal.
-        notation = "9.450." + "9D.1450." * 500
-        trainer.type("n" + "\x1b[A" * 10 + "\x1b[200~" + notation + "\x1b[201~")
+
+def the_largest_course_can_be_rung(folder):
+    """It has the most leads that 16 bells allow, and is far longer than any peal."""
+    with Trainer(folder) as trainer:
+        trainer.type("n" + UP * 10 + pasted("9.450." + "9D.1450." * 500))
         trainer.wait_for("Comes round in 140,280 changes")
         trainer.wait_for("In full   9D.1450.9D.1450.")
-        trainer.type("\r" + "+" * 10 + "\r")
-        trainer.wait_for("Row 1 of 140280")
-        trainer.type("j")
-        trainer.wait_for("✓ move")
-        trainer.type("\x1b")
-        trainer.wait_for("ring it again")
+        trainer.type("\r" + "+" * 10)
+        trainer.strike_row_1_and_stop(140280)
         trainer.quit()
 
+
+def the_longest_touch_can_be_rung(folder):
+    """Three bobbed leads of this method make the longest touch that's allowed."""
     with Trainer(folder) as trainer:
-        # Three bobbed leads of this method make the longest touch that's allowed.
-        trainer.type("n" + "\x1b[B" * 10 + "\x1b[200~" + "xx" * 994 + "x16x16x16x16x16x12\x1b[201~")
+        trainer.type("n" + DOWN * 10 + pasted("xx" * 994 + "x16x16x16x16x16x12"))
         trainer.wait_for("Comes round in 10,000 changes")
         trainer.type("\rcs")
         trainer.wait_for("over 6,000 changes")
         trainer.type("\x7fb")
         trainer.wait_for("Comes round in 6,000 changes")
-        trainer.type("\r\r")
-        trainer.wait_for("Row 1 of 6000")
-        trainer.type("j")
-        trainer.wait_for("✓ move")
-        trainer.type("\x1b")
-        trainer.wait_for("ring it again")
+        trainer.type("\r")
+        trainer.strike_row_1_and_stop(6000)
         trainer.quit()
 
-    # Once she knows all of that plain course, the touch has its guide just at its three bobs, and
-    # in the row that she has tried.
-    with open(path) as file:
-        saved = json.load(file)
+
+def the_longest_touch_takes_its_guide_from_the_plain_course(folder):
+    """Once she knows all of that, it has its guide just at its bobs and the row that she tried."""
+    saved = read_saved(folder)
     plain_course = {key: saved["logbook"]["last_line"][key] for key in ("stage", "notation", "bell")}
     known = [[row, {"latest": "clean", "previous": "clean", "fade": 3}] for row in range(1, 10_001)]
     saved["logbook"]["lines"].append([plain_course, {"rows": known}])
-    with open(path, "w") as file:
+    with open(logbook_path(folder), "w") as file:
         json.dump(saved, file)
 
     with Trainer(folder) as trainer:
@@ -196,7 +213,26 @@ with tempfile.TemporaryDirectory() as folder:
         trainer.type("\x1b")
         trainer.wait_for("99% faded")
 
-        # A call comes up in real time, and is marked once it has been rung.
+
+def a_call_is_made_in_time_and_then_marked(folder):
+    with Trainer(folder) as trainer:
         trainer.type("nx1x1\rcb\r\r")
         trainer.wait_for("Bob!")
         trainer.wait_for("bob 4 B")
+
+
+# The stories share one logbook, so each starts with the touch, pace and drill that the last left.
+STORIES = [
+    a_wrong_move_is_saved_before_a_kill,
+    a_drill_is_saved_when_her_terminal_is_closed,
+    space_carries_on_only_after_a_hold_up,
+    the_largest_course_can_be_rung,
+    the_longest_touch_can_be_rung,
+    the_longest_touch_takes_its_guide_from_the_plain_course,
+    a_call_is_made_in_time_and_then_marked,
+]
+
+with tempfile.TemporaryDirectory() as state_folder:
+    for story in STORIES:
+        print(story.__name__.replace("_", " "), flush=True)
+        story(state_folder)
