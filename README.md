@@ -1,36 +1,80 @@
 # Ropesight
-A silent, full-screen trainer for change ringing. You steer one bell through a method, row by row
-and on the beat, and then drill the passages that you miss.
+Ropesight is a silent trainer for change ringing, for rehearsing a method between practice nights.
+You steer one bell through the method from the keyboard, row by row and on the beat, and then drill
+the passages that you miss. A guide line shows the way, and fades as you learn it.
+
+It fills a terminal of about 80 by 24 or more, whose font needs Braille patterns. To start it, run:
 
     stet build
     tmp/main
 
-It needs a terminal of about 80 by 24 or more, with a font that has Braille patterns.
+On this page, a *touch* is a method with a calling, and the plain course is the touch that has no
+calls. A *go* is one time that you ring a touch, or a passage of it.
 
-## Ringing
-Pick a method with ↑ ↓ and a bell with ← →, and press Enter. The band rings two rows to set the
-beat. Then, **at the moment that your bell should strike** in each row, press the move that took it
-there: ← or `j` for earlier, ↓ or `k` to hold your place, → or `l` for later. Space pauses, and Esc
-stops. So does Alt with any key, since a terminal sends that just like Esc and then the key. Every
-letter that's a command, on any screen, works as a capital too.
+## Ring a first course
+The first time that you start it, Plain Bob Minor and bell 2 are selected.
 
-    1 H    2   1   4   3   6   5  ✓ move        ✓ on time
-           ⡇
-    2 B    2⡀  4   1   6   3   5  ✓ move        » late 221 ms
-            ⠈⠢⡀
-    3 H    4  ⠈2⡀  6   1   5   3  ✗ wrong move  ✓ on time
-                ⠈⠢⡀
-    4 B ▸  4   6  ⠈2⡀  ·   ·   ·
-                    ⠈⠢⡀
-    5 H    ·   ·   ·  ⠈○⡀  ·   ·
+1. Press Enter. The band rings two rows of rounds to set the beat, and each bell flashes as it
+   strikes. The ○ shows where your bell will strike in each row to come.
+2. **At the moment that your bell should strike** in each row, press the move that takes it there:
+   `j` or ← for earlier, `k` or ↓ to hold your place, and `l` or → for later. These are the keys for
+   the whole course:
 
-H and B are handstroke and backstroke. The guide line fades at each row that you ring cleanly, is
-gone after three clean tries, and comes back where you go wrong. That includes every row that you
-miss between two strikes, the one just before your first strike and the one just after your last. So
-if you only mean to leave off, pause or stop promptly.
+       rows  1 to 12   j k l l l l l k j j j l
+       rows 13 to 24   j j j k l l l l l k j l
+       rows 25 to 36   j j j j j k l l l l l j
+       rows 37 to 48   l k j j j j j k l l l j
+       rows 49 to 60   l l l k j j j j j k l k
 
-The band pauses by itself if the program is held up for over a second. Space carries on only once
-the screen says "Paused". Until then, however often you press it during a hold-up, it just pauses.
+3. To have something to drill, strike a quarter of a second late in row 2, and press `k` in row 3.
+   Your move and your timing are marked separately, and H and B are handstroke and backstroke:
+
+       1 H    2   1   4   3   6   5  ✓ move        ✓ on time
+              ⡇
+       2 B    2⡀  4   1   6   3   5  ✓ move        » late 250 ms
+               ⠈⠢⡀
+       3 H    4  ⠈2⡀  6   1   5   3  ✗ wrong move  ✓ on time
+                   ⠈⠢⡀
+       4 B ▸  4   6   2   ·   ·   ·  ✓ move        ✓ on time
+                       ⠈⠢⡀
+       5 H    ·   ·   ·  ⠈○⡀  ·   ·
+
+4. Ring on to the end, or press Esc to stop sooner. If the rest was clean, the whole course's results
+   say `58 clean  1 wrong  0 early  1 late  0 missed`, and list your slips in rows 2 and 3.
+
+## Drill a slip
+1. The results now offer `d drill rows 1 to 8`. Press `d`, wait for two rows, and ring
+   `j k l l l l l k` on the beat.
+2. Press `d` and ring those rows again. The offer has now gone, since a slip is drilled only until
+   you've rung its row cleanly twice running, in a drill or a course.
+3. Press Esc to go back to the first screen, or `q` to quit.
+
+A drill is up to eight rows, and always has your worst kind of slip. The worst is a wrong move or a
+miss at your latest try at a row. Next is one at the try before, then bad timing at your latest try,
+and then bad timing at the try before.
+
+The results name your place bell for each slip, which is your place in the row that its lead started
+from. They name the call too, if one replaced that row.
+
+## The keys
+| On the first screen | |
+|-|-|
+| ↑ ↓ | Pick a method. |
+| ← → | Pick a bell. |
+| Enter | Ring the selected touch. |
+| `d` | Drill your worst recent slips. |
+| `c` | Type a calling, to ring a touch with bobs and singles. |
+| `n` | Type place notation, such as `x16x16x16x16x16x12`, `-16-16-16,12` or, without the outside places, `x1x1x1,2`. ↑ ↓ set the number of bells, from 2 to 16. If places were left out, it's shown in full too, so that you can check that number. |
+| `+` `-` | Ring faster or slower, with 150 to 1000 ms between bells. `=` does the same as `+`. |
+| `t` | Change how near the beat counts as on time. |
+| `q` | Quit. |
+
+Every letter that's a command, on any screen, works as a capital too.
+
+While you ring, Space pauses and Esc stops. Alt with any key stops the band too, since a terminal
+sends that just like Esc and then the key. The band pauses by itself at Ctrl-Z, or if the program is
+held up for over a second. Space carries on only once the screen says "Paused". Until then, however
+often you press it during a hold-up, it just pauses.
 
 A key that you hold down isn't marked again as it repeats: a press is ignored if it comes less than
 100 ms after your last one, and is for the same move. But a keyboard waits longer before its first
@@ -39,27 +83,24 @@ repeat, so that one can't be told from a press, and counts as one.
 A press that's over half a row late can't be told from one for the next row. Its own row is missed,
 and it marks the next if it lands on that beat, or if you ring on without another press there.
 
-| On the first screen | |
-|-|-|
-| `d` | Drill up to eight rows around your worst recent slips |
-| `c` | Type a calling, to ring a touch with bobs and singles |
-| `n` | Type place notation, such as `x16x16x16x16x16x12`, `-16-16-16,12` or, without the outside places, `x1x1x1,2`. ↑ ↓ set the number of bells, from 2 to 16. If places were left out, it's shown in full too, so that you can check that number |
-| `+` `-` | Ring faster or slower: 150 to 1000 ms between bells |
-| `t` | Change how near the beat counts as on time |
-| `q` | Quit |
+## Your guide and your progress
+The guide line fades at each row that you ring cleanly, and is gone after three clean tries. Bad
+timing leaves it as it was, and a wrong move or a miss brings it all back.
 
-Progress is saved after each touch, in `$XDG_STATE_HOME/ropesight/logbook.json`, or else under
+A row with no press is shown as missed. It counts toward your guide and drills if it's between two
+of your strikes, just before your first or just after your last. So watching a course changes
+nothing, and if you only mean to leave off, pause or stop promptly.
+
+Progress is saved after each go, in `$XDG_STATE_HOME/ropesight/logbook.json`, or else under
 `~/.local/state`.
 
-The results name your place bell for each slip, which is your place in the row that its lead started
-from. They name the call too, if one replaced that row.
-
 ## Bobs and singles
-A calling has a letter for each lead: `p` for plain, `b` for bob and `s` for single. Capitals work,
-and spaces are ignored. It repeats, and the touch ends at the first lead end that's rounds, so `b`
-gives three bobbed leads of Plain Bob Minor. As you type, you see the touch's length, whether it's
-false, which bob and single it uses, and how many of its calls affect your bell. ↑ and ↓ go through
-the callings that you've rung in this method, and an empty one is the plain course.
+Press `c` on the first screen to type a calling. It has a letter for each lead: `p` for plain, `b`
+for bob and `s` for single. Capitals work, and spaces are ignored. The calling repeats, and the touch
+ends at the first lead end that's rounds, so `b` gives three bobbed leads of Plain Bob Minor. As you
+type, you see the touch's length, whether it's false, which bob and single it uses, and how many of
+its calls affect your bell. ↑ and ↓ go through the callings that you've rung in this method, and an
+empty one is the plain course.
 
 A call replaces the last change of a lead, or the last two in Grandsire. Outside places are implied.
 
@@ -91,113 +132,61 @@ point of the same place bell. It's whole where a call replaces the row, and for 
 you haven't rung in the plain course. Your first try goes on from there, and after that only the
 touch changes that row. A touch's drills and its diagram's colors come only from your tries in it.
 
+## Limits
+- Typed notation has no limit on its length, and a huge paste can take gigabytes of memory.
+- The program won't start if logbook.json is itself a link to another folder.
+- A logbook that's deleted during a run is written again with just that run's touches.
+- A running copy doesn't show what another has saved until it's started again.
+- A frozen terminal doesn't pause the band.
+- Where a lead is too tall for the diagram, the headings aren't all place bells.
+- Long typed methods can show the same name.
+
 ## What's proved
-None of these proofs rules out a crash or a hang. Here a touch may be a plain course, unless it says
-"with calls".
+These hold for every input, though no proof rules out a crash or a hang. `stet prove --list-claims`
+gives their exact terms.
 
-**Methods and notation**
-- Every touch starts in rounds, has each bell once in each row, and never moves a bell more than one
-  place. Its rows follow its changes in order, up to the first lead end that's rounds. It's called
-  false just when it repeats a row.
-- A method's changes are those that its notation stands for. Notation that can work is never
-  refused, and any other is refused with a reason. To work, it must have each change's places in
-  order, and no `&` or `+`. src/meaning.stet has the full rules, including which outside places are
-  implied.
-- Notation that works with just the places that it names has none implied. A method's progress is
-  saved under a spelling that names them all.
-- Accepting typed notation selects that method, and a touch starts with the selected method and
-  calling, your bell and your pace.
-
-**Calls**
-- A touch has the method's own changes, except at the end of each lead for which its calling has a
-  bob or a single, where it has that call's. Which changes those are, for each method, is only
-  tested.
-- A touch with calls uses all of its calling, and has at most 6,000 changes. In a method that has
-  calls, a calling that gives such a touch is never refused.
-- Accepting a calling selects the touch that was typed, or the plain course if it has no calls. A
-  refused one changes nothing. Changing bell keeps the calling, and selecting a method drops it.
-- The ringing screen is given a call just when it replaces the current row or one of the next two,
-  within the passage that's being rung. Finding the current row and drawing the call are only
-  tested.
-
-**Marking**
-- A row's beat is the blow at which your bell strikes in it, at your pace, and the tolerance is the
-  one that you chose.
-- Each steering key that the ringing screen is given reaches the scorecard, as its own move and at
-  the band's time, unless it comes in a pause, in a count-in or after the passage, or is a repeat.
-  Nothing else makes a mark.
-- The band keeps step with the clock, except in a pause. It pauses by itself if the clock jumps by
-  over a second.
-- Space pauses the band or leaves it paused, unless it's ready to carry on. If the program is held
-  up for over 100 ms while the band is ringing, it isn't ready until it has run for 50 ms without
-  another hold-up. That it's ready then, that the screen says "Paused" just when it is, and that the
-  keys from a hold-up are read in that time, are only tested.
-- A repeat is a press for the same move as the touch's last steering press, less than 100 ms after
-  it, even if that one was a repeat too. It makes no mark and changes none.
-- Whether a move is right depends only on the key, and whether it's early or late only on the time.
-  The same goes for the counts of wrong, early and late rows.
-- Repeats aside, the first press on a row's beat is the one that's marked, whatever was pressed
-  before, and nothing changes that mark afterward. A row stays open until it's too late to strike it
-  on time. A press changes no row but the one whose beat is nearest.
-- After a slip, an early press for the next row never keeps a later one from being marked.
-- In the row where you pause or stop, an early press that follows a slip doesn't count as a strike.
-  Its mark goes as you carry on or stop.
-- Such a press does count if you stop after its beat, with the right move both in that row and in
-  the one before.
-- Carrying on from a pause changes no other mark and makes no row missed. It gives no second try at
-  a row whose beat has gone by, if you struck it.
-- The slips are just the rows that were missed or weren't clean.
-
-**The logbook, drills and the guide**
-- When a touch ends, each row that you struck goes into the logbook once, as what it earned, and so
-  does each missed row that's between two of those or next to one. Nothing else changes the logbook
-  in a run.
-- It goes under that touch's method, calls and bell, and changes no other progress. Two touches
-  share their progress just when they have the same bell, the same changes in a plain lead and the
-  same call in every lead.
-- A drill is at most eight rows of the selected touch and bell, and has a row that you slipped at
-  in one of your last two tries. While there's such a row, a drill is picked.
-- A drill has a row with the first of these that you have: a wrong move or a miss at your latest try
-  at a row, one at the try before, bad timing at your latest try, or bad timing at the try before.
-- A row's guide fades by one step at each clean try, stays at a mistimed one, and is all back after
-  a wrong move or a logged miss. So it's all back at every row that you missed between two strikes.
-- Until you try a row in a touch with calls, it has the guide of a matching row in your plain course
-  on the same bell. A row matches if it's as far into its lead, and has the same move from the same
-  place. If the row with the same number matches, that's the one. Your first try goes on from there.
-- That guide is whole if no row matches, if you haven't tried the one that's used, or if a call
-  replaces your row.
-- Ringing a touch with calls changes no guide in the plain course or in another touch. Once you've
-  tried one of its rows, ringing anything else leaves that row's guide alone.
-- A save keeps the progress that's in the file at that moment, and adds each of this run's touches
-  just once. It fails if it can't read the file as a logbook. Writing the result to disk is only
-  tested. Only a save can change a file.
-- Given a logbook, the trainer starts with the method, calls, bell and pace of its last touch, or
-  with the plain course if that touch had the wrong calls.
-- A saved touch that's known to have the wrong calls gives no guide or drill in any touch. Telling
-  which those are is only tested.
+- **Rows.** Every touch starts in rounds, has each bell once in each row and never moves a bell more
+  than one place. It follows its method and your calling up to the first lead end that's rounds, and
+  is called false just when it repeats a row.
+- **Notation.** You get the method that your notation stands for, as src/meaning.stet defines it.
+  Notation is refused just when it can't work, and always with a reason.
+- **Calls.** In a method that has calls, a calling with a bob or a single is accepted just when its
+  touch uses all of its letters and has at most 6,000 changes. The ringing screen is given each call
+  from two rows before it takes effect, and never one that isn't about to be rung.
+- **Marks.** Your key alone decides whether a move is right, and its time alone whether it's early or
+  late. A keyboard's fast repeats make no mark, nor do presses in a pause or a count-in. Of your other
+  presses, the first on a row's beat is the one that's marked, whatever slips came before.
+- **Pauses.** The band keeps step with the clock unless it's paused. Carrying on keeps every row that
+  counts as struck, and makes no row missed. If the program is held up for over 100 ms while the band
+  is ringing, Space can't carry on until it has run for 50 ms.
+- **Drills.** While you have a recent slip in the selected touch and bell, a drill is picked. It has
+  at most eight rows, and your worst kind of slip. Otherwise there's none.
+- **The guide.** It fades and comes back as this page says. A row that you haven't tried in a touch
+  takes its guide only from the same work in your plain course, and no other ringing changes a
+  touch's guide.
+- **The logbook.** When a go ends, each row that counts is logged once, as what it earned, under that
+  touch and bell. A save adds each go once to what's in the file, and fails if it can't read that.
+  Given a logbook, the trainer starts with its last method, bell and pace, and with its last calls
+  unless they were Grandsire's old ones.
 
 ## What's checked as it runs
-Going to another screen or starting a touch is refused while one is being rung, since that one
-would never be logged. So is changing the method or the bell, whose guide it has. The saved
-logbook is checked as it's read.
+The logbook is checked each time that it's read. Until a go has ended and been logged, the program
+checks that nothing opens another screen, starts another go or changes the method or the bell.
 
 ## What's only tested
-- That every course does come round, that a refusal's reason is the right one, and that the standard
-  methods are the published ones. Writing the implied places in, for the typing screen.
-- Which methods have calls, and what they are. That a calling of just p's isn't refused if the plain
-  course has that many leads. How many calls affect your bell, the callings that ↑ and ↓ go through,
-  and that a drill never ends between a call and its change.
-- The place bell and the call that a slip shows.
-- Which row of the plain course gives its guide, if several have the same work and none has the same
-  number. The percentage faded, except that it's 100 just when all of the guide has gone.
-- Getting a key from the terminal to the ringing screen, and the clock that it's timed by. That the
-  band keeps ringing, that Ctrl-Z pauses it, and that a touch ends when it's over or the program
-  stops.
-- All the other keys, including that Esc stops the band whatever follows it, and that `d` starts the
-  drill that was picked.
-- Everything that's drawn, including that your bell flashes on its beat and that the guide is your
-  bell's line. The count of missed rows.
-- Which passage is drilled, among those that have your worst kind of slip.
-- That a run starts from the logbook that was saved.
-- That a save is made after each touch. The file's format, and that older logbooks still open.
-  Saving with a full disk, a kill, a power cut, a closed terminal and several copies at once.
+- Tests check that every course does come round, that the listed methods are the published ones, and
+  that each method has the right calls or none. They check that a refusal gives the right reason,
+  and that a calling of just p's is accepted if the plain course has that many leads.
+- Everything that's drawn is only tested, including which row is the current one, the flash on your
+  beat, the guide line, the calls and the word "Paused". So are the notation in full, the callings
+  that ↑ and ↓ offer, the calls that affect your bell, a slip's place bell, the count of missed rows
+  and the percentage faded.
+- Reading the keys and the clock is only tested, and so is which key gives each command. Tests check
+  that the band keeps ringing, that Esc and Ctrl-Z halt it, that it's ready to carry on soon after a
+  hold-up, and that a go ends when it's over or the program stops.
+- Tests check which drill is picked among those with your worst kind of slip, and that it never ends
+  between a call and its change. They check which row gives its guide when the plain course has the
+  same work in several.
+- Reading and writing the file is only tested, including that a run starts from it and saves after
+  each go. The tests use a full disk, a kill, a power cut, a closed terminal and several copies at
+  once. They also open older logbooks, and check which touches had Grandsire's old calls.

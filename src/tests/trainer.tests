@@ -71,6 +71,8 @@ pub fn Trainer.wait_until(edit self, time: Int) {
   }
 }
 
+pub fn Trainer.wait_for_results(edit self) { @wait_until(Int.max_value() / 2) }
+
 pub fn Trainer.run_frames(edit self, count: Int) -> Text {
   for _ in 0..count {
     @session.advance(10ms)
@@ -108,7 +110,7 @@ fn Trainer.ring_to(edit self, last: Int, wrong: [Int], late: [Int] = []) {
 // Rings the go that has started, until its results are shown.
 pub fn Trainer.ring_through(edit self, wrong: [Int] = []) {
   @ring_to(@go().passage.last, wrong)
-  @wait_until(Int.max_value() / 2)
+  @wait_for_results()
 }
 
 // Starts a go, rings rows 1 to `last`, stops promptly and goes back to the first screen.
